@@ -1,0 +1,40 @@
+# Notes
+
+## Open questions
+The brief is silent on these. Each says what the app does today.
+
+- **May a curator accept their own revision?** Yes, since a small group may have only one. The record names who proposed it and who accepted it.
+- **What happens to the cores of someone who has left?** One of them could block a revision for good, so once an account is disabled, a curator may hand its cores to someone else. Curators also disable accounts, so one could take a core that way. The core's history would show it.
+- **Do uncertainties count when markers are put in order?** No. Only the central ages do, and an estimate has no uncertainty of its own.
+- **Who may join?** Only people who are invited, since the data is unpublished and any core can block a revision.
+
+## Rules that must always hold
+Who may see and do what:
+- A visitor sees nothing of the register. Everyone in the group sees every marker, core and revision.
+- Only curators and admins see email addresses.
+- A **researcher** registers markers, adds cores, records depths in their own cores, proposes revisions and withdraws their own.
+- A **curator** also accepts and declines revisions, corrects or removes a marker's entry, and invites or disables researchers.
+- An **admin** is a curator who also gives out roles.
+
+Ages:
+- Within a core, a deeper marker is always older. No change of depths and no revision can make a core run backward.
+- Between two markers, ages lie on a straight line.
+- No age is estimated above a core's top marker or below its bottom one.
+
+Cores:
+- Only a core's owner changes its depths. Not even a curator or an admin can.
+- A marker that a core cites is never removed.
+
+Revisions:
+- Every age has a source.
+- A marker's age changes only when a curator accepts a revision, and then to just what was proposed.
+- Before accepting, the curator sees which cores would shift, by how much, and whether any would run backward.
+- A revision is checked against the depths as they stand when it's accepted. If its effect isn't the one that the curator was shown, nothing is saved, and they're asked to look again.
+- A proposal is never reworded or erased, and it's settled only once.
+
+## Other rules
+- Ages are whole calendar years before 1950 (BP), so a later eruption has a negative age. None is in the future or over 5,000,000 years.
+- Depths are centimeters, to one decimal place, from 0 to 100,000.
+- Two markers in a core can't share a depth or an age. A tie counts as running backward.
+- Estimates are rounded to the nearest year, and a half goes to the older one.
+- No two markers have the same name, ignoring case, and nor do two cores.
