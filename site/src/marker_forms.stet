@@ -1,0 +1,37 @@
+// The forms that describe and date a marker.
+import widgets/dialog
+import ../../src/markers
+import ./layout { Field }
+import ./parts { UnitField }
+
+pub view NewMarkerDialog(on.close) {
+  <dialog.Dialog aria-label="New marker" on.close={on.close()}>
+    <form
+      on.submit={
+        _ = await Server.markers.add(form)
+        on.close()
+      }
+    >
+      <h2>"New marker"</h2>
+      <Field label="Name" name="name" placeholder="Vedde Ash" required autofocus/>
+      <Field label="Volcano" name="volcano" placeholder="Katla, Iceland"/>
+      <div class="pair">
+        <UnitField label="Age" unit="years BP" name="age" required/>
+        <UnitField
+          label="Uncertainty"
+          unit="± years"
+          name="uncertainty"
+          inputmode="numeric"
+          required
+        />
+      </div>
+      <Field label="Source" name="source" placeholder="Authors, year and DOI" required/>
+      <label>"Notes" <textarea name="notes" placeholder="How to recognize it"></textarea></label>
+      <p class="muted">"From now on, its age changes only when a curator accepts a revision."</p>
+      <footer>
+        <button type="button" on.click={on.close()}>"Cancel"</button>
+        <button class="primary">"Register"</button>
+      </footer>
+    </form>
+  </dialog.Dialog>
+}
