@@ -2,7 +2,7 @@
 // import that file here.
 import calls { CallError }
 import site
-import ./layout { Doorway }
+import ./layout { Doorway, Shell }
 import ./account_screen
 import ./markers_screen
 import ./people_screen
@@ -12,11 +12,11 @@ import ./sign_in { SignInForm }
 const config = site.Config {}
 
 // This takes a screen's place if there's no such address, or if a query that the screen awaits is
-// refused.
-view ErrorPage(error: CallError) at else in Doorway {
+// refused. A visitor is refused the Shell's queries too, so they get this without it.
+view ErrorPage(error: CallError) at else in Shell {
   // If a session has just ended, the layout is already offering a sign-in.
   if error.kind is :signed_out and not Server.session_ended {
-    <SignInForm/>
+    <Doorway><SignInForm/></Doorway>
   } else {
     <h1>{error.message}</h1>
     <a href="/">"Back to the register"</a>

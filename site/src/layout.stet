@@ -10,7 +10,7 @@ import ./sign_in { SignInAgain }
 const app_name = "The Shared Ash Layers"
 
 // Goes around every screen.
-view Layout(children: view()) {
+pub view Layout(children: view()) {
   <title>{app_name}</title>
   if Server.session_ended { <SignInAgain/> }
 
@@ -23,8 +23,8 @@ view Layout(children: view()) {
   if Server.session_ended { <title>"Sign in again"</title> }
 }
 
-// Goes around the screens that need no account.
-pub view Doorway(children: view()) in Layout {
+// What a visitor sees around the forms that get them in.
+pub view Doorway(children: view()) {
   <div class="doorway">
     <aside>
       <p class="doorway-name">{app_name}</p>
