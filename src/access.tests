@@ -2,6 +2,7 @@ import server/access_test { Customer }
 import server/scenarios { anonymous }
 import server/two_worlds
 import ./account { joined, signed_in }
+import ./group { add_core, add_marker, at }
 import ./main { play }
 import ./people { invited }
 
@@ -13,6 +14,9 @@ test "each route keeps users apart" with scenarios {
     :shared("/_calls/account/join"),
     :shared("/_calls/reset/*"),
     :shared("/_calls/markers/list"),
+    :shared("/_calls/cores/list"),
+    :shared("/_calls/cores/one"),
+    :shared_input("/_calls/cores/set_depths", "marker_id"),  // Any core may cite any marker.
   ])
 }
 
@@ -44,6 +48,8 @@ fn set_up_users(name: Str) -> Customer {
   expect signed_out.post("/_calls/sign_out", "").status() == 204
   ((clerk, _), (leaver, leaver_id)) =
     (invited("clerk-{name}", :curator), invited("left-{name}", :curator))
+  marker = add_marker(user, "{name} ash", 1_000)
+  _ = add_core(user, "{name} lake", [at(marker, 10)])
   Customer {
     people: [user],
     staff: [copy admin, copy clerk],  // They may see every user's data.

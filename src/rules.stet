@@ -9,7 +9,7 @@ pub State is saved_state.Stored {
 
   fn rules(before: State, after: State, edit tx: saved_state.Tx) {
     // A new table won't compile until it's listed here.
-    State { names, markers } = after
+    State { names, markers, cores } = after
     is_curator = tx.role >= Role.curator.rank()
 
     only_own_name = names.all_changes(before.names, (member_id, _, _) => member_id == tx.user_id)
@@ -27,5 +27,60 @@ pub State is saved_state.Stored {
     kept_registrations =
       tx.keeps_rule("a marker's registration is true, and stays as it is", registered_by_self)
     proved require kept_registrations
+
+    only_own_cores = cores.all_changes(before.cores, (_, old_core, new_core) => {
+      (old_core?.owner_id else new_core?.owner_id else "") == tx.user_id
+    })
+
+    kept_owners = tx.keeps_rule("only a core's owner changes it", only_own_cores)
+    proved require kept_owners
+  }
+
+  // These are also tested on all the rows that a new release starts with.
+  fn invariants(before: State, after: State, edit checks: saved_state.Checks) {
+    depths_fit_ages = after.cores.all_changes(before.cores, (_, _, new_core) => {
+      core = new_core else return true
+      after.can_date(core.picks)
+    })
+
+    checks.guard_rule("new depths run forward", depths_fit_ages)
+
+    ages_fit_depths = after.markers.all_changes(before.markers, (id, old_marker, new_marker) => {
+      old_marker is none or old_marker?.dating.age == new_marker?.dating.age or after.fits_cores(id)
+    })
+
+    checks.guard_rule("a cited marker stays, and stays in order", ages_fit_depths)
+
+    proved require if before.is_valid() and checks.have_passed() { after.is_valid() }
   }
 }
+
+// Whether these markers are all in the register, and each is deeper and older than the last.
+fn State.can_date(self, picks: [Pick]) -> Bool {
+  claim result == @is_in_order(picks)
+
+  picks.all(pick => @markers.has(pick.marker_id)) and first_reversal(@ties(picks)) is none
+}
+
+fn State.fits_cores(self, marker_id: Str) -> Bool {
+  @cores.all().values().all(core => not core.cites(marker_id) or @can_date(core.picks))
+}
+
+// In every core, every marker is in the register, and a deeper one is always older.
+spec fn State.is_valid(self) -> Bool {
+  every id: Text {
+    if @cores.row(id) is some(core) { @is_in_order(core.picks) }
+  }
+}
+
+spec fn State.is_in_order(self, picks: [Pick]) -> Bool {
+  every lower in 0..picks.size {
+    @markers.row(picks[lower].marker_id) is some(older) and every upper in 0..lower {
+      picks[upper].depth < picks[lower].depth
+        and @markers.row(picks[upper].marker_id) is some(younger)
+        and younger.dating.age < older.dating.age
+    }
+  }
+}
+
+pub proof fn new_state_is_valid() { claim State {}.is_valid() }

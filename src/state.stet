@@ -6,6 +6,7 @@ import unicode
 import server/members
 import server/saved_state
 import server/store
+import ../share/age_model { Depth, Tie, first_reversal }
 import ../share/dating { Dating }
 import ./roles { Role }
 
@@ -33,15 +34,51 @@ pub MarkerIndexes is store.Indexes<Text, Marker> {
   }
 }
 
+// ## Cores
+
+pub data CoreDetails { name: Name, lake: Place = "", notes: Note = "" }
+
+// The depth at which a core contains a marker. The age is always looked up in the register, so that
+// a revision reaches every core at once.
+pub data Pick { key marker_id: Text, depth: Depth }
+
+// The picks go from the top down.
+pub data Core { owner_id: Text, details: CoreDetails, picks: List<Pick> = [] }
+
+pub fn Core.cites(self, marker_id: Str) -> Bool { @picks.any(pick => pick.marker_id == marker_id) }
+
+pub data CoreIndexes { name: store.Index<Text> }
+
+pub CoreIndexes is store.Indexes<Text, Core> {
+  fn add_keys(edit self, _id: Text, core: Core) {
+    @name.add_unique(unicode.name_key(core.details.name))
+  }
+}
+
 // ## The store
 
 // Everyone in the group may see all of these rows. Email addresses are kept apart, in the accounts.
 pub type State {
   pub names: store.Table<Text, Name> = store.Table(),  // by user id
   pub markers: store.Table<Text, Marker, store.InMemory, MarkerIndexes> = store.Table(),
+  pub cores: store.Table<Text, Core, store.InMemory, CoreIndexes> = store.Table(),
 }
 
 pub State is store.Tables
+
+// Gives each pick its marker's present age.
+pub fn State.ties(self, picks: [Pick]) -> List<Tie> {
+  picks.map(pick => {
+    marker = @markers.get(pick.marker_id) else panic("a cited marker is never removed")
+    Tie {
+      marker_id: pick.marker_id,
+      name: marker.details.name,
+      depth: pick.depth,
+      age: marker.dating.age,
+      uncertainty: marker.dating.uncertainty,
+    }
+  })
+}
 
 pub const database = saved_state.Database<State>.new()
 

@@ -8,10 +8,16 @@ fn marker_by(person_id: Str, name: Name, age: dating.Age) -> Marker {
   Marker { details: MarkerDetails { name }, dating: dated(age), registration }
 }
 
+fn core_of(owner_id: Str, upper: Depth, lower: Depth) -> Core {
+  picks = [Pick { marker_id: "upper", depth: upper }, Pick { marker_id: "lower", depth: lower }]
+  Core { owner_id, details: CoreDetails { name: "{owner_id}'s core" }, picks }
+}
+
 fn sample_state() -> State {
   var sample = State {}
   sample.markers.insert("upper", marker_by("ann", "Upper", 1_000))
   sample.markers.insert("lower", marker_by("ann", "Lower", 2_000))
+  sample.cores.insert("lake", core_of("ann", 10, 20))
   sample
 }
 
@@ -39,4 +45,30 @@ test "a marker's registration is true, and stays as it is" {
   expect broken_rule("bo", db => db.markers.put("new", Marker { ..marker, dating: dated(9) }))
     == rule
   expect broken_rule("cy", db => db.markers.put("upper", marker_by("cy", "Upper", 1_000))) == rule
+}
+
+test "only a core's owner changes it" {
+  rule = "only a core's owner changes it"
+  expect broken_rule("ann", db => db.cores.put("lake", core_of("ann", 10, 30))) is none
+  expect broken_rule("ann", db => db.cores.remove("lake")) is none
+  expect broken_rule("bo", db => db.cores.put("pond", core_of("bo", 1, 2))) is none
+
+  other = each("bo", "cy")
+  expect broken_rule(other, db => db.cores.put("lake", core_of("ann", 10, 30))) == rule
+  expect broken_rule(other, db => db.cores.put("lake", core_of(other, 10, 30))) == rule
+  expect broken_rule(other, db => db.cores.put("pond", core_of("di", 1, 2))) == rule
+  expect broken_rule(other, db => db.cores.remove("lake")) == rule
+}
+
+test "new depths run forward" {
+  backward = core_of("ann", each(20, 21), 20)
+  expect broken_rule("ann", db => db.cores.put("lake", backward)) == "new depths run forward"
+
+  unknown = Core { ..backward, picks: [Pick { marker_id: "missing", depth: 1 }] }
+  expect broken_rule("ann", db => db.cores.put("lake", unknown)) == "new depths run forward"
+}
+
+test "a cited marker stays" {
+  expect broken_rule("cy", db => db.markers.remove("upper"))
+    == "a cited marker stays, and stays in order"
 }

@@ -1,0 +1,108 @@
+// Sediment cores, and the depths at which they contain each marker.
+import calls { Edit, Seen }
+import unicode
+import server/backend { Tx, User }
+import ../share/age_model { Tie, first_reversal }
+import ./access
+import ./account
+import ./state { Core, CoreDetails, Pick, State }
+
+// A core, with its markers at their present ages.
+pub data DatedCore {
+  key id: Text,
+  details: CoreDetails,
+  owner: Text,
+  is_mine: Bool,
+  ties: List<Tie>,
+}
+
+pub fn dated(db: State, user: User, id: Str, core: Core) -> DatedCore {
+  DatedCore {
+    id,
+    details: core.details,
+    owner: account.name_of(db, core.owner_id),
+    is_mine: access.owns(user, core),
+    ties: db.ties(core.picks),
+  }
+}
+
+// Gives them in the order of their names.
+export query list(user: User, db: State) -> List<DatedCore> {
+  db.cores.all_by(it => it.name).map(row => dated(db, user, row.key(), row.value()))
+}
+
+// What an owner sees as they decide to delete a core.
+pub data Contents { id: Text, details: CoreDetails, picks: List<Pick> }
+
+fn contents(id: Str, core: Core) -> Contents {
+  Contents { id, details: core.details, picks: core.picks }
+}
+
+pub data CorePage { core: DatedCore, contents: Contents }
+
+export query one(user: User, db: State, id: Text) -> CorePage {
+  core = access.core(db, user, id)
+  CorePage { core: dated(db, user, id, core), contents: contents(id, core) }
+}
+
+// Returns the new core's id.
+export mutation add(user: User, edit db: State, edit tx: Tx, details: CoreDetails) -> Text {
+  id = tx.new_id()
+  check_name_is_free(db, id, details.name)
+  db.cores.insert(id, Core { owner_id: user.id, details })
+  id
+}
+
+export mutation describe(
+  user: User,
+  edit db: State,
+  id: Text,
+  change: Edit<CoreDetails>,
+) -> CoreDetails {
+  var core = access.own_core(db, user, id)
+  core.details = change.over(core.details)
+  check_name_is_free(db, id, core.details.name)
+  db.cores.put(id, core)
+  core.details
+}
+
+fn check_name_is_free(db: State, id: Str, name: Str) {
+  (holder_id, holder) = db.cores.find(it => it.name, unicode.name_key(name)) else return
+  if holder_id != id {
+    fail calls.invalid("There's already a core called {holder.details.name}.", field: "name")
+  }
+}
+
+// All of a core's depths are saved together, since moving them one at a time might have to pass
+// through an order that runs backward. They may come in any order.
+export mutation set_depths(
+  user: User,
+  edit db: State,
+  id: Text,
+  change: Edit<List<Pick>>,
+) -> List<Pick> {
+  core = access.own_core(db, user, id)
+  picks = change.over(core.picks).sorted_by(pick => pick.depth)
+  check_depths(db, picks)
+  db.cores.put(id, Core { ..core, picks })
+  picks
+}
+
+fn check_depths(db: State, picks: [Pick]) {
+  if picks.any(pick => not db.markers.has(pick.marker_id)) {
+    fail calls.invalid("One of those markers is no longer in the register.")
+  }
+
+  if Set.of(picks.map(pick => pick.marker_id)).size < picks.size {
+    fail calls.invalid("A marker can be at only one depth in a core.")
+  }
+
+  if first_reversal(db.ties(picks)) is some(reversal) { fail calls.invalid(reversal.problem()) }
+}
+
+export mutation delete(user: User, edit db: State, seen: Seen<Contents>) {
+  id = seen.value.id
+  core = access.own_core(db, user, id)
+  seen.check_unchanged(contents(id, core))
+  db.cores.remove(id)
+}
