@@ -34,36 +34,42 @@ pub State is saved_state.Stored {
 
     kept_owners = tx.keeps_rule("only a core's owner changes it", only_own_cores)
     proved require kept_owners
+
+    // Each mutation refuses to turn a core backward by itself, and never leaves it to the guard.
+    if not tx.skips_proof {
+      proved require if before.is_valid() { after.is_valid() }
+    }
   }
 
-  // These are also tested on all the rows that a new release starts with.
-  fn invariants(before: State, after: State, edit checks: saved_state.Checks) {
-    depths_fit_ages = after.cores.all_changes(before.cores, (_, _, new_core) => {
-      core = new_core else return true
-      after.can_date(core.picks)
-    })
-
-    checks.guard_rule("new depths run forward", depths_fit_ages)
-
-    ages_fit_depths = after.markers.all_changes(before.markers, (id, old_marker, new_marker) => {
-      old_marker is none or old_marker?.dating.age == new_marker?.dating.age or after.fits_cores(id)
-    })
-
-    checks.guard_rule("a cited marker stays, and stays in order", ages_fit_depths)
-
-    proved require if before.is_valid() and checks.have_passed() { after.is_valid() }
+  // This is also tested on the rows that a new release starts with. It reads every core after every
+  // change, which is cheap for one group's cores.
+  fn invariants(_before: State, after: State, edit checks: saved_state.Checks) {
+    checks.guard_rule("every core runs forward", after.can_date_every_core())
   }
+}
+
+fn State.can_date_every_core(self) -> Bool {
+  claim result == @is_valid()
+
+  for core in @cores.all().values() {
+    if not @can_date(core.picks) { return false }
+  }
+
+  true
 }
 
 // Whether these markers are all in the register, and each is deeper and older than the last.
 fn State.can_date(self, picks: [Pick]) -> Bool {
   claim result == @is_in_order(picks)
 
-  picks.all(pick => @markers.has(pick.marker_id)) and first_reversal(@ties(picks)) is none
-}
+  for i, pick in picks {
+    marker = @markers.get(pick.marker_id) else return false
+    if i == 0 { continue }
+    above = @markers.get(picks[i - 1].marker_id) else return false
+    if picks[i - 1].depth >= pick.depth or above.dating.age >= marker.dating.age { return false }
+  }
 
-fn State.fits_cores(self, marker_id: Str) -> Bool {
-  @cores.all().values().all(core => not core.cites(marker_id) or @can_date(core.picks))
+  true
 }
 
 // In every core, every marker is in the register, and a deeper one is always older.

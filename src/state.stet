@@ -6,7 +6,7 @@ import unicode
 import server/members
 import server/saved_state
 import server/store
-import ../share/age_model { Depth, Tie, first_reversal }
+import ../share/age_model { Depth, Tie }
 import ../share/dating { Dating }
 import ./roles { Role }
 

@@ -60,15 +60,14 @@ test "only a core's owner changes it" {
   expect broken_rule(other, db => db.cores.remove("lake")) == rule
 }
 
-test "new depths run forward" {
+test "every core runs forward" {
   backward = core_of("ann", each(20, 21), 20)
-  expect broken_rule("ann", db => db.cores.put("lake", backward)) == "new depths run forward"
+  expect broken_rule("ann", db => db.cores.put("lake", backward)) == "every core runs forward"
 
   unknown = Core { ..backward, picks: [Pick { marker_id: "missing", depth: 1 }] }
-  expect broken_rule("ann", db => db.cores.put("lake", unknown)) == "new depths run forward"
+  expect broken_rule("ann", db => db.cores.put("lake", unknown)) == "every core runs forward"
 }
 
-test "a cited marker stays" {
-  expect broken_rule("cy", db => db.markers.remove("upper"))
-    == "a cited marker stays, and stays in order"
+test "a cited marker stays in the register" {
+  expect broken_rule("cy", db => db.markers.remove("upper")) == "every core runs forward"
 }
