@@ -50,3 +50,4 @@ form.short { max-width: 28rem }
 .pair { display: grid; grid-template-columns: repeat(2, minmax(0, 1fr)); gap: 1rem; align-items: start }
 .titled { font-weight: 500 }
 .titled small { display: block; color: var(--muted-foreground); font-weight: 400 }
+.notes { max-width: 46rem; white-space: pre-line; overflow-wrap: anywhere }

@@ -1,11 +1,13 @@
-// These scenes call the server directly, as anyone could.
+import test_tabs { css }
 import server/scenarios { anonymous, kill, start }
 import ./account { joined, signed_in }
-import ./group { add_core, add_marker, at, picks_in, set_depths, setting_depths }
+import ./group { Group, add_core, add_marker, at, picks_in, rows, set_depths, setting_depths }
 import ./main { play }
 import ./people { invited }
 
 with scenarios
+
+// ## Calling the server directly, as anyone could
 
 test "depths are saved from the top down, and outlast a restart" {
   play(() => {
@@ -85,5 +87,58 @@ test "two cores can't share a name" {
     expect add_core(bo, "LAKE", []) fails e and e.message == taken
     renaming = Edit.of(CoreDetails { name: "Pond" }, CoreDetails { name: "lake" })
     expect bo.send(Server.cores.describe(pond, renaming)) fails e and e.message == taken
+  })
+}
+
+// ## Through the page
+
+test "a researcher adds a core, renames it and deletes it" with test_tabs {
+  play(() => {
+    tab = joined("ann").open_tab("/cores")
+    tab.click("Add a core")
+    tab.type("Name", "KRA-1")
+    tab.type("Lake", "Kråkenes")
+    tab.click("Add core")
+    expect tab.texts(css("hgroup > *")) == ["KRA-1", "Kråkenes · Your core"]
+    expect tab.is_visible("No markers are recorded in this core")
+
+    tab.click("Edit details")
+    tab.type("Name", "KRA-2")
+    tab.click("Save")
+    expect tab.texts(css("h1")) == ["KRA-2"]
+
+    tab.click("Delete")
+    tab.click("Delete core")
+    expect tab.address() == "/cores" and tab.is_visible("There are no cores yet")
+  })
+}
+
+test "the list gives each core's owner and spans" with test_tabs {
+  play(() => {
+    group = Group()
+    _ = add_core(group.ann, "Bog", [])
+    _ = add_core(group.ann, "Mere", [at(group.lower, 7.5)])
+    expect rows(group.cy.open_tab("/cores"), "Cores") == [
+      "Bog | ann | 0 | — | —",
+      "Lake | ann | 3 | 10.0 to 310.0 cm | 1,000 to 9,000 BP",
+      "Mere | ann | 1 | 7.5 cm | 5,000 BP",
+      "Pond | bo | 2 | 40.0 to 90.0 cm | 3,000 to 5,000 BP",
+      "Tarn | bo | 2 | 5.0 to 85.0 cm | 1,000 to 9,000 BP",
+    ]
+  })
+}
+
+test "anyone can read a core's markers and rates, but gets no buttons" with test_tabs {
+  play(() => {
+    tab = Group().cy.open_tab("/cores")
+    tab.click("Lake")
+    expect tab.texts(css(".stats dd")) == ["3", "10.0 to 310.0 cm", "1,000 to 9,000 BP"]
+    expect rows(tab, "Markers in this core") == [
+      "Top | 10.0 | 1,000 ± 10 | 20.0",
+      "Middle | 110.0 | 3,000 ± 10 | 30.0",
+      "Base | 310.0 | 9,000 ± 10 | —",
+    ]
+
+    expect tab.is_visible("ann's core") and tab.count(css("main > header :is(a, button)")) == 0
   })
 }

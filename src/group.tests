@@ -4,8 +4,10 @@ import test_tabs { BrowserTab, css }
 import server/scenarios { TestClient }
 import ../share/age_model { Depth }
 import ../share/dating { Age, Dating }
+import ./account { joined }
 import ./cores
 import ./markers
+import ./people { invited }
 import ./state { CoreDetails, MarkerDetails, Name, Pick }
 
 pub fn dated(age: Age) -> Dating { Dating { age, uncertainty: 10, source: "A paper" } }
@@ -37,6 +39,31 @@ pub fn setting_depths(
 
 pub fn set_depths(person: TestClient, core_id: Str, picks: List<Pick>) {
   _ = person.send(setting_depths(person, core_id, picks))
+}
+
+// Ann and Bo are researchers, and Cy is a curator. The markers are at 1,000, 3,000, 5,000 and 9,000
+// BP. Each core has a different choice of them, and Middle is missing from Tarn.
+pub type Group {
+  pub ann: TestClient,
+  pub bo: TestClient,
+  pub cy: TestClient,
+  pub top: Text,
+  pub middle: Text,
+  pub lower: Text,
+  pub base: Text,
+  pub lake: Text,  // Ann's, with Top at 10, Middle at 110 and Base at 310 cm
+  pub pond: Text,  // Bo's, with Middle at 40 and Lower at 90 cm
+  pub tarn: Text,  // Bo's, with Top at 5 and Base at 85 cm
+}
+
+pub fn Group.new() -> Group {
+  (ann, bo, cy) = (joined("ann"), joined("bo"), invited("cy", :curator).0)
+  (base, top) = (add_marker(ann, "Base", 9_000), add_marker(ann, "Top", 1_000))
+  (middle, lower) = (add_marker(bo, "Middle", 3_000), add_marker(bo, "Lower", 5_000))
+  tarn = add_core(bo, "Tarn", [at(top, 5), at(base, 85)])
+  lake = add_core(ann, "Lake", [at(top, 10), at(middle, 110), at(base, 310)])
+  pond = add_core(bo, "Pond", [at(middle, 40), at(lower, 90)])
+  Group { ann, bo, cy, top, middle, lower, base, lake, pond, tarn }
 }
 
 // Reads the table that has this label, with a bar between each row's cells.

@@ -4,6 +4,8 @@ import calls { CallError }
 import site
 import ./layout { Doorway, Shell }
 import ./account_screen
+import ./core_screen
+import ./cores_screen
 import ./markers_screen
 import ./people_screen
 import ./reset_screens

@@ -46,6 +46,7 @@ pub view Shell(children: view()) in Layout {
       <a class="brand" href="/"><Icon name={icons.layers}/>"Ash Layers"</a>
       <nav>
         <SectionLink section="markers" icon={icons.mountain}>"Markers"</SectionLink>
+        <SectionLink section="cores" icon={icons.cylinder}>"Cores"</SectionLink>
         if @is_curator {
           <SectionLink section="people" icon={icons.users}>"People"</SectionLink>
         }

@@ -2,7 +2,7 @@
 import widgets/dialog
 import ../../src/markers
 import ./layout { Field }
-import ./parts { UnitField }
+import ./parts { FormButtons, UnitField }
 
 pub view NewMarkerDialog(on.close) {
   <dialog.Dialog aria-label="New marker" on.close={on.close()}>
@@ -28,10 +28,7 @@ pub view NewMarkerDialog(on.close) {
       <Field label="Source" name="source" placeholder="Authors, year and DOI" required/>
       <label>"Notes" <textarea name="notes" placeholder="How to recognize it"></textarea></label>
       <p class="muted">"From now on, its age changes only when a curator accepts a revision."</p>
-      <footer>
-        <button type="button" on.click={on.close()}>"Cancel"</button>
-        <button class="primary">"Register"</button>
-      </footer>
+      <FormButtons submit="Register" on.cancel={on.close()}/>
     </form>
   </dialog.Dialog>
 }

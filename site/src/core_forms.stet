@@ -1,0 +1,56 @@
+// The forms that name and describe a core.
+import editing { Draft }
+import router
+import widgets/dialog
+import ../../src/cores
+import ../../src/state { CoreDetails }
+import ./layout { Field }
+import ./parts { FormButtons }
+
+pub view NewCoreDialog(on.close) {
+  var draft = Draft<CoreDetails>.blank()
+
+  <dialog.Dialog aria-label="New core" on.close={on.close()}>
+    <form
+      edits={edit @draft}
+      key={1}
+      on.submit={
+        id = await Server.cores.add(form)
+        form.reset()
+        router.push("/cores/{id}")
+      }
+    >
+      <h2>"New core"</h2>
+      <CoreFields details={edit @draft}/>
+      <FormButtons submit="Add core" on.cancel={on.close()}/>
+    </form>
+  </dialog.Dialog>
+}
+
+pub view CoreDetailsDialog(id: Text, details: CoreDetails, on.close) {
+  var draft = Draft.of(details)
+
+  <dialog.Dialog aria-label="Core details" on.close={on.close()}>
+    <form
+      edits={edit @draft}
+      key={id}
+      on.submit={
+        await Server.cores.describe(id, form)
+        on.close()
+      }
+    >
+      <h2>"Core details"</h2>
+      <CoreFields details={edit @draft}/>
+      <FormButtons submit="Save" on.cancel={on.close()}/>
+    </form>
+  </dialog.Dialog>
+}
+
+view CoreFields(edit details: Draft<CoreDetails>) {
+  <Field label="Name" value={edit @details.name} placeholder="KRA-24A" required autofocus/>
+  <Field label="Lake" value={edit @details.lake} placeholder="Kråkenes, Norway"/>
+  <label>
+    "Notes"
+    <textarea value={edit @details.notes} placeholder="When and how it was taken"></textarea>
+  </label>
+}

@@ -1,0 +1,108 @@
+// One core, and its age model.
+import calls
+import fields
+import icons { Icon }
+import router
+import extra/data_table { column }
+import widgets/dialog
+import ../../share/age_model { Centimeters, Stretch, Tie }
+import ../../src/cores { Contents }
+import ./core_forms { CoreDetailsDialog }
+import ./layout { Shell }
+import ./parts { Empty, Stat }
+import ./words { age_span, depth_span, rate }
+
+view CoreScreen(id: Text) at "/cores/{id}" in Shell {
+  live found = await Server.cores.one(id)
+  live core = @found.core
+
+  <title>{@core.details.name}</title>
+  <header>
+    <hgroup>
+      <h1>{@core.details.name}</h1>
+      <p>
+        if not @core.details.lake.is_blank() { "{@core.details.lake} · " }
+        if @core.is_mine { "Your core" } else { "{@core.owner}'s core" }
+      </p>
+    </hgroup>
+    if @core.is_mine { <OwnerButtons contents={@found.contents}/> }
+  </header>
+  if not @core.details.notes.is_blank() { <p class="notes">{@core.details.notes}</p> }
+  if @core.ties.is_empty() {
+    <Empty icon={icons.ruler} title="No markers are recorded in this core">
+      <p>"With two or more, the mud between them gets ages."</p>
+    </Empty>
+  } else {
+    <dl class="stats">
+      <Stat label="Markers" figure="{@core.ties.size}"/>
+      <Stat label="Dated depths" figure={depth_span(@core.ties)}/>
+      <Stat label="Ages" figure={age_span(@core.ties)}/>
+    </dl>
+    <section>
+      <h2>"Markers in this core"</h2>
+      <TieTable ties={@core.ties}/>
+    </section>
+  }
+}
+
+view OwnerButtons(contents: Contents) {
+  live decision = calls.deciding_on(contents)
+  var is_describing = false
+
+  <div class="row">
+    <button
+      class="ghost"
+      on.click={
+        question = "Delete {contents.details.name}?"
+        detail = "Its depths and its history will be gone for good."
+        if await dialog.confirm(question, detail, accept: "Delete core", is_destructive: true) {
+          await Server.cores.delete(@decision.seen)
+          router.push("/cores")
+        }
+      }
+    >
+      "Delete"
+    </button>
+    <button class="ghost" on.click={@is_describing = true}>"Edit details"</button>
+  </div>
+  if @is_describing {
+    <CoreDetailsDialog
+      id={contents.id}
+      details={contents.details}
+      on.close={@is_describing = false}
+    />
+  }
+}
+
+data Row { id: Text, name: Text, depth: Centimeters, age: Text, rate: Text }
+
+Row is fields.Fields
+
+fn rows_of(ties: [Tie]) -> List<Row> {
+  var rows = List<Row>()
+  for i, tie in ties {
+    rows.push(Row {
+      id: tie.marker_id,
+      name: tie.name,
+      depth: tie.depth,
+      age: "{tie.age.with_commas()} ± {tie.uncertainty.with_commas()}",
+      rate: if ties.get(i + 1) is some(lower) { rate(Stretch { upper: tie, lower }) } else { "—" },
+    })
+  }
+
+  rows
+}
+
+// The rows stay in the core's order, since each rate is for the mud down to the next one.
+view TieTable(ties: List<Tie>) {
+  live columns = [
+    column("name", "Marker", sortable: false),
+    column("depth", "Depth (cm)", sortable: false),
+    column("age", "Age (BP)", sortable: false, numeric: true),
+    column("rate", "Years per cm below", sortable: false, numeric: true),
+  ]
+
+  live table = data_table.table(rows_of(ties), row => row.id, @columns, is_paged: false)
+
+  <data_table.Table table={@table} label="Markers in this core"/>
+}
