@@ -51,3 +51,31 @@ form.short { max-width: 28rem }
 .titled { font-weight: 500 }
 .titled small { display: block; color: var(--muted-foreground); font-weight: 400 }
 .notes { max-width: 46rem; white-space: pre-line; overflow-wrap: anywhere }
+
+/* Charts. Their ticks and labels hang outside the drawing, in the figure's padding. */
+.plot { position: relative; margin: 0; padding: 2.75rem 7.5rem 0 4rem; font-size: 0.75rem }
+.plot svg { overflow: visible }
+.plot > svg { display: block; width: 100% }
+.plot text { fill: var(--muted-foreground); font-variant-numeric: tabular-nums }
+.plot figcaption { margin: 1rem -7.5rem 0 0; color: var(--muted-foreground); font-size: 0.8125rem }
+.plot figcaption strong { color: var(--foreground) }
+.axis-title { position: absolute; inset: 0 7.5rem auto 4rem; color: var(--muted-foreground); text-align: center }
+.axis-title.upright { inset: 2.75rem auto 2rem 0; writing-mode: vertical-rl; rotate: 180deg }
+.grid line { stroke: var(--border) }
+.age-tick { text-anchor: middle }
+.depth-tick { text-anchor: end; dominant-baseline: central }
+.labels line { stroke: var(--input) }
+.plot .labels text { fill: var(--foreground); dominant-baseline: central }
+.present { color: var(--primary-text) }
+.plot .stretch { stroke: currentColor; stroke-width: 2 }
+.plot .stretch.backward { stroke: var(--destructive); stroke-width: 3 }
+.plot .uncertainty { stroke: currentColor; stroke-width: 7; opacity: 0.3 }
+.plot circle { fill: currentColor; stroke: var(--card); stroke-width: 1.5 }
+.pointer line { stroke: currentColor; stroke-dasharray: 3 3 }
+
+.core-chart { padding-left: 5.5rem }
+.core-chart .depth-tick { translate: -24px }
+.mud-column :is(.dated, .undated) { stroke: var(--mud); stroke-width: 18 }
+.mud-column .undated { opacity: 0.25 }
+.mud-column .guide { stroke: var(--input); stroke-dasharray: 1 4 }
+.mud-column rect { fill: var(--ash); stroke: var(--mud); stroke-width: 0.75; translate: 0 -2px }

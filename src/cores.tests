@@ -1,7 +1,9 @@
 import test_tabs { css }
 import server/scenarios { anonymous, kill, start }
 import ./account { joined, signed_in }
-import ./group { Group, add_core, add_marker, at, picks_in, rows, set_depths, setting_depths }
+import ./group {
+  Group, add_core, add_marker, at, lines, picks_in, rows, set_depths, setting_depths,
+}
 import ./main { play }
 import ./people { invited }
 
@@ -140,5 +142,24 @@ test "anyone can read a core's markers and rates, but gets no buttons" with test
     ]
 
     expect tab.is_visible("ann's core") and tab.count(css("main > header :is(a, button)")) == 0
+  })
+}
+
+test "the chart joins the markers, and its line stops at the outermost ones" with test_tabs {
+  play(() => {
+    group = Group()
+    tab = group.bo.open_tab("/cores/{group.lake}")
+    expect tab.texts(css(".age-tick")) == ["0", "2,000", "4,000", "6,000", "8,000", "10,000"]
+    expect tab.texts(css(".depth-tick")) == ["0", "100", "200", "300", "400"]
+    expect tab.texts(css(".labels text")) == ["Top", "Middle", "Base"]
+    expect lines(tab, ".stretch") == ["10.00% 2.50% 30.00% 27.50%", "30.00% 27.50% 90.00% 77.50%"]
+    expect lines(tab, ".uncertainty")[0] == "9.90% 2.50% 10.10% 2.50%"
+    expect lines(tab, ".dated") == ["-14 2.50% -14 77.50%"]
+
+    // The plot is 400 pixels tall, so a pixel is a centimeter.
+    tab.point_at(css(".core-chart > svg"), 50.0, 210.0)
+    expect tab.texts(css("figcaption")) == ["210.0 cm is about 6,000 BP."]
+    tab.point_at(css(".core-chart > svg"), 50.0, 311.0)
+    expect tab.texts(css("figcaption")) == ["No age is estimated at 311.0 cm."]
   })
 }

@@ -72,3 +72,11 @@ pub fn rows(tab: BrowserTab, label: Str) -> List<Text> {
   cells = tab.texts(css("{table} tbody td"))
   cells.chunks(tab.count(css("{table} thead th"))).map(row => row.join(" | "))
 }
+
+// Reads the lines in a chart, each as "x1 y1 x2 y2".
+pub fn lines(tab: BrowserTab, selector: Str) -> List<Text> {
+  List.filled_by(tab.count(css(selector)), i => {
+    line = css("{selector}:nth-child({i + 1} of {selector})")
+    ["x1", "y1", "x2", "y2"].map(name => tab.attribute(line, name) else "").join(" ")
+  })
+}

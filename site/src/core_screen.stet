@@ -7,9 +7,10 @@ import extra/data_table { column }
 import widgets/dialog
 import ../../share/age_model { Centimeters, Stretch, Tie }
 import ../../src/cores { Contents }
+import ./core_chart { CoreChart }
 import ./core_forms { CoreDetailsDialog }
 import ./layout { Shell }
-import ./parts { Empty, Stat }
+import ./parts { Empty, Stat, one_page }
 import ./words { age_span, depth_span, rate }
 
 view CoreScreen(id: Text) at "/cores/{id}" in Shell {
@@ -38,6 +39,7 @@ view CoreScreen(id: Text) at "/cores/{id}" in Shell {
       <Stat label="Dated depths" figure={depth_span(@core.ties)}/>
       <Stat label="Ages" figure={age_span(@core.ties)}/>
     </dl>
+    <div class="card"><CoreChart ties={@core.ties}/></div>
     <section>
       <h2>"Markers in this core"</h2>
       <TieTable ties={@core.ties}/>
@@ -102,7 +104,7 @@ view TieTable(ties: List<Tie>) {
     column("rate", "Years per cm below", sortable: false, numeric: true),
   ]
 
-  live table = data_table.table(rows_of(ties), row => row.id, @columns, is_paged: false)
+  live table = data_table.table(rows_of(ties), row => row.id, @columns, one_page(ties.size))
 
   <data_table.Table table={@table} label="Markers in this core"/>
 }

@@ -1,5 +1,6 @@
 // Small pieces that several screens use.
 import icons { Icon }
+import extra/data_table { Query }
 
 pub view Empty(icon: icons.Drawing, title: Str, children: view()) {
   <div class="empty">
@@ -29,3 +30,6 @@ pub view FormButtons(submit: Str, on.cancel) {
 }
 
 pub view Stat(label: Str, figure: Str) { <div><dt>{label}</dt><dd>{figure}</dd></div> }
+
+// For a short table that shows all of its rows, in the order that they're given.
+pub fn one_page(row_count: Int) -> Query { Query { page_size: max(1, row_count) } }

@@ -1,5 +1,5 @@
 // How depths, ages and rates are written.
-import ../../share/age_model { Stretch, Tie }
+import ../../share/age_model { Centimeters, Stretch, Tie }
 
 const no_value = "—"
 
@@ -20,3 +20,23 @@ pub fn rate(stretch: Stretch) -> Text {
   years = stretch.years_per_cm()
   years.to_fixed(if years < 1.0 { 3 } else { 1 })
 }
+
+// A depth on an axis, in centimeters, with no decimal unless it needs one.
+pub fn round_depth(millimeters: Int) -> Text {
+  if millimeters % 10 == 0 { return (millimeters / 10).with_commas() }
+  "{Centimeters.units(millimeters)}"
+}
+
+// For a drawing, whose text can't wrap.
+pub fn shortened(text: Str, most_characters: Int) -> Text {
+  if text.char_count() <= most_characters { return text }
+  var start = ""
+  for character in text.chars {
+    if start.char_count() < most_characters - 1 { start.push_char(character) }
+  }
+
+  "{start.trim()}…"
+}
+
+expect round_depth(12_000) == "1,200" and round_depth(15) == "1.5"
+expect shortened("Öræfajökull", 11) == "Öræfajökull" and shortened("Öræfajökull", 5) == "Öræf…"

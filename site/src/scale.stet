@@ -1,0 +1,65 @@
+// Where things go on a chart. Positions are percentages of the plot, so that a chart fills any
+// width and its text stays the same size.
+
+// An axis that starts and ends on a round number.
+pub data Scale { low: Int, high: Int, step: Int } where low < high and step >= 1
+
+// Covers `least` to `most` with about this many steps of 1, 2 or 5 times a power of ten.
+pub fn Scale.around(least: Int, most: Int, steps: Int) -> Scale {
+  require least <= most and steps >= 1
+
+  step = round_step(max(1, (most - least).ceil_div(steps)))
+  (low, high) = (least.floor_div(step) * step, most.ceil_div(step) * step)
+  Scale { low, high: max(high, low + step), step }
+}
+
+fn round_step(at_least: Int) -> Int {
+  var power = 1
+  loop {
+    for multiple in [1, 2, 5] {
+      if multiple * power >= at_least { return multiple * power }
+    }
+
+    power *= 10
+  }
+}
+
+pub fn Scale.ticks(self) -> List<Int> {
+  List.filled_by((@high - @low) / @step + 1, i => @low + i * @step)
+}
+
+pub fn Scale.percent(self, value: Int) -> F64 { 100.0 * F64(value - @low) / F64(@high - @low) }
+
+// The position as an attribute's value.
+pub fn Scale.at(self, value: Int) -> Text { percent_text(@percent(value)) }
+
+pub fn percent_text(percent: F64) -> Text { "{percent.to_fixed(2)}%" }
+
+pub fn Scale.value_at(self, fraction: F64) -> Int {
+  (F64(@low) + fraction * F64(@high - @low)).round().to_int_clamped(@low, @high)
+}
+
+// Moves labels, which are in order, until they're `gap` apart and none is past 100.
+pub fn spread(wanted: [F64], gap: F64) -> List<F64> {
+  var placed: List<F64> = copy wanted
+  for i in 1..placed.size { placed[i] = max(placed[i], placed[i - 1] + gap) }
+
+  var limit = 100.0
+  for i in reverse 0..placed.size {
+    placed[i] = min(placed[i], limit)
+    limit = placed[i] - gap
+  }
+
+  placed
+}
+
+expect Scale.around(990, 9_010, 5).ticks() == [0, 2_000, 4_000, 6_000, 8_000, 10_000]
+expect Scale.around(-60, 75, 4).ticks() == [-100, -50, 0, 50, 100]
+expect Scale.around(7, 7, 5).ticks() == [7, 8]
+expect Scale.around(100, 500, 4).at(200) == "25.00%"
+expect spread([10.0, 11.0, 50.0, 99.0, 100.0], 5.0) == [10.0, 15.0, 50.0, 95.0, 100.0]
+
+test "a scale covers its values, with only a few ticks" (a: i32, b: i32) {
+  scale = Scale.around(min(a, b), max(a, b), 5)
+  expect scale.low <= min(a, b) and max(a, b) <= scale.high and 2 <= scale.ticks().size <= 7
+}
