@@ -1,6 +1,6 @@
 // A core's age model: the markers in it, joined by straight lines. The server and the page both
 // work from this.
-import ./dating { Age, Uncertainty }
+import ./dating { Age, Dating, Uncertainty }
 
 // Centimeters below the top of a core.
 pub type Centimeters = Decimal(1)
@@ -10,6 +10,10 @@ pub type Depth = Centimeters
 
 // Where a marker lies in one core, and how old it is.
 pub data Tie { key marker_id: Text, name: Text, depth: Depth, age: Age, uncertainty: Uncertainty }
+
+pub fn Tie.of(marker_id: Str, name: Str, dating: Dating, depth: Depth) -> Tie {
+  Tie { marker_id, name, depth, age: dating.age, uncertainty: dating.uncertainty }
+}
 
 pub fn is_forward(upper: Tie, lower: Tie) -> Bool {
   upper.depth < lower.depth and upper.age < lower.age

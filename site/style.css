@@ -79,3 +79,8 @@ form.short { max-width: 28rem }
 .mud-column .undated { opacity: 0.25 }
 .mud-column .guide { stroke: var(--input); stroke-dasharray: 1 4 }
 .mud-column rect { fill: var(--ash); stroke: var(--mud); stroke-width: 0.75; translate: 0 -2px }
+
+/* The form for depths */
+.picks { display: grid; gap: 0.75rem; margin: 0; padding: 0; list-style: none }
+.picks > li { display: grid; grid-template-columns: minmax(0, 1fr) 7.5rem auto; gap: 0 0.5rem; align-items: center }
+.picks .field-error { grid-column: 1 / -1; order: 1 }

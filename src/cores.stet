@@ -31,7 +31,7 @@ export query list(user: User, db: State) -> List<DatedCore> {
   db.cores.all_by(it => it.name).map(row => dated(db, user, row.key(), row.value()))
 }
 
-// What an owner sees as they decide to delete a core.
+// What an owner sees as they edit a core, or decide to delete it.
 pub data Contents { id: Text, details: CoreDetails, picks: List<Pick> }
 
 fn contents(id: Str, core: Core) -> Contents {
@@ -43,6 +43,10 @@ pub data CorePage { core: DatedCore, contents: Contents }
 export query one(user: User, db: State, id: Text) -> CorePage {
   core = access.core(db, user, id)
   CorePage { core: dated(db, user, id, core), contents: contents(id, core) }
+}
+
+export query to_edit(user: User, db: State, id: Text) -> Contents {
+  contents(id, access.own_core(db, user, id))
 }
 
 // Returns the new core's id.

@@ -1,4 +1,4 @@
-import test_tabs { css }
+import test_tabs { BrowserTab, css, role }
 import server/scenarios { anonymous, kill, start }
 import ./account { joined, signed_in }
 import ./group {
@@ -161,5 +161,56 @@ test "the chart joins the markers, and its line stops at the outermost ones" wit
     expect tab.texts(css("figcaption")) == ["210.0 cm is about 6,000 BP."]
     tab.point_at(css(".core-chart > svg"), 50.0, 311.0)
     expect tab.texts(css("figcaption")) == ["No age is estimated at 311.0 cm."]
+  })
+}
+
+fn cite(tab: BrowserTab, option: Str, depth: Str) {
+  name = option.cut(',').0
+  tab.type("Add a marker", name)
+  tab.click(role(:option, option))
+  expect tab.is_focused("Depth of {name}")
+  tab.type("Depth of {name}", depth)
+}
+
+test "an owner adds, moves and removes markers in one save" with test_tabs {
+  play(() => {
+    group = Group()
+    tab = group.ann.open_tab("/cores/{group.lake}")
+    tab.click("Edit depths")
+    cite(tab, "Lower, 5,000 BP", "150.5")
+    expect tab.texts(css(".picks small"))
+      == ["1,000 ± 10 BP", "3,000 ± 10 BP", "5,000 ± 10 BP", "9,000 ± 10 BP"]
+    tab.click("Remove Top")
+    tab.type("Depth of Base", "200")
+    expect tab.texts(css(".labels text")) == ["Middle", "Lower", "Base"]
+    tab.click("Save depths")
+    expect tab.address() == "/cores/{group.lake}"
+    expect picks_in(group.ann, group.lake)
+      == [at(group.middle, 110), at(group.lower, 150.5), at(group.base, 200)]
+  })
+}
+
+test "depths that run backward are flagged as they're typed, and can't be saved" with test_tabs {
+  play(() => {
+    group = Group()
+    tab = group.ann.open_tab("/cores/{group.lake}/depths")
+    cite(tab, "Lower, 5,000 BP", "100")
+    problem = "Middle (3,000 BP, at 110.0 cm) would lie below Lower (5,000 BP, at 100.0 cm), but not be older."
+    expect tab.texts(css(".alert")) == [problem] and tab.count(css(".stretch.backward")) == 1
+    tab.click("Save depths")
+    expect tab.texts(css(".form-error")) == [problem] and tab.value("Depth of Lower") == "100"
+
+    tab.type("Depth of Lower", "-3")
+    tab.click("Save depths")
+    expect tab.is_visible("Enter a depth from 0 to 100,000 cm, to one decimal place.")
+    expect picks_in(group.ann, group.lake).size == 3
+  })
+}
+
+test "someone else who opens the form for depths is told why they can't use it" with test_tabs {
+  play(() => {
+    group = Group()
+    tab = group.cy.open_tab("/cores/{group.lake}/depths")
+    expect tab.texts(css("h1")) == ["Only a core's owner can change it."]
   })
 }

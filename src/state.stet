@@ -70,13 +70,7 @@ pub State is store.Tables
 pub fn State.ties(self, picks: [Pick]) -> List<Tie> {
   picks.map(pick => {
     marker = @markers.get(pick.marker_id) else panic("a cited marker is never removed")
-    Tie {
-      marker_id: pick.marker_id,
-      name: marker.details.name,
-      depth: pick.depth,
-      age: marker.dating.age,
-      uncertainty: marker.dating.uncertainty,
-    }
+    Tie.of(pick.marker_id, marker.details.name, marker.dating, pick.depth)
   })
 }
 

@@ -6,6 +6,7 @@ import ./layout { Doorway, Shell }
 import ./account_screen
 import ./core_screen
 import ./cores_screen
+import ./depths_screen
 import ./markers_screen
 import ./people_screen
 import ./reset_screens

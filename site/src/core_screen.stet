@@ -66,6 +66,10 @@ view OwnerButtons(contents: Contents) {
       "Delete"
     </button>
     <button class="ghost" on.click={@is_describing = true}>"Edit details"</button>
+    <a class="button primary" href="/cores/{contents.id}/depths">
+      <Icon name={icons.ruler}/>
+      if contents.picks.is_empty() { "Record depths" } else { "Edit depths" }
+    </a>
   </div>
   if @is_describing {
     <CoreDetailsDialog

@@ -1,0 +1,144 @@
+// Where an owner records a core's depths, and sees its chart change as they type.
+import editing { Draft }
+import icons { Icon }
+import router
+import text_search
+import widgets/combobox
+import widgets/toasts
+import ../../share/age_model { Tie, first_reversal }
+import ../../src/cores { Contents }
+import ../../src/markers { ListedMarker }
+import ../../src/state { Pick }
+import ./core_chart { CoreChart }
+import ./layout { Shell }
+import ./parts { Empty, FormButtons }
+
+view DepthsScreen(id: Text) at "/cores/{id}/depths" in Shell {
+  live contents = await Server.cores.to_edit(id)
+  live register = await Server.markers.list()
+
+  <title>"Depths in {@contents.details.name}"</title>
+  <header>
+    <hgroup>
+      <h1>"Depths in {@contents.details.name}"</h1>
+      <p>"Centimeters below the top of the core. A deeper marker has to be older."</p>
+    </hgroup>
+  </header>
+  if @register.is_empty() {
+    <Empty icon={icons.mountain} title="There are no markers to cite yet">
+      <a class="button" href="/markers">"Open the register"</a>
+    </Empty>
+  } else {
+    <DepthsForm contents={@contents} register={@register}/>
+  }
+}
+
+view DepthsForm(contents: Contents, register: List<ListedMarker>) {
+  var draft = Draft.of(contents.picks)
+  live ties = preview(@draft.filter_map(row => row.value()), register)
+  live cited = @draft.map(row => row.marker_id.text())
+
+  // The rows stay in order of age, which is the order that their depths have to be in.
+  fn add_row(marker: ListedMarker) {
+    younger =
+      register.count(other => @cited.has(other.id) and other.dating.age <= marker.dating.age)
+    var row = Draft<Pick>.blank()
+    row.marker_id.set(marker.id)
+    @draft.insert(younger, row)
+    Window.focus("depth-{younger}")
+  }
+
+  <div class="columns">
+    <form
+      class="card"
+      edits={edit @draft}
+      key={contents.id}
+      on.submit={
+        await Server.cores.set_depths(contents.id, form)
+        toasts.show("The depths were saved.", kind: :success)
+        router.push("/cores/{contents.id}")
+      }
+    >
+      <MarkerPicker
+        markers={register.filter(marker => not @cited.has(marker.id))}
+        on.pick={add_row(value)}
+      />
+      <ul class="picks">
+        for i, row in @draft {
+          <PickRow
+            pick={edit @draft[i]}
+            position={i}
+            marker={register.first_where(marker => marker.id == row.marker_id.text())}
+            on.remove={_ = @draft.remove(i)}
+          />
+        }
+      </ul>
+      <FormButtons submit="Save depths" on.cancel={router.push("/cores/{contents.id}")}/>
+    </form>
+    <div class="card stack wide">
+      if @ties.is_empty() {
+        <p class="muted">"Add a marker and enter its depth, and the chart will appear here."</p>
+      } else {
+        <CoreChart ties={@ties}/>
+      }
+      if first_reversal(@ties) is some(reversal) {
+        <p class="alert danger">{reversal.problem()}</p>
+      }
+    </div>
+  </div>
+}
+
+// The core as it would be, from the top down.
+fn preview(picks: [Pick], register: [ListedMarker]) -> List<Tie> {
+  ties = picks.filter_map(pick => {
+    marker = try register.first_where(it => it.id == pick.marker_id)
+    some(Tie.of(marker.id, marker.details.name, marker.dating, pick.depth))
+  })
+
+  ties.sorted_by(tie => tie.depth)
+}
+
+view MarkerPicker(markers: List<ListedMarker>, on.pick: ListedMarker) {
+  var typed = ""
+
+  <label>
+    "Add a marker"
+    <combobox.Combobox
+      placeholder="Search the register"
+      mode={:auto_highlight}
+      text={@typed}
+      options={markers.filter(marker => text_search.contains(marker.details.name, @typed))}
+      on.input={@typed = value}
+      on.pick={
+        @typed = ""
+        on.pick(value)
+      }
+    >
+      view row(marker) {
+        "{marker.details.name}, {marker.dating.age.with_commas()} BP"
+      }
+    </combobox.Combobox>
+  </label>
+}
+
+view PickRow(edit pick: Draft<Pick>, position: Int, marker: ListedMarker?, on.remove) {
+  live name = marker?.details.name else "A removed marker"
+
+  <li>
+    <div class="titled">{@name} " " <small>{marker?.dating.text() else ""}</small></div>
+    <span class="input">
+      <input
+        id="depth-{position}"
+        aria-label="Depth of {@name}"
+        inputmode="decimal"
+        autocomplete="off"
+        value={edit @pick.depth}
+        required
+      />
+      <span>"cm"</span>
+    </span>
+    <button type="button" class="ghost icon" aria-label="Remove {@name}" on.click={on.remove()}>
+      <Icon name={icons.x}/>
+    </button>
+  </li>
+}
