@@ -1,0 +1,31 @@
+import ./age_model { tie }
+
+fn citing(ties: [Tie], position: Size) -> Citation {
+  Citation { core_id: "", core_name: "", owner: "", bracket: Bracket.around(ties, position) }
+}
+
+test "a marker may come close to its neighbors' ages, but not reach them" {
+  ties = [tie("A", 10, 1_000), tie("B", 20, 2_000), tie("C", 30, 3_000), tie("D", 40, 4_000)]
+  bracket = Bracket.around(ties, 1)
+  expect bracket.ties().map(it => it.name) == ["A", "B", "C"]
+  expect bracket.obstacle(each(1_001, 2_999)) is none
+  expect bracket.obstacle(each(1_000, -5))?.name == "A"
+  expect bracket.obstacle(each(3_000, 9_000))?.name == "C"
+}
+
+test "an outermost marker is free on its open side" {
+  ties = [tie("A", 10, 1_000), tie("B", 20, 2_000)]
+  expect Bracket.around(ties, 0).obstacle(-60) is none
+  expect Bracket.around(ties, 1).obstacle(5_000_000) is none
+  expect Bracket.around(ties[..1], 0).ties() == [ties[0]]
+}
+
+test "the room for a marker is set by the tightest core on each side" {
+  marker = tie("M", 50, 5_000)
+  first = citing([tie("A", 10, 4_000), marker, tie("D", 90, 9_000)], 1)
+  second = citing([tie("B", 10, 1_000), marker, tie("C", 90, 6_000)], 1)
+  expect room([first, second]) == Room { younger: 4_000, older: 6_000 }
+  expect room([second, first]) == Room { younger: 4_000, older: 6_000 }
+  expect room([citing([marker], 0)]) == Room { younger: none, older: none }
+  expect room([]).has(0)
+}
