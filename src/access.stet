@@ -2,7 +2,18 @@
 // user themselves. Everyone who is signed in belongs to the group, and may read every row.
 import calls
 import server/backend { User }
-import ./state { Core, State }
+import ./roles { Role }
+import ./state { Core, Marker, Revision, State }
+
+fn is_curator(user: User) -> Bool { user.role >= Role.curator.rank() }
+
+// ## Markers
+
+pub fn marker(db: State, _: User, id: Str) -> Marker {
+  db.markers.get(id) else fail calls.not_found("There's no such marker in the register.")
+}
+
+// ## Cores
 
 pub fn core(db: State, _: User, id: Str) -> Core {
   db.cores.get(id) else fail calls.not_found("There's no such core. It may have been deleted.")
@@ -13,5 +24,31 @@ pub fn owns(user: User, saved: Core) -> Bool { saved.owner_id == user.id }
 pub fn own_core(db: State, user: User, id: Str) -> Core {
   saved = core(db, user, id)
   if not owns(user, saved) { fail calls.forbidden("Only a core's owner can change it.") }
+  saved
+}
+
+// ## Revisions
+
+pub type RevisionAction = read | decide | withdraw
+
+// Returns why `user` may not do `action` to this revision, or none if they may. The page is sent
+// these answers too, so it offers only what the server would allow.
+pub fn revision_refusal(user: User, saved: Revision, action: RevisionAction) -> Text? {
+  if action is :read { return none }
+  if action is :decide and not is_curator(user) {
+    return "Only a curator can accept or decline a revision."
+  }
+
+  if action is :withdraw and saved.proposal.person_id != user.id {
+    return "Only the person who proposed a revision can withdraw it."
+  }
+
+  outcome = try saved.outcome
+  "This revision has already been {outcome.verdict.name}."
+}
+
+pub fn revision(db: State, user: User, id: Str, action: RevisionAction) -> Revision {
+  saved = db.revisions.get(id) else fail calls.not_found("There's no such revision.")
+  if revision_refusal(user, saved, action) is some(reason) { fail calls.forbidden(reason) }
   saved
 }

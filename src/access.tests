@@ -2,7 +2,7 @@ import server/access_test { Customer }
 import server/scenarios { anonymous }
 import server/two_worlds
 import ./account { joined, signed_in }
-import ./group { add_core, add_marker, at }
+import ./group { add_core, add_marker, at, propose }
 import ./main { play }
 import ./people { invited }
 
@@ -16,6 +16,8 @@ test "each route keeps users apart" with scenarios {
     :shared("/_calls/markers/list"),
     :shared("/_calls/cores/list"),
     :shared("/_calls/cores/one"),
+    :shared("/_calls/revisions/propose"),
+    :shared("/_calls/revisions/one"),
     :shared_input("/_calls/cores/set_depths", "marker_id"),  // Any core may cite any marker.
   ])
 }
@@ -50,10 +52,11 @@ fn set_up_users(name: Str) -> Customer {
     (invited("clerk-{name}", :curator), invited("left-{name}", :curator))
   marker = add_marker(user, "{name} ash", 1_000)
   _ = add_core(user, "{name} lake", [at(marker, 10)])
+  _ = propose(user, marker, 1_100)
   Customer {
     people: [user],
     staff: [copy admin, copy clerk],  // They may see every user's data.
-    staff_only: ["/_calls/people/*"],
+    staff_only: ["/_calls/people/*", "/_calls/revisions/accept", "/_calls/revisions/decline"],
     refused: [(signed_out, "/_calls/account/my_name"), (clerk, only_for_admins)],
     leavers: [(leaver, admin.new_call(Server.people.set_disabled(leaver_id, true)))],
   }

@@ -1,5 +1,5 @@
 // What the scenes share.
-import calls { Edit, ExportCall }
+import calls { Edit, ExportCall, Seen }
 import test_tabs { BrowserTab, css }
 import server/scenarios { TestClient }
 import ../share/age_model { Depth }
@@ -8,7 +8,8 @@ import ./account { joined }
 import ./cores
 import ./markers
 import ./people { invited }
-import ./state { CoreDetails, MarkerDetails, Name, Pick }
+import ./revisions
+import ./state { CoreDetails, MarkerDetails, Name, Note, Pick }
 
 pub fn dated(age: Age) -> Dating { Dating { age, uncertainty: 10, source: "A paper" } }
 
@@ -39,6 +40,23 @@ pub fn setting_depths(
 
 pub fn set_depths(person: TestClient, core_id: Str, picks: List<Pick>) {
   _ = person.send(setting_depths(person, core_id, picks))
+}
+
+pub fn age_of(person: TestClient, marker_id: Str) -> Int? {
+  person.send(Server.markers.list()).first_where(marker => marker.id == marker_id)?.dating.age
+}
+
+pub fn propose(person: TestClient, marker_id: Str, age: Age) -> Text {
+  person.send(Server.revisions.propose(marker_id, dated(age), "New dates"))
+}
+
+// The calls that decide on a revision as this person sees it now.
+pub fn accepting(person: TestClient, id: Str) -> ExportCall<()> {
+  Server.revisions.accept(Seen.of(person.send(Server.revisions.one(id)).review), "")
+}
+
+pub fn declining(person: TestClient, id: Str, note: Note = "Not convinced") -> ExportCall<()> {
+  Server.revisions.decline(Seen.of(person.send(Server.revisions.one(id)).review), note)
 }
 
 // Ann and Bo are researchers, and Cy is a curator. The markers are at 1,000, 3,000, 5,000 and 9,000

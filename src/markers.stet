@@ -4,7 +4,9 @@ import time
 import unicode
 import server/backend { Tx, User }
 import ../share/dating { Dating, is_in_the_future }
-import ./state { Marker, MarkerDetails, Registration, State }
+import ../share/effects { Bracket, Citation }
+import ./account
+import ./state { Core, Marker, MarkerDetails, Registration, Standing, State }
 
 pub data ListedMarker { key id: Text, details: MarkerDetails, dating: Dating }
 
@@ -16,6 +18,28 @@ export query list(_: User, db: State) -> List<ListedMarker> {
   })
 
   listed.sorted_by(marker => marker.dating.age)
+}
+
+// The marker's dating and the cores that cite it, as they are now.
+pub fn standing(db: State, id: Str) -> Standing {
+  marker = db.markers.get(id) else panic("a marker that has revisions is never removed")
+  citing = db.cores.all_with_key(it => it.marker, id)
+  citations = citing.map(row => citation(db, id, row.key(), row.value()))
+  Standing {
+    dating: marker.dating,
+    citations: citations.sorted_by(it => unicode.name_key(it.core_name)),
+  }
+}
+
+fn citation(db: State, marker_id: Str, core_id: Str, core: Core) -> Citation {
+  ties = db.ties(core.picks)
+  position = ties.find_where(tie => tie.marker_id == marker_id) else panic("the core cites it")
+  Citation {
+    core_id,
+    core_name: core.details.name,
+    owner: account.name_of(db, core.owner_id),
+    bracket: Bracket.around(ties, position),
+  }
 }
 
 // Returns the new marker's id.

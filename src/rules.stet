@@ -9,7 +9,7 @@ pub State is saved_state.Stored {
 
   fn rules(before: State, after: State, edit tx: saved_state.Tx) {
     // A new table won't compile until it's listed here.
-    State { names, markers, cores } = after
+    State { names, markers, cores, revisions } = after
     is_curator = tx.role >= Role.curator.rank()
 
     only_own_name = names.all_changes(before.names, (member_id, _, _) => member_id == tx.user_id)
@@ -35,6 +35,38 @@ pub State is saved_state.Stored {
     kept_owners = tx.keeps_rule("only a core's owner changes it", only_own_cores)
     proved require kept_owners
 
+    only_by_revision = markers.all_changes(before.markers, (id, old_marker, new_marker) => {
+      (some(previous), some(marker)) = (old_marker, new_marker) else return true
+      marker.dating == previous.dating or is_accepted_now(before, after, id, marker)
+    })
+
+    kept_ages = tx.keeps_rule("an age changes only by an accepted revision", only_by_revision)
+    proved require kept_ages
+
+    settled_once = revisions.all_changes(before.revisions, (_, old_revision, new_revision) => {
+      revision = new_revision else return false
+      previous = old_revision
+        else return revision.outcome is none and revision.proposal.person_id == tx.user_id
+      previous.outcome is none and revision.proposal == previous.proposal
+    })
+
+    kept_proposals =
+      tx.keeps_rule("a proposal stays as it was made, and is settled once", settled_once)
+    proved require kept_proposals
+
+    settled_rightly = revisions.all_changes(before.revisions, (_, _, new_revision) => {
+      Revision { proposal, outcome: some(outcome) } =
+        (new_revision else return true) else return true
+      outcome.person_id == tx.user_id and match outcome.verdict {
+        :accepted => is_curator and markers.get(proposal.marker_id)?.dating == proposal.dating
+        :declined => is_curator
+        :withdrawn => proposal.person_id == tx.user_id
+      }
+    })
+
+    kept_verdicts = tx.keeps_rule("a curator decides, and a proposer withdraws", settled_rightly)
+    proved require kept_verdicts
+
     // Each mutation refuses to turn a core backward by itself, and never leaves it to the guard.
     if not tx.skips_proof {
       proved require if before.is_valid() { after.is_valid() }
@@ -46,6 +78,17 @@ pub State is saved_state.Stored {
   fn invariants(_before: State, after: State, edit checks: saved_state.Checks) {
     checks.guard_rule("every core runs forward", after.can_date_every_core())
   }
+}
+
+// Whether this change accepts a revision that proposed just this dating, for just this marker.
+fn is_accepted_now(before: State, after: State, marker_id: Str, marker: Marker) -> Bool {
+  id = marker.revision_id else return false
+  (some(was), some(revision)) =
+    (before.revisions.get(id), after.revisions.get(id)) else return false
+  was.outcome is none
+    and revision.outcome?.verdict == :accepted
+    and revision.proposal.marker_id == marker_id
+    and revision.proposal.dating == marker.dating
 }
 
 fn State.can_date_every_core(self) -> Bool {
@@ -73,7 +116,7 @@ fn State.can_date(self, picks: [Pick]) -> Bool {
 }
 
 // In every core, every marker is in the register, and a deeper one is always older.
-spec fn State.is_valid(self) -> Bool {
+pub spec fn State.is_valid(self) -> Bool {
   every id: Text {
     if @cores.row(id) is some(core) { @is_in_order(core.picks) }
   }

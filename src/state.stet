@@ -8,6 +8,7 @@ import server/saved_state
 import server/store
 import ../share/age_model { Depth, Tie }
 import ../share/dating { Dating }
+import ../share/effects { Citation }
 import ./roles { Role }
 
 // A form shows the message that follows each `where`.
@@ -24,7 +25,12 @@ pub data MarkerDetails { name: Name, volcano: Place = "", notes: Note = "" }
 // The dating that a marker came into the register with.
 pub data Registration { dating: Dating, person_id: Text, at: Moment }
 
-pub data Marker { details: MarkerDetails, dating: Dating, registration: Registration }
+pub data Marker {
+  details: MarkerDetails,
+  dating: Dating,
+  registration: Registration,
+  revision_id: Text? = none,  // The one that the dating comes from, if it has been revised.
+}
 
 pub data MarkerIndexes { name: store.Index<Text> }
 
@@ -45,14 +51,41 @@ pub data Pick { key marker_id: Text, depth: Depth }
 // The picks go from the top down.
 pub data Core { owner_id: Text, details: CoreDetails, picks: List<Pick> = [] }
 
-pub fn Core.cites(self, marker_id: Str) -> Bool { @picks.any(pick => pick.marker_id == marker_id) }
-
-pub data CoreIndexes { name: store.Index<Text> }
+pub data CoreIndexes { name: store.Index<Text>, marker: store.Index<Text> }
 
 pub CoreIndexes is store.Indexes<Text, Core> {
   fn add_keys(edit self, _id: Text, core: Core) {
     @name.add_unique(unicode.name_key(core.details.name))
+    for pick in core.picks { @marker.add(pick.marker_id) }
   }
+}
+
+// ## Revisions
+
+pub data Proposal {
+  marker_id: Text,
+  dating: Dating,
+  reason: Note,
+  made_against: Dating,  // The marker's dating at the time.
+  person_id: Text,
+  at: Moment,
+}
+
+pub type Verdict = accepted | declined | withdrawn
+
+// A marker's dating and the cores that cite it, which is all that a revision's effect depends on.
+pub data Standing { dating: Dating, citations: List<Citation> }
+
+// `standing` is how things stood at that moment, since the depths may change afterward.
+pub data Outcome { verdict: Verdict, note: Note, standing: Standing, person_id: Text, at: Moment }
+
+// It's open until it has an outcome.
+pub data Revision { proposal: Proposal, outcome: Outcome? = none }
+
+pub data RevisionIndexes { marker: store.Index<Text> }
+
+pub RevisionIndexes is store.Indexes<Text, Revision> {
+  fn add_keys(edit self, _id: Text, revision: Revision) { @marker.add(revision.proposal.marker_id) }
 }
 
 // ## The store
@@ -62,6 +95,7 @@ pub type State {
   pub names: store.Table<Text, Name> = store.Table(),  // by user id
   pub markers: store.Table<Text, Marker, store.InMemory, MarkerIndexes> = store.Table(),
   pub cores: store.Table<Text, Core, store.InMemory, CoreIndexes> = store.Table(),
+  pub revisions: store.Table<Text, Revision, store.InMemory, RevisionIndexes> = store.Table(),
 }
 
 pub State is store.Tables

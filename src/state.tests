@@ -13,11 +13,46 @@ fn core_of(owner_id: Str, upper: Depth, lower: Depth) -> Core {
   Core { owner_id, details: CoreDetails { name: "{owner_id}'s core" }, picks }
 }
 
+fn proposal_by(person_id: Str, age: dating.Age) -> Revision {
+  Revision {
+    proposal: Proposal {
+      marker_id: "upper",
+      dating: dated(age),
+      reason: "",
+      made_against: dated(1_000),
+      person_id,
+      at: Moment.epoch(),
+    },
+  }
+}
+
+fn settle(edit db: State, id: Str, person_id: Str, verdict: Verdict) {
+  standing = Standing { dating: dated(1_000), citations: [] }
+  outcome = Outcome { verdict, note: "", standing, person_id, at: Moment.epoch() }
+  _ = db.revisions.update(id, revision => { revision.outcome = outcome })
+}
+
+fn redate(edit db: State, marker_id: Str, age: dating.Age, revision_id: Text?) {
+  _ = db.markers.update(marker_id, marker => {
+    marker.dating = dated(age)
+    marker.revision_id = revision_id
+  })
+}
+
+fn accept(edit db: State, id: Str, person_id: Str, age: dating.Age) {
+  settle(edit db, id, person_id, :accepted)
+  redate(edit db, "upper", age, id)
+}
+
 fn sample_state() -> State {
   var sample = State {}
   sample.markers.insert("upper", marker_by("ann", "Upper", 1_000))
   sample.markers.insert("lower", marker_by("ann", "Lower", 2_000))
   sample.cores.insert("lake", core_of("ann", 10, 20))
+  sample.revisions.insert("small", proposal_by("bo", 1_500))
+  sample.revisions.insert("large", proposal_by("bo", 2_000))
+  sample.revisions.insert("closed", proposal_by("bo", 1_200))
+  settle(edit sample, "closed", "bo", :withdrawn)
   sample
 }
 
@@ -70,4 +105,42 @@ test "every core runs forward" {
 
 test "a cited marker stays in the register" {
   expect broken_rule("cy", db => db.markers.remove("upper")) == "every core runs forward"
+}
+
+test "not even an accepted revision can turn a core backward" {
+  expect broken_rule("cy", db => accept(edit db, "large", "cy", 2_000)) == "every core runs forward"
+}
+
+test "an age changes only by an accepted revision" {
+  rule = "an age changes only by an accepted revision"
+  expect broken_rule("cy", db => accept(edit db, "small", "cy", 1_500)) is none
+  expect broken_rule("cy", db => accept(edit db, "small", "cy", 1_501)) == rule
+  expect broken_rule("cy", db => redate(edit db, "upper", 1_500, each(none, "small"))) == rule
+  expect broken_rule("cy", db => {
+    settle(edit db, "small", "cy", :declined)
+    redate(edit db, "upper", 1_500, "small")
+  }) == rule
+}
+
+test "a proposal stays as it was made, and is settled once" {
+  rule = "a proposal stays as it was made, and is settled once"
+  expect broken_rule("ann", db => db.revisions.put("new", proposal_by("ann", 900))) is none
+  expect broken_rule("ann", db => db.revisions.put("new", proposal_by("bo", 900))) == rule
+  expect broken_rule("bo", db => db.revisions.put("small", proposal_by("bo", 900))) == rule
+  expect broken_rule("bo", db => db.revisions.put("closed", proposal_by("bo", 1_200))) == rule
+  expect broken_rule("cy", db => settle(edit db, "closed", "cy", :declined)) == rule
+  expect broken_rule("cy", db => db.revisions.remove("small")) == rule
+}
+
+test "a curator decides, and a proposer withdraws" {
+  rule = "a curator decides, and a proposer withdraws"
+  expect broken_rule("bo", db => settle(edit db, "small", "bo", :withdrawn)) is none
+  expect broken_rule("cy", db => settle(edit db, "small", "cy", :declined)) is none
+  expect broken_rule("cy", db => settle(edit db, "small", "cy", :withdrawn)) == rule
+  expect broken_rule("cy", db => settle(edit db, "small", "ann", :declined)) == rule
+  expect broken_rule("bo", db => settle(edit db, "small", "bo", :declined)) == rule
+  expect broken_rule("bo", db => accept(edit db, "small", "bo", 1_500)) == rule
+
+  // An acceptance has to take effect.
+  expect broken_rule("cy", db => settle(edit db, "small", "cy", :accepted)) == rule
 }

@@ -1,0 +1,131 @@
+// Proposals to change a marker's age, and what becomes of them.
+import calls { Seen }
+import server/backend { Tx, User }
+import ../share/age_model { first_reversal }
+import ../share/dating { Dating }
+import ./access
+import ./account
+import ./markers
+import ./state { Marker, Note, Outcome, Proposal, Revision, Standing, State, Verdict }
+
+// What a curator decides on. A proposal never changes, so its id stands for it.
+pub data Review { id: Text, standing: Standing }
+
+// An open revision is reviewed against the depths as they are now, and a settled one as they were.
+fn review(db: State, id: Str, revision: Revision) -> Review {
+  standing = revision.outcome?.standing else markers.standing(db, revision.proposal.marker_id)
+  Review { id, standing }
+}
+
+pub data ShownOutcome { verdict: Verdict, note: Text, person: Text, at: Moment }
+
+pub data RevisionPage {
+  marker_id: Text,
+  marker_name: Text,
+  dating: Dating,
+  reason: Text,
+  made_against: Dating,
+  proposer: Text,
+  proposed_at: Moment,
+  review: Review,
+  outcome: ShownOutcome?,
+  may_decide: Bool,
+  may_withdraw: Bool,
+}
+
+export query one(user: User, db: State, id: Text) -> RevisionPage {
+  revision = access.revision(db, user, id, :read)
+  proposal = revision.proposal
+  RevisionPage {
+    marker_id: proposal.marker_id,
+    marker_name: access.marker(db, user, proposal.marker_id).details.name,
+    dating: proposal.dating,
+    reason: proposal.reason,
+    made_against: proposal.made_against,
+    proposer: account.name_of(db, proposal.person_id),
+    proposed_at: proposal.at,
+    review: review(db, id, revision),
+    outcome: revision.outcome.map(outcome => shown_outcome(db, outcome)),
+    may_decide: access.revision_refusal(user, revision, :decide) is none,
+    may_withdraw: access.revision_refusal(user, revision, :withdraw) is none,
+  }
+}
+
+fn shown_outcome(db: State, outcome: Outcome) -> ShownOutcome {
+  Outcome { verdict, note, person_id, at, .. } = outcome
+  ShownOutcome { verdict, note, person: account.name_of(db, person_id), at }
+}
+
+// Returns the new revision's id. It may be one that would turn a core backward, since the mistake
+// could be in that core's depths.
+export mutation propose(
+  user: User,
+  edit db: State,
+  edit tx: Tx,
+  marker_id: Text,
+  dating: Dating,
+  reason: Note,
+) -> Text {
+  made_against = access.marker(db, user, marker_id).dating
+  if dating == made_against { fail calls.invalid("The register already says just that.") }
+  markers.check_is_past(dating, tx.now)
+
+  id = tx.new_id()
+  proposal = Proposal { marker_id, dating, reason, made_against, person_id: user.id, at: tx.now }
+  db.revisions.insert(id, Revision { proposal })
+  id
+}
+
+// The cores are checked in the same transaction that saves the new age, so no depth can change in
+// between. If this fails, none of its edits are saved.
+export mutation accept(user: User, edit db: State, edit tx: Tx, seen: Seen<Review>, note: Note) {
+  id = seen.value.id
+  revision = access.revision(db, user, id, :decide)
+  current = review(db, id, revision)
+
+  Proposal { marker_id, dating, .. } = revision.proposal
+  marker = access.marker(db, user, marker_id)
+  db.markers.put(marker_id, Marker { ..marker, dating, revision_id: id })
+  check_cores_run_forward(db)
+
+  seen.check_unchanged(current, effect_has_changed)
+  settle(edit db, tx, current, revision, :accepted, note)
+}
+
+fn check_cores_run_forward(db: State) {
+  claim succeeds == db.is_valid()
+
+  for core in db.cores.all().values() {
+    if first_reversal(db.ties(core.picks)) is some(reversal) {
+      fail calls.invalid("{core.details.name} would run backward. {reversal.problem()}")
+    }
+  }
+}
+
+const effect_has_changed = "This revision's effect has changed since you saw it. Look again first."
+
+export mutation decline(user: User, edit db: State, edit tx: Tx, seen: Seen<Review>, note: Note) {
+  id = seen.value.id
+  revision = access.revision(db, user, id, :decide)
+  if note.is_blank() { fail calls.invalid("Tell the proposer why.", field: "note") }
+  current = review(db, id, revision)
+  seen.check_unchanged(current, effect_has_changed)
+  settle(edit db, tx, current, revision, :declined, note)
+}
+
+export mutation withdraw(user: User, edit db: State, edit tx: Tx, id: Text) {
+  revision = access.revision(db, user, id, :withdraw)
+  settle(edit db, tx, review(db, id, revision), revision, :withdrawn, "")
+}
+
+fn settle(
+  edit db: State,
+  tx: Tx,
+  current: Review,
+  revision: Revision,
+  verdict: Verdict,
+  note: Note,
+) {
+  outcome = Outcome { verdict, note, standing: current.standing, person_id: tx.user_id, at: tx.now }
+  db.revisions.put(current.id, Revision { ..revision, outcome })
+}
