@@ -1,7 +1,12 @@
 // These scenes call the server directly, as anyone could.
-import server/scenarios { anonymous }
-import ./group { Group, accepting, age_of, at, dated, declining, propose, set_depths }
+import tasks
+import server/scenarios { anonymous, wait }
+import ./group {
+  Group, accepting, add_core, age_of, at, dated, declining, picks_in, propose, set_depths,
+  setting_depths,
+}
 import ./main { play }
+import ./account { signed_in }
 import ./cores
 
 with scenarios
@@ -88,5 +93,113 @@ test "a settled revision keeps the depths that it was decided on" {
     cy.send(accepting(cy, id))
     set_depths(bo, pond, [at(middle, 1)])
     expect cy.send(Server.revisions.one(id)).review == shown
+  })
+}
+
+// ## Between people
+
+test "a revision is checked against the depths as they stand when it's accepted" {
+  play(() => {
+    Group { ann, bo, cy, top, middle, lower, base, lake, pond, .. } = Group()
+    set_depths(bo, pond, [at(middle, 40)])
+    id = propose(bo, middle, 6_000)
+    looked_fine = accepting(cy, id)
+
+    // Ann then finds Lower, which is 5,000 years old, under Middle.
+    set_depths(ann, lake, [at(top, 10), at(middle, 110), at(lower, 200), at(base, 310)])
+    expect cy.send(looked_fine) fails e and e.message.starts_with("Lake would run backward.")
+    expect age_of(cy, middle) == 3_000
+
+    // Weeks later she decides that it was something else, and the same revision can go through.
+    wait(500h)
+    set_depths(ann, lake, [at(top, 10), at(middle, 110), at(base, 310)])
+    cy.send(accepting(cy, id))
+    expect age_of(cy, middle) == 6_000
+  })
+}
+
+type Meanwhile = depth_moves | neighbor_is_revised | marker_is_revised | new_core_cites_it
+
+test "a curator can't decide on an effect that they weren't shown" {
+  play(() => {
+    Group { ann, bo, cy, middle, lower, pond, .. } = Group()
+    id = propose(bo, middle, 3_400)
+    out_of_date = [accepting(cy, id), declining(cy, id)]
+    match Meanwhile.all[each(0..4)] {
+      :depth_moves => set_depths(bo, pond, [at(middle, 41), at(lower, 90)])
+      :neighbor_is_revised => cy.send(accepting(cy, propose(ann, lower, 5_100)))
+      :marker_is_revised => cy.send(accepting(cy, propose(ann, middle, 3_900)))
+      :new_core_cites_it => _ = add_core(ann, "Mere", [at(middle, 3)])
+    }
+
+    for call in out_of_date {
+      expect cy.send(call) fails e and e.code == "changed_elsewhere"
+    }
+
+    expect cy.send(Server.revisions.one(id)).outcome is none and age_of(cy, middle) != 3_400
+    cy.send(accepting(cy, id))
+    expect age_of(cy, middle) == 3_400
+  })
+}
+
+test "a change that the revision doesn't reach doesn't stop the curator" {
+  play(() => {
+    Group { bo, cy, top, middle, tarn, .. } = Group()
+    call = accepting(cy, propose(bo, middle, 3_400))
+    set_depths(bo, tarn, [at(top, 6)])
+    cy.send(call)
+  })
+}
+
+test "new depths are checked against a revision that was accepted while they were typed" {
+  play(() => {
+    Group { bo, cy, top, lower, base, tarn, .. } = Group()
+    typed = setting_depths(bo, tarn, [at(top, 5), at(lower, 50), at(base, 85)])
+    cy.send(accepting(cy, propose(bo, lower, 9_500)))
+    expect bo.send(typed) fails e and e.message.starts_with("Base (9,000 BP, at 85.0 cm) would lie")
+  })
+}
+
+test "of a revision and new depths that clash, sent at once, just one is saved" {
+  play(() => {
+    Group { bo, cy, top, lower, base, tarn, .. } = Group()
+    revising = accepting(cy, propose(bo, lower, 9_500))
+    citing = setting_depths(bo, tarn, [at(top, 5), at(lower, 50), at(base, 85)])
+    simulate(only: [], () => {
+      _ = tasks.map_index(2, i => if i == 0 {
+        cy.post_call(revising)
+      } else {
+        bo.post_call(citing)
+      })
+    })
+
+    expect (age_of(cy, lower) == 9_500) != (picks_in(cy, tarn).size == 3)
+  })
+}
+
+test "of two revisions that would cross, accepted at once, just one is saved" {
+  play(() => {
+    Group { ann, bo, cy, middle, lower, .. } = Group()
+    curators = [copy cy, signed_in("admin")]
+    calls = [accepting(cy, propose(ann, middle, 4_500)), accepting(cy, propose(bo, lower, 4_000))]
+    simulate(only: [], () => {
+      statuses = tasks.map_index(2, i => curators[i].post_call(calls[i]).status())
+      expect statuses.sorted() == [200, 400]
+    })
+
+    expect (age_of(cy, middle), age_of(cy, lower)) is (some(4_500), some(5_000))
+      | (some(3_000), some(4_000))
+  })
+}
+
+test "an acceptance is saved whole and once, even if the server crashes or its disk fails" {
+  play(() => {
+    Group { bo, cy, middle, .. } = Group()
+    id = propose(bo, middle, 3_400)
+    (call, same_press) = (accepting(cy, id), cy.with_header("idempotency-key", "accept"))
+    _ = simulate(() => same_press.post_call(call))
+    expect (age_of(bo, middle) == 3_400) == (bo.send(Server.revisions.one(id)).outcome is not none)
+    same_press.send(call)
+    expect age_of(bo, middle) == 3_400
   })
 }
