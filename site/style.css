@@ -84,3 +84,24 @@ form.short { max-width: 28rem }
 .picks { display: grid; gap: 0.75rem; margin: 0; padding: 0; list-style: none }
 .picks > li { display: grid; grid-template-columns: minmax(0, 1fr) 7.5rem auto; gap: 0 0.5rem; align-items: center }
 .picks .field-error { grid-column: 1 / -1; order: 1 }
+
+/* A revision's effect */
+.former { color: var(--input) }
+.plot .former .stretch { stroke-width: 1.5; stroke-dasharray: 4 3 }
+.legend { display: flex; flex-wrap: wrap; gap: 0.25rem 1.25rem; color: var(--muted-foreground); font-size: 0.8125rem }
+.legend .former { color: inherit }
+.legend [class]::before { content: ""; display: inline-block; width: 1.5rem; margin-right: 0.5rem; border-top: 2px solid; vertical-align: middle }
+.legend .former::before { border-top-style: dashed }
+.effects { display: grid; grid-template-columns: repeat(auto-fill, minmax(min(21rem, 100%), 1fr)); gap: 1rem; padding: 0; list-style: none }
+.effects > li { align-content: start }
+.effects > .backward { border-color: var(--destructive) }
+.effects header { display: flex; gap: 0.5rem; align-items: start; justify-content: space-between }
+.effect-chart { padding: 1.25rem 6.75rem 0.5rem 2.25rem }
+.facts { display: grid; gap: 0.25rem; margin: 0; font-size: 0.8125rem }
+.facts > div { display: flex; gap: 1rem; justify-content: space-between }
+.facts dt, .evidence dt { color: var(--muted-foreground); font-weight: 400 }
+.facts dd { margin: 0; font-variant-numeric: tabular-nums }
+.evidence { display: grid; gap: 0.5rem }
+.evidence > div { display: grid; grid-template-columns: 8rem minmax(0, 1fr); gap: 1rem }
+.evidence dd { margin: 0; overflow-wrap: anywhere }
+.decision { max-width: 46rem }

@@ -10,6 +10,7 @@ import ./depths_screen
 import ./markers_screen
 import ./people_screen
 import ./reset_screens
+import ./revision_screen
 import ./sign_in { SignInForm }
 
 const config = site.Config {}

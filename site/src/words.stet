@@ -1,5 +1,6 @@
 // How depths, ages and rates are written.
 import ../../share/age_model { Centimeters, Stretch, Tie }
+import ../../src/state { Verdict }
 
 const no_value = "—"
 
@@ -40,3 +41,18 @@ pub fn shortened(text: Str, most_characters: Int) -> Text {
 
 expect round_depth(12_000) == "1,200" and round_depth(15) == "1.5"
 expect shortened("Öræfajökull", 11) == "Öræfajökull" and shortened("Öræfajökull", 5) == "Öræf…"
+
+// How far a revision moves a marker's age.
+pub fn shift(years: Int) -> Text {
+  if years == 0 { return "Same age" }
+  direction = if years > 0 { "older" } else { "younger" }
+  "{years.abs().with_commas()} {if years.abs() == 1 { "year" } else { "years" }} {direction}"
+}
+
+expect [shift(1_200), shift(-1), shift(0)] == ["1,200 years older", "1 year younger", "Same age"]
+
+pub table past_tense(verdict: Verdict) -> Str {
+  :accepted  => "accepted"
+  :declined  => "declined"
+  :withdrawn => "withdrew"
+}

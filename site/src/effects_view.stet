@@ -1,0 +1,113 @@
+// What a new dating would do to each core that cites its marker.
+import icons { Icon }
+import locale
+import ../../share/age_model { Stretch, first_reversal }
+import ../../share/dating { Dating }
+import ../../share/effects { Bracket, Citation }
+import ../../src/state { Standing }
+import ./plot { AgeLine, Axes, Grid, MarkerLabels }
+import ./words { depth_span, rate, shift }
+
+pub fn backward_cores(standing: Standing, dating: Dating) -> List<Citation> {
+  standing.citations.filter(citation => citation.would_run_backward(dating.age))
+}
+
+// The whole effect, in a sentence or two.
+pub view EffectSummary(standing: Standing, dating: Dating) {
+  backward = backward_cores(standing, dating).map(citation => citation.core_name)
+  cores = standing.citations.size.with_noun("core", "cores")
+
+  <p class="alert summary" class.danger={not backward.is_empty()} role="status">
+    <Icon name={if backward.is_empty() { icons.circle_check } else { icons.triangle_alert }}/>
+    <span>
+      if not backward.is_empty() {
+        "{locale.list(backward)} would run backward. This can't be accepted while the depths stand as they are."
+      } else if standing.citations.is_empty() {
+        "No core cites this marker, so none would shift."
+      } else if dating.age == standing.dating.age {
+        "The age stays the same, so no core would shift."
+      } else {
+        "{cores} would shift, and none would run backward."
+      }
+    </span>
+  </p>
+}
+
+// A card for each core, beginning with any that would run backward.
+pub view EffectCards(standing: Standing, dating: Dating) {
+  if not standing.citations.is_empty() {
+    <p class="legend">
+      <span class="former">"Before"</span>
+      <span class="present">"With this revision"</span>
+      <span>"Depth in cm runs down, and age in years BP runs across."</span>
+    </p>
+    <ul class="effects">
+      for citation in standing.citations.sorted_by(it => not it.would_run_backward(dating.age)) {
+        <EffectCard citation={citation} dating={dating}/>
+      }
+    </ul>
+  }
+}
+
+view EffectCard(citation: Citation, dating: Dating) {
+  live before = citation.bracket
+  live after = @before.revised(dating)
+  live reversal = first_reversal(@after.ties())
+  live years = @after.tie.age - @before.tie.age
+
+  <li class="card stack" class.backward={@reversal is not none} aria-label={citation.core_name}>
+    <header>
+      <div class="titled">
+        <a href="/cores/{citation.core_id}">{citation.core_name}</a>
+        " "
+        <small>{citation.owner}</small>
+      </div>
+      if @reversal is not none {
+        <span class="badge danger">"Runs backward"</span>
+      } else if @years == 0 {
+        <span class="badge">"No shift"</span>
+      } else {
+        <span class="badge primary">"Up to {shift(@years)}"</span>
+      }
+    </header>
+    <EffectChart before={@before} after={@after}/>
+    if @reversal is some(stretch) {
+      <p class="danger">{stretch.problem()}</p>
+    } else if @years != 0 {
+      <ShiftFacts before={@before} after={@after}/>
+    }
+  </li>
+}
+
+view ShiftFacts(before: Bracket, after: Bracket) {
+  <dl class="facts">
+    <div><dt>"Depths that shift"</dt><dd>{depth_span(before.ties())}</dd></div>
+    <div><dt>"Largest shift at"</dt><dd>"{before.tie.depth} cm"</dd></div>
+    if before.above is some(upper) {
+      was = rate(Stretch { upper, lower: before.tie })
+      now = rate(Stretch { upper, lower: after.tie })
+      <div><dt>"Years per cm above"</dt><dd>"{was} → {now}"</dd></div>
+    }
+    if before.below is some(lower) {
+      was = rate(Stretch { upper: before.tie, lower })
+      now = rate(Stretch { upper: after.tie, lower })
+      <div><dt>"Years per cm below"</dt><dd>"{was} → {now}"</dd></div>
+    }
+  </dl>
+}
+
+const chart_height = 170
+
+// Only the part that shifts is drawn, since a century wouldn't show on a whole core's chart.
+view EffectChart(before: Bracket, after: Bracket) {
+  live axes = Axes.around(before.ties() + after.ties(), 3)
+
+  <figure class="plot effect-chart">
+    <svg role="img" aria-label="Age against depth, before and after" height={chart_height}>
+      <Grid axes={@axes}/>
+      <MarkerLabels axes={@axes} ties={after.ties()} height={chart_height}/>
+      <AgeLine class="former" axes={@axes} ties={before.ties()}/>
+      <AgeLine class="present" axes={@axes} ties={after.ties()}/>
+    </svg>
+  </figure>
+}
