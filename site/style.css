@@ -36,6 +36,13 @@
   .doorway > aside { padding: 2rem 1.25rem; background: #16434f }
 }
 
+/* A form, beside what it would do */
+.beside { display: grid; grid-template-columns: 25rem minmax(0, 1fr); gap: 1.25rem; align-items: start }
+
+@media (width < 60rem) {
+  .beside { grid-template-columns: minmax(0, 1fr) }
+}
+
 /* Signing in */
 .sign-in { width: 100%; max-width: 24rem; margin-inline: auto }
 .signed-out { visibility: hidden }
@@ -53,13 +60,13 @@ form.short { max-width: 28rem }
 .notes { max-width: 46rem; white-space: pre-line; overflow-wrap: anywhere }
 
 /* Charts. Their ticks and labels hang outside the drawing, in the figure's padding. */
-.plot { position: relative; margin: 0; padding: 2.75rem 7.5rem 0 4rem; font-size: 0.75rem }
+.plot { position: relative; margin: 0; padding: 2.75rem 8.25rem 0 4rem; font-size: 0.75rem }
 .plot svg { overflow: visible }
 .plot > svg { display: block; width: 100% }
 .plot text { fill: var(--muted-foreground); font-variant-numeric: tabular-nums }
-.plot figcaption { margin: 1rem -7.5rem 0 0; color: var(--muted-foreground); font-size: 0.8125rem }
+.plot figcaption { margin: 1rem -8.25rem 0 0; color: var(--muted-foreground); font-size: 0.8125rem }
 .plot figcaption strong { color: var(--foreground) }
-.axis-title { position: absolute; inset: 0 7.5rem auto 4rem; color: var(--muted-foreground); text-align: center }
+.axis-title { position: absolute; inset: 0 8.25rem auto 5.5rem; max-width: none; color: var(--muted-foreground); text-align: center }
 .axis-title.upright { inset: 2.75rem auto 2rem 0; writing-mode: vertical-rl; rotate: 180deg }
 .grid line { stroke: var(--border) }
 .age-tick { text-anchor: middle }
@@ -92,11 +99,11 @@ form.short { max-width: 28rem }
 .legend .former { color: inherit }
 .legend [class]::before { content: ""; display: inline-block; width: 1.5rem; margin-right: 0.5rem; border-top: 2px solid; vertical-align: middle }
 .legend .former::before { border-top-style: dashed }
-.effects { display: grid; grid-template-columns: repeat(auto-fill, minmax(min(21rem, 100%), 1fr)); gap: 1rem; padding: 0; list-style: none }
+.effects { display: grid; grid-template-columns: repeat(auto-fill, minmax(min(27rem, 100%), 1fr)); gap: 1rem; padding: 0; list-style: none }
 .effects > li { align-content: start }
 .effects > .backward { border-color: var(--destructive) }
 .effects header { display: flex; gap: 0.5rem; align-items: start; justify-content: space-between }
-.effect-chart { padding: 1.25rem 6.75rem 0.5rem 2.25rem }
+.effect-chart { padding: 1.25rem 8.25rem 0.5rem 2.5rem }
 .facts { display: grid; gap: 0.25rem; margin: 0; font-size: 0.8125rem }
 .facts > div { display: flex; gap: 1rem; justify-content: space-between }
 .facts dt, .evidence dt { color: var(--muted-foreground); font-weight: 400 }

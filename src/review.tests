@@ -24,9 +24,9 @@ test "the curator sees which cores would shift and by how much, and accepts" {
     expect card(tab, "Pond")
       == ["Up to 400 years older", "40.0 to 90.0 cm", "40.0 cm", "40.0 → 32.0"]
 
-    // Pond's axes go from 2,000 to 6,000 BP, and from 40 to 100 cm.
-    expect lines(tab, "li[aria-label=Pond] .former .stretch") == ["25.00% 0.00% 75.00% 83.33%"]
-    expect lines(tab, "li[aria-label=Pond] .present .stretch") == ["35.00% 0.00% 75.00% 83.33%"]
+    // Pond's axes go from 2,990 to 5,010 BP, and from 40 to 90 cm.
+    expect lines(tab, "li[aria-label=Pond] .former .stretch") == ["0.50% 0.00% 99.50% 100.00%"]
+    expect lines(tab, "li[aria-label=Pond] .present .stretch") == ["20.30% 0.00% 99.50% 100.00%"]
 
     tab.type("Note for the record", "Agreed on Monday")
     tab.click("Accept")

@@ -4,7 +4,7 @@ import ./plot { AgeLine, Axes, Grid, MarkerLabels, label_height }
 import ./words { age_span, depth_span }
 
 pub view CoreChart(ties: List<Tie>) {
-  live axes = Axes.around(ties, 5)
+  live axes = Axes.around(ties).rounded()
   live model = AgeModel.of(ties)
   live height = max(400, ties.size * label_height)
   var pointed: Depth? = none

@@ -48,7 +48,7 @@ view DepthsForm(contents: Contents, register: List<ListedMarker>) {
     Window.focus("depth-{younger}")
   }
 
-  <div class="columns">
+  <div class="beside">
     <form
       class="card"
       edits={edit @draft}
@@ -75,7 +75,7 @@ view DepthsForm(contents: Contents, register: List<ListedMarker>) {
       </ul>
       <FormButtons submit="Save depths" on.cancel={router.push("/cores/{contents.id}")}/>
     </form>
-    <div class="card stack wide">
+    <div class="card stack">
       if @ties.is_empty() {
         <p class="muted">"Add a marker and enter its depth, and the chart will appear here."</p>
       } else {

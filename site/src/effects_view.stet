@@ -96,11 +96,11 @@ view ShiftFacts(before: Bracket, after: Bracket) {
   </dl>
 }
 
-const chart_height = 170
+const chart_height = 190
 
 // Only the part that shifts is drawn, since a century wouldn't show on a whole core's chart.
 view EffectChart(before: Bracket, after: Bracket) {
-  live axes = Axes.around(before.ties() + after.ties(), 3)
+  live axes = Axes.around(before.ties() + after.ties())
 
   <figure class="plot effect-chart">
     <svg role="img" aria-label="Age against depth, before and after" height={chart_height}>

@@ -8,15 +8,17 @@ import ./words { round_depth }
 pub data Axes { ages: Scale, depths: Scale }
 
 // Leaves room for each marker's uncertainty.
-pub fn Axes.around(ties: [Tie], steps: Int) -> Axes {
+pub fn Axes.around(ties: [Tie]) -> Axes {
   youngest = ties.map(tie => tie.age - tie.uncertainty).min() else 0
   oldest = ties.map(tie => tie.age + tie.uncertainty).max() else 0
   depths = ties.map(tie => tie.depth.units)
   Axes {
-    ages: Scale.around(youngest, oldest, steps),
-    depths: Scale.around(depths.min() else 0, depths.max() else 0, steps),
+    ages: Scale.around(youngest, oldest, 5),
+    depths: Scale.around(depths.min() else 0, depths.max() else 0, 5),
   }
 }
+
+pub fn Axes.rounded(self) -> Axes { Axes { ages: @ages.rounded(), depths: @depths.rounded() } }
 
 pub view Grid(axes: Axes) {
   <g class="grid">
@@ -68,7 +70,7 @@ pub view MarkerLabels(axes: Axes, ties: [Tie], height: Int) {
   <svg class="labels" x="100%">
     for i, tie in ties {
       <line x1="0" y1={percent_text(wanted[i])} x2="12" y2={percent_text(placed[i])}/>
-      <text x="16" y={percent_text(placed[i])}>{words.shortened(tie.name, 16)}</text>
+      <text x="16" y={percent_text(placed[i])}>{words.shortened(tie.name, 18)}</text>
     }
   </svg>
 }

@@ -1,16 +1,20 @@
 // Where things go on a chart. Positions are percentages of the plot, so that a chart fills any
 // width and its text stays the same size.
 
-// An axis that starts and ends on a round number.
+// An axis, with a tick at each multiple of `step`.
 pub data Scale { low: Int, high: Int, step: Int } where low < high and step >= 1
 
-// Covers `least` to `most` with about this many steps of 1, 2 or 5 times a power of ten.
+// Goes from `least` to `most`, in at most this many steps of 1, 2 or 5 times a power of ten.
 pub fn Scale.around(least: Int, most: Int, steps: Int) -> Scale {
   require least <= most and steps >= 1
 
-  step = round_step(max(1, (most - least).ceil_div(steps)))
-  (low, high) = (least.floor_div(step) * step, most.ceil_div(step) * step)
-  Scale { low, high: max(high, low + step), step }
+  high = max(most, least + 1)
+  Scale { low: least, high, step: round_step((high - least).ceil_div(steps)) }
+}
+
+// Widened to start and end on a tick.
+pub fn Scale.rounded(self) -> Scale {
+  Scale { low: @low.floor_div(@step) * @step, high: @high.ceil_div(@step) * @step, step: @step }
 }
 
 fn round_step(at_least: Int) -> Int {
@@ -25,7 +29,8 @@ fn round_step(at_least: Int) -> Int {
 }
 
 pub fn Scale.ticks(self) -> List<Int> {
-  List.filled_by((@high - @low) / @step + 1, i => @low + i * @step)
+  (first, last) = (@low.ceil_div(@step), @high.floor_div(@step))
+  List.filled_by(last - first + 1, i => (first + i) * @step)
 }
 
 pub fn Scale.percent(self, value: Int) -> F64 { 100.0 * F64(value - @low) / F64(@high - @low) }
@@ -53,13 +58,14 @@ pub fn spread(wanted: [F64], gap: F64) -> List<F64> {
   placed
 }
 
-expect Scale.around(990, 9_010, 5).ticks() == [0, 2_000, 4_000, 6_000, 8_000, 10_000]
-expect Scale.around(-60, 75, 4).ticks() == [-100, -50, 0, 50, 100]
+expect Scale.around(990, 9_010, 5).ticks() == [2_000, 4_000, 6_000, 8_000]
+expect Scale.around(990, 9_010, 5).rounded().ticks() == [0, 2_000, 4_000, 6_000, 8_000, 10_000]
+expect Scale.around(-60, 75, 4).rounded().ticks() == [-100, -50, 0, 50, 100]
 expect Scale.around(7, 7, 5).ticks() == [7, 8]
 expect Scale.around(100, 500, 4).at(200) == "25.00%"
 expect spread([10.0, 11.0, 50.0, 99.0, 100.0], 5.0) == [10.0, 15.0, 50.0, 95.0, 100.0]
 
 test "a scale covers its values, with only a few ticks" (a: i32, b: i32) {
-  scale = Scale.around(min(a, b), max(a, b), 5)
+  scale = Scale.around(min(a, b), max(a, b), 5).rounded()
   expect scale.low <= min(a, b) and max(a, b) <= scale.high and 2 <= scale.ticks().size <= 7
 }
