@@ -14,6 +14,7 @@ test "each route keeps users apart" with scenarios {
     :shared("/_calls/account/join"),
     :shared("/_calls/reset/*"),
     :shared("/_calls/markers/list"),
+    :shared("/_calls/markers/one"),
     :shared("/_calls/cores/list"),
     :shared("/_calls/cores/one"),
     :shared("/_calls/revisions/propose"),

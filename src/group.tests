@@ -8,7 +8,7 @@ import ./account { joined }
 import ./cores
 import ./markers
 import ./people { invited }
-import ./revisions
+import ./revisions { Suggestion }
 import ./state { CoreDetails, MarkerDetails, Name, Note, Pick }
 
 pub fn dated(age: Age) -> Dating { Dating { age, uncertainty: 10, source: "A paper" } }
@@ -47,7 +47,7 @@ pub fn age_of(person: TestClient, marker_id: Str) -> Int? {
 }
 
 pub fn propose(person: TestClient, marker_id: Str, age: Age) -> Text {
-  person.send(Server.revisions.propose(marker_id, dated(age), "New dates"))
+  person.send(Server.revisions.propose(marker_id, Suggestion { dating: dated(age) }))
 }
 
 // The calls that decide on a revision as this person sees it now.

@@ -5,19 +5,27 @@ import unicode
 import server/backend { Tx, User }
 import ../share/dating { Dating, is_in_the_future }
 import ../share/effects { Bracket, Citation }
+import ./access
 import ./account
 import ./state { Core, Marker, MarkerDetails, Registration, Standing, State }
 
-pub data ListedMarker { key id: Text, details: MarkerDetails, dating: Dating }
+pub data ListedMarker { key id: Text, details: MarkerDetails, dating: Dating, core_count: Int }
 
 // Gives the youngest first, as they lie in a core.
 export query list(_: User, db: State) -> List<ListedMarker> {
   listed = db.markers.all().map(row => {
-    marker = row.value()
-    ListedMarker { id: row.key(), details: marker.details, dating: marker.dating }
+    (id, marker) = (row.key(), row.value())
+    core_count = db.cores.count_by(it => it.marker, id)
+    ListedMarker { id, details: marker.details, dating: marker.dating, core_count }
   })
 
   listed.sorted_by(marker => marker.dating.age)
+}
+
+pub data MarkerPage { details: MarkerDetails, standing: Standing }
+
+export query one(user: User, db: State, id: Text) -> MarkerPage {
+  MarkerPage { details: access.marker(db, user, id).details, standing: standing(db, id) }
 }
 
 // The marker's dating and the cores that cite it, as they are now.

@@ -1,7 +1,7 @@
 import test_tabs { BrowserTab, css }
 import server/scenarios { anonymous }
 import ./account { joined }
-import ./group { add_marker, dated, rows }
+import ./group { Group, add_marker, age_of, dated, rows }
 import ./main { play }
 
 with scenarios
@@ -26,8 +26,8 @@ test "a researcher registers a marker, and the youngest is listed first" with te
     _ = add_marker(ann, "Hekla 4", 4_260)
     tab.visit("/markers")
     expect rows(tab, "Markers") == [
-      "Hekla 4 | 4,260 | 10 | A paper",
-      "Vedde Ash Katla | 12,121 | 114 | Rasmussen et al. 2006",
+      "Hekla 4 | 4,260 | 10 | 0 | A paper",
+      "Vedde Ash Katla | 12,121 | 114 | 0 | Rasmussen et al. 2006",
     ]
   })
 }
@@ -53,5 +53,59 @@ test "a visitor can't read or add to the register" {
     adding = Server.markers.add(MarkerDetails { name: "Fake" }, dated(100))
     expect anonymous().send(adding) fails e and e.kind is :signed_out
     expect anonymous().send(Server.markers.list()) fails e and e.kind is :signed_out
+  })
+}
+
+test "a marker's screen lists the cores that cite it, and the room they leave it" with test_tabs {
+  play(() => {
+    group = Group()
+    tab = group.ann.open_tab("/markers")
+    expect rows(tab, "Markers") == [
+      "Top | 1,000 | 10 | 2 | A paper",
+      "Middle | 3,000 | 10 | 2 | A paper",
+      "Lower | 5,000 | 10 | 1 | A paper",
+      "Base | 9,000 | 10 | 2 | A paper",
+    ]
+
+    tab.click("Middle")
+    expect tab.texts(css(".stats dd")) == ["3,000 ± 10 BP", "2 cores"]
+    expect rows(tab, "Cores that cite it") == [
+      "Lake | ann | Top, 1,000 BP | Base, 9,000 BP | 110.0",
+      "Pond | bo | — | Lower, 5,000 BP | 40.0",
+    ]
+    expect tab.has_text(css(".room"), "has to be older than 1,000 and younger than 5,000 BP.")
+    tab.visit("/markers/{group.top}")
+    expect tab.has_text(css(".room"), "has to be younger than 3,000 BP.")
+    tab.visit("/markers/{group.base}")
+    expect tab.has_text(css(".room"), "has to be older than 3,000 BP.")
+  })
+}
+
+test "a researcher sees a revision's effect as they type it, and has to cite a source"
+    with test_tabs {
+  play(() => {
+    Group { ann, middle, .. } = Group()
+    tab = ann.open_tab("/markers/{middle}")
+    tab.click("Propose a revision")
+    tab.type("New age", "500")
+    expect tab.has_text(css(".summary"), "Lake would run backward.")
+    tab.type("New age", "3000")
+    expect tab.texts(css(".summary")) == ["The age stays the same, so no core would shift."]
+    tab.type("New age", "-90")
+    tab.type("Uncertainty", "25")
+    tab.type("Source", " ")
+    tab.click("Propose")
+    expect tab.texts(css(".field-error")) == ["Cite a source, in up to 500 characters."]
+    tab.type("Source", "Olsen 2026")
+    tab.click("Propose")
+    expect tab.texts(css(".field-error")) == ["That's in the future. Ages count back from 1950."]
+
+    tab.type("New age", "2950")
+    expect tab.texts(css(".effects .badge")) == ["Up to 50 years younger", "Up to 50 years younger"]
+    tab.type("Reason", "Wiggle matching")
+    tab.click("Propose")
+    expect tab.texts(css(".stats dd")) == ["3,000 ± 10 BP", "2,950 ± 25 BP", "50 years younger"]
+    expect tab.texts(css(".evidence dd")) == ["Olsen 2026", "A paper", "Wiggle matching"]
+    expect age_of(ann, middle) == 3_000
   })
 }

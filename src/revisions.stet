@@ -56,6 +56,8 @@ fn shown_outcome(db: State, outcome: Outcome) -> ShownOutcome {
   ShownOutcome { verdict, note, person: account.name_of(db, person_id), at }
 }
 
+pub data Suggestion { dating: Dating, reason: Note = "" }
+
 // Returns the new revision's id. It may be one that would turn a core backward, since the mistake
 // could be in that core's depths.
 export mutation propose(
@@ -63,9 +65,9 @@ export mutation propose(
   edit db: State,
   edit tx: Tx,
   marker_id: Text,
-  dating: Dating,
-  reason: Note,
+  suggestion: Suggestion,
 ) -> Text {
+  Suggestion { dating, reason } = suggestion
   made_against = access.marker(db, user, marker_id).dating
   if dating == made_against { fail calls.invalid("The register already says just that.") }
   markers.check_is_past(dating, tx.now)

@@ -80,7 +80,8 @@ test "a proposal has to change something and lie in the past, and a refusal need
       and e.message == "The register already says just that."
     expect propose(bo, middle, -100) fails e and e.message.contains("in the future")
     expect propose(bo, "made-up", 100) fails e and e.kind is :not_found
-    id = bo.send(Server.revisions.propose(middle, Dating { ..dated(3_000), uncertainty: 2 }, ""))
+    tighter = Suggestion { dating: Dating { ..dated(3_000), uncertainty: 2 } }
+    id = bo.send(Server.revisions.propose(middle, tighter))
     expect cy.send(declining(cy, id, " ")) fails e and e.message == "Tell the proposer why."
   })
 }

@@ -7,8 +7,10 @@ import ./account_screen
 import ./core_screen
 import ./cores_screen
 import ./depths_screen
+import ./marker_screen
 import ./markers_screen
 import ./people_screen
+import ./propose_screen
 import ./reset_screens
 import ./revision_screen
 import ./sign_in { SignInForm }

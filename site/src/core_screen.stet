@@ -11,7 +11,7 @@ import ./core_chart { CoreChart }
 import ./core_forms { CoreDetailsDialog }
 import ./layout { Shell }
 import ./parts { Empty, Stat, one_page }
-import ./words { age_span, depth_span, rate }
+import ./words { age_span, depth_span, no_value, rate }
 
 view CoreScreen(id: Text) at "/cores/{id}" in Shell {
   live found = await Server.cores.one(id)
@@ -92,7 +92,11 @@ fn rows_of(ties: [Tie]) -> List<Row> {
       name: tie.name,
       depth: tie.depth,
       age: "{tie.age.with_commas()} ± {tie.uncertainty.with_commas()}",
-      rate: if ties.get(i + 1) is some(lower) { rate(Stretch { upper: tie, lower }) } else { "—" },
+      rate: if ties.get(i + 1) is some(lower) {
+        rate(Stretch { upper: tie, lower })
+      } else {
+        no_value
+      },
     })
   }
 
@@ -110,5 +114,12 @@ view TieTable(ties: List<Tie>) {
 
   live table = data_table.table(rows_of(ties), row => row.id, @columns, one_page(ties.size))
 
-  <data_table.Table table={@table} label="Markers in this core"/>
+  <data_table.Table table={@table} label="Markers in this core">
+    view cell(row, field) {
+      match field {
+        "name" => <a class="row-link" href="/markers/{row.id}">{row.name}</a>
+        else => "{@table.cell_text(row, field)}"
+      }
+    }
+  </data_table.Table>
 }

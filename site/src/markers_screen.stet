@@ -7,7 +7,15 @@ import ./layout { Shell }
 import ./marker_forms { NewMarkerDialog }
 import ./parts { Empty }
 
-data Row { id: Text, name: Text, volcano: Text, age: Int, uncertainty: Int, source: Text }
+data Row {
+  id: Text,
+  name: Text,
+  volcano: Text,
+  age: Int,
+  uncertainty: Int,
+  cores: Int,
+  source: Text,
+}
 
 Row is fields.Fields
 
@@ -18,6 +26,7 @@ fn row_of(marker: ListedMarker) -> Row {
     volcano: marker.details.volcano,
     age: marker.dating.age,
     uncertainty: marker.dating.uncertainty,
+    cores: marker.core_count,
     source: marker.dating.source,
   }
 }
@@ -54,6 +63,7 @@ view MarkerTable(rows: List<Row>) {
     column("name", "Marker", also_shows: ["volcano"]),
     column("age", "Age (BP)"),
     column("uncertainty", "± years"),
+    column("cores", "Cores"),
     column("source", "Source", cell_class: "wrap"),
   ]
 
@@ -62,7 +72,11 @@ view MarkerTable(rows: List<Row>) {
   <DataTable table={@table} label="Markers">
     view cell(row, field) {
       match field {
-        "name" => <div class="titled">{row.name} " " <small>{row.volcano}</small></div>
+        "name" => <div class="titled">
+          <a class="row-link" href="/markers/{row.id}">{row.name}</a>
+          " "
+          <small>{row.volcano}</small>
+        </div>
         "age" => "{row.age.with_commas()}"
         "uncertainty" => "{row.uncertainty.with_commas()}"
         else => "{@table.cell_text(row, field)}"

@@ -17,7 +17,7 @@ view RevisionScreen(id: Text) at "/revisions/{id}" in Shell {
   <title>"Revision of {@revision.marker_name}"</title>
   <header>
     <hgroup>
-      <h1>"Revision of {@revision.marker_name}"</h1>
+      <h1>"Revision of " <a href="/markers/{@revision.marker_id}">{@revision.marker_name}</a></h1>
       <p>"Proposed by {@revision.proposer} on {locale.moment_date(@revision.proposed_at)}"</p>
     </hgroup>
     if @revision.may_withdraw { <WithdrawButton id={id}/> }

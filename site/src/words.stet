@@ -1,8 +1,9 @@
 // How depths, ages and rates are written.
 import ../../share/age_model { Centimeters, Stretch, Tie }
+import ../../share/effects { Room }
 import ../../src/state { Verdict }
 
-const no_value = "—"
+pub const no_value = "—"
 
 // These two take a core's markers from the top down.
 pub fn depth_span(ties: [Tie]) -> Text {
@@ -55,4 +56,16 @@ pub table past_tense(verdict: Verdict) -> Str {
   :accepted  => "accepted"
   :declined  => "declined"
   :withdrawn => "withdrew"
+}
+
+pub fn room_text(room: Room) -> Text {
+  limits = match (room.younger, room.older) {
+    (some(younger), some(older)) =>
+      "older than {younger.with_commas()} and younger than {older.with_commas()}"
+    (some(younger), none) => "older than {younger.with_commas()}"
+    (none, some(older)) => "younger than {older.with_commas()}"
+    (none, none) => return "No core limits this marker's age."
+  }
+
+  "To keep every core running forward, it has to be {limits} BP."
 }

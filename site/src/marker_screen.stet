@@ -1,0 +1,88 @@
+// One marker: its age, and the cores that cite it.
+import fields
+import icons { Icon }
+import extra/data_table { column }
+import ../../share/age_model { Centimeters, Tie }
+import ../../share/effects { Citation, room }
+import ../../src/markers
+import ./layout { Shell }
+import ./parts { Stat, one_page }
+import ./words { room_text }
+
+view MarkerScreen(id: Text) at "/markers/{id}" in Shell {
+  live marker = await Server.markers.one(id)
+  live citations = @marker.standing.citations
+
+  <title>{@marker.details.name}</title>
+  <header>
+    <hgroup>
+      <h1>{@marker.details.name}</h1>
+      if not @marker.details.volcano.is_blank() { <p>{@marker.details.volcano}</p> }
+    </hgroup>
+    <div class="row">
+      <a class="button primary" href="/markers/{id}/revise">
+        <Icon name={icons.git_compare_arrows}/>
+        "Propose a revision"
+      </a>
+    </div>
+  </header>
+  <dl class="stats">
+    <Stat label="Age" figure={@marker.standing.dating.text()}/>
+    <Stat label="Cited by" figure={@citations.size.with_noun("core", "cores")}/>
+  </dl>
+  <dl class="evidence">
+    <div><dt>"Source"</dt><dd>{@marker.standing.dating.source}</dd></div>
+    if not @marker.details.notes.is_blank() {
+      <div><dt>"Notes"</dt><dd class="notes">{@marker.details.notes}</dd></div>
+    }
+  </dl>
+  <section>
+    <h2>"Cores that cite it"</h2>
+    if @citations.is_empty() {
+      <p class="muted">"Nobody has recorded this marker in a core yet."</p>
+    } else {
+      <p class="muted room">{room_text(room(@citations))}</p>
+      <CitationTable rows={@citations.map(row_of)}/>
+    }
+  </section>
+}
+
+data Row { id: Text, core: Text, owner: Text, depth: Centimeters, above: Text, below: Text }
+
+Row is fields.Fields
+
+fn row_of(citation: Citation) -> Row {
+  Row {
+    id: citation.core_id,
+    core: citation.core_name,
+    owner: citation.owner,
+    depth: citation.bracket.tie.depth,
+    above: neighbor(citation.bracket.above),
+    below: neighbor(citation.bracket.below),
+  }
+}
+
+fn neighbor(tie: Tie?) -> Text {
+  tie.map(it => "{it.name}, {it.age.with_commas()} BP") else words.no_value
+}
+
+view CitationTable(rows: List<Row>) {
+  live columns = [
+    column("core", "Core", sortable: false),
+    column("owner", "Owner", sortable: false),
+    column("above", "Marker above", sortable: false),
+    column("below", "Marker below", sortable: false),
+    column("depth", "Depth (cm)", sortable: false),
+  ]
+
+  live table = data_table.table(rows, row => row.id, @columns, one_page(rows.size))
+
+  <data_table.Table table={@table} label="Cores that cite it">
+    view cell(row, field) {
+      match field {
+        "core" => <a class="row-link" href="/cores/{row.id}">{row.core}</a>
+        else => "{@table.cell_text(row, field)}"
+      }
+    }
+  </data_table.Table>
+}
