@@ -112,3 +112,8 @@ form.short { max-width: 28rem }
 .evidence > div { display: grid; grid-template-columns: 8rem minmax(0, 1fr); gap: 1rem }
 .evidence dd { margin: 0; overflow-wrap: anywhere }
 .decision { max-width: 46rem }
+
+/* Lists of revisions */
+.revisions > li { flex-wrap: wrap }
+.revisions > li > .badges { display: flex; flex: 0 1 auto; flex-flow: row wrap; gap: 0.375rem }
+.revisions a { font-weight: 500 }

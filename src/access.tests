@@ -19,6 +19,7 @@ test "each route keeps users apart" with scenarios {
     :shared("/_calls/cores/one"),
     :shared("/_calls/revisions/propose"),
     :shared("/_calls/revisions/one"),
+    :shared("/_calls/revision_lists/*"),
     :shared_input("/_calls/cores/set_depths", "marker_id"),  // Any core may cite any marker.
   ])
 }

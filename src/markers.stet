@@ -22,10 +22,23 @@ export query list(_: User, db: State) -> List<ListedMarker> {
   listed.sorted_by(marker => marker.dating.age)
 }
 
-pub data MarkerPage { details: MarkerDetails, standing: Standing }
+pub data MarkerPage {
+  details: MarkerDetails,
+  standing: Standing,
+  first_dating: Dating,
+  registrant: Text,
+  registered_at: Moment,
+}
 
 export query one(user: User, db: State, id: Text) -> MarkerPage {
-  MarkerPage { details: access.marker(db, user, id).details, standing: standing(db, id) }
+  Marker { details, registration, .. } = access.marker(db, user, id)
+  MarkerPage {
+    details,
+    standing: standing(db, id),
+    first_dating: registration.dating,
+    registrant: account.name_of(db, registration.person_id),
+    registered_at: registration.at,
+  }
 }
 
 // The marker's dating and the cores that cite it, as they are now.

@@ -12,7 +12,7 @@ import ./state { Marker, Note, Outcome, Proposal, Revision, Standing, State, Ver
 pub data Review { id: Text, standing: Standing }
 
 // An open revision is reviewed against the depths as they are now, and a settled one as they were.
-fn review(db: State, id: Str, revision: Revision) -> Review {
+pub fn review(db: State, id: Str, revision: Revision) -> Review {
   standing = revision.outcome?.standing else markers.standing(db, revision.proposal.marker_id)
   Review { id, standing }
 }

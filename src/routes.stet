@@ -7,6 +7,7 @@ import ./cores
 import ./markers
 import ./people
 import ./reset
+import ./revision_lists
 import ./revisions
 import ./state { database }
 
@@ -24,6 +25,7 @@ pub fn add(edit router: backend.Router) {
   markers.add_routes(edit router)
   people.add_routes(edit router)
   reset.add_routes(edit router)
+  revision_lists.add_routes(edit router)
   revisions.add_routes(edit router)
   backend.add_sign_out(edit router, database)
   router.background(() => account_mail.send_codes(database))

@@ -82,10 +82,13 @@ pub data Outcome { verdict: Verdict, note: Note, standing: Standing, person_id: 
 // It's open until it has an outcome.
 pub data Revision { proposal: Proposal, outcome: Outcome? = none }
 
-pub data RevisionIndexes { marker: store.Index<Text> }
+pub data RevisionIndexes { marker: store.Index<Text>, is_open: store.Index<Bool> }
 
 pub RevisionIndexes is store.Indexes<Text, Revision> {
-  fn add_keys(edit self, _id: Text, revision: Revision) { @marker.add(revision.proposal.marker_id) }
+  fn add_keys(edit self, _id: Text, revision: Revision) {
+    @marker.add(revision.proposal.marker_id)
+    @is_open.add(revision.outcome is none)
+  }
 }
 
 // ## The store

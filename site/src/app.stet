@@ -13,6 +13,7 @@ import ./people_screen
 import ./propose_screen
 import ./reset_screens
 import ./revision_screen
+import ./revisions_screen
 import ./sign_in { SignInForm }
 
 const config = site.Config {}

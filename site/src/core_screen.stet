@@ -7,15 +7,19 @@ import extra/data_table { column }
 import widgets/dialog
 import ../../share/age_model { Centimeters, Stretch, Tie }
 import ../../src/cores { Contents }
+import ../../src/revision_lists
 import ./core_chart { CoreChart }
 import ./core_forms { CoreDetailsDialog }
 import ./layout { Shell }
 import ./parts { Empty, Stat, one_page }
+import ./revision_list { RevisionList }
 import ./words { age_span, depth_span, no_value, rate }
 
 view CoreScreen(id: Text) at "/cores/{id}" in Shell {
   live found = await Server.cores.one(id)
+  live waiting = await Server.revision_lists.open()
   live core = @found.core
+  live pending = @waiting.filter(revision => revision.shifted.any(shifted => shifted.id == id))
 
   <title>{@core.details.name}</title>
   <header>
@@ -40,6 +44,12 @@ view CoreScreen(id: Text) at "/cores/{id}" in Shell {
       <Stat label="Ages" figure={age_span(@core.ties)}/>
     </dl>
     <div class="card"><CoreChart ties={@core.ties}/></div>
+    if not @pending.is_empty() {
+      <section>
+        <h2>"Waiting revisions that would shift it"</h2>
+        <RevisionList revisions={@pending}/>
+      </section>
+    }
     <section>
       <h2>"Markers in this core"</h2>
       <TieTable ties={@core.ties}/>

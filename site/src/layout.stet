@@ -47,6 +47,7 @@ pub view Shell(children: view()) in Layout {
       <nav>
         <SectionLink section="markers" icon={icons.mountain}>"Markers"</SectionLink>
         <SectionLink section="cores" icon={icons.cylinder}>"Cores"</SectionLink>
+        <SectionLink section="revisions" icon={icons.git_compare_arrows}>"Revisions"</SectionLink>
         if @is_curator {
           <SectionLink section="people" icon={icons.users}>"People"</SectionLink>
         }

@@ -1,16 +1,20 @@
-// One marker: its age, and the cores that cite it.
+// One marker: its age, the cores that cite it, and how the age has been revised.
 import fields
 import icons { Icon }
+import locale
 import extra/data_table { column }
 import ../../share/age_model { Centimeters, Tie }
 import ../../share/effects { Citation, room }
 import ../../src/markers
+import ../../src/revision_lists
 import ./layout { Shell }
 import ./parts { Stat, one_page }
+import ./revision_list { RevisionList }
 import ./words { room_text }
 
 view MarkerScreen(id: Text) at "/markers/{id}" in Shell {
   live marker = await Server.markers.one(id)
+  live revisions = await Server.revision_lists.of_marker(id)
   live citations = @marker.standing.citations
 
   <title>{@marker.details.name}</title>
@@ -44,6 +48,14 @@ view MarkerScreen(id: Text) at "/markers/{id}" in Shell {
       <p class="muted room">{room_text(room(@citations))}</p>
       <CitationTable rows={@citations.map(row_of)}/>
     }
+  </section>
+  <section>
+    <h2>"History of its age"</h2>
+    if not @revisions.is_empty() { <RevisionList revisions={@revisions}/> }
+    <p class="muted registration">
+      "{@marker.registrant} registered it on {locale.moment_date(@marker.registered_at)}, at {@marker.first_dating.text()}. "
+      "Source: {@marker.first_dating.source}"
+    </p>
   </section>
 }
 

@@ -1,0 +1,54 @@
+// A list of revisions, each with what it would do or what became of it.
+import locale
+import ../../src/revision_lists { ListedRevision }
+import ../../src/state { Verdict }
+import ./words { shift }
+
+pub view RevisionList(revisions: List<ListedRevision>, ...ul) {
+  <ul class="list revisions" ...>
+    for revision in revisions {
+      <li>
+        <div>
+          <a href="/revisions/{revision.id}">"{revision.marker_name} to {revision.after.text()}"</a>
+          " "
+          <small>
+            "{shift(revision.after.age - revision.before.age)} · {revision.proposer} · {locale.moment_date(revision.proposed_at)}"
+          </small>
+        </div>
+        <div class="badges">
+          if revision.verdict is some(verdict) {
+            <VerdictBadge verdict={verdict}/>
+          } else {
+            <OpenBadges revision={revision}/>
+          }
+        </div>
+      </li>
+    }
+  </ul>
+}
+
+pub view VerdictBadge(verdict: Verdict) {
+  match verdict {
+    :accepted => <span class="badge success">"Accepted"</span>
+    :declined => <span class="badge">"Declined"</span>
+    :withdrawn => <span class="badge">"Withdrawn"</span>
+  }
+}
+
+view OpenBadges(revision: ListedRevision) {
+  mine = revision.shifted.count(core => core.is_mine)
+  backward = revision.shifted.filter(core => core.runs_backward)
+
+  if revision.shifted.is_empty() {
+    <span class="badge">"Shifts no core"</span>
+  } else {
+    <span class="badge primary">
+      "Shifts {revision.shifted.size.with_noun("core", "cores")}"
+      if mine > 0 { ", {mine} of yours" }
+    </span>
+  }
+  if not backward.is_empty() {
+    cores = if backward is [only] { only.name } else { "{backward.size} cores" }
+    <span class="badge danger">"{cores} would run backward"</span>
+  }
+}

@@ -1,0 +1,75 @@
+import test_tabs { BrowserTab, css }
+import server/scenarios { wait }
+import ../share/dating { Dating }
+import ./group { Group, accepting, dated, declining, propose, rows }
+import ./main { play }
+import ./revisions { Suggestion }
+
+with scenarios, test_tabs
+
+fn entries(tab: BrowserTab) -> List<Text> { tab.texts(css(".revisions :is(a, small, .badge)")) }
+
+test "each waiting revision says what it would shift, and how much of that is yours" {
+  play(() => {
+    Group { ann, bo, middle, base, lower, .. } = Group()
+    tab = ann.open_tab("/revisions")
+    expect tab.is_visible("Nothing is waiting")
+
+    _ = propose(bo, middle, 5_200)
+    _ = propose(bo, base, 800)
+    tighter = Suggestion { dating: Dating { ..dated(5_000), uncertainty: 2 } }
+    _ = ann.send(Server.revisions.propose(lower, tighter))
+    tab.reload()
+    expect entries(tab) == [
+      "Lower to 5,000 ± 2 BP",
+      "Same age · ann · Mar 1, 2027",
+      "Shifts no core",
+      "Base to 800 ± 10 BP",
+      "8,200 years younger · bo · Mar 1, 2027",
+      "Shifts 2 cores, 1 of yours",
+      "2 cores would run backward",
+      "Middle to 5,200 ± 10 BP",
+      "2,200 years older · bo · Mar 1, 2027",
+      "Shifts 2 cores, 1 of yours",
+      "Pond would run backward",
+    ]
+  })
+}
+
+test "settled revisions stay on record, each with the age that it was measured from" {
+  play(() => {
+    Group { ann, bo, cy, middle, top, .. } = Group()
+    cy.send(accepting(cy, propose(bo, middle, 3_400)))
+    wait(24h)
+    cy.send(declining(cy, propose(ann, middle, 3_300)))
+    ann.send(Server.revisions.withdraw(propose(ann, top, 900)))
+    tab = bo.open_tab("/revisions")
+    expect rows(tab, "Settled revisions") == [
+      "Top | 1,000 | 900 | ann | Mar 2, 2027 | Withdrawn",
+      "Middle | 3,400 | 3,300 | ann | Mar 2, 2027 | Declined",
+      "Middle | 3,000 | 3,400 | bo | Mar 1, 2027 | Accepted",
+    ]
+
+    tab.visit("/markers/{middle}")
+    expect entries(tab) == [
+      "Middle to 3,300 ± 10 BP",
+      "100 years younger · ann · Mar 2, 2027",
+      "Declined",
+      "Middle to 3,400 ± 10 BP",
+      "400 years older · bo · Mar 1, 2027",
+      "Accepted",
+    ]
+
+    expect tab.has_text(css(".registration"), "bo registered it on Mar 1, 2027, at 3,000 ± 10 BP.")
+  })
+}
+
+test "a core's screen warns of the waiting revisions that would shift it, and no others" {
+  play(() => {
+    Group { ann, bo, cy, middle, top, lower, pond, .. } = Group()
+    cy.send(accepting(cy, propose(ann, middle, 3_100)))
+    _ = propose(ann, top, 900)
+    _ = propose(ann, lower, 5_050)
+    expect bo.open_tab("/cores/{pond}").texts(css(".revisions a")) == ["Lower to 5,050 ± 10 BP"]
+  })
+}
