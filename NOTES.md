@@ -38,3 +38,7 @@ Revisions:
 - Two markers in a core can't share a depth or an age. A tie counts as running backward.
 - Estimates are rounded to the nearest year, and a half goes to the older one.
 - No two markers have the same name, ignoring case, and nor do two cores.
+- A marker can be removed only if no core cites it and no revision was ever proposed for it.
+- A revision that would turn a core backward can be proposed, and waits until the core's owner changes the depths or a curator declines it.
+- A revision may change just the uncertainty or the source. Declining one takes a reason.
+- Several revisions of one marker can wait at once. Accepting one leaves the others open, and they're then measured from the new age.

@@ -13,6 +13,16 @@ pub fn marker(db: State, _: User, id: Str) -> Marker {
   db.markers.get(id) else fail calls.not_found("There's no such marker in the register.")
 }
 
+pub fn may_edit_markers(user: User) -> Bool { is_curator(user) }
+
+pub fn marker_to_edit(db: State, user: User, id: Str) -> Marker {
+  if not may_edit_markers(user) {
+    fail calls.forbidden("Only a curator can correct or remove a marker's entry.")
+  }
+
+  marker(db, user, id)
+}
+
 // ## Cores
 
 pub fn core(db: State, _: User, id: Str) -> Core {

@@ -1,5 +1,5 @@
 // The register of marker layers.
-import calls
+import calls { Edit, Seen }
 import time
 import unicode
 import server/backend { Tx, User }
@@ -28,6 +28,7 @@ pub data MarkerPage {
   first_dating: Dating,
   registrant: Text,
   registered_at: Moment,
+  may_edit: Bool,
 }
 
 export query one(user: User, db: State, id: Text) -> MarkerPage {
@@ -38,6 +39,7 @@ export query one(user: User, db: State, id: Text) -> MarkerPage {
     first_dating: registration.dating,
     registrant: account.name_of(db, registration.person_id),
     registered_at: registration.at,
+    may_edit: access.may_edit_markers(user),
   }
 }
 
@@ -77,6 +79,36 @@ export mutation add(
   registration = Registration { dating, person_id: user.id, at: tx.now }
   db.markers.insert(id, Marker { details, dating, registration })
   id
+}
+
+// The age isn't among the details, since it changes only by a revision.
+export mutation describe(
+  user: User,
+  edit db: State,
+  id: Text,
+  change: Edit<MarkerDetails>,
+) -> MarkerDetails {
+  var marker = access.marker_to_edit(db, user, id)
+  marker.details = change.over(marker.details)
+  check_name_is_free(db, id, marker.details.name)
+  db.markers.put(id, marker)
+  marker.details
+}
+
+// This is for an entry that was a mistake, so nothing may refer to it.
+export mutation remove(user: User, edit db: State, id: Text, seen: Seen<MarkerDetails>) {
+  seen.check_unchanged(access.marker_to_edit(db, user, id).details)
+  for core in db.cores.all().values() {
+    if core.picks.any(pick => pick.marker_id == id) {
+      fail calls.invalid("{core.details.name} cites this marker, so it has to stay.")
+    }
+  }
+
+  if db.revisions.count_by(it => it.marker, id) > 0 {
+    fail calls.invalid("This marker has revisions on record, so it has to stay.")
+  }
+
+  db.markers.remove(id)
 }
 
 fn check_name_is_free(db: State, id: Str, name: Str) {

@@ -1,7 +1,7 @@
 import test_tabs { BrowserTab, css }
 import server/scenarios { anonymous }
 import ./account { joined }
-import ./group { Group, add_marker, age_of, dated, rows }
+import ./group { Group, add_marker, age_of, dated, propose, rows }
 import ./main { play }
 
 with scenarios
@@ -107,5 +107,44 @@ test "a researcher sees a revision's effect as they type it, and has to cite a s
     expect tab.texts(css(".stats dd")) == ["3,000 ± 10 BP", "2,950 ± 25 BP", "50 years younger"]
     expect tab.texts(css(".evidence dd")) == ["Olsen 2026", "A paper", "Wiggle matching"]
     expect age_of(ann, middle) == 3_000
+  })
+}
+
+test "a curator corrects a marker's name, and removes one that was a mistake" with test_tabs {
+  play(() => {
+    Group { ann, cy, top, lake, .. } = Group()
+    tab = cy.open_tab("/markers/{top}")
+    expect not tab.is_visible("Remove")
+    tab.click("Edit details")
+    tab.type("Name", "base")
+    tab.click("Save")
+    expect tab.is_visible("Base is already in the register.")
+    tab.type("Name", "Landnám")
+    tab.click("Save")
+    expect ann.open_tab("/cores/{lake}").texts(css(".labels text"))[0] == "Landnám"
+
+    mistake = add_marker(ann, "Mistake", 1)
+    expect ann.open_tab("/markers/{mistake}").count(css("main > header button")) == 0
+    tab.visit("/markers/{mistake}")
+    tab.click("Remove")
+    tab.click("Remove it")
+    expect tab.address() == "/markers" and age_of(ann, mistake) is none
+  })
+}
+
+test "a marker stays if anything refers to it, and a researcher can't touch even their own" {
+  play(() => {
+    Group { ann, cy, lower, .. } = Group()
+    removing = Server.markers.remove(lower, Seen.of(MarkerDetails { name: "Lower" }))
+    expect cy.send(removing) fails e and e.message == "Pond cites this marker, so it has to stay."
+
+    (id, details) = (add_marker(ann, "Spare", 1), MarkerDetails { name: "Spare" })
+    renaming = Server.markers.describe(id, Edit.of(details, MarkerDetails { name: "Other" }))
+    expect ann.send(renaming) fails e and e.kind is :forbidden
+    expect ann.send(Server.markers.remove(id, Seen.of(details))) fails e and e.kind is :forbidden
+
+    _ = propose(ann, id, 2)
+    expect cy.send(Server.markers.remove(id, Seen.of(details))) fails e
+      and e.message.contains("has revisions on record")
   })
 }

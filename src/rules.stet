@@ -28,6 +28,10 @@ pub State is saved_state.Stored {
       tx.keeps_rule("a marker's registration is true, and stays as it is", registered_by_self)
     proved require kept_registrations
 
+    only_curators = is_curator or markers.all_old_rows(before.markers, _ => false)
+    kept_register = tx.keeps_rule("only a curator changes or removes a marker", only_curators)
+    proved require kept_register
+
     only_own_cores = cores.all_changes(before.cores, (_, old_core, new_core) => {
       (old_core?.owner_id else new_core?.owner_id else "") == tx.user_id
     })
@@ -73,10 +77,24 @@ pub State is saved_state.Stored {
     }
   }
 
-  // This is also tested on the rows that a new release starts with. It reads every core after every
-  // change, which is cheap for one group's cores.
-  fn invariants(_before: State, after: State, edit checks: saved_state.Checks) {
+  // These are also tested on the rows that a new release starts with. The first reads every core
+  // after every change, which is cheap for one group's cores.
+  fn invariants(before: State, after: State, edit checks: saved_state.Checks) {
     checks.guard_rule("every core runs forward", after.can_date_every_core())
+
+    State { markers, revisions, .. } = after
+    has_marker = revisions.all_new_values(
+      before.revisions,
+      revision => revision.proposal.marker_id,
+      id => markers.has(id),
+    )
+
+    keeps_marker = markers.all_changes(before.markers, (id, _, _) => {
+      markers.has(id) or revisions.count_by(it => it.marker, id) == 0
+    })
+
+    kept_markers = checks.keeps_rule("a revision's marker exists", has_marker and keeps_marker)
+    proved require kept_markers
   }
 }
 

@@ -51,6 +51,7 @@ fn sample_state() -> State {
   sample.cores.insert("lake", core_of("ann", 10, 20))
   sample.revisions.insert("small", proposal_by("bo", 1_500))
   sample.revisions.insert("large", proposal_by("bo", 2_000))
+  sample.revisions.insert("same", proposal_by("bo", 1_000))
   sample.revisions.insert("closed", proposal_by("bo", 1_200))
   settle(edit sample, "closed", "bo", :withdrawn)
   sample
@@ -104,7 +105,7 @@ test "every core runs forward" {
 }
 
 test "a cited marker stays in the register" {
-  expect broken_rule("cy", db => db.markers.remove("upper")) == "every core runs forward"
+  expect broken_rule("cy", db => db.markers.remove("lower")) == "every core runs forward"
 }
 
 test "not even an accepted revision can turn a core backward" {
@@ -139,8 +140,22 @@ test "a curator decides, and a proposer withdraws" {
   expect broken_rule("cy", db => settle(edit db, "small", "cy", :withdrawn)) == rule
   expect broken_rule("cy", db => settle(edit db, "small", "ann", :declined)) == rule
   expect broken_rule("bo", db => settle(edit db, "small", "bo", :declined)) == rule
-  expect broken_rule("bo", db => accept(edit db, "small", "bo", 1_500)) == rule
+  expect broken_rule("bo", db => settle(edit db, "same", "bo", :accepted)) == rule
 
   // An acceptance has to take effect.
   expect broken_rule("cy", db => settle(edit db, "small", "cy", :accepted)) == rule
+}
+
+test "only a curator changes or removes a marker" {
+  rule = "only a curator changes or removes a marker"
+  renamed = marker_by("ann", "Renamed", 1_000)
+  expect broken_rule("cy", db => db.markers.put("upper", renamed)) is none
+  expect broken_rule("ann", db => db.markers.put("upper", renamed)) == rule
+  expect broken_rule("bo", db => accept(edit db, "small", "bo", 1_500)) == rule
+}
+
+test "a revision's marker exists" {
+  var stray = proposal_by("bo", 900)
+  stray.proposal.marker_id = "missing"
+  expect broken_rule("bo", db => db.revisions.put("new", stray)) == "a revision's marker exists"
 }

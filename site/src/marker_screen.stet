@@ -1,13 +1,18 @@
 // One marker: its age, the cores that cite it, and how the age has been revised.
+import calls
 import fields
 import icons { Icon }
 import locale
+import router
 import extra/data_table { column }
+import widgets/dialog
 import ../../share/age_model { Centimeters, Tie }
 import ../../share/effects { Citation, room }
 import ../../src/markers
 import ../../src/revision_lists
+import ../../src/state { MarkerDetails }
 import ./layout { Shell }
+import ./marker_forms { MarkerDetailsDialog }
 import ./parts { Stat, one_page }
 import ./revision_list { RevisionList }
 import ./words { room_text }
@@ -24,6 +29,10 @@ view MarkerScreen(id: Text) at "/markers/{id}" in Shell {
       if not @marker.details.volcano.is_blank() { <p>{@marker.details.volcano}</p> }
     </hgroup>
     <div class="row">
+      if @marker.may_edit {
+        is_unused = @citations.is_empty() and @revisions.is_empty()
+        <CuratorButtons id={id} details={@marker.details} is_unused={is_unused}/>
+      }
       <a class="button primary" href="/markers/{id}/revise">
         <Icon name={icons.git_compare_arrows}/>
         "Propose a revision"
@@ -57,6 +66,33 @@ view MarkerScreen(id: Text) at "/markers/{id}" in Shell {
       "Source: {@marker.first_dating.source}"
     </p>
   </section>
+}
+
+view CuratorButtons(id: Text, details: MarkerDetails, is_unused: Bool) {
+  live decision = calls.deciding_on(details)
+  var is_describing = false
+
+  if is_unused {
+    <button
+      class="ghost"
+      on.click={
+        if await dialog.confirm(
+          "Remove {details.name}?",
+          accept: "Remove it",
+          is_destructive: true,
+        ) {
+          await Server.markers.remove(id, @decision.seen)
+          router.push("/markers")
+        }
+      }
+    >
+      "Remove"
+    </button>
+  }
+  <button class="ghost" on.click={@is_describing = true}>"Edit details"</button>
+  if @is_describing {
+    <MarkerDetailsDialog id={id} details={details} on.close={@is_describing = false}/>
+  }
 }
 
 data Row { id: Text, core: Text, owner: Text, depth: Centimeters, above: Text, below: Text }
