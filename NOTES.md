@@ -42,3 +42,4 @@ Revisions:
 - A revision that would turn a core backward can be proposed, and waits until the core's owner changes the depths or a curator declines it.
 - A revision may change just the uncertainty or the source. Declining one takes a reason.
 - Several revisions of one marker can wait at once. Accepting one leaves the others open, and they're then measured from the new age.
+- Sample depths are read one to a line, and never saved. A line with a comma in it gets no age.

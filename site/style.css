@@ -117,3 +117,11 @@ form.short { max-width: 28rem }
 .revisions > li { flex-wrap: wrap }
 .revisions > li > .badges { display: flex; flex: 0 1 auto; flex-flow: row wrap; gap: 0.375rem }
 .revisions a { font-weight: 500 }
+
+/* Dating samples */
+.samples { display: grid; grid-template-columns: 15rem minmax(0, 1fr); gap: 1rem 2rem; align-items: start }
+.samples textarea { max-height: 20rem }
+
+@media (width < 48rem) {
+  .samples { grid-template-columns: minmax(0, 1fr) }
+}

@@ -1,8 +1,9 @@
 import test_tabs { BrowserTab, css, role }
-import server/scenarios { anonymous, kill, start }
+import server/scenarios { anonymous, becomes_true, kill, start }
 import ./account { joined, signed_in }
 import ./group {
-  Group, add_core, add_marker, at, lines, picks_in, rows, set_depths, setting_depths,
+  Group, accepting, add_core, add_marker, at, lines, picks_in, propose, rows, set_depths,
+  setting_depths,
 }
 import ./main { play }
 import ./people { invited }
@@ -212,5 +213,33 @@ test "someone else who opens the form for depths is told why they can't use it" 
     group = Group()
     tab = group.cy.open_tab("/cores/{group.lake}/depths")
     expect tab.texts(css("h1")) == ["Only a core's owner can change it."]
+  })
+}
+
+test "samples are dated between the markers and nowhere else, and follow a revision"
+    with test_tabs {
+  play(() => {
+    Group { bo, cy, middle, lake, .. } = Group()
+    tab = bo.open_tab("/cores/{lake}")
+    tab.type("Depths in cm, one to a line", "9.9\n60\n110\n260\n310.1\nabc")
+    expect rows(tab, "Sample ages") == [
+      "9.9 | No age | Above the top marker",
+      "60.0 | 2,000 | Top to Middle",
+      "110.0 | 3,000 | Middle",
+      "260.0 | 7,500 | Middle to Base",
+      "310.1 | No age | Below the bottom marker",
+      "abc | No age | Not a depth such as 12.5",
+    ]
+
+    cy.send(accepting(cy, propose(bo, middle, 3_400)))
+    expect becomes_true(15s, () => rows(tab, "Sample ages")[1] == "60.0 | 2,200 | Top to Middle")
+    expect rows(tab, "Sample ages")[3] == "260.0 | 7,600 | Middle to Base"
+
+    tab.click("Download these")
+    tab.click("Download every centimeter")
+    [few, all] = tab.downloads() else panic("two files were downloaded")
+    expect few.name == "Lake samples.csv" and all.name == "Lake age model.csv"
+    expect few.text().lines()[1..3] == ["9.9,,Above the top marker", "60.0,2200,Top to Middle"]
+    expect all.text().lines().size == 302 and all.text().lines()[301] == "310.0,9000,Base"
   })
 }

@@ -5,7 +5,7 @@ import icons { Icon }
 import router
 import extra/data_table { column }
 import widgets/dialog
-import ../../share/age_model { Centimeters, Stretch, Tie }
+import ../../share/age_model { AgeModel, Centimeters, Stretch, Tie }
 import ../../src/cores { Contents }
 import ../../src/revision_lists
 import ./core_chart { CoreChart }
@@ -13,6 +13,7 @@ import ./core_forms { CoreDetailsDialog }
 import ./layout { Shell }
 import ./parts { Empty, Stat, one_page }
 import ./revision_list { RevisionList }
+import ./samples_view { SampleAges }
 import ./words { age_span, depth_span, no_value, rate }
 
 view CoreScreen(id: Text) at "/cores/{id}" in Shell {
@@ -54,6 +55,9 @@ view CoreScreen(id: Text) at "/cores/{id}" in Shell {
       <h2>"Markers in this core"</h2>
       <TieTable ties={@core.ties}/>
     </section>
+    if AgeModel.of(@core.ties) is some(model) {
+      <SampleAges core_name={@core.details.name} model={model}/>
+    }
   }
 }
 

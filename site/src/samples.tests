@@ -1,0 +1,26 @@
+import ../../share/age_model { Tie }
+
+fn model() -> AgeModel {
+  ties = [
+    Tie { marker_id: "1", name: "Grímsvötn", depth: 0.5, age: -61, uncertainty: 0 },
+    Tie { marker_id: "2", name: "=Askja", depth: 3.5, age: 89, uncertainty: 0 },
+  ]
+
+  AgeModel.of(ties) else panic("these run forward")
+}
+
+test "pasted lines are trimmed, and one that isn't plainly a depth gets no age" {
+  samples = date_lines(model(), " 2 \r\n\r\n2.50\r\n1,5\n-1\n2.25\ndepth")
+  expect samples.map(sample => sample.age) == [some(14), some(39), none, none, none, none]
+  expect samples[2..].all(sample => sample.basis == "Not a depth such as 12.5")
+}
+
+test "every centimeter stays within the outermost markers" {
+  expect every_centimeter(model()).map(sample => sample.depth) == ["1.0", "2.0", "3.0"]
+}
+
+test "a spreadsheet gets a negative age as a number, and no formula" {
+  sheet = csv.rows(as_csv(date_lines(model(), "1\n3.5")), ',')
+  expect sheet[1] == ["1.0", "-36", "Grímsvötn to =Askja"]
+  expect sheet[2] == ["3.5", "89", "'=Askja"]
+}
