@@ -17,6 +17,7 @@ test "each route keeps users apart" with scenarios {
     :shared("/_calls/markers/one"),
     :shared("/_calls/cores/list"),
     :shared("/_calls/cores/one"),
+    :shared("/_calls/history/of_core"),
     :shared("/_calls/revisions/propose"),
     :shared("/_calls/revisions/one"),
     :shared("/_calls/revision_lists/*"),

@@ -5,6 +5,7 @@ import server/backend { Tx, User }
 import ../share/age_model { Tie, first_reversal }
 import ./access
 import ./account
+import ./history
 import ./state { Core, CoreDetails, Pick, State }
 
 // A core, with its markers at their present ages.
@@ -54,6 +55,7 @@ export mutation add(user: User, edit db: State, edit tx: Tx, details: CoreDetail
   id = tx.new_id()
   check_name_is_free(db, id, details.name)
   db.cores.insert(id, Core { owner_id: user.id, details })
+  history.record(edit db, edit tx, id, :added)
   id
 }
 
@@ -82,12 +84,18 @@ fn check_name_is_free(db: State, id: Str, name: Str) {
 export mutation set_depths(
   user: User,
   edit db: State,
+  edit tx: Tx,
   id: Text,
   change: Edit<List<Pick>>,
 ) -> List<Pick> {
   core = access.own_core(db, user, id)
   picks = change.over(core.picks).sorted_by(pick => pick.depth)
   check_depths(db, picks)
+  changes = history.depth_changes(db.ties(core.picks), db.ties(picks))
+  if not changes.is_empty() {
+    history.record(edit db, edit tx, id, :depths_changed(changes))
+  }
+
   db.cores.put(id, Core { ..core, picks })
   picks
 }
@@ -108,5 +116,6 @@ export mutation delete(user: User, edit db: State, seen: Seen<Contents>) {
   id = seen.value.id
   core = access.own_core(db, user, id)
   seen.check_unchanged(contents(id, core))
+  history.erase(edit db, id)
   db.cores.remove(id)
 }

@@ -5,8 +5,9 @@ import ../share/age_model { first_reversal }
 import ../share/dating { Dating }
 import ./access
 import ./account
+import ./history
 import ./markers
-import ./state { Marker, Note, Outcome, Proposal, Revision, Standing, State, Verdict }
+import ./state { Marker, Note, Outcome, Proposal, Revision, Shift, Standing, State, Verdict }
 
 // What a curator decides on. A proposal never changes, so its id stands for it.
 pub data Review { id: Text, standing: Standing }
@@ -92,6 +93,16 @@ export mutation accept(user: User, edit db: State, edit tx: Tx, seen: Seen<Revie
 
   seen.check_unchanged(current, effect_has_changed)
   settle(edit db, tx, current, revision, :accepted, note)
+  record_shifts(edit db, edit tx, current, dating)
+}
+
+fn record_shifts(edit db: State, edit tx: Tx, accepted: Review, dating: Dating) {
+  years = dating.age - accepted.standing.dating.age
+  if years == 0 { return }
+  for citation in accepted.standing.citations {
+    shift = Shift { revision_id: accepted.id, marker_name: citation.bracket.tie.name, years }
+    history.record(edit db, edit tx, citation.core_id, :shifted(shift))
+  }
 }
 
 fn check_cores_run_forward(db: State) {

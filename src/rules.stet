@@ -1,5 +1,5 @@
 // The rules that every change to the saved data has to keep, whichever mutation makes it. A change
-// that broke one would save nothing, and `stet prove` shows that none does.
+// that broke one would save nothing. Where there's a `proved require`, no mutation ever does.
 part of state
 
 pub State is saved_state.Stored {
@@ -9,7 +9,7 @@ pub State is saved_state.Stored {
 
   fn rules(before: State, after: State, edit tx: saved_state.Tx) {
     // A new table won't compile until it's listed here.
-    State { names, markers, cores, revisions } = after
+    State { names, markers, cores, history, revisions } = after
     is_curator = tx.role >= Role.curator.rank()
 
     only_own_name = names.all_changes(before.names, (member_id, _, _) => member_id == tx.user_id)
@@ -38,6 +38,12 @@ pub State is saved_state.Stored {
 
     kept_owners = tx.keeps_rule("only a core's owner changes it", only_own_cores)
     proved require kept_owners
+
+    history_is_fixed = history.all_changes(before.history, (key, old_entry, _) => {
+      old_entry is none or not cores.has(key.0)
+    })
+
+    tx.guard_rule("a core's history stands as long as the core does", history_is_fixed)
 
     only_by_revision = markers.all_changes(before.markers, (id, old_marker, new_marker) => {
       (some(previous), some(marker)) = (old_marker, new_marker) else return true

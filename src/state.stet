@@ -60,6 +60,16 @@ pub CoreIndexes is store.Indexes<Text, Core> {
   }
 }
 
+// ## A core's history
+// Names are kept as they were at the time.
+
+// `was` is none for a marker that was added, and `now` for one that was removed.
+pub data DepthChange { marker_name: Text, was: Depth?, now: Depth? }
+
+pub data Shift { revision_id: Text, marker_name: Text, years: Int }
+pub type Event = added | depths_changed(List<DepthChange>) | shifted(Shift)
+pub data Entry { event: Event, person_id: Text, at: Moment }
+
 // ## Revisions
 
 pub data Proposal {
@@ -98,6 +108,7 @@ pub type State {
   pub names: store.Table<Text, Name> = store.Table(),  // by user id
   pub markers: store.Table<Text, Marker, store.InMemory, MarkerIndexes> = store.Table(),
   pub cores: store.Table<Text, Core, store.InMemory, CoreIndexes> = store.Table(),
+  pub history: store.Table<(Text, Text), Entry> = store.Table(),  // by core id, and then in order
   pub revisions: store.Table<Text, Revision, store.InMemory, RevisionIndexes> = store.Table(),
 }
 

@@ -13,6 +13,8 @@ fn core_of(owner_id: Str, upper: Depth, lower: Depth) -> Core {
   Core { owner_id, details: CoreDetails { name: "{owner_id}'s core" }, picks }
 }
 
+fn added_by(person_id: Str) -> Entry { Entry { event: :added, person_id, at: Moment.epoch() } }
+
 fn proposal_by(person_id: Str, age: dating.Age) -> Revision {
   Revision {
     proposal: Proposal {
@@ -49,6 +51,7 @@ fn sample_state() -> State {
   sample.markers.insert("upper", marker_by("ann", "Upper", 1_000))
   sample.markers.insert("lower", marker_by("ann", "Lower", 2_000))
   sample.cores.insert("lake", core_of("ann", 10, 20))
+  sample.history.insert(("lake", "1"), added_by("ann"))
   sample.revisions.insert("small", proposal_by("bo", 1_500))
   sample.revisions.insert("large", proposal_by("bo", 2_000))
   sample.revisions.insert("same", proposal_by("bo", 1_000))
@@ -158,4 +161,11 @@ test "a revision's marker exists" {
   var stray = proposal_by("bo", 900)
   stray.proposal.marker_id = "missing"
   expect broken_rule("bo", db => db.revisions.put("new", stray)) == "a revision's marker exists"
+}
+
+test "a core's history stands as long as the core does" {
+  rule = "a core's history stands as long as the core does"
+  expect broken_rule("ann", db => db.history.put(("lake", "2"), added_by("ann"))) is none
+  expect broken_rule("ann", db => db.history.put(("lake", "1"), added_by("bo"))) == rule
+  expect broken_rule("ann", db => db.history.remove(("lake", "1"))) == rule
 }

@@ -7,9 +7,11 @@ import extra/data_table { column }
 import widgets/dialog
 import ../../share/age_model { AgeModel, Centimeters, Stretch, Tie }
 import ../../src/cores { Contents }
+import ../../src/history
 import ../../src/revision_lists
 import ./core_chart { CoreChart }
 import ./core_forms { CoreDetailsDialog }
+import ./history_view { History }
 import ./layout { Shell }
 import ./parts { Empty, Stat, one_page }
 import ./revision_list { RevisionList }
@@ -18,6 +20,7 @@ import ./words { age_span, depth_span, no_value, rate }
 
 view CoreScreen(id: Text) at "/cores/{id}" in Shell {
   live found = await Server.cores.one(id)
+  live entries = await Server.history.of_core(id)
   live waiting = await Server.revision_lists.open()
   live core = @found.core
   live pending = @waiting.filter(revision => revision.shifted.any(shifted => shifted.id == id))
@@ -59,6 +62,7 @@ view CoreScreen(id: Text) at "/cores/{id}" in Shell {
       <SampleAges core_name={@core.details.name} model={model}/>
     }
   }
+  <History entries={@entries}/>
 }
 
 view OwnerButtons(contents: Contents) {

@@ -1,0 +1,45 @@
+// A core's history: each change of its depths, and each revision that has shifted it.
+import locale
+import ../../src/history { ShownEntry }
+import ../../src/state { DepthChange }
+import ./words { shift }
+
+pub view History(entries: List<ShownEntry>) {
+  <section>
+    <h2>"History"</h2>
+    <ul class="list history">
+      for entry in entries {
+        <li>
+          <div>
+            <p><EventText entry={entry}/></p>
+            if entry.event is :depths_changed(changes) {
+              <small>{changes.map(change_text).join(" ")}</small>
+            }
+          </div>
+          <span class="muted">{locale.moment_date(entry.at)}</span>
+        </li>
+      }
+    </ul>
+  </section>
+}
+
+view EventText(entry: ShownEntry) {
+  match entry.event {
+    :added => "{entry.person} added this core."
+    :depths_changed(_) => "{entry.person} changed its depths."
+    :shifted(revised) => {
+      "{entry.person} accepted a "
+      <a href="/revisions/{revised.revision_id}">"revision of {revised.marker_name}"</a>
+      ", which made its ages up to {shift(revised.years)}."
+    }
+  }
+}
+
+fn change_text(change: DepthChange) -> Text {
+  match (change.was, change.now) {
+    (some(was), some(now)) => "{change.marker_name} moved from {was} to {now} cm."
+    (none, some(now)) => "{change.marker_name} at {now} cm."
+    (some(was), none) => "{change.marker_name} at {was} cm removed."
+    (none, none) => ""
+  }
+}
