@@ -2,6 +2,7 @@
 // user themselves. Everyone who is signed in belongs to the group, and may read every row.
 import calls
 import server/backend { User }
+import server/members { Members }
 import ./roles { Role }
 import ./state { Core, Marker, Revision, State }
 
@@ -34,6 +35,19 @@ pub fn owns(user: User, saved: Core) -> Bool { saved.owner_id == user.id }
 pub fn own_core(db: State, user: User, id: Str) -> Core {
   saved = core(db, user, id)
   if not owns(user, saved) { fail calls.forbidden("Only a core's owner can change it.") }
+  saved
+}
+
+pub fn may_hand_over(user: User, saved: Core, accounts: Members) -> Bool {
+  owns(user, saved) or (is_curator(user) and accounts.get(saved.owner_id)?.disabled == true)
+}
+
+pub fn core_to_hand_over(db: State, user: User, id: Str, accounts: Members) -> Core {
+  saved = core(db, user, id)
+  if not may_hand_over(user, saved, accounts) {
+    fail calls.forbidden("Only a core's owner can hand it over, or a curator once they've left.")
+  }
+
   saved
 }
 

@@ -17,6 +17,8 @@ test "each route keeps users apart" with scenarios {
     :shared("/_calls/markers/one"),
     :shared("/_calls/cores/list"),
     :shared("/_calls/cores/one"),
+    :shared("/_calls/handover/candidates"),
+    :shared_input("/_calls/handover/hand_over", "new_owner_id"),
     :shared("/_calls/history/of_core"),
     :shared("/_calls/revisions/propose"),
     :shared("/_calls/revisions/one"),

@@ -4,6 +4,7 @@ import server/http
 import ./account
 import ./account_mail
 import ./cores
+import ./handover
 import ./history
 import ./markers
 import ./people
@@ -23,6 +24,7 @@ pub fn config() -> http.Config {
 pub fn add(edit router: backend.Router) {
   account.add_routes(edit router)
   cores.add_routes(edit router)
+  handover.add_routes(edit router)
   history.add_routes(edit router)
   markers.add_routes(edit router)
   people.add_routes(edit router)

@@ -33,11 +33,23 @@ pub State is saved_state.Stored {
     proved require kept_register
 
     only_own_cores = cores.all_changes(before.cores, (_, old_core, new_core) => {
-      (old_core?.owner_id else new_core?.owner_id else "") == tx.user_id
+      previous = old_core else return new_core?.owner_id == tx.user_id
+      previous.owner_id == tx.user_id
+        or (new_core?.picks == previous.picks and new_core?.details == previous.details)
     })
 
     kept_owners = tx.keeps_rule("only a core's owner changes it", only_own_cores)
     proved require kept_owners
+
+    handed_over_rightly = cores.all_changes(before.cores, (_, old_core, new_core) => {
+      (some(previous), some(core)) = (old_core, new_core) else return true
+      core.owner_id == previous.owner_id
+        or previous.owner_id == tx.user_id
+        or (is_curator and tx.members.get(previous.owner_id)?.disabled == true)
+    })
+
+    kept_handovers = tx.keeps_rule("a core isn't taken from its owner", handed_over_rightly)
+    proved require kept_handovers
 
     history_is_fixed = history.all_changes(before.history, (key, old_entry, _) => {
       old_entry is none or not cores.has(key.0)

@@ -67,7 +67,13 @@ pub CoreIndexes is store.Indexes<Text, Core> {
 pub data DepthChange { marker_name: Text, was: Depth?, now: Depth? }
 
 pub data Shift { revision_id: Text, marker_name: Text, years: Int }
-pub type Event = added | depths_changed(List<DepthChange>) | shifted(Shift)
+
+pub type Event =
+  | added
+  | depths_changed(List<DepthChange>)
+  | shifted(Shift)
+  | handed_over(new_owner: Text)
+
 pub data Entry { event: Event, person_id: Text, at: Moment }
 
 // ## Revisions

@@ -169,3 +169,10 @@ test "a core's history stands as long as the core does" {
   expect broken_rule("ann", db => db.history.put(("lake", "1"), added_by("bo"))) == rule
   expect broken_rule("ann", db => db.history.remove(("lake", "1"))) == rule
 }
+
+test "a core isn't taken from its owner" {
+  given_to_bo = Core { ..core_of("ann", 10, 20), owner_id: "bo" }
+  expect broken_rule("ann", db => db.cores.put("lake", given_to_bo)) is none
+  expect broken_rule(each("bo", "cy"), db => db.cores.put("lake", given_to_bo))
+    == "a core isn't taken from its owner"
+}

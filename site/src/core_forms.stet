@@ -1,8 +1,9 @@
-// The forms that name and describe a core.
+// The forms that name and describe a core, and hand it over.
 import editing { Draft }
 import router
 import widgets/dialog
 import ../../src/cores
+import ../../src/handover
 import ../../src/state { CoreDetails }
 import ./layout { Field }
 import ./parts { FormButtons }
@@ -53,4 +54,35 @@ view CoreFields(edit details: Draft<CoreDetails>) {
     "Notes"
     <textarea value={edit @details.notes} placeholder="When and how it was taken"></textarea>
   </label>
+}
+
+// Draws nothing for someone who may not hand the core over.
+pub view HandOverButton(id: Text) {
+  live candidates = Server.handover.candidates(id)
+  var is_choosing = false
+
+  if @candidates is some(colleagues) and not colleagues.is_empty() {
+    <button class="ghost" on.click={@is_choosing = true}>"Hand over"</button>
+    if @is_choosing {
+      <dialog.Dialog aria-label="Hand over this core" on.close={@is_choosing = false}>
+        <form
+          on.submit={
+            await Server.handover.hand_over(id, form)
+            @is_choosing = false
+          }
+        >
+          <h2>"Hand over this core"</h2>
+          <p>"Only its new owner will be able to change its depths, or to hand it back."</p>
+          <label>
+            "New owner"
+            <select name="new_owner_id" required>
+              <option value="">"Choose someone"</option>
+              for colleague in colleagues { <option value={colleague.id}>{colleague.name}</option> }
+            </select>
+          </label>
+          <FormButtons submit="Hand it over" on.cancel={@is_choosing = false}/>
+        </form>
+      </dialog.Dialog>
+    }
+  }
 }

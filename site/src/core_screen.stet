@@ -10,7 +10,7 @@ import ../../src/cores { Contents }
 import ../../src/history
 import ../../src/revision_lists
 import ./core_chart { CoreChart }
-import ./core_forms { CoreDetailsDialog }
+import ./core_forms { CoreDetailsDialog, HandOverButton }
 import ./history_view { History }
 import ./layout { Shell }
 import ./parts { Empty, Stat, one_page }
@@ -34,7 +34,10 @@ view CoreScreen(id: Text) at "/cores/{id}" in Shell {
         if @core.is_mine { "Your core" } else { "{@core.owner}'s core" }
       </p>
     </hgroup>
-    if @core.is_mine { <OwnerButtons contents={@found.contents}/> }
+    <div class="row">
+      <HandOverButton id={id}/>
+      if @core.is_mine { <OwnerButtons contents={@found.contents}/> }
+    </div>
   </header>
   if not @core.details.notes.is_blank() { <p class="notes">{@core.details.notes}</p> }
   if @core.ties.is_empty() {
@@ -69,26 +72,24 @@ view OwnerButtons(contents: Contents) {
   live decision = calls.deciding_on(contents)
   var is_describing = false
 
-  <div class="row">
-    <button
-      class="ghost"
-      on.click={
-        question = "Delete {contents.details.name}?"
-        detail = "Its depths and its history will be gone for good."
-        if await dialog.confirm(question, detail, accept: "Delete core", is_destructive: true) {
-          await Server.cores.delete(@decision.seen)
-          router.push("/cores")
-        }
+  <button
+    class="ghost"
+    on.click={
+      question = "Delete {contents.details.name}?"
+      detail = "Its depths and its history will be gone for good."
+      if await dialog.confirm(question, detail, accept: "Delete core", is_destructive: true) {
+        await Server.cores.delete(@decision.seen)
+        router.push("/cores")
       }
-    >
-      "Delete"
-    </button>
-    <button class="ghost" on.click={@is_describing = true}>"Edit details"</button>
-    <a class="button primary" href="/cores/{contents.id}/depths">
-      <Icon name={icons.ruler}/>
-      if contents.picks.is_empty() { "Record depths" } else { "Edit depths" }
-    </a>
-  </div>
+    }
+  >
+    "Delete"
+  </button>
+  <button class="ghost" on.click={@is_describing = true}>"Edit details"</button>
+  <a class="button primary" href="/cores/{contents.id}/depths">
+    <Icon name={icons.ruler}/>
+    if contents.picks.is_empty() { "Record depths" } else { "Edit depths" }
+  </a>
   if @is_describing {
     <CoreDetailsDialog
       id={contents.id}

@@ -27,6 +27,7 @@ view EventText(entry: ShownEntry) {
   match entry.event {
     :added => "{entry.person} added this core."
     :depths_changed(_) => "{entry.person} changed its depths."
+    :handed_over(new_owner) => "{entry.person} handed it over to {new_owner}."
     :shifted(revised) => {
       "{entry.person} accepted a "
       <a href="/revisions/{revised.revision_id}">"revision of {revised.marker_name}"</a>
