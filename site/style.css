@@ -114,7 +114,9 @@ form.short { max-width: 28rem }
 .decision { max-width: 46rem }
 
 /* Lists of revisions */
-.revisions > li { flex-wrap: wrap }
+.revisions > li { flex-wrap: wrap; row-gap: 0.375rem }
+.revisions > li > :first-child { flex: 1 1 19rem }
+.revisions small, .history small { white-space: normal }
 .revisions > li > .badges { display: flex; flex: 0 1 auto; flex-flow: row wrap; gap: 0.375rem }
 .revisions a { font-weight: 500 }
 
@@ -125,3 +127,21 @@ form.short { max-width: 28rem }
 @media (width < 48rem) {
   .samples { grid-template-columns: minmax(0, 1fr) }
 }
+
+/* The overview */
+.step { --gap: 0.5rem; text-decoration: none; color: inherit }
+.step:hover { border-color: var(--ring) }
+.step > svg { width: 1.75rem; height: 1.75rem; color: var(--primary-text) }
+.correlation > header { display: flex; flex-wrap: wrap; gap: 0.75rem; align-items: start; justify-content: space-between }
+.correlation .scroller { overflow-x: auto }
+.correlation .plot { padding: 0 0 0.75rem 4.75rem }
+.correlation .mud-column line { stroke-width: 26 }
+.core-names { display: grid; grid-auto-columns: minmax(0, 1fr); grid-auto-flow: column; margin-bottom: 0.75rem; font-size: 0.875rem; text-align: center }
+.core-names > div, .core-names small { overflow: hidden; padding-inline: 0.25rem; text-overflow: ellipsis; white-space: nowrap }
+.links line { stroke-width: 1.5 }
+.links .skipping { stroke-dasharray: 3 4; opacity: 0.7 }
+.bands rect { translate: -16px -2.5px; stroke: var(--card); stroke-width: 0.75 }
+.plot .bands text { fill: var(--foreground); font-weight: 600; paint-order: stroke; stroke: var(--card); stroke-width: 3 }
+.faded { opacity: 0.15 }
+.layer-keys { display: flex; flex-wrap: wrap; gap: 0.25rem; justify-content: center }
+.swatch { width: 1rem; height: 0.375rem; border-radius: 1px }

@@ -54,6 +54,18 @@ export query settled(user: User, db: State) -> List<ListedRevision> {
   with_status(db, user, is_open: false)
 }
 
+const lately_count = 5
+
+// These go by when they were accepted.
+export query lately_accepted(user: User, db: State) -> List<ListedRevision> {
+  var accepted = db.revisions.all().to_list()
+  accepted.retain(((_, revision)) => revision.outcome?.verdict == :accepted)
+  accepted.sort_by(((_, revision)) => revision.outcome?.at else Moment.epoch())
+  accepted.reverse()
+  accepted.truncate(lately_count)
+  accepted.map(((id, revision)) => listed(db, user, id, revision))
+}
+
 export query of_marker(user: User, db: State, marker_id: Text) -> List<ListedRevision> {
   found = db.revisions.all_with_key(it => it.marker, marker_id).reversed()
   found.to_list().map(((id, revision)) => listed(db, user, id, revision))

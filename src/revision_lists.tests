@@ -58,6 +58,7 @@ test "settled revisions stay on record, each with the age that it was measured f
       "Middle to 3,400 ± 10 BP",
       "400 years older · bo · Mar 1, 2027",
       "Accepted",
+      "Shifted 1 of yours",
     ]
 
     expect tab.has_text(css(".registration"), "bo registered it on Mar 1, 2027, at 3,000 ± 10 BP.")

@@ -9,6 +9,7 @@ import ./cores_screen
 import ./depths_screen
 import ./marker_screen
 import ./markers_screen
+import ./overview_screen
 import ./people_screen
 import ./propose_screen
 import ./reset_screens
@@ -26,6 +27,6 @@ view ErrorPage(error: CallError) at else in Shell {
     <Doorway><SignInForm/></Doorway>
   } else {
     <h1>{error.message}</h1>
-    <a href="/">"Back to the register"</a>
+    <a href="/">"Back to the overview"</a>
   }
 }

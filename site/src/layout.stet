@@ -45,6 +45,7 @@ pub view Shell(children: view()) in Layout {
     <header>
       <a class="brand" href="/"><Icon name={icons.layers}/>"Ash Layers"</a>
       <nav>
+        <SectionLink section="" icon={icons.chart_no_axes_column}>"Overview"</SectionLink>
         <SectionLink section="markers" icon={icons.mountain}>"Markers"</SectionLink>
         <SectionLink section="cores" icon={icons.cylinder}>"Cores"</SectionLink>
         <SectionLink section="revisions" icon={icons.git_compare_arrows}>"Revisions"</SectionLink>

@@ -31,8 +31,6 @@ fn row_of(marker: ListedMarker) -> Row {
   }
 }
 
-view Home() at "/" in Shell { <a href="/markers">"Open the register"</a> }
-
 view MarkersScreen() at "/markers" in Shell {
   live register = await Server.markers.list()
   var is_adding = false

@@ -18,6 +18,10 @@ pub view RevisionList(revisions: List<ListedRevision>, ...ul) {
         <div class="badges">
           if revision.verdict is some(verdict) {
             <VerdictBadge verdict={verdict}/>
+            mine = revision.shifted.count(core => core.is_mine)
+            if verdict is :accepted and mine > 0 {
+              <span class="badge primary">"Shifted {mine} of yours"</span>
+            }
           } else {
             <OpenBadges revision={revision}/>
           }

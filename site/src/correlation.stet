@@ -1,0 +1,178 @@
+// The cores side by side, with a line that follows each marker from one to the next.
+import ../../share/age_model { Tie }
+import ../../src/cores { DatedCore }
+import ./scale { Scale, percent_text }
+import ./words { round_depth }
+
+table Lineup | label: Str | axis: Str {
+  by_depth   | "By depth" | "Depth (cm)"
+  by_age     | "By age"   | "Age (years BP)"
+}
+
+fn Lineup.value(self, tie: Tie) -> Int {
+  if self is :by_depth { tie.depth.units } else { tie.age }
+}
+
+// Where everything goes.
+data Frame { lineup: Lineup, scale: Scale, column_count: Int }
+
+fn Frame.new(cores: [DatedCore], lineup: Lineup) -> Frame {
+  values = cores.flat_map(core => core.ties.map(tie => lineup.value(tie)))
+  scale = Scale.around(min(0, values.min() else 0), values.max() else 0, 8).rounded()
+  Frame { lineup, scale, column_count: cores.size }
+}
+
+fn Frame.x(self, column: Int) -> Text {
+  percent_text(100.0 * (F64(column) + 0.5) / F64(@column_count))
+}
+
+fn Frame.y(self, tie: Tie) -> Text { @scale.at(@lineup.value(tie)) }
+
+// A marker where it's found in one core.
+data Band { key column: Int, tie: Tie }
+
+// One marker, through all the cores that have it.
+data Layer { key marker_id: Text, name: Text, age: Int, bands: List<Band> = [] }
+
+// Gives the youngest first.
+fn layers_in(cores: [DatedCore]) -> List<Layer> {
+  var layers = Map<Text, Layer>()
+  for column, core in cores {
+    for tie in core.ties {
+      new_layer = Layer { marker_id: tie.marker_id, name: tie.name, age: tie.age }
+      layers.get_or_insert(tie.marker_id, new_layer).bands.push(Band { column, tie })
+    }
+  }
+
+  layers.values().sorted_by(layer => layer.age)
+}
+
+// Steps of the golden angle keep layers that lie close together far apart in color.
+fn hue(position: Int) -> Int { (40 + position * 137) % 360 }
+
+// Each of the cores has at least one marker.
+pub view Correlation(cores: List<DatedCore>) {
+  var lineup = Lineup.by_depth
+  var followed: Text? = none
+  live frame = Frame(cores, @lineup)
+  live layers = layers_in(cores)
+
+  <section class="card stack correlation">
+    <header>
+      <hgroup>
+        <h2>"The cores side by side"</h2>
+        <p>"Pick a marker to follow it from lake to lake."</p>
+      </hgroup>
+      <div class="segmented" role="group" aria-label="Line the cores up">
+        for choice in Lineup.all {
+          <button aria-pressed={choice == @lineup} on.click={@lineup = choice}>
+            {choice.label}
+          </button>
+        }
+      </div>
+    </header>
+    <Drawing cores={cores} layers={@layers} frame={@frame} followed={@followed}/>
+    <div class="layer-keys">
+      for position, layer in @layers {
+        is_followed = @followed == layer.marker_id
+        <button
+          class="ghost small"
+          aria-pressed={is_followed}
+          on.click={@followed = if is_followed { none } else { layer.marker_id }}
+        >
+          <span class="swatch" style.background-color="hsl({hue(position)} 55% 60%)"></span>
+          {layer.name}
+        </button>
+      }
+    </div>
+  </section>
+}
+
+view Drawing(cores: [DatedCore], layers: [Layer], frame: Frame, followed: Text?) {
+  <div class="scroller" tabindex="0" role="group" aria-label="Drawing of the cores">
+    <figure class="plot" style.min-width="{5 + 6 * cores.size}rem">
+      <p class="axis-title upright">{frame.lineup.axis}</p>
+      <div class="core-names">
+        for core in cores {
+          <div class="titled">
+            <a href="/cores/{core.id}">{core.details.name}</a>
+            " "
+            <small>{core.details.lake}</small>
+          </div>
+        }
+      </div>
+      <svg role="img" aria-label="{frame.lineup.axis} of each marker in each core" height="320">
+        <Rulings frame={frame}/>
+        for position, layer in layers {
+          is_faded = followed is some(id) and id != layer.marker_id
+          <Links layer={layer} frame={frame} hue={hue(position)} class.faded={is_faded}/>
+        }
+        <g class="mud-column">
+          for column, core in cores {
+            <Mud ties={core.ties} x={frame.x(column)} frame={frame}/>
+          }
+        </g>
+        for position, layer in layers {
+          is_followed = followed == layer.marker_id
+          <Bands
+            layer={layer}
+            frame={frame}
+            hue={hue(position)}
+            is_labeled={is_followed}
+            class.faded={followed is not none and not is_followed}
+          />
+        }
+      </svg>
+    </figure>
+  </div>
+}
+
+view Rulings(frame: Frame) {
+  <g class="grid">
+    for tick in frame.scale.ticks() {
+      y = frame.scale.at(tick)
+      <line x1="0" x2="100%" y1={y} y2={y}/>
+      <text class="depth-tick" x="-8" y={y}>
+        if frame.lineup is :by_depth { "{round_depth(tick)}" } else { "{tick.with_commas()}" }
+      </text>
+    }
+  </g>
+}
+
+// The mud above the top marker has a depth but no age, so it's only drawn by depth.
+view Mud(ties: [Tie], x: Text, frame: Frame) {
+  (some(top), some(bottom)) = (ties.first(), ties.last()) else return
+
+  if frame.lineup is :by_depth {
+    <line class="undated" x1={x} x2={x} y1="0" y2={frame.y(top)}/>
+  }
+  <line class="dated" x1={x} x2={x} y1={frame.y(top)} y2={frame.y(bottom)}/>
+}
+
+// A link is dashed where it passes cores that don't have the marker.
+view Links(layer: Layer, frame: Frame, hue: Int, ...g) {
+  <g class="links" stroke="hsl({hue} 45% 50%)" ...>
+    for i in 1..layer.bands.size {
+      (left, right) = (layer.bands[i - 1], layer.bands[i])
+      <line
+        class.skipping={right.column - left.column > 1}
+        x1={frame.x(left.column)}
+        y1={frame.y(left.tie)}
+        x2={frame.x(right.column)}
+        y2={frame.y(right.tie)}
+      />
+    }
+  </g>
+}
+
+view Bands(layer: Layer, frame: Frame, hue: Int, is_labeled: Bool, ...g) {
+  <g class="bands" fill="hsl({hue} 55% 60%)" ...>
+    for band in layer.bands {
+      (x, y) = (frame.x(band.column), frame.y(band.tie))
+      <rect x={x} y={y} width="32" height="5"><title>{band.tie.text()}</title></rect>
+      if is_labeled {
+        <text x={x} y={y} dx="20" dy="-7">"{band.tie.depth} cm"</text>
+      }
+    }
+  </g>
+}

@@ -1,0 +1,61 @@
+import test_tabs { css }
+import server/scenarios { wait }
+import ./account { joined }
+import ./group { Group, accepting, add_core, declining, lines, propose }
+import ./main { play }
+
+with scenarios, test_tabs
+
+test "a new group is shown where to start" {
+  play(() => {
+    tab = joined("ann").open_tab("/")
+    expect tab.is_visible("1. Register your markers") and tab.is_visible("No revision is waiting.")
+  })
+}
+
+test "the cores stand side by side, and a marker can be followed through them" {
+  play(() => {
+    group = Group()
+    _ = add_core(group.ann, "Bog, with no markers", [])
+    tab = group.ann.open_tab("/")
+    expect tab.texts(css(".core-names a")) == ["Lake", "Pond", "Tarn"]
+    expect tab.texts(css(".layer-keys button")) == ["Top", "Middle", "Lower", "Base"]
+
+    // The axis goes down to 350 cm.
+    tab.click("Middle")
+    expect tab.texts(css(".bands text")) == ["110.0 cm", "40.0 cm"]
+    expect lines(tab, ".links:not(.faded) line") == ["16.67% 31.43% 50.00% 11.43%"]
+    tab.click("Base")
+    expect lines(tab, ".links:not(.faded) .skipping") == ["16.67% 88.57% 83.33% 24.29%"]
+
+    // It now goes down to 10,000 BP.
+    tab.click("By age")
+    expect lines(tab, ".dated") == [
+      "16.67% 10.00% 16.67% 90.00%",
+      "50.00% 30.00% 50.00% 50.00%",
+      "83.33% 10.00% 83.33% 90.00%",
+    ]
+  })
+}
+
+test "the overview has what's waiting, and what was accepted last" {
+  play(() => {
+    Group { ann, bo, cy, top, middle, lower, .. } = Group()
+    (first, second) = (propose(bo, middle, 3_400), propose(bo, lower, 5_500))
+    cy.send(accepting(cy, second))
+    wait(1h)
+    cy.send(accepting(cy, first))
+    cy.send(declining(cy, propose(bo, top, 700)))
+    _ = propose(bo, top, 900)
+
+    tab = ann.open_tab("/")
+    expect tab.texts(css("[aria-label=Waiting] a")) == ["Top to 900 ± 10 BP"]
+    expect tab.texts(css("[aria-label=Accepted] :is(a, .badge)")) == [
+      "Middle to 3,400 ± 10 BP",
+      "Accepted",
+      "Shifted 1 of yours",
+      "Lower to 5,500 ± 10 BP",
+      "Accepted",
+    ]
+  })
+}
