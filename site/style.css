@@ -20,7 +20,7 @@
   font-size: 1.15rem;
   /* Water, and then mud with three layers of ash in it. */
   background: linear-gradient(
-    178deg,
+    to bottom,
     #16434f, #1f6577 42%,
     #7b674e 0 54%, #f4ead2 0 54.8%,
     #6c5943 0 69%, #e6d9b8 0 69.4%,
@@ -60,14 +60,14 @@ form.short { max-width: 28rem }
 .notes { max-width: 46rem; white-space: pre-line; overflow-wrap: anywhere }
 
 /* Charts. Their ticks and labels hang outside the drawing, in the figure's padding. */
-.plot { position: relative; margin: 0; padding: 2.75rem 8.25rem 0 4rem; font-size: 0.75rem }
+.plot { position: relative; margin: 0; padding: 3rem 8.25rem 0 4rem; font-size: 0.75rem }
 .plot svg { overflow: visible }
 .plot > svg { display: block; width: 100% }
 .plot text { fill: var(--muted-foreground); font-variant-numeric: tabular-nums }
 .plot figcaption { margin: 1rem -8.25rem 0 0; color: var(--muted-foreground); font-size: 0.8125rem }
 .plot figcaption strong { color: var(--foreground) }
 .axis-title { position: absolute; inset: 0 8.25rem auto 5.5rem; max-width: none; color: var(--muted-foreground); text-align: center }
-.axis-title.upright { inset: 2.75rem auto 2rem 0; writing-mode: vertical-rl; rotate: 180deg }
+.axis-title.upright { inset: 3rem auto 2rem 0; writing-mode: vertical-rl; rotate: 180deg }
 .grid line { stroke: var(--border) }
 .age-tick { text-anchor: middle }
 .depth-tick { text-anchor: end; dominant-baseline: central }
@@ -87,6 +87,15 @@ form.short { max-width: 28rem }
 .mud-column .guide { stroke: var(--input); stroke-dasharray: 1 4 }
 .mud-column rect { fill: var(--ash); stroke: var(--mud); stroke-width: 0.75; translate: 0 -2px }
 
+/* A phone has no room beside the plot, so the markers are only named in the text below it. */
+@media (width < 40rem) {
+  figure:is(.core-chart, .effect-chart) { padding-right: 1rem; font-size: 0.6875rem }
+  .core-chart figcaption { margin: 1rem -1rem 0 -4.5rem }
+  .core-chart .axis-title:not(.upright) { right: 1rem }
+  .labels { display: none }
+  .stats dd { font-size: 1.2rem }
+}
+
 /* The form for depths */
 .picks { display: grid; gap: 0.75rem; margin: 0; padding: 0; list-style: none }
 .picks > li { display: grid; grid-template-columns: minmax(0, 1fr) 7.5rem auto; gap: 0 0.5rem; align-items: center }
@@ -103,14 +112,15 @@ form.short { max-width: 28rem }
 .effects > li { align-content: start }
 .effects > .backward { border-color: var(--destructive) }
 .effects header { display: flex; gap: 0.5rem; align-items: start; justify-content: space-between }
-.effect-chart { padding: 1.25rem 8.25rem 0.5rem 2.5rem }
+.effect-chart { padding: 1.5rem 8.25rem 0.5rem 2.5rem }
 .facts { display: grid; gap: 0.25rem; margin: 0; font-size: 0.8125rem }
 .facts > div { display: flex; gap: 1rem; justify-content: space-between }
 .facts dt, .evidence dt { color: var(--muted-foreground); font-weight: 400 }
 .facts dd { margin: 0; font-variant-numeric: tabular-nums }
 .evidence { display: grid; gap: 0.5rem }
-.evidence > div { display: grid; grid-template-columns: 8rem minmax(0, 1fr); gap: 1rem }
+.evidence > div { display: grid; grid-template-columns: 8rem minmax(0, 1fr); gap: 1rem; align-items: baseline }
 .evidence dd { margin: 0; overflow-wrap: anywhere }
+.summary, .history p { max-width: none }
 .decision { max-width: 46rem }
 
 /* Lists of revisions */

@@ -59,3 +59,17 @@ test "the overview has what's waiting, and what was accepted last" {
     ]
   })
 }
+
+test "each link in the bar leads to its section, and is marked while you're there" {
+  play(() => {
+    tab = joined("ann").open_tab("/account")
+    for (label, address) in [
+      ("Overview", "/"), ("Markers", "/markers"), ("Cores", "/cores"), ("Revisions", "/revisions"),
+    ] {
+      tab.click(label)
+      expect tab.address() == address and tab.texts(css("header nav [aria-current]")) == [label]
+    }
+
+    expect not tab.is_visible("People")
+  })
+}

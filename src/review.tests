@@ -30,6 +30,7 @@ test "the curator sees which cores would shift and by how much, and accepts" {
 
     tab.type("Note for the record", "Agreed on Monday")
     tab.click("Accept")
+    expect tab.is_visible("The revision was accepted.")
     expect tab.texts(css(".outcome :is(strong, p)"))
       == ["cy accepted this on Mar 1, 2027.", "Agreed on Monday"]
     expect tab.texts(css(".stats dd")) == ["3,000 ± 10 BP", "3,400 ± 10 BP", "400 years older"]

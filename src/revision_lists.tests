@@ -23,14 +23,14 @@ test "each waiting revision says what it would shift, and how much of that is yo
     expect entries(tab) == [
       "Lower to 5,000 ± 2 BP",
       "Same age · ann · Mar 1, 2027",
-      "Shifts no core",
+      "Would shift no core",
       "Base to 800 ± 10 BP",
       "8,200 years younger · bo · Mar 1, 2027",
-      "Shifts 2 cores, 1 of yours",
+      "Would shift 2 cores, 1 of yours",
       "2 cores would run backward",
       "Middle to 5,200 ± 10 BP",
       "2,200 years older · bo · Mar 1, 2027",
-      "Shifts 2 cores, 1 of yours",
+      "Would shift 2 cores, 1 of yours",
       "Pond would run backward",
     ]
   })

@@ -39,7 +39,7 @@ pub view CoreChart(ties: List<Tie>) {
       match (@pointed, @estimate) {
         (some(depth), some(age)) => <strong>"{depth} cm is about {age.with_commas()} BP."</strong>
         (some(depth), none) => "No age is estimated at {depth} cm."
-        else => "Straight lines join the markers. Point at a depth to read its age."
+        else => "Bars are the markers' uncertainties. Point at a depth to read its age."
       }
     </figcaption>
   </figure>

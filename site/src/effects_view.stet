@@ -39,7 +39,7 @@ pub view EffectCards(standing: Standing, dating: Dating) {
     <p class="legend">
       <span class="former">"Before"</span>
       <span class="present">"With this revision"</span>
-      <span>"Depth in cm runs down, and age in years BP runs across."</span>
+      <span>"Depth (cm) runs down, and age (BP) across. Bars are uncertainties."</span>
     </p>
     <ul class="effects">
       for citation in standing.citations.sorted_by(it => not it.would_run_backward(dating.age)) {

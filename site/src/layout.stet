@@ -45,12 +45,12 @@ pub view Shell(children: view()) in Layout {
     <header>
       <a class="brand" href="/"><Icon name={icons.layers}/>"Ash Layers"</a>
       <nav>
-        <SectionLink section="" icon={icons.chart_no_axes_column}>"Overview"</SectionLink>
-        <SectionLink section="markers" icon={icons.mountain}>"Markers"</SectionLink>
-        <SectionLink section="cores" icon={icons.cylinder}>"Cores"</SectionLink>
-        <SectionLink section="revisions" icon={icons.git_compare_arrows}>"Revisions"</SectionLink>
+        <SectionLink href="/" icon={icons.chart_no_axes_column}>"Overview"</SectionLink>
+        <SectionLink href="/markers" icon={icons.mountain}>"Markers"</SectionLink>
+        <SectionLink href="/cores" icon={icons.cylinder}>"Cores"</SectionLink>
+        <SectionLink href="/revisions" icon={icons.git_compare_arrows}>"Revisions"</SectionLink>
         if @is_curator {
-          <SectionLink section="people" icon={icons.users}>"People"</SectionLink>
+          <SectionLink href="/people" icon={icons.users}>"People"</SectionLink>
         }
       </nav>
       <div class="row">
@@ -65,10 +65,10 @@ pub view Shell(children: view()) in Layout {
   </div>
 }
 
-view SectionLink(section: Str, icon: icons.Drawing, children: view()) {
-  is_current = (router.segments().first() else "") == section
+view SectionLink(href: Href, icon: icons.Drawing, children: view()) {
+  is_current = "/{router.segments().first() else ""}" == "{href}"
 
-  <a href="/{section}" aria-current={if is_current { "page" }}>
+  <a href={href} aria-current={if is_current { "page" }}>
     <Icon name={icon}/>children()
   </a>
 }

@@ -25,7 +25,7 @@ pub view Grid(axes: Axes) {
     for age in axes.ages.ticks() {
       x = axes.ages.at(age)
       <line x1={x} x2={x} y1="0" y2="100%"/>
-      <text class="age-tick" x={x} y="-8">{age.with_commas()}</text>
+      <text class="age-tick" x={x} y="-12">{age.with_commas()}</text>
     }
     for millimeters in axes.depths.ticks() {
       y = axes.depths.at(millimeters)

@@ -44,10 +44,10 @@ view OpenBadges(revision: ListedRevision) {
   backward = revision.shifted.filter(core => core.runs_backward)
 
   if revision.shifted.is_empty() {
-    <span class="badge">"Shifts no core"</span>
+    <span class="badge">"Would shift no core"</span>
   } else {
     <span class="badge primary">
-      "Shifts {revision.shifted.size.with_noun("core", "cores")}"
+      "Would shift {revision.shifted.size.with_noun("core", "cores")}"
       if mine > 0 { ", {mine} of yours" }
     </span>
   }

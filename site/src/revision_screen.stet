@@ -2,6 +2,7 @@
 import calls
 import locale
 import widgets/dialog
+import widgets/toasts
 import ../../src/revisions { Review, RevisionPage, ShownOutcome }
 import ../../src/state { Note }
 import ./effects_view { EffectCards, EffectSummary, backward_cores }
@@ -100,8 +101,14 @@ view DecisionForm(review: Review, is_blocked: Bool) {
     skip if running
 
     match choice {
-      :accept => await Server.revisions.accept(@decision.seen, note)
-      :decline => await Server.revisions.decline(@decision.seen, note)
+      :accept => {
+        await Server.revisions.accept(@decision.seen, note)
+        toasts.show("The revision was accepted.", kind: :success)
+      }
+      :decline => {
+        await Server.revisions.decline(@decision.seen, note)
+        toasts.show("The revision was declined.")
+      }
     }
   }
 

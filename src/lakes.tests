@@ -1,0 +1,187 @@
+// A register like a real group's, for looking at the screens. The markers are real tephras, with
+// ages close to the published ones. The people, the cores and their depths are made up.
+import test_tabs { css }
+import server/scenarios { TestClient, anonymous, checkpoint, wait }
+import ../share/dating { Age, Dating, Source, Uncertainty }
+import ./account { mailed_code, signed_in }
+import ./cores
+import ./group { accepting, at, declining, set_depths }
+import ./main { play }
+import ./markers
+import ./people
+import ./reset
+import ./revisions { Suggestion }
+import ./roles { Role }
+import ./state { CoreDetails, MarkerDetails, Name, Note, Pick, Place }
+
+with scenarios, test_tabs
+
+pub data Lakes {
+  curator: TestClient,
+  owner: TestClient,
+  marker: Text,
+  core: Text,
+  harmless_revision: Text,
+  blocked_revision: Text,
+  accepted_revision: Text,
+}
+
+pub fn Lakes.new() -> Lakes {
+  ingrid = person("Ingrid Solheim", "ingrid", :curator)
+  (tomas, maeve) = (person("Tomás Ferreira", "tomas"), person("Maeve O'Rourke", "maeve"))
+
+  askja = marker(ingrid, "Askja 1875", "Askja, Iceland", 75, 0, "Eyewitness accounts")
+  landnam = marker(ingrid, "Landnám", "Veiðivötn, Iceland", 1_073, 1, "Schmid et al. 2017")
+  hekla = marker(maeve, "Hekla 4", "Hekla, Iceland", 4_260, 20, "Pilcher et al. 1995")
+  lairg = marker(maeve, "Lairg A", "Hekla, Iceland", 6_900, 48, "Pilcher et al. 1996")
+  saksunarvatn = marker(tomas, "Saksunarvatn Ash", "Grímsvötn, Iceland", 10_297, 89, ice_cores)
+  askja_s = marker(tomas, "Askja-S", "Askja, Iceland", 10_830, 57, "Bronk Ramsey et al. 2015")
+  vedde = marker(ingrid, "Vedde Ash", "Katla, Iceland", 12_121, 114, ice_cores)
+  laacher = marker(tomas, "Laacher See Tephra", "Eifel, Germany", 12_880, 40, "Brauer et al. 1999")
+
+  core = add(tomas, "HAM-24A", "Hämelsee, Germany", [
+    at(askja, 6.5),
+    at(hekla, 388),
+    at(saksunarvatn, 702.4),
+    at(askja_s, 731),
+    at(vedde, 768.2),
+    at(laacher, 801),
+  ])
+  _ = add(maeve, "LOU-19", "Lough Nadourcan, Ireland", [
+    at(landnam, 62),
+    at(hekla, 214),
+    at(lairg, 330.5),
+    at(vedde, 498),
+  ])
+  _ = add(ingrid, "KRA-22", "Kråkenes, Norway", [
+    at(askja, 4),
+    at(hekla, 290),
+    at(saksunarvatn, 655),
+    at(vedde, 830),
+  ])
+  _ = add(tomas, "MFM-09", "Meerfelder Maar, Germany", [
+    at(hekla, 310),
+    at(vedde, 612),
+    at(laacher, 688),
+  ])
+  _ = add(maeve, "TOR-21", "Torfdalsvatn, Iceland", [
+    at(landnam, 95),
+    at(hekla, 342),
+    at(lairg, 520),
+    at(saksunarvatn, 790),
+  ])
+  _ = add(ingrid, "SOP-25", "Soppensee, Switzerland", [
+    at(askja_s, 521),
+    at(vedde, 560),
+    at(laacher, 591),
+  ])
+
+  wait(48h)
+  accepted_revision = propose(
+    tomas,
+    laacher,
+    13_006,
+    9,
+    "Reinig et al. 2021",
+    "Trees that the eruption buried, dated against the Swiss tree-ring record.",
+  )
+  ingrid.send(accepting(ingrid, accepted_revision))
+  ingrid.send(
+    declining(
+      ingrid,
+      propose(maeve, lairg, 7_010, 120, "Our own date, UBA-50112", ""),
+      "One bulk date isn't enough.",
+    )
+  )
+  wait(72h)
+  Lakes {
+    harmless_revision: propose(
+      maeve,
+      vedde,
+      12_023,
+      43,
+      "Bronk Ramsey et al. 2015",
+      "A joint model of several lakes' radiocarbon dates, with less than half the uncertainty.",
+    ),
+    blocked_revision: propose(
+      maeve,
+      saksunarvatn,
+      10_900,
+      150,
+      "Our own dates from TOR-21, unpublished",
+      "Two moss samples just under the ash.",
+    ),
+    curator: ingrid,
+    owner: tomas,
+    marker: vedde,
+    core,
+    accepted_revision,
+  }
+}
+
+const ice_cores = "Rasmussen et al. 2006, Greenland Ice Core Chronology 2005"
+
+fn person(name: Name, login: Str, role: Role = :researcher) -> TestClient {
+  since = checkpoint()
+  signed_in("admin").send(Server.people.invite(name, "{login}@example.com", role))
+  anonymous().send(Server.reset.set_password(mailed_code(login, since), "a-password"))
+  signed_in(login)
+}
+
+fn marker(
+  by: TestClient,
+  name: Name,
+  volcano: Place,
+  age: Age,
+  uncertainty: Uncertainty,
+  source: Source,
+) -> Text {
+  by.send(Server.markers.add(MarkerDetails { name, volcano }, Dating { age, uncertainty, source }))
+}
+
+fn add(owner: TestClient, name: Name, lake: Place, picks: List<Pick>) -> Text {
+  id = owner.send(Server.cores.add(CoreDetails { name, lake }))
+  set_depths(owner, id, picks)
+  id
+}
+
+fn propose(
+  by: TestClient,
+  marker_id: Str,
+  age: Age,
+  uncertainty: Uncertainty,
+  source: Source,
+  reason: Note,
+) -> Text {
+  by.send(Server.revisions.propose(marker_id, Suggestion {
+    dating: Dating { age, uncertainty, source },
+    reason,
+  }))
+}
+
+test "no screen runs off the side of a phone" {
+  set_time_limit(2m)
+  play(() => {
+    lakes = Lakes()
+    tab = lakes.owner.open_tab("/")
+    tab.resize(360, 740)
+    addresses: List<Text> = [
+      "/",
+      "/markers",
+      "/markers/{lakes.marker}",
+      "/markers/{lakes.marker}/revise",
+      "/cores",
+      "/cores/{lakes.core}",
+      "/cores/{lakes.core}/depths",
+      "/revisions",
+      "/revisions/{lakes.harmless_revision}",
+      "/revisions/{lakes.blocked_revision}",
+      "/revisions/{lakes.accepted_revision}",
+    ]
+
+    for address in addresses {
+      tab.visit(address)
+      expect not tab.overflows_horizontally(css("body"))
+    }
+  })
+}
