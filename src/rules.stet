@@ -9,85 +9,14 @@ pub State is saved_state.Stored {
 
   fn rules(before: State, after: State, edit tx: saved_state.Tx) {
     // A new table won't compile until it's listed here.
-    State { names, markers, cores, history, revisions } = after
-    is_curator = tx.role >= Role.curator.rank()
+    State { names, markers: _, cores: _, history: _, revisions: _ } = after
 
     only_own_name = names.all_changes(before.names, (member_id, _, _) => member_id == tx.user_id)
-    tx.guard_rule("only a curator can set someone else's name", only_own_name or is_curator)
+    tx.guard_rule("only a curator can set someone else's name", only_own_name or is_curator(tx))
 
-    registered_by_self = markers.all_changes(before.markers, (_, old_marker, new_marker) => {
-      marker = new_marker else return true
-      match old_marker {
-        some(previous) => marker.registration == previous.registration
-        none => marker.registration.person_id == tx.user_id
-          and marker.registration.dating == marker.dating
-      }
-    })
-
-    kept_registrations =
-      tx.keeps_rule("a marker's registration is true, and stays as it is", registered_by_self)
-    proved require kept_registrations
-
-    only_curators = is_curator or markers.all_old_rows(before.markers, _ => false)
-    kept_register = tx.keeps_rule("only a curator changes or removes a marker", only_curators)
-    proved require kept_register
-
-    only_own_cores = cores.all_changes(before.cores, (_, old_core, new_core) => {
-      previous = old_core else return new_core?.owner_id == tx.user_id
-      previous.owner_id == tx.user_id
-        or (new_core?.picks == previous.picks and new_core?.details == previous.details)
-    })
-
-    kept_owners = tx.keeps_rule("only a core's owner changes it", only_own_cores)
-    proved require kept_owners
-
-    handed_over_rightly = cores.all_changes(before.cores, (_, old_core, new_core) => {
-      (some(previous), some(core)) = (old_core, new_core) else return true
-      core.owner_id == previous.owner_id
-        or previous.owner_id == tx.user_id
-        or (is_curator and tx.members.get(previous.owner_id)?.disabled == true)
-    })
-
-    kept_handovers = tx.keeps_rule("a core isn't taken from its owner", handed_over_rightly)
-    proved require kept_handovers
-
-    history_is_fixed = history.all_changes(before.history, (key, old_entry, _) => {
-      old_entry is none or not cores.has(key.0)
-    })
-
-    tx.guard_rule("a core's history stands as long as the core does", history_is_fixed)
-
-    only_by_revision = markers.all_changes(before.markers, (id, old_marker, new_marker) => {
-      (some(previous), some(marker)) = (old_marker, new_marker) else return true
-      marker.dating == previous.dating or is_accepted_now(before, after, id, marker)
-    })
-
-    kept_ages = tx.keeps_rule("an age changes only by an accepted revision", only_by_revision)
-    proved require kept_ages
-
-    settled_once = revisions.all_changes(before.revisions, (_, old_revision, new_revision) => {
-      revision = new_revision else return false
-      previous = old_revision
-        else return revision.outcome is none and revision.proposal.person_id == tx.user_id
-      previous.outcome is none and revision.proposal == previous.proposal
-    })
-
-    kept_proposals =
-      tx.keeps_rule("a proposal stays as it was made, and is settled once", settled_once)
-    proved require kept_proposals
-
-    settled_rightly = revisions.all_changes(before.revisions, (_, _, new_revision) => {
-      Revision { proposal, outcome: some(outcome) } =
-        (new_revision else return true) else return true
-      outcome.person_id == tx.user_id and match outcome.verdict {
-        :accepted => is_curator and markers.get(proposal.marker_id)?.dating == proposal.dating
-        :declined => is_curator
-        :withdrawn => proposal.person_id == tx.user_id
-      }
-    })
-
-    kept_verdicts = tx.keeps_rule("a curator decides, and a proposer withdraws", settled_rightly)
-    proved require kept_verdicts
+    marker_rules(before, after, edit tx)
+    core_rules(before, after, edit tx)
+    revision_rules(before, after, edit tx)
 
     // Each mutation refuses to turn a core backward by itself, and never leaves it to the guard.
     if not tx.skips_proof {
@@ -116,6 +45,37 @@ pub State is saved_state.Stored {
   }
 }
 
+fn is_curator(tx: saved_state.Tx) -> Bool { tx.role >= Role.curator.rank() }
+
+fn marker_rules(before: State, after: State, edit tx: saved_state.Tx) {
+  State { markers, .. } = after
+
+  registered_by_self = markers.all_changes(before.markers, (_, old_marker, new_marker) => {
+    marker = new_marker else return true
+    match old_marker {
+      some(previous) => marker.registration == previous.registration
+      none =>
+        marker.registration.person_id == tx.user_id and marker.registration.dating == marker.dating
+    }
+  })
+
+  kept_registrations =
+    tx.keeps_rule("a marker's registration is true, and stays as it is", registered_by_self)
+  proved require kept_registrations
+
+  only_curators = is_curator(tx) or markers.all_old_rows(before.markers, _ => false)
+  kept_register = tx.keeps_rule("only a curator changes or removes a marker", only_curators)
+  proved require kept_register
+
+  only_by_revision = markers.all_changes(before.markers, (id, old_marker, new_marker) => {
+    (some(previous), some(marker)) = (old_marker, new_marker) else return true
+    marker.dating == previous.dating or is_accepted_now(before, after, id, marker)
+  })
+
+  kept_ages = tx.keeps_rule("an age changes only by an accepted revision", only_by_revision)
+  proved require kept_ages
+}
+
 // Whether this change accepts a revision that proposed just this dating, for just this marker.
 fn is_accepted_now(before: State, after: State, marker_id: Str, marker: Marker) -> Bool {
   id = marker.revision_id else return false
@@ -126,6 +86,64 @@ fn is_accepted_now(before: State, after: State, marker_id: Str, marker: Marker) 
     and revision.proposal.marker_id == marker_id
     and revision.proposal.dating == marker.dating
 }
+
+fn core_rules(before: State, after: State, edit tx: saved_state.Tx) {
+  State { cores, history, .. } = after
+
+  only_own_cores = cores.all_changes(before.cores, (_, old_core, new_core) => {
+    previous = old_core else return new_core?.owner_id == tx.user_id
+    previous.owner_id == tx.user_id
+      or (new_core?.picks == previous.picks and new_core?.details == previous.details)
+  })
+
+  kept_owners = tx.keeps_rule("only a core's owner changes it", only_own_cores)
+  proved require kept_owners
+
+  handed_over_rightly = cores.all_changes(before.cores, (_, old_core, new_core) => {
+    (some(previous), some(core)) = (old_core, new_core) else return true
+    core.owner_id == previous.owner_id
+      or previous.owner_id == tx.user_id
+      or (is_curator(tx) and tx.members.get(previous.owner_id)?.disabled == true)
+  })
+
+  kept_handovers = tx.keeps_rule("a core isn't taken from its owner", handed_over_rightly)
+  proved require kept_handovers
+
+  history_is_fixed = history.all_changes(before.history, (key, old_entry, _) => {
+    old_entry is none or not cores.has(key.0)
+  })
+
+  tx.guard_rule("a core's history stands as long as the core does", history_is_fixed)
+}
+
+fn revision_rules(before: State, after: State, edit tx: saved_state.Tx) {
+  State { markers, revisions, .. } = after
+
+  settled_once = revisions.all_changes(before.revisions, (_, old_revision, new_revision) => {
+    revision = new_revision else return false
+    previous = old_revision
+      else return revision.outcome is none and revision.proposal.person_id == tx.user_id
+    previous.outcome is none and revision.proposal == previous.proposal
+  })
+
+  kept_proposals =
+    tx.keeps_rule("a proposal stays as it was made, and is settled once", settled_once)
+  proved require kept_proposals
+
+  settled_rightly = revisions.all_changes(before.revisions, (_, _, new_revision) => {
+    some(Revision { proposal, outcome: some(outcome) }) = new_revision else return true
+    outcome.person_id == tx.user_id and match outcome.verdict {
+      :accepted => is_curator(tx) and markers.get(proposal.marker_id)?.dating == proposal.dating
+      :declined => is_curator(tx)
+      :withdrawn => proposal.person_id == tx.user_id
+    }
+  })
+
+  kept_verdicts = tx.keeps_rule("a curator decides, and a proposer withdraws", settled_rightly)
+  proved require kept_verdicts
+}
+
+// ## Running forward
 
 fn State.can_date_every_core(self) -> Bool {
   claim result == @is_valid()
