@@ -82,6 +82,10 @@ export mutation propose(
 // The cores are checked in the same transaction that saves the new age, so no depth can change in
 // between. If this fails, none of its edits are saved.
 export mutation accept(user: User, edit db: State, edit tx: Tx, seen: Seen<Review>, note: Note) {
+  claim if succeeds {
+    db.revisions.row(seen.value.id)?.outcome?.standing == seen.value.standing
+  }
+
   id = seen.value.id
   revision = access.revision(db, user, id, :decide)
   current = review(db, id, revision)

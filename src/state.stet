@@ -122,6 +122,11 @@ pub State is store.Tables
 
 // Gives each pick its marker's present age.
 pub fn State.ties(self, picks: [Pick]) -> List<Tie> {
+  claim result.size == picks.size and every i in 0..picks.size {
+    result[i].depth == picks[i].depth
+      and @markers.row(picks[i].marker_id)?.dating.age == result[i].age
+  }
+
   picks.map(pick => {
     marker = @markers.get(pick.marker_id) else panic("a cited marker is never removed")
     Tie.of(pick.marker_id, marker.details.name, marker.dating, pick.depth)
