@@ -1,0 +1,92 @@
+#!/usr/bin/env python3
+"""Starts the built server, fills it with more than a large group would have, and accepts a revision
+of a marker that every core cites. Accepting sends back the whole review, so it's the largest call."""
+import http.client
+import json
+import os
+import subprocess
+import time
+import uuid
+
+MARKERS, CORES, MARKERS_PER_CORE = 200, 500, 20
+PORT = int(os.environ["PORT"])
+LOGIN = {"email": "admin@example.com", "password": "a-long-test-password"}
+
+
+class Client:
+    def __init__(self):
+        self.cookie = ""
+
+    def call(self, export, **arguments):
+        connection = http.client.HTTPConnection("127.0.0.1", PORT, timeout=60)
+        headers = {
+            "Content-Type": "application/json",
+            "Cookie": self.cookie,
+            "Idempotency-Key": str(uuid.uuid4()),
+            "Origin": f"http://127.0.0.1:{PORT}",
+        }
+        connection.request("POST", f"/_calls/{export}", json.dumps(arguments), headers)
+        reply = connection.getresponse()
+        body = reply.read()
+        connection.close()
+        assert reply.status < 300, f"{export} got {reply.status}: {body[:300]}"
+        self.cookie = reply.getheader("Set-Cookie", self.cookie).split(";")[0]
+        return json.loads(body) if body else None
+
+
+def signed_in():
+    client = Client()
+    for _ in range(300):
+        try:
+            client.call("account/sign_in", **LOGIN)
+            return client
+        except ConnectionRefusedError:
+            time.sleep(0.1)
+    raise SystemExit("The server didn't start.")
+
+
+def longest_name(number):
+    return f"{number:04} ".ljust(100, "x")
+
+
+def dating(age):
+    return {"age": age, "uncertainty": 10, "source": "A paper"}
+
+
+def fill(client):
+    """Returns the id of the marker that every core cites."""
+    markers = [
+        client.call("markers/add", details={"name": longest_name(i)}, dating=dating(1000 * i))
+        for i in range(MARKERS)
+    ]
+    shared = MARKERS // 2
+    for number in range(CORES):
+        core = client.call("cores/add", details={"name": longest_name(number)})
+        first = shared - number % MARKERS_PER_CORE
+        cited = range(first, first + MARKERS_PER_CORE)
+        picks = [{"marker_id": markers[i], "depth": 10 * i} for i in cited]
+        client.call("cores/set_depths", id=core, change={"was": [], "now": picks})
+    return markers[shared]
+
+
+def revise(client, marker):
+    revision = client.call("revisions/propose", marker_id=marker, suggestion={"dating": dating(100_250)})
+    review = client.call("revisions/one", id=revision)["review"]
+    assert len(review["standing"]["citations"]) == CORES
+
+    started = time.monotonic()
+    client.call("revisions/accept", seen=review, note="")
+    print(f"Accepted a review of {len(json.dumps(review)):,} bytes in {time.monotonic() - started:.2f} s")
+
+    ties = [tie for core in client.call("cores/list") for tie in core["ties"]]
+    assert [tie["age"] for tie in ties if tie["marker_id"] == marker] == [100_250] * CORES
+
+
+settings = {"ADMIN_EMAIL": LOGIN["email"], "ADMIN_PASSWORD": LOGIN["password"], "DATA": "data"}
+server = subprocess.Popen([os.environ["PROGRAM"]], env=os.environ | settings, stderr=subprocess.DEVNULL)
+try:
+    admin = signed_in()
+    revise(admin, fill(admin))
+finally:
+    server.terminate()
+    server.wait()
