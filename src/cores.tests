@@ -153,6 +153,7 @@ test "the chart joins the markers, and its line stops at the outermost ones" wit
     expect tab.texts(css(".age-tick")) == ["0", "2,000", "4,000", "6,000", "8,000", "10,000"]
     expect tab.texts(css(".depth-tick")) == ["0", "100", "200", "300", "400"]
     expect tab.texts(css(".labels text")) == ["Top", "Middle", "Base"]
+    expect tab.attribute(css(".labels text", text: "Middle"), "y") == "27.50%"
     expect lines(tab, ".stretch") == ["10.00% 2.50% 30.00% 27.50%", "30.00% 27.50% 90.00% 77.50%"]
     expect lines(tab, ".uncertainty")[0] == "9.90% 2.50% 10.10% 2.50%"
     expect lines(tab, ".dated") == ["-14 2.50% -14 77.50%"]

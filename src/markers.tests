@@ -143,8 +143,12 @@ test "a marker stays if anything refers to it, and a researcher can't touch even
     expect ann.send(renaming) fails e and e.kind is :forbidden
     expect ann.send(Server.markers.remove(id, Seen.of(details))) fails e and e.kind is :forbidden
 
-    _ = propose(ann, id, 2)
+    _ = cy.send(Server.markers.describe(id, Edit.of(details, MarkerDetails { name: "Kept" })))
     expect cy.send(Server.markers.remove(id, Seen.of(details))) fails e
+      and e.code == "changed_elsewhere"
+
+    _ = propose(ann, id, 2)
+    expect cy.send(Server.markers.remove(id, Seen.of(MarkerDetails { name: "Kept" }))) fails e
       and e.message.contains("has revisions on record")
   })
 }

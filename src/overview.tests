@@ -3,6 +3,7 @@ import server/scenarios { wait }
 import ./account { joined }
 import ./group { Group, accepting, add_core, declining, lines, propose }
 import ./main { play }
+import ./revision_lists
 
 with scenarios, test_tabs
 
@@ -25,6 +26,8 @@ test "the cores stand side by side, and a marker can be followed through them" {
     tab.click("Middle")
     expect tab.texts(css(".bands text")) == ["110.0 cm", "40.0 cm"]
     expect lines(tab, ".links:not(.faded) line") == ["16.67% 31.43% 50.00% 11.43%"]
+    band = css(".bands:not(.faded) rect:first-of-type")
+    expect (tab.attribute(band, "x"), tab.attribute(band, "y")) == ("16.67%", "31.43%")
     tab.click("Base")
     expect lines(tab, ".links:not(.faded) .skipping") == ["16.67% 88.57% 83.33% 24.29%"]
 
@@ -71,5 +74,14 @@ test "each link in the bar leads to its section, and is marked while you're ther
     }
 
     expect not tab.is_visible("People")
+  })
+}
+
+test "only the last five acceptances are on the overview" {
+  play(() => {
+    Group { bo, cy, top, .. } = Group()
+    for age in 1..=6 { cy.send(accepting(cy, propose(bo, top, age))) }
+    expect bo.send(Server.revision_lists.lately_accepted()).map(it => Int(it.after.age))
+      == [6, 5, 4, 3, 2]
   })
 }

@@ -1,8 +1,12 @@
 // Scenes of the screen on which a revision is reviewed.
 import test_tabs { BrowserTab, css }
 import server/scenarios { becomes_true, wait }
-import ./group { Group, accepting, add_core, add_marker, age_of, at, lines, propose, set_depths }
+import ../share/dating { Dating }
+import ./group {
+  Group, accepting, add_core, add_marker, age_of, at, dated, lines, propose, set_depths,
+}
 import ./main { play }
+import ./revisions { Suggestion }
 
 with scenarios, test_tabs
 
@@ -121,5 +125,17 @@ test "a revision that another has overtaken is measured from the new age" {
 
     tab.visit("/revisions/{propose(bo, add_marker(bo, "Unused", 70), 75)}")
     expect tab.texts(css(".summary")) == ["No core cites this marker, so none would shift."]
+  })
+}
+
+test "a revision of just the uncertainty shifts nothing, and isn't in a core's history" {
+  play(() => {
+    Group { bo, cy, middle, lake, .. } = Group()
+    tighter = Suggestion { dating: Dating { ..dated(3_000), uncertainty: 2 } }
+    tab = cy.open_tab("/revisions/{bo.send(Server.revisions.propose(middle, tighter))}")
+    expect card(tab, "Lake") == ["No shift"]
+    tab.click("Accept")
+    tab.visit("/cores/{lake}")
+    expect tab.is_visible("3,000 ± 2") and not tab.has_text(css(".history"), "accepted")
   })
 }

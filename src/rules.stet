@@ -114,6 +114,10 @@ fn core_rules(before: State, after: State, edit tx: saved_state.Tx) {
   })
 
   tx.guard_rule("a core's history stands as long as the core does", history_is_fixed)
+
+  history_goes_too =
+    cores.all_changes(before.cores, (id, _, _) => cores.has(id) or history.count_under(id) == 0)
+  tx.guard_rule("a deleted core leaves no history", history_goes_too)
 }
 
 fn revision_rules(before: State, after: State, edit tx: saved_state.Tx) {

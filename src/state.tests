@@ -89,7 +89,11 @@ test "a marker's registration is true, and stays as it is" {
 test "only a core's owner changes it" {
   rule = "only a core's owner changes it"
   expect broken_rule("ann", db => db.cores.put("lake", core_of("ann", 10, 30))) is none
-  expect broken_rule("ann", db => db.cores.remove("lake")) is none
+  expect broken_rule("ann", db => {
+    db.cores.remove("lake")
+    db.history.remove(("lake", "1"))
+  }) is none
+
   expect broken_rule("bo", db => db.cores.put("pond", core_of("bo", 1, 2))) is none
 
   other = each("bo", "cy")
@@ -175,4 +179,8 @@ test "a core isn't taken from its owner" {
   expect broken_rule("ann", db => db.cores.put("lake", given_to_bo)) is none
   expect broken_rule(each("bo", "cy"), db => db.cores.put("lake", given_to_bo))
     == "a core isn't taken from its owner"
+}
+
+test "a deleted core leaves no history" {
+  expect broken_rule("ann", db => db.cores.remove("lake")) == "a deleted core leaves no history"
 }

@@ -69,3 +69,8 @@ pub fn room_text(room: Room) -> Text {
 
   "To keep every core running forward, it has to be {limits} BP."
 }
+
+test "mud that settled fast doesn't read as having taken no time" {
+  upper = Tie { marker_id: "a", name: "A", depth: 0, age: 100, uncertainty: 0 }
+  expect rate(Stretch { upper, lower: Tie { ..upper, depth: 250, age: 101 } }) == "0.004"
+}
