@@ -12,9 +12,11 @@ pub fn Scale.around(least: Int, most: Int, steps: Int) -> Scale {
   Scale { low: least, high, step: round_step((high - least).ceil_div(steps)) }
 }
 
-// Widened to start and end on a tick.
+// Widened to start and end on a tick. One that starts below zero keeps its start, or an eruption
+// since 1950 would add thousands of years of the future to its chart.
 pub fn Scale.rounded(self) -> Scale {
-  Scale { low: @low.floor_div(@step) * @step, high: @high.ceil_div(@step) * @step, step: @step }
+  low = if @low < 0 { @low } else { @low - @low % @step }
+  Scale { low, high: @high.ceil_div(@step) * @step, step: @step }
 }
 
 fn round_step(at_least: Int) -> Int {
@@ -60,7 +62,8 @@ pub fn spread(wanted: [F64], gap: F64) -> List<F64> {
 
 expect Scale.around(990, 9_010, 5).ticks() == [2_000, 4_000, 6_000, 8_000]
 expect Scale.around(990, 9_010, 5).rounded().ticks() == [0, 2_000, 4_000, 6_000, 8_000, 10_000]
-expect Scale.around(-60, 75, 4).rounded().ticks() == [-100, -50, 0, 50, 100]
+expect Scale.around(-60, 75, 4).rounded().ticks() == [-50, 0, 50, 100]
+expect Scale.around(-60, 12_000, 5).rounded().low == -60
 expect Scale.around(7, 7, 5).ticks() == [7, 8]
 expect Scale.around(100, 500, 4).at(200) == "25.00%"
 expect spread([10.0, 11.0, 50.0, 99.0, 100.0], 5.0) == [10.0, 15.0, 50.0, 95.0, 100.0]
