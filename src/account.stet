@@ -23,7 +23,13 @@ export mutation rename(user: User, edit db: State, change: Edit<UserName>) -> Us
   name
 }
 
-export query is_curator(user: User) -> Bool { user.role >= Role.curator.rank() }
+pub data Me { name: Text, is_curator: Bool }
+
+// Every screen shows this. A query that takes `db` is run again after a save, and not polled.
+export query me(user: User, db: State) -> Me {
+  Me { name: own_name(db, user), is_curator: user.role >= Role.curator.rank() }
+}
+
 export query is_admin(user: User) -> Bool { user.role >= Role.admin.rank() }
 
 // The page calls this twice: the first call mails a code, and the second brings it. Without that, a

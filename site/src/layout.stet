@@ -36,8 +36,7 @@ pub view Doorway(children: view()) {
 
 // Goes around the screens for people in the group.
 pub view Shell(children: view()) in Layout {
-  live name = await Server.account.my_name()
-  live is_curator = await Server.account.is_curator()
+  live me = await Server.account.me()
 
   task live { await Server.follow_changes() }
 
@@ -49,14 +48,14 @@ pub view Shell(children: view()) in Layout {
         <SectionLink href="/markers" icon={icons.mountain}>"Markers"</SectionLink>
         <SectionLink href="/cores" icon={icons.cylinder}>"Cores"</SectionLink>
         <SectionLink href="/revisions" icon={icons.git_compare_arrows}>"Revisions"</SectionLink>
-        if @is_curator {
+        if @me.is_curator {
           <SectionLink href="/people" icon={icons.users}>"People"</SectionLink>
         }
       </nav>
       <div class="row">
         <a class="account" href="/account" aria-label="Your account">
-          <Avatar name={@name}/>
-          <span class="wide-only">{@name}</span>
+          <Avatar name={@me.name}/>
+          <span class="wide-only">{@me.name}</span>
         </a>
         <button class="ghost small" on.click={Server.sign_out("/")}>"Sign out"</button>
       </div>
