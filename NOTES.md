@@ -45,3 +45,5 @@ Revisions:
 - A revision may change just the uncertainty or the source. Declining one takes a reason.
 - Several revisions of one marker can wait at once. Accepting one leaves the others open, and they're then measured from the new age.
 - Sample depths are read one to a line, and never saved. A line with a comma in it gets no age.
+- A settled revision goes on showing its effect on the cores as they stood then, even one that has since been deleted.
+- People can change their own name, and their earlier work then shows the new one. A settled revision's cores and a handover keep the names of the time.

@@ -76,7 +76,7 @@ view OwnerButtons(contents: Contents) {
     class="ghost"
     on.click={
       question = "Delete {contents.details.name}?"
-      detail = "Its depths and its history will be gone for good."
+      detail = "This can't be undone. Settled revisions will still show their effect on it."
       if await dialog.confirm(question, detail, accept: "Delete core", is_destructive: true) {
         await Server.cores.delete(@decision.seen)
         router.push("/cores")
