@@ -18,6 +18,8 @@ pub data DatedCore {
 }
 
 pub fn dated(db: State, user: User, id: Str, core: Core) -> DatedCore {
+  claim is_dated(db, user, id, core, result)
+
   DatedCore {
     id,
     details: core.details,
@@ -27,8 +29,20 @@ pub fn dated(db: State, user: User, id: Str, core: Core) -> DatedCore {
   }
 }
 
+spec fn is_dated(db: State, user: User, id: Str, core: Core, shown: DatedCore) -> Bool {
+  shown.id == id
+    and shown.details == core.details
+    and shown.is_mine == (core.owner_id == user.id)
+    and shown.ties.size == core.picks.size
+    and every i in 0..core.picks.size { db.is_tie_of(core.picks[i], shown.ties[i]) }
+}
+
 // Gives them in the order of their names.
 export query list(user: User, db: State) -> List<DatedCore> {
+  claim succeeds and every shown in result {
+    db.cores.row(shown.id) is some(core) and is_dated(db, user, shown.id, core, shown)
+  }
+
   db.cores.all_by(it => it.name).map(row => dated(db, user, row.key(), row.value()))
 }
 
@@ -42,6 +56,11 @@ fn contents(id: Str, core: Core) -> Contents {
 pub data CorePage { core: DatedCore, contents: Contents }
 
 export query one(user: User, db: State, id: Text) -> CorePage {
+  claim succeeds == (db.cores.row(id) is not none)
+  claim if succeeds {
+    db.cores.row(id) is some(core) and is_dated(db, user, id, core, result.core)
+  }
+
   core = access.core(db, user, id)
   CorePage { core: dated(db, user, id, core), contents: contents(id, core) }
 }

@@ -122,15 +122,24 @@ pub State is store.Tables
 
 // Gives each pick its marker's present age.
 pub fn State.ties(self, picks: [Pick]) -> List<Tie> {
-  claim result.size == picks.size and every i in 0..picks.size {
-    result[i].depth == picks[i].depth
-      and @markers.row(picks[i].marker_id)?.dating.age == result[i].age
-  }
+  claim result.size == picks.size and every i in 0..picks.size { @is_tie_of(picks[i], result[i]) }
 
   picks.map(pick => {
     marker = @markers.get(pick.marker_id) else panic("a cited marker is never removed")
     Tie.of(pick.marker_id, marker.details.name, marker.dating, pick.depth)
   })
+}
+
+// Whether this is the pick's own marker at the pick's depth, just as the register has it. The
+// pattern names every field, so a new one won't compile until it's covered here.
+pub fn State.is_tie_of(self, pick: Pick, tie: Tie) -> Bool {
+  Tie { marker_id, name, depth, age, uncertainty } = tie
+  marker = @markers.get(pick.marker_id) else return false
+  marker_id == pick.marker_id
+    and depth == pick.depth
+    and name == marker.details.name
+    and age == marker.dating.age
+    and uncertainty == marker.dating.uncertainty
 }
 
 pub const database = saved_state.Database<State>.new()

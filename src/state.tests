@@ -184,3 +184,15 @@ test "a core isn't taken from its owner" {
 test "a deleted core leaves no history" {
   expect broken_rule("ann", db => db.cores.remove("lake")) == "a deleted core leaves no history"
 }
+
+test "a pick gets its own marker's name and present dating" {
+  var db = sample_state()
+  _ = db.markers.update("lower", marker => {
+    marker.dating = Dating { age: 2_100, uncertainty: 75, source: "A later paper" }
+  })
+
+  expect db.ties(core_of("ann", 10, 20).picks) == [
+    Tie { marker_id: "upper", name: "Upper", depth: 10, age: 1_000, uncertainty: 10 },
+    Tie { marker_id: "lower", name: "Lower", depth: 20, age: 2_100, uncertainty: 75 },
+  ]
+}
