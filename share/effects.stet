@@ -1,5 +1,5 @@
 // What a new age for one marker would do to the cores that cite it.
-import ./age_model { AgeModel, Depth, Stretch, Tie, is_on_line, runs_forward }
+import ./age_model { AgeModel, Depth, Stretch, Tie, first_reversal, is_on_line, runs_forward }
 import ./dating { Age, Dating }
 
 // A marker in one core, with the markers next to it. A new age for it reaches no further than them.
@@ -7,12 +7,26 @@ pub data Bracket { above: Tie?, tie: Tie, below: Tie? }
 
 pub fn Bracket.around(ties: [Tie], position: Size) -> Bracket {
   require position < ties.size
+  claim result.tie == ties[position]
+  claim if position == 0 { result.above is none } else { result.above == ties[position - 1] }
+  claim if position == ties.size - 1 {
+    result.below is none
+  } else {
+    result.below == ties[position + 1]
+  }
 
   Bracket { above: ties.get(position - 1), tie: ties[position], below: ties.get(position + 1) }
 }
 
 // From the top down.
 pub fn Bracket.ties(self) -> List<Tie> {
+  claim match (@above, @below) {
+    (none, none) => result == [@tie]
+    (some(above), none) => result == [above, @tie]
+    (none, some(below)) => result == [@tie, below]
+    (some(above), some(below)) => result == [above, @tie, below]
+  }
+
   var ties = List<Tie>()
   if @above is some(above) { ties.push(above) }
   ties.push(@tie)
@@ -21,6 +35,9 @@ pub fn Bracket.ties(self) -> List<Tie> {
 }
 
 pub fn Bracket.revised(self, dating: Dating) -> Bracket {
+  claim result.above == @above and result.below == @below
+  claim result.tie == Tie { ..@tie, age: dating.age, uncertainty: dating.uncertainty }
+
   Bracket { ..self, tie: Tie.of(@tie.marker_id, @tie.name, dating, @tie.depth) }
 }
 
@@ -29,6 +46,26 @@ pub fn Bracket.obstacle(self, age: Age) -> Tie? {
   if @above is some(above) and age <= above.age { return above }
   if @below is some(below) and age >= below.age { return below }
   none
+}
+
+// What a core's card says of a new dating. A shift is the marker's own, which is the largest.
+pub type Effect = runs_backward(Stretch) | no_shift | shifts(years: Int)
+
+pub fn Bracket.effect(self, dating: Dating) -> Effect {
+  claim match result {
+    // The two that it names are the revised marker and a neighbor, and they're out of order.
+    :runs_backward(Stretch { upper, lower }) => {
+      revised = @revised(dating).tie
+      (upper.depth >= lower.depth or upper.age >= lower.age)
+        and ((@above == upper and lower == revised) or (upper == revised and @below == lower))
+    }
+    :no_shift => dating.age == @tie.age
+    :shifts(years) => years != 0 and @tie.age + years == dating.age
+  }
+
+  if first_reversal(@revised(dating).ties()) is some(stretch) { return :runs_backward(stretch) }
+  years = dating.age - @tie.age
+  if years == 0 { :no_shift } else { :shifts(years) }
 }
 
 // A core that cites a marker.
@@ -68,6 +105,19 @@ pub proof fn obstacle_means_backward(before: AgeModel, after: [Tie], position: S
   require is_revision(before.ties, after, position)
   claim (Bracket.around(before.ties, position).obstacle(after[position].age) is none)
     == runs_forward(after)
+}
+
+// A card is flagged just when the whole core would run backward. So it agrees with the summary and
+// the Accept button, which go by `obstacle`.
+pub proof fn card_is_flagged_if_backward(
+  before: AgeModel,
+  after: [Tie],
+  position: Size,
+  dating: Dating,
+) {
+  require is_revision(before.ties, after, position) and after[position].age == dating.age
+  claim (Bracket.around(before.ties, position).effect(dating) is :runs_backward(_))
+    == (not runs_forward(after))
 }
 
 pub proof fn nothing_shifts_outside_a_bracket(

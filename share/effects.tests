@@ -29,3 +29,23 @@ test "the room for a marker is set by the tightest core on each side" {
   expect room([citing([marker], 0)]) == Room { younger: none, older: none }
   expect room([]).has(0)
 }
+
+test "a revised marker takes the new age and uncertainty, and its neighbors keep theirs" {
+  ties = [tie("A", 10, 1_000), tie("B", 20, 2_000), tie("C", 30, 3_000)]
+  revised = Bracket.around(ties, 1).revised(Dating { age: 2_400, uncertainty: 75, source: "New" })
+  expect revised.ties()
+    == [ties[0], Tie { marker_id: "B", name: "B", depth: 20, age: 2_400, uncertainty: 75 }, ties[2]]
+}
+
+fn effect_on_b(age: Age) -> Effect {
+  ties = [tie("A", 10, 1_000), tie("B", 20, 2_000), tie("C", 30, 3_000)]
+  Bracket.around(ties, 1).effect(Dating { age, uncertainty: 10, source: "New" })
+}
+
+test effect_on_b {
+  1_000 => :runs_backward(Stretch { upper: tie("A", 10, 1_000), lower: tie("B", 20, 1_000) })
+  1_001 => :shifts(-999)
+  2_000 => :no_shift
+  2_999 => :shifts(999)
+  3_000 => :runs_backward(Stretch { upper: tie("B", 20, 3_000), lower: tie("C", 30, 3_000) })
+}

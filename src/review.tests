@@ -42,6 +42,21 @@ test "the curator sees which cores would shift and by how much, and accepts" {
   })
 }
 
+test "a card's chart draws each marker's uncertainty, before and after" {
+  play(() => {
+    Group { bo, cy, middle, .. } = Group()
+    looser = Suggestion { dating: Dating { ..dated(3_400), uncertainty: 400 } }
+    tab = cy.open_tab("/revisions/{bo.send(Server.revisions.propose(middle, looser))}")
+
+    // Pond's ages go from 2,990 to 5,010 BP, and Middle's new bar from 3,000 to 3,800.
+    lower_bar = "99.01% 100.00% 100.00% 100.00%"
+    expect lines(tab, "li[aria-label=Pond] .former .uncertainty")
+      == ["0.00% 0.00% 0.99% 0.00%", lower_bar]
+    expect lines(tab, "li[aria-label=Pond] .present .uncertainty")
+      == ["0.50% 0.00% 40.10% 0.00%", lower_bar]
+  })
+}
+
 test "a core that would run backward comes first, and blocks Accept until its owner mends it" {
   play(() => {
     Group { bo, cy, middle, pond, .. } = Group()

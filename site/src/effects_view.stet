@@ -1,7 +1,7 @@
 // What a new dating would do to each core that cites its marker.
 import icons { Icon }
 import locale
-import ../../share/age_model { Stretch, first_reversal }
+import ../../share/age_model { Stretch }
 import ../../share/dating { Dating }
 import ../../share/effects { Bracket, Citation }
 import ../../src/state { Standing }
@@ -52,28 +52,29 @@ pub view EffectCards(standing: Standing, dating: Dating) {
 view EffectCard(citation: Citation, dating: Dating) {
   live before = citation.bracket
   live after = @before.revised(dating)
-  live reversal = first_reversal(@after.ties())
-  live years = @after.tie.age - @before.tie.age
+  live effect = @before.effect(dating)
 
-  <li class="card stack" class.backward={@reversal is not none} aria-label={citation.core_name}>
+  <li
+    class="card stack"
+    class.backward={@effect is :runs_backward(_)}
+    aria-label={citation.core_name}
+  >
     <header>
       <div class="titled">
         <a href="/cores/{citation.core_id}">{citation.core_name}</a>
         " "
         <small>{citation.owner}</small>
       </div>
-      if @reversal is not none {
-        <span class="badge danger">"Runs backward"</span>
-      } else if @years == 0 {
-        <span class="badge">"No shift"</span>
-      } else {
-        <span class="badge primary">"Up to {shift(@years)}"</span>
+      match @effect {
+        :runs_backward(_) => <span class="badge danger">"Runs backward"</span>
+        :no_shift => <span class="badge">"No shift"</span>
+        :shifts(years) => <span class="badge primary">"Up to {shift(years)}"</span>
       }
     </header>
     <EffectChart before={@before} after={@after}/>
-    if @reversal is some(stretch) {
+    if @effect is :runs_backward(stretch) {
       <p class="danger">{stretch.problem()}</p>
-    } else if @years != 0 {
+    } else if @effect is :shifts(_) {
       <ShiftFacts before={@before} after={@after}/>
     }
   </li>
