@@ -32,6 +32,8 @@ pub data MarkerPage {
 }
 
 export query one(user: User, db: State, id: Text) -> MarkerPage {
+  claim if succeeds { db.is_standing_of(id, result.standing) }
+
   Marker { details, registration, .. } = access.marker(db, user, id)
   MarkerPage {
     details,
@@ -45,9 +47,11 @@ export query one(user: User, db: State, id: Text) -> MarkerPage {
 
 // The marker's dating and the cores that cite it, as they are now.
 pub fn standing(db: State, id: Str) -> Standing {
+  claim db.is_standing_of(id, result)
+
   marker = db.markers.get(id) else panic("a marker that has revisions is never removed")
-  citing = db.cores.all_with_key(it => it.marker, id)
-  citations = citing.map(row => citation(db, id, row.key(), row.value()))
+  citing = db.cores.all_with_key(it => it.marker, id).to_list()
+  citations = citing.map(((core_id, core)) => citation(db, id, core_id, core))
   Standing {
     dating: marker.dating,
     citations: citations.sorted_by(it => unicode.name_key(it.core_name)),
@@ -55,6 +59,9 @@ pub fn standing(db: State, id: Str) -> Standing {
 }
 
 fn citation(db: State, marker_id: Str, core_id: Str, core: Core) -> Citation {
+  claim result.core_id == core_id
+  claim if db.cores.row(core_id) == core { db.is_citation_of(marker_id, result) }
+
   ties = db.ties(core.picks)
   position = ties.find_where(tie => tie.marker_id == marker_id) else panic("the core cites it")
   Citation {

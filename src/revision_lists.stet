@@ -20,6 +20,21 @@ pub data ListedRevision {
 pub data ShiftedCore { id: Text, name: Text, is_mine: Bool, runs_backward: Bool }
 
 fn listed(db: State, user: User, id: Str, revision: Revision) -> ListedRevision {
+  // A waiting revision lists each core that cites its marker, unless the age would stay the same.
+  claim if succeeds and revision.outcome is none {
+    every core_id: Text {
+      result.shifted.any(it => it.id == core_id)
+        == (result.after.age != result.before.age
+          and db.cores.row(core_id) is some(core)
+          and core.cites(revision.proposal.marker_id))
+    }
+  }
+
+  claim if succeeds { result.after == revision.proposal.dating }
+  claim if succeeds and revision.outcome is none {
+    db.markers.row(revision.proposal.marker_id)?.dating == result.before
+  }
+
   (proposal, standing) = (revision.proposal, revisions.review(db, id, revision).standing)
   age = proposal.dating.age
   ListedRevision {

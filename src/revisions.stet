@@ -14,8 +14,17 @@ pub data Review { id: Text, standing: Standing }
 
 // An open revision is reviewed against the depths as they are now, and a settled one as they were.
 pub fn review(db: State, id: Str, revision: Revision) -> Review {
+  claim result.id == id and shows_rightly(db, revision, result.standing)
+
   standing = revision.outcome?.standing else markers.standing(db, revision.proposal.marker_id)
   Review { id, standing }
+}
+
+pub spec fn shows_rightly(db: State, revision: Revision, standing: Standing) -> Bool {
+  match revision.outcome {
+    some(outcome) => standing == outcome.standing
+    none => db.is_standing_of(revision.proposal.marker_id, standing)
+  }
 }
 
 pub data ShownOutcome { verdict: Verdict, note: Text, person: Text, at: Moment }
@@ -35,6 +44,14 @@ pub data RevisionPage {
 }
 
 export query one(user: User, db: State, id: Text) -> RevisionPage {
+  claim if succeeds {
+    db.revisions.row(id) is some(saved)
+      and result.review.id == id
+      and result.dating == saved.proposal.dating
+      and (result.outcome is none) == (saved.outcome is none)
+      and shows_rightly(db, saved, result.review.standing)
+  }
+
   revision = access.revision(db, user, id, :read)
   proposal = revision.proposal
   RevisionPage {
@@ -84,6 +101,12 @@ export mutation propose(
 export mutation accept(user: User, edit db: State, edit tx: Tx, seen: Seen<Review>, note: Note) {
   claim if succeeds {
     db.revisions.row(seen.value.id)?.outcome?.standing == seen.value.standing
+  }
+
+  // What the curator saw is the register as it stood, with no core left out.
+  claim if succeeds {
+    (old db).revisions.row(seen.value.id) is some(saved)
+      and (old db).is_standing_of(saved.proposal.marker_id, seen.value.standing)
   }
 
   id = seen.value.id

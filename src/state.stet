@@ -1,6 +1,7 @@
 // What the server saves. Rows are held in memory, and each change is synced to a log on disk before
 // the reply is sent. Every change has to pass the rules in rules.stet.
 part rules
+part standing_checks
 
 import unicode
 import server/members
@@ -55,6 +56,8 @@ pub data CoreIndexes { name: store.Index<Text>, marker: store.Index<Text> }
 
 pub CoreIndexes is store.Indexes<Text, Core> {
   fn add_keys(edit self, _id: Text, core: Core) {
+    claim every id: Text { @marker.has(id) == ((old @marker).has(id) or core.cites(id)) }
+
     @name.add_unique(unicode.name_key(core.details.name))
     for pick in core.picks { @marker.add(pick.marker_id) }
   }
