@@ -145,6 +145,14 @@ fn revision_rules(before: State, after: State, edit tx: saved_state.Tx) {
 
   kept_verdicts = tx.keeps_rule("a curator decides, and a proposer withdraws", settled_rightly)
   proved require kept_verdicts
+
+  as_they_stood = revisions.all_changes(before.revisions, (_, _, new_revision) => {
+    some(Revision { proposal, outcome: some(outcome) }) = new_revision else return true
+    before.has_standing(proposal.marker_id, outcome.standing)
+  })
+
+  kept_standings = tx.keeps_rule("a revision is settled on the cores as they stand", as_they_stood)
+  proved require kept_standings
 }
 
 // ## Running forward

@@ -17,6 +17,18 @@ pub spec fn State.is_standing_of(self, marker_id: Str, standing: Standing) -> Bo
     }
 }
 
+// The same, in a form that can run as a change is saved.
+fn State.has_standing(self, marker_id: Str, standing: Standing) -> Bool {
+  claim result == @is_standing_of(marker_id, standing)
+
+  citations = standing.citations
+  listed = Set.of(citations.map(citation => citation.core_id))
+  @markers.get(marker_id)?.dating == standing.dating
+    and listed.size == citations.size
+    and citations.all(citation => @is_citation_of(marker_id, citation))
+    and @cores.all_with_key(it => it.marker, marker_id).keys().all(id => listed.has(id))
+}
+
 // Whether this names a core that cites the marker, with the very markers on each side of it there.
 pub fn State.is_citation_of(self, marker_id: Str, citation: Citation) -> Bool {
   Citation { core_id, core_name, owner, bracket } = citation

@@ -1,5 +1,6 @@
 // These tests break each rule in rules.stet on purpose. The mutations never do, so nothing else
 // would notice if a rule were weakened or removed.
+import ../share/effects { Bracket }
 
 fn dated(age: dating.Age) -> Dating { Dating { age, uncertainty: 10, source: "A paper" } }
 
@@ -28,8 +29,23 @@ fn proposal_by(person_id: Str, age: dating.Age) -> Revision {
   }
 }
 
+// How the marker "upper" stands in `sample_state`.
+fn upper_standing() -> Standing {
+  bracket = Bracket {
+    above: none,
+    tie: Tie { marker_id: "upper", name: "Upper", depth: 10, age: 1_000, uncertainty: 10 },
+    below: Tie { marker_id: "lower", name: "Lower", depth: 20, age: 2_000, uncertainty: 10 },
+  }
+
+  citation = Citation { core_id: "lake", core_name: "ann's core", owner: "", bracket }
+  Standing { dating: dated(1_000), citations: [citation] }
+}
+
 fn settle(edit db: State, id: Str, person_id: Str, verdict: Verdict) {
-  standing = Standing { dating: dated(1_000), citations: [] }
+  settle_on(edit db, id, person_id, verdict, upper_standing())
+}
+
+fn settle_on(edit db: State, id: Str, person_id: Str, verdict: Verdict, standing: Standing) {
   outcome = Outcome { verdict, note: "", standing, person_id, at: Moment.epoch() }
   _ = db.revisions.update(id, revision => { revision.outcome = outcome })
 }
@@ -151,6 +167,52 @@ test "a curator decides, and a proposer withdraws" {
 
   // An acceptance has to take effect.
   expect broken_rule("cy", db => settle(edit db, "small", "cy", :accepted)) == rule
+}
+
+type Misreport =
+  | dating
+  | left_out
+  | twice
+  | made_up
+  | core_name
+  | owner
+  | depth
+  | uncertainty
+  | above
+  | below
+  | below_age
+
+fn misreported(mistake: Misreport) -> Standing {
+  var standing = upper_standing()
+  true_one = copy standing.citations[0]
+  match mistake {
+    :dating => standing.dating = dated(1_001)
+    :left_out => standing.citations.clear()
+    :twice => standing.citations.push(true_one)
+    :made_up => standing.citations.push(Citation { ..true_one, core_id: "pond" })
+    :core_name => standing.citations[0].core_name = "Another"
+    :owner => standing.citations[0].owner = "Bo"
+    :depth => standing.citations[0].bracket.tie.depth = 11
+    :uncertainty => standing.citations[0].bracket.tie.uncertainty = 11
+    :above => standing.citations[0].bracket.above = true_one.bracket.below
+    :below => standing.citations[0].bracket.below = none
+    :below_age => standing.citations[0].bracket.below =
+      true_one.bracket.below.map(tie => Tie { ..tie, age: 2_001 })
+  }
+
+  standing
+}
+
+test "a revision is settled on the cores as they stand" {
+  rule = "a revision is settled on the cores as they stand"
+  for mistake in Misreport.all {
+    standing = misreported(mistake)
+    expect broken_rule("cy", db => settle_on(edit db, "small", "cy", :declined, standing)) == rule
+    expect broken_rule("cy", db => {
+      settle_on(edit db, "small", "cy", :accepted, standing)
+      redate(edit db, "upper", 1_500, "small")
+    }) == rule
+  }
 }
 
 test "only a curator changes or removes a marker" {
