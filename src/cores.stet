@@ -107,6 +107,20 @@ export mutation set_depths(
   id: Text,
   change: Edit<List<Pick>>,
 ) -> List<Pick> {
+  claim if succeeds {
+    (old db).cores.row(id) is some(saved)
+      and change.over(saved.picks) returns typed
+      and is_permutation(result, typed)
+      and db.cores.row(id)?.picks == result
+  }
+
+  // An owner whose form is up to date is refused only depths that would run backward.
+  claim if (old db).cores.row(id) is some(saved)
+      and saved.owner_id == user.id
+      and change.over(saved.picks) returns typed {
+    succeeds == (old db).is_in_order(typed.sorted_by(pick => pick.depth))
+  }
+
   core = access.own_core(db, user, id)
   picks = change.over(core.picks).sorted_by(pick => pick.depth)
   check_depths(db, picks)

@@ -7,6 +7,7 @@ import ./access
 import ./account
 import ./history
 import ./markers
+import ./roles { Role }
 import ./state { Marker, Note, Outcome, Proposal, Revision, Shift, Standing, State, Verdict }
 
 // What a curator decides on. A proposal never changes, so its id stands for it.
@@ -85,6 +86,13 @@ export mutation propose(
   marker_id: Text,
   suggestion: Suggestion,
 ) -> Text {
+  claim if succeeds {
+    db.revisions.row(result) is some(Revision { proposal: saved, outcome: none })
+      and saved.marker_id == marker_id
+      and saved.dating == suggestion.dating
+      and saved.reason == suggestion.reason
+  }
+
   Suggestion { dating, reason } = suggestion
   made_against = access.marker(db, user, marker_id).dating
   if dating == made_against { fail calls.invalid("The register already says just that.") }
@@ -107,6 +115,26 @@ export mutation accept(user: User, edit db: State, edit tx: Tx, seen: Seen<Revie
   claim if succeeds {
     (old db).revisions.row(seen.value.id) is some(saved)
       and (old db).is_standing_of(saved.proposal.marker_id, seen.value.standing)
+  }
+
+  // The flags can be trusted both ways. A revision with a flagged core never goes through, and one
+  // with none always does for a curator whose screen is up to date.
+  claim if (old db).is_valid() and (old db).revisions.row(seen.value.id) is some(saved) {
+    succeeds
+      == (user.role >= Role.curator.rank()
+        and saved.outcome is none
+        and (old db).markers.has(saved.proposal.marker_id)
+        and seen.value == review(old db, seen.value.id, saved)
+        and seen.value.standing.citations.all(
+          it => not it.would_run_backward(saved.proposal.dating.age)
+        ))
+  }
+
+  // Nothing else moves: no depth, and no other marker's age.
+  claim if succeeds and db.revisions.row(seen.value.id) is some(saved) {
+    db.markers.row(saved.proposal.marker_id)?.dating == saved.proposal.dating
+      and db.markers.differs_only_at((old db).markers, saved.proposal.marker_id)
+      and identical(db.cores, (old db).cores)
   }
 
   id = seen.value.id

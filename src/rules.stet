@@ -188,7 +188,7 @@ pub spec fn State.is_valid(self) -> Bool {
   }
 }
 
-spec fn State.is_in_order(self, picks: [Pick]) -> Bool {
+pub spec fn State.is_in_order(self, picks: [Pick]) -> Bool {
   every lower in 0..picks.size {
     @markers.row(picks[lower].marker_id) is some(older) and every upper in 0..lower {
       picks[upper].depth < picks[lower].depth
