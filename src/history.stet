@@ -9,9 +9,7 @@ pub fn record(edit db: State, edit tx: Tx, core_id: Str, event: Event) {
   db.history.insert((core_id, tx.new_id()), Entry { event, person_id: tx.user_id, at: tx.now })
 }
 
-pub fn erase(edit db: State, core_id: Str) {
-  for key in db.history.all().under(core_id).keys() { db.history.remove(key) }
-}
+pub fn erase(edit db: State, core_id: Str) { _ = db.history.remove_range(:under(core_id)) }
 
 // The markers that were added or moved, and then those that were removed.
 pub fn depth_changes(before: [Tie], after: [Tie]) -> List<DepthChange> {

@@ -1,7 +1,8 @@
 import test_tabs { css }
 import server/scenarios { wait }
-import ./group { Group, accepting, at, declining, propose, set_depths }
+import ./group { Group, accepting, add_core, at, declining, propose, set_depths }
 import ./main { play }
+import ./state { Shift }
 
 with scenarios, test_tabs
 
@@ -28,5 +29,21 @@ test "a core's history has each change to its ages, and nothing that left them a
     expect tab.texts(css(".history .muted"))[1..3] == ["Mar 2, 2027", "Mar 1, 2027"]
     tab.click("revision of Middle")
     expect tab.is_visible("120 years younger")
+  })
+}
+
+test "an accepted revision is in the history of every core that cites its marker, and no other" {
+  play(() => {
+    Group { ann, bo, cy, middle, lake, pond, tarn, .. } = Group()
+    mere = add_core(ann, "Mere", [at(middle, 3)])
+    revision_id = propose(bo, middle, 3_400)
+    cy.send(accepting(cy, revision_id))
+    for core_id in [lake, mere, pond] {
+      entries = bo.send(Server.history.of_core(core_id))
+      expect entries.size == 3 and entries[0].person == "cy"
+      expect entries[0].event == :shifted(Shift { revision_id, marker_name: "Middle", years: 400 })
+    }
+
+    expect bo.send(Server.history.of_core(tarn)).size == 2
   })
 }

@@ -8,7 +8,9 @@ import ./account
 import ./history
 import ./markers
 import ./roles { Role }
-import ./state { Marker, Note, Outcome, Proposal, Revision, Shift, Standing, State, Verdict }
+import ./state {
+  Marker, Note, Outcome, Proposal, Revision, Shift, Standing, State, Verdict, is_recorded,
+}
 
 // What a curator decides on. A proposal never changes, so its id stands for it.
 pub data Review { id: Text, standing: Standing }
@@ -154,7 +156,20 @@ export mutation accept(user: User, edit db: State, edit tx: Tx, seen: Seen<Revie
 fn record_shifts(edit db: State, edit tx: Tx, accepted: Review, dating: Dating) {
   years = dating.age - accepted.standing.dating.age
   if years == 0 { return }
-  for citation in accepted.standing.citations {
+  spec start = db
+  for done, citation in accepted.standing.citations {
+    invariant every key: (Text, Text) {
+      if start.history.row(key) is some(entry) { db.history.row(key) == entry }
+    }
+
+    invariant every earlier in accepted.standing.citations[..done] {
+      is_recorded(start, db, earlier.core_id, :shifted(Shift {
+        revision_id: accepted.id,
+        marker_name: earlier.bracket.tie.name,
+        years,
+      }))
+    }
+
     shift = Shift { revision_id: accepted.id, marker_name: citation.bracket.tie.name, years }
     history.record(edit db, edit tx, citation.core_id, :shifted(shift))
   }

@@ -12,11 +12,14 @@ pub State is saved_state.Stored {
     State { names, markers: _, cores: _, history: _, revisions: _ } = after
 
     only_own_name = names.all_changes(before.names, (member_id, _, _) => member_id == tx.user_id)
-    tx.guard_rule("only a curator can set someone else's name", only_own_name or is_curator(tx))
+    kept_names =
+      tx.keeps_rule("only a curator can set someone else's name", only_own_name or is_curator(tx))
+    proved require kept_names
 
     marker_rules(before, after, edit tx)
     core_rules(before, after, edit tx)
     revision_rules(before, after, edit tx)
+    history_rules(before, after, edit tx)
 
     // Each mutation refuses to turn a core backward by itself, and never leaves it to the guard.
     if not tx.skips_proof {
@@ -88,7 +91,7 @@ fn is_accepted_now(before: State, after: State, marker_id: Str, marker: Marker) 
 }
 
 fn core_rules(before: State, after: State, edit tx: saved_state.Tx) {
-  State { cores, history, .. } = after
+  State { cores, .. } = after
 
   only_own_cores = cores.all_changes(before.cores, (_, old_core, new_core) => {
     previous = old_core else return new_core?.owner_id == tx.user_id
@@ -108,16 +111,6 @@ fn core_rules(before: State, after: State, edit tx: saved_state.Tx) {
 
   kept_handovers = tx.keeps_rule("a core isn't taken from its owner", handed_over_rightly)
   proved require kept_handovers
-
-  history_is_fixed = history.all_changes(before.history, (key, old_entry, _) => {
-    old_entry is none or not cores.has(key.0)
-  })
-
-  tx.guard_rule("a core's history stands as long as the core does", history_is_fixed)
-
-  history_goes_too =
-    cores.all_changes(before.cores, (id, _, _) => cores.has(id) or history.count_under(id) == 0)
-  tx.guard_rule("a deleted core leaves no history", history_goes_too)
 }
 
 fn revision_rules(before: State, after: State, edit tx: saved_state.Tx) {

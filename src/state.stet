@@ -1,5 +1,6 @@
 // What the server saves. Rows are held in memory, and each change is synced to a log on disk before
 // the reply is sent. Every change has to pass the rules in rules.stet.
+part history_rules
 part rules
 part standing_checks
 

@@ -60,6 +60,16 @@ fn redate(edit db: State, marker_id: Str, age: dating.Age, revision_id: Text?) {
 fn accept(edit db: State, id: Str, person_id: Str, age: dating.Age) {
   settle(edit db, id, person_id, :accepted)
   redate(edit db, "upper", age, id)
+  note(edit db, "lake", person_id, shifted(id, age - 1_000))
+}
+
+fn shifted(revision_id: Str, years: Int) -> Event {
+  :shifted(Shift { revision_id, marker_name: "Upper", years })
+}
+
+fn note(edit db: State, core_id: Str, person_id: Str, event: Event) {
+  key = (Text(core_id), "{db.history.size() + 1}")
+  db.history.insert(key, Entry { event, person_id, at: Moment.epoch() })
 }
 
 fn sample_state() -> State {
@@ -234,6 +244,21 @@ test "a core's history stands as long as the core does" {
   expect broken_rule("ann", db => db.history.put(("lake", "2"), added_by("ann"))) is none
   expect broken_rule("ann", db => db.history.put(("lake", "1"), added_by("bo"))) == rule
   expect broken_rule("ann", db => db.history.remove(("lake", "1"))) == rule
+}
+
+test "a new age is in the history of each core that it shifts" {
+  rule = "a new age is in the history of each core that it shifts"
+  expect broken_rule("cy", db => {
+    accept(edit db, "small", "cy", 1_500)
+    db.history.remove(("lake", "2"))
+  }) == rule
+
+  for wrong in [shifted("small", -500), shifted("large", 500), :added] {
+    expect broken_rule("cy", db => {
+      accept(edit db, "small", "cy", 1_500)
+      _ = db.history.update(("lake", "2"), entry => { entry.event = wrong })
+    }) == rule
+  }
 }
 
 test "a core isn't taken from its owner" {
