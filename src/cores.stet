@@ -124,7 +124,7 @@ export mutation set_depths(
   core = access.own_core(db, user, id)
   picks = change.over(core.picks).sorted_by(pick => pick.depth)
   check_depths(db, picks)
-  changes = history.depth_changes(db.ties(core.picks), db.ties(picks))
+  changes = history.depth_changes(db, core.picks, picks)
   if not changes.is_empty() {
     history.record(edit db, edit tx, id, :depths_changed(changes))
   }

@@ -1,9 +1,8 @@
 // Each core's record of why its ages are what they are.
 import server/backend { Tx, User }
-import ../share/age_model { Tie }
 import ./access
 import ./account
-import ./state { DepthChange, Entry, Event, State }
+import ./state { DepthChange, Entry, Event, Pick, State }
 
 pub fn record(edit db: State, edit tx: Tx, core_id: Str, event: Event) {
   db.history.insert((core_id, tx.new_id()), Entry { event, person_id: tx.user_id, at: tx.now })
@@ -12,17 +11,53 @@ pub fn record(edit db: State, edit tx: Tx, core_id: Str, event: Event) {
 pub fn erase(edit db: State, core_id: Str) { _ = db.history.remove_range(:under(core_id)) }
 
 // The markers that were added or moved, and then those that were removed.
-pub fn depth_changes(before: [Tie], after: [Tie]) -> List<DepthChange> {
+pub fn depth_changes(db: State, old_picks: [Pick], new_picks: [Pick]) -> List<DepthChange> {
+  require db.can_date(old_picks) and db.can_date(new_picks)
+  claim db.lists_moves(old_picks, new_picks, result)
+  claim result.is_empty() == state.are_same_depths(old_picks, new_picks)
+
+  (before, after) = (db.ties(old_picks), db.ties(new_picks))
   var changes = List<DepthChange>()
-  for tie in after {
+  for i, tie in after {
+    invariant every j in 0..i {
+      old_picks.has(new_picks[j]) or changes.has(db.move_of(new_picks[j], old_picks, new_picks))
+    }
+
+    invariant changes.all(
+      move => new_picks.any(
+        pick => not old_picks.has(pick) and move == db.move_of(pick, old_picks, new_picks)
+      )
+    )
+
     was = before.first_where(it => it.marker_id == tie.marker_id)?.depth
+    prove DepthChange { marker_name: tie.name, was, now: tie.depth }
+      == db.move_of(new_picks[i], old_picks, new_picks)
+    prove (was == tie.depth) == old_picks.has(new_picks[i])
     if was != tie.depth {
       changes.push(DepthChange { marker_name: tie.name, was, now: tie.depth })
     }
   }
 
-  for tie in before {
+  for i, tie in before {
+    invariant new_picks.all(
+      pick => old_picks.has(pick) or changes.has(db.move_of(pick, old_picks, new_picks))
+    )
+    invariant every j in 0..i {
+      new_picks.has(old_picks[j]) or changes.has(db.move_of(old_picks[j], old_picks, new_picks))
+    }
+
+    invariant changes.all(
+      move => old_picks.any(
+        pick => not new_picks.has(pick) and move == db.move_of(pick, old_picks, new_picks)
+      )
+        or new_picks.any(
+          pick => not old_picks.has(pick) and move == db.move_of(pick, old_picks, new_picks)
+        )
+    )
+
     if not after.any(it => it.marker_id == tie.marker_id) {
+      prove DepthChange { marker_name: tie.name, was: tie.depth, now: none }
+        == db.move_of(old_picks[i], old_picks, new_picks)
       changes.push(DepthChange { marker_name: tie.name, was: tie.depth, now: none })
     }
   }

@@ -3,13 +3,14 @@ import calls { Seen }
 import server/backend { Tx, User }
 import ../share/age_model { first_reversal }
 import ../share/dating { Dating }
+import ../share/effects { Citation }
 import ./access
 import ./account
 import ./history
 import ./markers
 import ./roles { Role }
 import ./state {
-  Marker, Note, Outcome, Proposal, Revision, Shift, Standing, State, Verdict, is_recorded,
+  Event, Marker, Note, Outcome, Proposal, Revision, Shift, Standing, State, Verdict, is_recorded,
 }
 
 // What a curator decides on. A proposal never changes, so its id stands for it.
@@ -163,16 +164,15 @@ fn record_shifts(edit db: State, edit tx: Tx, accepted: Review, dating: Dating) 
     }
 
     invariant every earlier in accepted.standing.citations[..done] {
-      is_recorded(start, db, earlier.core_id, :shifted(Shift {
-        revision_id: accepted.id,
-        marker_name: earlier.bracket.tie.name,
-        years,
-      }))
+      is_recorded(start, db, earlier.core_id, it => it == shifted(accepted.id, earlier, years))
     }
 
-    shift = Shift { revision_id: accepted.id, marker_name: citation.bracket.tie.name, years }
-    history.record(edit db, edit tx, citation.core_id, :shifted(shift))
+    history.record(edit db, edit tx, citation.core_id, shifted(accepted.id, citation, years))
   }
+}
+
+fn shifted(revision_id: Str, citation: Citation, years: Int) -> Event {
+  :shifted(Shift { revision_id, marker_name: citation.bracket.tie.name, years })
 }
 
 fn check_cores_run_forward(db: State) {

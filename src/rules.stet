@@ -161,7 +161,7 @@ fn State.can_date_every_core(self) -> Bool {
 }
 
 // Whether these markers are all in the register, and each is deeper and older than the last.
-fn State.can_date(self, picks: [Pick]) -> Bool {
+pub fn State.can_date(self, picks: [Pick]) -> Bool {
   claim result == @is_in_order(picks)
 
   for i, pick in picks {

@@ -72,6 +72,26 @@ fn note(edit db: State, core_id: Str, person_id: Str, event: Event) {
   db.history.insert(key, Entry { event, person_id, at: Moment.epoch() })
 }
 
+// Moves the lower marker in Ann's core, and says so in its history.
+fn move_lower(edit db: State, person_id: Str, depth: Depth) {
+  db.cores.put("lake", core_of("ann", 10, depth))
+  note(edit db, "lake", person_id, :depths_changed([moved("Lower", 20, depth)]))
+}
+
+fn moved(marker_name: Str, was: Depth?, now: Depth?) -> DepthChange {
+  DepthChange { marker_name, was, now }
+}
+
+fn add_pond(edit db: State, person_id: Str) {
+  db.cores.put("pond", Core { owner_id: person_id, details: CoreDetails { name: "Pond" } })
+  note(edit db, "pond", person_id, :added)
+}
+
+fn hand_to_bo(edit db: State, person_id: Str) {
+  _ = db.cores.update("lake", core => { core.owner_id = "bo" })
+  note(edit db, "lake", person_id, :handed_over(""))
+}
+
 fn sample_state() -> State {
   var sample = State {}
   sample.markers.insert("upper", marker_by("ann", "Upper", 1_000))
@@ -114,13 +134,13 @@ test "a marker's registration is true, and stays as it is" {
 
 test "only a core's owner changes it" {
   rule = "only a core's owner changes it"
-  expect broken_rule("ann", db => db.cores.put("lake", core_of("ann", 10, 30))) is none
+  expect broken_rule("ann", db => move_lower(edit db, "ann", 30)) is none
   expect broken_rule("ann", db => {
     db.cores.remove("lake")
     db.history.remove(("lake", "1"))
   }) is none
 
-  expect broken_rule("bo", db => db.cores.put("pond", core_of("bo", 1, 2))) is none
+  expect broken_rule("bo", db => add_pond(edit db, "bo")) is none
 
   other = each("bo", "cy")
   expect broken_rule(other, db => db.cores.put("lake", core_of("ann", 10, 30))) == rule
@@ -130,11 +150,13 @@ test "only a core's owner changes it" {
 }
 
 test "every core runs forward" {
-  backward = core_of("ann", each(20, 21), 20)
-  expect broken_rule("ann", db => db.cores.put("lake", backward)) == "every core runs forward"
-
-  unknown = Core { ..backward, picks: [Pick { marker_id: "missing", depth: 1 }] }
-  expect broken_rule("ann", db => db.cores.put("lake", unknown)) == "every core runs forward"
+  rule = "every core runs forward"
+  expect broken_rule("ann", db => move_lower(edit db, "ann", each(10, 9))) == rule
+  expect broken_rule("ann", db => {
+    _ = db.cores.update("lake", core => { core.picks = [Pick { marker_id: "missing", depth: 1 }] })
+    moves = [moved("", none, 1), moved("Upper", 10, none), moved("Lower", 20, none)]
+    note(edit db, "lake", "ann", :depths_changed(moves))
+  }) == rule
 }
 
 test "a cited marker stays in the register" {
@@ -241,7 +263,7 @@ test "a revision's marker exists" {
 
 test "a core's history stands as long as the core does" {
   rule = "a core's history stands as long as the core does"
-  expect broken_rule("ann", db => db.history.put(("lake", "2"), added_by("ann"))) is none
+  expect broken_rule("ann", db => move_lower(edit db, "ann", 30)) is none
   expect broken_rule("ann", db => db.history.put(("lake", "1"), added_by("bo"))) == rule
   expect broken_rule("ann", db => db.history.remove(("lake", "1"))) == rule
 }
@@ -261,11 +283,93 @@ test "a new age is in the history of each core that it shifts" {
   }
 }
 
+test "a core's new depths or new owner are in its history" {
+  rule = "a core's new depths or new owner are in its history"
+  expect broken_rule("ann", db => db.cores.put("lake", core_of("ann", 10, 30))) == rule
+  expect broken_rule("ann", db => {
+    hand_to_bo(edit db, "ann")
+    db.history.remove(("lake", "2"))
+  }) == rule
+
+  expect broken_rule("bo", db => {
+    add_pond(edit db, "bo")
+    db.history.remove(("pond", "2"))
+  }) == rule
+
+  // One entry doesn't stand for two changes.
+  expect broken_rule("ann", db => {
+    db.cores.put("lake", core_of("ann", 10, 30))
+    hand_to_bo(edit db, "ann")
+  }) == rule
+
+  expect broken_rule("bo", db => {
+    db.cores.put("pond", core_of("bo", 1, 2))
+    note(edit db, "pond", "bo", :added)
+  }) == rule
+
+  expect broken_rule("bo", db => {
+    db.cores.put("pond", core_of("bo", 1, 2))
+    note(edit db, "pond", "bo", :added)
+    note(edit db, "pond", "bo", :depths_changed([moved("Upper", none, 1), moved("Lower", none, 2)]))
+  }) is none
+}
+
+const untrue = "a new entry in a history is true"
+
+test "a history has no entry for what didn't happen" {
+  events = [
+    Event.added,
+    :depths_changed([]),
+    :depths_changed([moved("Lower", 20, 30)]),
+    shifted("small", 500),
+    shifted("same", 0),
+    :handed_over(""),
+  ]
+  for event in events {
+    expect broken_rule("ann", db => note(edit db, "lake", "ann", event)) == untrue
+  }
+
+  expect broken_rule("ann", db => note(edit db, "missing", "ann", :added)) == untrue
+  expect broken_rule("cy", db => {
+    add_pond(edit db, "cy")
+    accept(edit db, "small", "cy", 1_500)
+    note(edit db, "pond", "cy", shifted("small", 500))
+  }) == untrue
+}
+
+test "an entry says who made the change, when, and just what it was" {
+  expect broken_rule("ann", db => move_lower(edit db, "bo", 30)) == untrue
+  expect broken_rule("ann", db => {
+    move_lower(edit db, "ann", 30)
+    _ = db.history.update(("lake", "2"), entry => { entry.at = Moment.epoch() + 1s })
+  }) == untrue
+
+  expect broken_rule("ann", db => {
+    hand_to_bo(edit db, "ann")
+    _ = db.history.update(("lake", "2"), entry => { entry.event = :handed_over("Di") })
+  }) == untrue
+
+  (upper, lower) = (moved("Upper", 10, 5), moved("Lower", 20, 30))
+  cases: List<(List<DepthChange>, Text?)> = [
+    ([upper, lower], none),
+    ([upper], untrue),
+    ([upper, moved("Lower", 30, 20)], untrue),
+    ([upper, moved("Upper", 20, 30)], untrue),
+    ([upper, lower, moved("Another", none, 40)], untrue),
+  ]
+
+  for (moves, verdict) in cases {
+    expect broken_rule("ann", db => {
+      db.cores.put("lake", core_of("ann", 5, 30))
+      note(edit db, "lake", "ann", :depths_changed(moves))
+    }) == verdict
+  }
+}
+
 test "a core isn't taken from its owner" {
-  given_to_bo = Core { ..core_of("ann", 10, 20), owner_id: "bo" }
-  expect broken_rule("ann", db => db.cores.put("lake", given_to_bo)) is none
-  expect broken_rule(each("bo", "cy"), db => db.cores.put("lake", given_to_bo))
-    == "a core isn't taken from its owner"
+  expect broken_rule("ann", db => hand_to_bo(edit db, "ann")) is none
+  other = each("bo", "cy")
+  expect broken_rule(other, db => hand_to_bo(edit db, other)) == "a core isn't taken from its owner"
 }
 
 test "a deleted core leaves no history" {
