@@ -1,10 +1,12 @@
 import server/access_test { Customer }
-import server/scenarios { anonymous }
+import server/scenarios { Reply, TestClient, anonymous, checkpoint }
 import server/two_worlds
-import ./account { joined, signed_in }
-import ./group { add_core, add_marker, at, propose }
+import ./account { joined, mailed_code, signed_in }
+import ./group { add_core, add_marker, at, dated, propose }
 import ./main { play }
 import ./people { invited }
+import ./revisions { Suggestion }
+import ./reset
 
 // This fails if a user can see or change what's another's, or use what's only for curators. It
 // finds each export by itself. What the whole group is meant to share is listed here.
@@ -42,7 +44,45 @@ test "only curators can tell what a researcher's email address is" with scenario
   })
 }
 
+// An invitee is in few replies. Here Ann has joined and worked, and Bo has a core to hand her.
+test "nor can anyone else tell the address of a colleague who is at work" with scenarios {
+  set_time_limit(5m)
+  two_worlds.run(
+    play,
+    worlds => {
+      (admin, (bo, _)) = (signed_in("admin"), invited("bo"))
+      _ = add_core(bo, "Pond", [])
+      _ = worlds.secretly_either(
+        owner: admin,
+        outsiders: [bo, anonymous()],
+        () => join_as_ann(admin, "ann"),
+        () => join_as_ann(admin, "zoe"),
+      )
+
+      // The search knows Ann's password, and signing in with that has to work. A guess mustn't
+      // tell.
+      _ = bo.post_call(Server.account.sign_in("ann@example.com", "a-wrong-guess"))
+    },
+    except: ["POST /_calls/account/sign_in"],
+  )
+}
+
+// The two mailboxes sort on either side of Bo's, in case a list is in the order of addresses.
+fn join_as_ann(admin: TestClient, mailbox: Str) -> Reply {
+  since = checkpoint()
+  admin.send(Server.people.invite("Ann", "{mailbox}@example.com", :researcher))
+  anonymous().send(Server.reset.set_password(mailed_code(mailbox, since), "a-password"))
+  ann = signed_in(mailbox)
+  marker = add_marker(ann, "Ash", 1_000)
+  _ = add_core(ann, "Lake", [at(marker, 10)])
+  ann.post_call(Server.revisions.propose(marker, Suggestion { dating: dated(1_100) }))
+}
+
 // List what a lower role may use after `except`, so that a route that's added later is refused too.
+const only_for_the_group = """
+  /_calls/* except /_calls/account/join /_calls/account/sign_in /_calls/reset/* /_calls/sign_out
+  """
+
 const only_for_admins = """
   /_calls/people/* except /_calls/people/list /_calls/people/invite /_calls/people/withdraw
   /_calls/people/set_disabled
@@ -65,7 +105,11 @@ fn set_up_users(name: Str) -> Customer {
       "/_calls/people/*", "/_calls/markers/describe", "/_calls/markers/remove",
       "/_calls/revisions/accept", "/_calls/revisions/decline",
     ],
-    refused: [(signed_out, "/_calls/account/my_name"), (clerk, only_for_admins)],
+    refused: [
+      (signed_out, only_for_the_group),
+      (anonymous(), only_for_the_group),
+      (clerk, only_for_admins),
+    ],
     leavers: [(leaver, admin.new_call(Server.people.set_disabled(leaver_id, true)))],
   }
 }
