@@ -3,6 +3,7 @@
 import calls
 import server/backend { User }
 import server/members { Members }
+import ./membership
 import ./roles { Role }
 import ./state { Core, Marker, Revision, State }
 
@@ -39,7 +40,7 @@ pub fn own_core(db: State, user: User, id: Str) -> Core {
 }
 
 pub fn may_hand_over(user: User, saved: Core, accounts: Members) -> Bool {
-  owns(user, saved) or (is_curator(user) and accounts.get(saved.owner_id)?.disabled == true)
+  owns(user, saved) or (is_curator(user) and membership.has_left(accounts, saved.owner_id))
 }
 
 pub fn core_to_hand_over(db: State, user: User, id: Str, accounts: Members) -> Core {
