@@ -32,6 +32,9 @@ pub spec fn runs_forward(ties: [Tie]) -> Bool {
 pub data Stretch { upper: Tie, lower: Tie }
 
 pub fn stretches(ties: [Tie]) -> List<Stretch> {
+  claim result.size == max(0, ties.size - 1)
+  claim every i, stretch in result { stretch.upper == ties[i] and stretch.lower == ties[i + 1] }
+
   var found = List<Stretch>()
   for i in 1..ties.size { found.push(Stretch { upper: ties[i - 1], lower: ties[i] }) }
   found

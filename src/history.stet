@@ -69,6 +69,18 @@ pub data ShownEntry { key id: Text, event: Event, person: Text, at: Moment }
 
 // Gives the newest first.
 export query of_core(user: User, db: State, core_id: Text) -> List<ShownEntry> {
+  claim if succeeds {
+    every id: Text {
+      if db.history.row((core_id, id)) is some(entry) {
+        result.any(shown => shown.id == id and shown.event == entry.event)
+      }
+    }
+  }
+
+  claim if succeeds {
+    every shown in result { db.history.row((core_id, shown.id))?.event == shown.event }
+  }
+
   _ = access.core(db, user, core_id)
   db.history.all().under(core_id).reversed().map(row => {
     Entry { event, person_id, at } = row.value()

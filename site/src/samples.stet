@@ -11,6 +11,14 @@ pub Sample is fields.Fields
 // Each line that isn't blank is one depth. A comma isn't read, since it could mean a decimal point,
 // thousands or another depth.
 pub fn date_lines(model: AgeModel, text: Str) -> List<Sample> {
+  claim result.size == text.lines().count(typed => not typed.is_blank())
+  claim every sample in result {
+    text.lines().get(sample.line) is some(typed) and match read_depth(typed.trim()) {
+      some(depth) => is_dated_at(model, depth, sample)
+      none => sample.age is none
+    }
+  }
+
   var samples = List<Sample>()
   for line, typed in text.lines() {
     if typed.is_blank() { continue }
@@ -23,10 +31,19 @@ pub fn date_lines(model: AgeModel, text: Str) -> List<Sample> {
   samples
 }
 
+// The sample has the model's own age, or lack of one, for the depth that it shows.
+spec fn is_dated_at(model: AgeModel, depth: Depth, sample: Sample) -> Bool {
+  sample.depth == "{depth}" and sample.age == model.age_at(depth).map(age => Int(age))
+}
+
 fn read_depth(text: Str) -> Depth? { Depth.of(try Centimeters.read(text)) }
 
 // Every whole centimeter that has an age.
 pub fn every_centimeter(model: AgeModel) -> List<Sample> {
+  claim every sample in result {
+    any depth: Depth { is_dated_at(model, depth, sample) }
+  }
+
   (some(top), some(bottom)) = (model.ties.first(), model.ties.last()) else return []
   var samples = List<Sample>()
   for centimeters in top.depth.to_int(:ceiling)..=bottom.depth.to_int(:floor) {
@@ -37,6 +54,8 @@ pub fn every_centimeter(model: AgeModel) -> List<Sample> {
 }
 
 fn date(model: AgeModel, line: Int, depth: Depth) -> Sample {
+  claim result.line == line and is_dated_at(model, depth, result)
+
   above = model.ties.last_where(tie => tie.depth <= depth)
   below = model.ties.first_where(tie => tie.depth >= depth)
   basis: Text = match (above, below) {
