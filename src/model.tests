@@ -1,0 +1,262 @@
+// Takes generated steps on the server and on a plain model of NOTES.md, and compares them after
+// each. The model calls none of the app's code.
+import calls { ExportCall, Seen }
+import server/scenarios { TestClient, kill, start }
+import ../share/age_model { Depth, Tie }
+import ../share/dating { Age, Dating }
+import ./group { Group, at, setting_depths }
+import ./main { play }
+import ./revisions { Review, Suggestion }
+import ./state { Event, Standing }
+import ./people
+import ./handover
+import ./cores
+import ./history
+import ./revision_lists
+
+with scenarios
+
+// These are the people, markers and cores in a Group, with the cores in the order of their names.
+type Person = ann | bo | cy
+type Layer = top | middle | lower | base
+type Site = lake | pond | tarn
+
+table Layer.title(self) -> Str {
+  :top    => "Top"
+  :middle => "Middle"
+  :lower  => "Lower"
+  :base   => "Base"
+}
+
+// There are so few that depths and ages often tie.
+const depths: List<Depth> = [5, 10, 40, 110, 310]
+const ages: List<Age> = [-20, 1_000, 2_000, 3_000, 4_000, 5_000, 9_000, 9_500]
+
+type DepthChoice = Int where 0 <= it < 5
+type AgeChoice = Int where 0 <= it < 8
+
+// A revision is looked at as it's proposed, and decided on later from that same screen.
+type Step =
+  | place(Site, Layer, DepthChoice?)
+  | meddle(Site, Person)
+  | hand_over(Site, Person)
+  | propose(Layer, AgeChoice, Person)
+  | look_again
+  | accept
+  | accept_as(Person)
+  | withdraw(Person)
+  | restart
+
+type Steps = List<Step> where 20 <= it.size <= 30
+
+data ModelCore { owner: Person, picks: List<(Depth, Layer)>, history: List<Text> }
+
+data Waiting {
+  id: Text,
+  layer: Layer,
+  dating: Dating,
+  proposer: Person,
+  saw: List<Text>,
+  review: Review,
+}
+
+data Model { datings: List<Dating>, cores: List<ModelCore>, waiting: List<Waiting> = [] }
+
+fn Model.new() -> Model {
+  history: List<Text> = ["added", "depths"]
+  Model {
+    datings: [1_000, 3_000, 5_000, 9_000].map(age => group.dated(Age(age))),
+    cores: [
+      ModelCore { owner: :ann, picks: [(10, :top), (110, :middle), (310, :base)], history },
+      ModelCore { owner: :bo, picks: [(40, :middle), (90, :lower)], history },
+      ModelCore { owner: :bo, picks: [(5, :top), (85, :base)], history },
+    ],
+  }
+}
+
+fn Model.is_sound(self) -> Bool {
+  every core in @cores {
+    every (depth, layer) in core.picks {
+      every (other_depth, other) in core.picks {
+        layer == other
+          or (depth != other_depth
+            and (depth < other_depth) == (@age(layer) < @age(other))
+            and @age(layer) != @age(other))
+      }
+    }
+  }
+}
+
+fn Model.age(self, layer: Layer) -> Age { @datings[Int(layer)].age }
+
+fn Model.line(self, picks: [(Depth, Layer)]) -> Text {
+  picks
+    .map(((depth, layer)) => {
+      dating = @datings[Int(layer)]
+      "{layer.title()} {depth} {dating.age}±{dating.uncertainty}"
+    })
+    .join(", ")
+}
+
+// What a curator should be shown: the marker's dating, and it and its neighbors in each core.
+fn Model.standing(self, layer: Layer) -> List<Text> {
+  var lines: List<Text> = [@datings[Int(layer)].text()]
+  for core in @cores {
+    i = core.picks.find_where(pick => pick.1 == layer) else continue
+    lines.push("{core.owner.name}: {@line(core.picks[max(0, i - 1)..min(core.picks.size, i + 2)])}")
+  }
+
+  lines
+}
+
+// ## The server's side
+
+fn client(real: Group, person: Person) -> TestClient { [real.ann, real.bo, real.cy][Int(person)] }
+
+fn marker_id(real: Group, layer: Layer) -> Text {
+  [real.top, real.middle, real.lower, real.base][Int(layer)]
+}
+
+fn core_id(real: Group, site: Site) -> Text { [real.lake, real.pond, real.tarn][Int(site)] }
+
+fn user_id(real: Group, person: Person) -> Text {
+  real.cy.send(Server.people.list()).first_where(it => it.name == person.name)?.id else never
+}
+
+fn is_saved<T: Owned>(real: Group, person: Person, call: ExportCall<T>) -> Bool {
+  status = client(real, person).post_call(call).status()
+  expect status < 500
+  status < 300
+}
+
+fn line(ties: [Tie]) -> Text {
+  ties.map(tie => "{tie.name} {tie.depth} {tie.age}±{tie.uncertainty}").join(", ")
+}
+
+fn lines_of(review: Review) -> List<Text> {
+  Standing { dating, citations } = review.standing
+  [dating.text()] + citations.map(it => "{it.owner}: {line(it.bracket.ties())}")
+}
+
+fn summary(event: Event) -> Text {
+  match event {
+    :added => "added"
+    :depths_changed(_) => "depths"
+    :shifted(shift) => "{shift.marker_name} by {shift.years}"
+    :handed_over(name) => "to {name}"
+  }
+}
+
+// ## Steps
+
+fn place(real: Group, edit model: Model, person: Person, site: Site, layer: Layer, depth: Depth?) {
+  var next = copy model
+  edit core = next.cores[Int(site)]
+  core.picks.retain(pick => pick.1 != layer)
+  if depth is some(found) { core.picks.push((found, layer)) }
+  picks = core.picks.map(pick => at(marker_id(real, pick.1), pick.0))
+  core.picks.sort_by(pick => pick.0)
+  if core.picks != model.cores[Int(site)].picks { core.history.push("depths") }
+
+  is_allowed = person == model.cores[Int(site)].owner and next.is_sound()
+  expect is_saved(real, person, setting_depths(real.cy, core_id(real, site), picks)) == is_allowed
+  if is_allowed { model = next }
+}
+
+fn hand_over(real: Group, edit model: Model, site: Site, person: Person) {
+  edit core = model.cores[Int(site)]
+  call = Server.handover.hand_over(core_id(real, site), user_id(real, person))
+  expect is_saved(real, core.owner, call) == (person != core.owner)
+  if person != core.owner { core.history.push("to {person.name}") }
+  core.owner = person
+}
+
+fn propose(real: Group, edit model: Model, layer: Layer, dating: Dating, proposer: Person) {
+  id = client(real, proposer)
+    .send(Server.revisions.propose(marker_id(real, layer), Suggestion { dating }))
+  review = real.cy.send(Server.revisions.one(id)).review
+  model.waiting.push(Waiting { id, layer, dating, proposer, saw: model.standing(layer), review })
+}
+
+fn accept(real: Group, edit model: Model, person: Person) {
+  var next = copy model
+  Waiting { layer, dating, saw, review, .. } = next.waiting.pop() else return
+  next.datings[Int(layer)] = dating
+  years = dating.age - model.age(layer)
+  for edit core in next.cores {
+    if years != 0 and core.picks.any(pick => pick.1 == layer) {
+      core.history.push("{layer.title()} by {years}")
+    }
+  }
+
+  is_current = saw == model.standing(layer)
+  if is_current {
+    expect review.standing.citations.any(it => it.would_run_backward(dating.age))
+      == (not next.is_sound())
+  }
+
+  is_allowed = person is :cy and is_current and next.is_sound()
+  expect is_saved(real, person, Server.revisions.accept(Seen.of(review), "")) == is_allowed
+  if is_allowed { model = next }
+}
+
+fn withdraw(real: Group, edit model: Model, person: Person) {
+  Waiting { id, proposer, .. } = copy model.waiting.last() else return
+  expect is_saved(real, person, Server.revisions.withdraw(id)) == (person == proposer)
+  if person == proposer { _ = model.waiting.pop() }
+}
+
+fn take_step(real: Group, edit model: Model, number: Int, step: Step) {
+  match step {
+    :place(site, layer, choice) => {
+      owner = model.cores[Int(site)].owner
+      place(real, edit model, owner, site, layer, choice.map(i => depths[i]))
+    }
+    :meddle(site, person) => place(real, edit model, person, site, :top, none)
+    :hand_over(site, person) => hand_over(real, edit model, site, person)
+    :propose(layer, choice, person) => {
+      dating = Dating { age: ages[choice], uncertainty: 20 + number, source: "Step {number}" }
+      propose(real, edit model, layer, dating, person)
+    }
+    :look_again => if model.waiting.pop() is some(last) {
+      review = real.cy.send(Server.revisions.one(last.id)).review
+      model.waiting.push(Waiting { ..last, saw: model.standing(last.layer), review })
+    }
+    :accept => accept(real, edit model, :cy)
+    :accept_as(person) => accept(real, edit model, person)
+    :withdraw(person) => withdraw(real, edit model, person)
+    :restart => {
+      kill()
+      start([])
+    }
+  }
+}
+
+fn compare(real: Group, model: Model) {
+  cores = real.ann.send(Server.cores.list())
+  expect cores.map(core => "{core.owner}: {line(core.ties)}")
+    == model.cores.map(core => "{core.owner.name}: {model.line(core.picks)}")
+  for i, core in cores {
+    entries = real.ann.send(Server.history.of_core(core.id))
+    expect entries.map(entry => summary(entry.event)).reversed() == model.cores[i].history
+  }
+
+  expect real.ann.send(Server.revision_lists.open()).map(it => it.id).reversed()
+    == model.waiting.map(it => it.id)
+  if model.waiting.last() is some(last) {
+    expect lines_of(real.cy.send(Server.revisions.one(last.id)).review)
+      == model.standing(last.layer)
+  }
+}
+
+test "the server agrees with a plain model of the register" (steps: Steps) {
+  set_time_limit(2m)
+  play(() => {
+    real = Group()
+    var model = Model()
+    for number, step in steps {
+      take_step(real, edit model, number, step)
+      compare(real, model)
+    }
+  })
+}
