@@ -2,8 +2,8 @@
 import tasks
 import server/scenarios { anonymous, wait }
 import ./group {
-  Group, accepting, add_core, age_of, at, dated, declining, picks_in, propose, set_depths,
-  setting_depths,
+  Group, accepting, add_core, add_marker, age_of, at, dated, declining, picks_in, propose,
+  set_depths, setting_depths,
 }
 import ./main { play }
 import ./account { signed_in }
@@ -193,14 +193,58 @@ test "of two revisions that would cross, accepted at once, just one is saved" {
   })
 }
 
+type Rival = same_revision | declining | new_depths | deleting
+
+// One account and one core keep each run short, so that many orders are tried.
+test "whatever an acceptance races with, the register and the core's history agree" {
+  rival = Rival.all[each(0..4)]
+  play(() => {
+    admin = signed_in("admin")
+    ash = add_marker(admin, "Ash", 1_000)
+    lake = add_core(admin, "Lake", [at(ash, 10)])
+    id = propose(admin, ash, 1_200)
+    (accept, decline) = (accepting(admin, id), declining(admin, id))
+    moving = setting_depths(admin, lake, [at(ash, 20)])
+    deleting = Server.cores.delete(Seen.of(admin.send(Server.cores.to_edit(lake))))
+    saved = simulate(only: [], () => tasks.map_index(2, i => {
+      reply = match (i, rival) {
+        (0, _) | (_, :same_revision) => admin.post_call(accept)
+        (_, :declining) => admin.post_call(decline)
+        (_, :new_depths) => admin.post_call(moving)
+        (_, :deleting) => admin.post_call(deleting)
+      }
+
+      expect reply.status() < 500
+      reply.status() < 300
+    }))
+
+    // A revision is settled once, and an owner's change is never held up by one.
+    expect saved[1] == (rival is :new_depths | :deleting or not saved[0])
+    is_accepted = saved[0] or rival is :same_revision
+    expect age_of(admin, ash) == (if is_accepted { 1_200 } else { 1_000 })
+    if is_accepted {
+      decided_on = admin.send(Server.revisions.one(id)).review.standing.citations
+      expect decided_on.map(it => it.bracket.tie.depth) == [10]
+    }
+
+    if rival is not :deleting {
+      entries = admin.send(Server.history.of_core(lake))
+      expect entries.count(entry => entry.event is :shifted(_)) == (if is_accepted { 1 } else { 0 })
+    }
+  })
+}
+
 test "an acceptance is saved whole and once, even if the server crashes or its disk fails" {
   play(() => {
-    Group { bo, cy, middle, .. } = Group()
+    Group { bo, cy, middle, lake, pond, .. } = Group()
     id = propose(bo, middle, 3_400)
     (call, same_press) = (accepting(cy, id), cy.with_header("idempotency-key", "accept"))
     _ = simulate(() => same_press.post_call(call))
     expect (age_of(bo, middle) == 3_400) == (bo.send(Server.revisions.one(id)).outcome is not none)
     same_press.send(call)
     expect age_of(bo, middle) == 3_400
+    for core_id in [lake, pond] {
+      expect bo.send(Server.history.of_core(core_id)).count(it => it.event is :shifted(_)) == 1
+    }
   })
 }
