@@ -73,7 +73,9 @@ fn has_happened(before: State, after: State, core_id: Str, event: Event) -> Bool
     :depths_changed(listed) =>
       not listed.is_empty() and before.lists_moves(previous.picks, core.picks, listed)
     :shifted(shift) => {
-      marker_id = after.revisions.get(shift.revision_id)?.proposal.marker_id else return false
+      // `get` would copy the whole review, once for each core in it.
+      marker_id =
+        after.revisions.read(shift.revision_id, it => copy it.proposal.marker_id) else return false
       (some(was), some(marker)) =
         (before.markers.get(marker_id), after.markers.get(marker_id)) else return false
       core.cites(marker_id)

@@ -78,8 +78,15 @@ def revise(client, marker):
     client.call("revisions/accept", seen=review, note="")
     print(f"Accepted a review of {len(json.dumps(review)):,} bytes in {time.monotonic() - started:.2f} s")
 
-    ties = [tie for core in client.call("cores/list") for tie in core["ties"]]
+    cores = client.call("cores/list")
+    ties = [tie for core in cores for tie in core["ties"]]
     assert [tie["age"] for tie in ties if tie["marker_id"] == marker] == [100_250] * CORES
+
+    shown = [citation["core_id"] for citation in review["standing"]["citations"]]
+    assert shown == [core["id"] for core in cores]
+    for core in cores:
+        newest, *earlier = client.call("history/of_core", core_id=core["id"])
+        assert len(earlier) == 2 and revision in json.dumps(newest["event"])
 
 
 settings = {"ADMIN_EMAIL": LOGIN["email"], "ADMIN_PASSWORD": LOGIN["password"], "DATA": "data"}
