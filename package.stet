@@ -8,8 +8,8 @@ limits src/main.stet
   // `including` lets an operator link a subfolder to another disk, which they name in MORE_DATA.
   may edit ($DATA or data) including $MORE_DATA
   nobody may use saved_state.Tx.skip_proof
-  // An account has its email address, so the register's modules ask src/membership. src/people is for
-  // curators, src/state has the rules, and the others sign people in and out.
+  // An account has its email address, so the register's modules ask src/membership. src/people is
+  // for curators, src/state has the rules, and the others sign people in and out.
   only src/membership, src/people, src/state, src/account, src/reset, src/routes may use members.Members.get
   only src/membership, src/people may use members.Members.list
   nobody may use members.Members.by_name, members.Members.any_by_name

@@ -20,45 +20,30 @@ pub fn depth_changes(db: State, old_picks: [Pick], new_picks: [Pick]) -> List<De
   var changes = List<DepthChange>()
   for i, tie in after {
     invariant every j in 0..i {
-      old_picks.has(new_picks[j]) or changes.has(db.move_of(new_picks[j], old_picks, new_picks))
+      db.is_accounted_for(new_picks[j], old_picks, new_picks, changes)
     }
 
-    invariant changes.all(
-      move => new_picks.any(
-        pick => not old_picks.has(pick) and move == db.move_of(pick, old_picks, new_picks)
-      )
-    )
+    invariant changes.all(move => db.is_real_move(move, old_picks, new_picks))
 
     was = before.first_where(it => it.marker_id == tie.marker_id)?.depth
-    prove DepthChange { marker_name: tie.name, was, now: tie.depth }
-      == db.move_of(new_picks[i], old_picks, new_picks)
+    change = DepthChange { marker_name: tie.name, was, now: tie.depth }
+    prove change == db.move_of(new_picks[i], old_picks, new_picks)
     prove (was == tie.depth) == old_picks.has(new_picks[i])
-    if was != tie.depth {
-      changes.push(DepthChange { marker_name: tie.name, was, now: tie.depth })
-    }
+    if was != tie.depth { changes.push(change) }
   }
 
   for i, tie in before {
-    invariant new_picks.all(
-      pick => old_picks.has(pick) or changes.has(db.move_of(pick, old_picks, new_picks))
-    )
+    invariant new_picks.all(pick => db.is_accounted_for(pick, old_picks, new_picks, changes))
     invariant every j in 0..i {
-      new_picks.has(old_picks[j]) or changes.has(db.move_of(old_picks[j], old_picks, new_picks))
+      db.is_accounted_for(old_picks[j], old_picks, new_picks, changes)
     }
 
-    invariant changes.all(
-      move => old_picks.any(
-        pick => not new_picks.has(pick) and move == db.move_of(pick, old_picks, new_picks)
-      )
-        or new_picks.any(
-          pick => not old_picks.has(pick) and move == db.move_of(pick, old_picks, new_picks)
-        )
-    )
+    invariant changes.all(move => db.is_real_move(move, old_picks, new_picks))
 
     if not after.any(it => it.marker_id == tie.marker_id) {
-      prove DepthChange { marker_name: tie.name, was: tie.depth, now: none }
-        == db.move_of(old_picks[i], old_picks, new_picks)
-      changes.push(DepthChange { marker_name: tie.name, was: tie.depth, now: none })
+      change = DepthChange { marker_name: tie.name, was: tie.depth, now: none }
+      prove change == db.move_of(old_picks[i], old_picks, new_picks)
+      changes.push(change)
     }
   }
 

@@ -92,12 +92,24 @@ fn has_happened(before: State, after: State, core_id: Str, event: Event) -> Bool
 // Whether `listed` has each marker that was added, moved or removed, and nothing else. This judges
 // history.depth_changes, so it mustn't call that.
 pub fn State.lists_moves(self, was: [Pick], now: [Pick], listed: [DepthChange]) -> Bool {
-  was.all(pick => now.has(pick) or listed.has(@move_of(pick, was, now)))
-    and now.all(pick => was.has(pick) or listed.has(@move_of(pick, was, now)))
-    and listed.all(move => {
-      was.any(pick => not now.has(pick) and move == @move_of(pick, was, now))
-        or now.any(pick => not was.has(pick) and move == @move_of(pick, was, now))
-    })
+  was.all(pick => @is_accounted_for(pick, was, now, listed))
+    and now.all(pick => @is_accounted_for(pick, was, now, listed))
+    and listed.all(move => @is_real_move(move, was, now))
+}
+
+pub fn State.is_accounted_for(
+  self,
+  pick: Pick,
+  was: [Pick],
+  now: [Pick],
+  listed: [DepthChange],
+) -> Bool {
+  (was.has(pick) and now.has(pick)) or listed.has(@move_of(pick, was, now))
+}
+
+pub fn State.is_real_move(self, move: DepthChange, was: [Pick], now: [Pick]) -> Bool {
+  was.any(pick => not now.has(pick) and move == @move_of(pick, was, now))
+    or now.any(pick => not was.has(pick) and move == @move_of(pick, was, now))
 }
 
 pub fn State.move_of(self, pick: Pick, was: [Pick], now: [Pick]) -> DepthChange {

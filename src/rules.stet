@@ -1,5 +1,6 @@
 // The rules that every change to the saved data has to keep, whichever mutation makes it. A change
 // that broke one would save nothing. Where there's a `proved require`, no mutation ever does.
+// Those for a core's history are in history_rules.stet.
 part of state
 
 pub State is saved_state.Stored {
