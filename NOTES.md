@@ -24,6 +24,7 @@ Ages:
 Cores:
 - Only a core's owner changes its depths. Not even a curator or an admin can.
 - A core is never taken from an owner who is still in the group. They can hand it to a colleague.
+- Every change to a core's depths, its ages or its owner is written in its history, with who made it and when, and nothing is written there that didn't happen.
 - A core's history is never edited, and goes only when its owner deletes the core.
 - A marker that a core cites is never removed.
 

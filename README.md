@@ -12,29 +12,45 @@ Open http://127.0.0.1:8081 and sign in with those. People join only by invitatio
 
 ## What's proved
 
-Of every change that the server can make (src/rules.stet), which is also checked as it's saved:
+Of every change that the server can make (src/rules.stet and src/history_rules.stet), which is also checked as it's saved:
 - Within a core, a deeper marker is always older, and a marker that a core cites is never removed.
 - Only a core's owner changes its depths or deletes it. Only they can give it a new owner, or else a curator once their account is disabled.
 - A marker's age changes only as a curator accepts an open revision, and then to just what was proposed.
 - A proposal is never reworded or erased, and is settled only once: by a curator, or withdrawn by its proposer.
+- A settled revision records every core that cited its marker at that moment, each once, with the depths and ages that the marker and its neighbors had there.
+- A core's history gets an entry when the core is added or handed over, when its depths change, and when a marker in it gets a new age. Each new entry says just what happened, who did it and when. None is ever edited, and they go only with their core.
 
-Of the functions that the screens get their ages from (share/):
-- A depth has an age only from a core's top marker to its bottom one, and always has one there. It's the year nearest to the straight line between the markers on each side, and deeper mud is never younger.
-- A core is flagged as running backward exactly when the new age would make it so, and the range that's given for a marker's age is exactly the ages that no core is flagged for.
+Of what the server sends and accepts (src/):
+- For a marker or an open revision, the page is sent every core that cites the marker, each once and as it stands, and no other. A revision in the waiting list names just the cores that it would shift.
+- An acceptance goes through exactly when a curator sends back an open revision's review as it now stands, and no core in it is flagged as running backward. It changes no depth and no other marker.
+- An owner whose form is up to date is refused only depths that would run backward, or that name a marker that isn't in the register. The depths that are saved are the ones that were sent, and so is a proposal.
+- A core is sent with each of its markers at its own depth, and with the name, age and uncertainty that the register has. Its history is sent with every event.
+
+Of the functions that the screens get their ages from (share/ and site/src/samples.stet):
+- A depth has an age only from a core's top marker to its bottom one, and always has one there. It's the year nearest to the straight line between the markers on each side, and deeper mud is never younger. A sample, pasted or downloaded, gets just that age.
+- A core is flagged as running backward exactly when the new age would make it so, both on its card and in the summary. The range that's given for a marker's age is exactly the ages that no core is flagged for.
+- A card's shift is the marker's own. Its chart is given the marker with the proposed age and uncertainty, between neighbors that are unchanged.
 - A revision shifts no age beyond the neighboring markers, and none by more than the marker's own.
+
+Where the proofs stop:
+- They take Stet's libraries on trust to store rows, to say who is calling and to carry values to and from the page.
+- They're about calls that return. One that panics saves nothing, and it isn't proved that none does.
+- They cover this release's changes. Rows that are already there are checked at the start, but only for cores that run forward and revisions whose marker exists.
+- They end at the values that a view is given.
 
 ## What's only tested
 
-- That the curator is shown every core that cites the marker, as it stands. It's proved that an acceptance records just the cores and depths that their page sent back, but gathering those from the register is only tested.
-- That the server allows what it should. The proofs above would hold if it refused everything.
-- That visitors see nothing, and that only curators see email addresses. Everyone in the group may read every other row, so no table is private.
-- All that the screens draw or download, including the rates in years per centimeter, and each core's history.
-- Screens that are out of date, people acting at once, lost replies, crashes and restarts.
+- All that the screens draw or download: that each core which is sent gets a card, the wording, the charts' positions, the rates in years per centimeter, and reading a pasted line as a depth.
+- The register's list of markers, that the lists of cores and revisions leave none out, the badges in a list of revisions, and the order of every list.
+- That the server allows the other things that it should, such as adding a core, proposing, declining and handing over.
+- That visitors are refused everything but signing in and choosing a password, and that only curators can tell an email address. The compiler also keeps the register's modules from reading an account (package.stet). Everyone in the group may read every other row, so no table is private.
+- That no age is in the future, that a core is handed only to someone in the group, and who may invite, disable or give a role. Names are checked to be unique as they're saved.
+- Screens that are out of date, people acting at once, lost replies, crashes and restarts. src/model.tests also compares the server with a plain model, on generated steps.
 - Size. test/large_group.py runs 200 markers and 500 cores through the built server, but not through the page. Accepting sends the whole review back, so a marker that over 2,000 cores cite could need a higher `max_body` in src/routes.stet.
 
 ## Finding your way
 
-NOTES.md has the rules in a user's words, and the open questions. share/ has the age model and a revision's effect on it. src/ is the server: state.stet is what's saved, rules.stet is how that may change, and access.stet is who may do what. site/src/ has a file for each screen. src/lakes.tests builds a realistic register to take screenshots of.
+NOTES.md has the rules in a user's words, and the open questions. share/ has the age model and a revision's effect on it. src/ is the server: state.stet is what's saved, rules.stet and history_rules.stet are how that may change, standing_checks.stet is what a curator has to be shown, and access.stet is who may do what. site/src/ has a file for each screen. src/lakes.tests builds a realistic register to take screenshots of.
 
 The page uses Stet's look, data_table, dialog, toasts, combobox, avatar and icons. Stet has no part for charts, so those are plain SVG. These parts were left:
 - zoomable would scale a chart's labels with it and take over the pointer, which reads off ages. A revision's charts are already cropped to what shifts.
