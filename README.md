@@ -26,7 +26,7 @@ Of what the server sends and accepts (src/):
 - An owner whose form is up to date is refused only depths that would run backward, or that name a marker that isn't in the register. The depths that are saved are the ones that were sent, and so is a proposal.
 - A core is sent with each of its markers at its own depth, and with the name, age and uncertainty that the register has. Its history is sent with every event.
 
-Of the functions that the screens get their ages from (share/ and site/src/samples.stet):
+Of the functions that the screens get their ages from (share/, and two files in site/src/):
 - A depth has an age only from a core's top marker to its bottom one, and always has one there. It's the year nearest to the straight line between the markers on each side, and deeper mud is never younger. A sample, pasted or downloaded, gets just that age.
 - A core is flagged as running backward exactly when the new age would make it so, both on its card and in the summary. The range that's given for a marker's age is exactly the ages that no core is flagged for.
 - A card's shift is the marker's own. Its chart is given the marker with the proposed age and uncertainty, between neighbors that are unchanged.

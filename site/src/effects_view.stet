@@ -9,6 +9,12 @@ import ./plot { AgeLine, Axes, Grid, MarkerLabels }
 import ./words { depth_span, rate, shift }
 
 pub fn backward_cores(standing: Standing, dating: Dating) -> List<Citation> {
+  claim every citation in standing.citations {
+    result.has(citation) == (citation.bracket.obstacle(dating.age) is not none)
+  }
+
+  claim every citation in result { standing.citations.has(citation) }
+
   standing.citations.filter(citation => citation.would_run_backward(dating.age))
 }
 
