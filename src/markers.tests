@@ -1,8 +1,9 @@
 import test_tabs { BrowserTab, css }
-import server/scenarios { anonymous }
+import server/scenarios { anonymous, wait }
 import ./account { joined }
-import ./group { Group, add_marker, age_of, dated, propose, rows }
+import ./group { Group, accepting, add_marker, age_of, dated, propose, rows }
 import ./main { play }
+import ./revision_lists
 
 with scenarios
 
@@ -107,6 +108,31 @@ test "a researcher sees a revision's effect as they type it, and has to cite a s
     expect tab.texts(css(".stats dd")) == ["3,000 ± 10 BP", "2,950 ± 25 BP", "50 years younger"]
     expect tab.texts(css(".evidence dd")) == ["Olsen 2026", "A paper", "Wiggle matching"]
     expect age_of(ann, middle) == 3_000
+  })
+}
+
+test "a proposal isn't saved if the marker was revised while it was typed" with test_tabs {
+  play(() => {
+    Group { ann, bo, cy, middle, .. } = Group()
+    tab = ann.open_tab("/markers/{middle}/revise")
+    tab.type("New age", "3000")
+    tab.type("Uncertainty", "2")
+    tab.type("Source", "Olsen 2026")
+    expect tab.texts(css(".summary")) == ["The age stays the same, so no core would shift."]
+
+    tab.set_network(each(:ok, :offline))
+    cy.send(accepting(cy, propose(bo, middle, 3_400)))
+    wait(2s)
+    tab.click("Propose")
+    tab.set_network(:ok)
+    wait(30s)
+    expect ann.send(Server.revision_lists.open()).is_empty()
+    expect tab.has_text(css(".form-error"), "since") and tab.value("Source") == "Olsen 2026"
+    expect tab.texts(css(".summary")) == ["2 cores would shift, and none would run backward."]
+
+    tab.type("New age", "3400")
+    tab.click("Propose")
+    expect tab.texts(css(".stats dd")) == ["3,400 ± 10 BP", "3,400 ± 2 BP", "Same age"]
   })
 }
 
