@@ -2,7 +2,7 @@ import server/access_test { Customer }
 import server/scenarios { Reply, TestClient, anonymous, checkpoint }
 import server/two_worlds
 import ./account { joined, mailed_code, signed_in }
-import ./group { add_core, add_marker, at, dated, propose }
+import ./group { add_core, add_marker, at, dated, propose, proposing }
 import ./main { play }
 import ./people { invited }
 import ./revisions { Suggestion }
@@ -75,7 +75,7 @@ fn join_as_ann(admin: TestClient, mailbox: Str) -> Reply {
   ann = signed_in(mailbox)
   marker = add_marker(ann, "Ash", 1_000)
   _ = add_core(ann, "Lake", [at(marker, 10)])
-  ann.post_call(Server.revisions.propose(marker, Suggestion { dating: dated(1_100) }))
+  ann.post_call(proposing(ann, marker, Suggestion { dating: dated(1_100) }))
 }
 
 // List what a lower role may use after `except`, so that a route that's added later is refused too.

@@ -46,8 +46,14 @@ pub fn age_of(person: TestClient, marker_id: Str) -> Int? {
   person.send(Server.markers.list()).first_where(marker => marker.id == marker_id)?.dating.age
 }
 
+// The call that proposes a revision of the marker as this person sees it now.
+pub fn proposing(person: TestClient, marker_id: Str, suggestion: Suggestion) -> ExportCall<Text> {
+  seen = Seen.of(person.send(Server.markers.one(marker_id)).standing.dating)
+  Server.revisions.propose(marker_id, seen, suggestion)
+}
+
 pub fn propose(person: TestClient, marker_id: Str, age: Age) -> Text {
-  person.send(Server.revisions.propose(marker_id, Suggestion { dating: dated(age) }))
+  person.send(proposing(person, marker_id, Suggestion { dating: dated(age) }))
 }
 
 // The calls that decide on a revision as this person sees it now.

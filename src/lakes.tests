@@ -5,7 +5,7 @@ import server/scenarios { TestClient, anonymous, checkpoint, wait }
 import ../share/dating { Age, Dating, Source, Uncertainty }
 import ./account { mailed_code, signed_in }
 import ./cores
-import ./group { accepting, at, declining, set_depths }
+import ./group { accepting, at, declining, proposing, set_depths }
 import ./main { play }
 import ./markers
 import ./people
@@ -153,7 +153,7 @@ fn propose(
   source: Source,
   reason: Note,
 ) -> Text {
-  by.send(Server.revisions.propose(marker_id, Suggestion {
+  by.send(proposing(by, marker_id, Suggestion {
     dating: Dating { age, uncertainty, source },
     reason,
   }))

@@ -4,7 +4,7 @@ import calls { ExportCall, Seen }
 import server/scenarios { TestClient, kill, start }
 import ../share/age_model { Depth, Tie }
 import ../share/dating { Age, Dating }
-import ./group { Group, at, setting_depths }
+import ./group { Group, at, proposing, setting_depths }
 import ./main { play }
 import ./revisions { Review, Suggestion }
 import ./state { Event, Standing }
@@ -172,8 +172,8 @@ fn hand_over(real: Group, edit model: Model, site: Site, person: Person) {
 }
 
 fn propose(real: Group, edit model: Model, layer: Layer, dating: Dating, proposer: Person) {
-  id = client(real, proposer)
-    .send(Server.revisions.propose(marker_id(real, layer), Suggestion { dating }))
+  call = proposing(real.cy, marker_id(real, layer), Suggestion { dating })
+  id = client(real, proposer).send(call)
   review = real.cy.send(Server.revisions.one(id)).review
   model.waiting.push(Waiting { id, layer, dating, proposer, saw: model.standing(layer), review })
 }

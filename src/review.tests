@@ -3,7 +3,7 @@ import test_tabs { BrowserTab, css }
 import server/scenarios { becomes_true, wait }
 import ../share/dating { Dating }
 import ./group {
-  Group, accepting, add_core, add_marker, age_of, at, dated, lines, propose, set_depths,
+  Group, accepting, add_core, add_marker, age_of, at, dated, lines, propose, proposing, set_depths,
 }
 import ./main { play }
 import ./revisions { Suggestion }
@@ -46,7 +46,7 @@ test "a card's chart draws each marker's uncertainty, before and after" {
   play(() => {
     Group { bo, cy, middle, .. } = Group()
     looser = Suggestion { dating: Dating { ..dated(3_400), uncertainty: 400 } }
-    tab = cy.open_tab("/revisions/{bo.send(Server.revisions.propose(middle, looser))}")
+    tab = cy.open_tab("/revisions/{bo.send(proposing(bo, middle, looser))}")
 
     // Pond's ages go from 2,990 to 5,010 BP, and Middle's new bar from 3,000 to 3,800.
     lower_bar = "99.01% 100.00% 100.00% 100.00%"
@@ -147,7 +147,7 @@ test "a revision of just the uncertainty shifts nothing, and isn't in a core's h
   play(() => {
     Group { bo, cy, middle, lake, .. } = Group()
     tighter = Suggestion { dating: Dating { ..dated(3_000), uncertainty: 2 } }
-    tab = cy.open_tab("/revisions/{bo.send(Server.revisions.propose(middle, tighter))}")
+    tab = cy.open_tab("/revisions/{bo.send(proposing(bo, middle, tighter))}")
     expect card(tab, "Lake") == ["No shift"]
     tab.click("Accept")
     tab.visit("/cores/{lake}")

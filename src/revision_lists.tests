@@ -1,7 +1,7 @@
 import test_tabs { BrowserTab, css }
 import server/scenarios { wait }
 import ../share/dating { Dating }
-import ./group { Group, accepting, dated, declining, propose, rows }
+import ./group { Group, accepting, dated, declining, propose, proposing, rows }
 import ./main { play }
 import ./revisions { Suggestion }
 
@@ -18,7 +18,7 @@ test "each waiting revision says what it would shift, and how much of that is yo
     _ = propose(bo, middle, 5_200)
     _ = propose(bo, base, 800)
     tighter = Suggestion { dating: Dating { ..dated(5_000), uncertainty: 2 } }
-    _ = ann.send(Server.revisions.propose(lower, tighter))
+    _ = ann.send(proposing(ann, lower, tighter))
     tab.reload()
     expect entries(tab) == [
       "Lower to 5,000 ± 2 BP",

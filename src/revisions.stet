@@ -87,6 +87,7 @@ export mutation propose(
   edit db: State,
   edit tx: Tx,
   marker_id: Text,
+  seen: Seen<Dating>,
   suggestion: Suggestion,
 ) -> Text {
   claim if succeeds {
@@ -94,6 +95,12 @@ export mutation propose(
       and saved.marker_id == marker_id
       and saved.dating == suggestion.dating
       and saved.reason == suggestion.reason
+  }
+
+  // The record says truly what the proposer was looking at, and that's what the register had.
+  claim if succeeds {
+    db.revisions.row(result)?.proposal.made_against == seen.value
+      and (old db).markers.row(marker_id)?.dating == seen.value
   }
 
   Suggestion { dating, reason } = suggestion

@@ -3,7 +3,7 @@ import tasks
 import server/scenarios { anonymous, wait }
 import ./group {
   Group, accepting, add_core, add_marker, age_of, at, dated, declining, picks_in, propose,
-  set_depths, setting_depths,
+  proposing, set_depths, setting_depths,
 }
 import ./main { play }
 import ./account { signed_in }
@@ -79,9 +79,11 @@ test "a proposal has to change something and lie in the past, and a refusal need
     expect propose(bo, middle, 3_000) fails e
       and e.message == "The register already says just that."
     expect propose(bo, middle, -100) fails e and e.message.contains("in the future")
-    expect propose(bo, "made-up", 100) fails e and e.kind is :not_found
+    stray =
+      Server.revisions.propose("made-up", Seen.of(dated(1)), Suggestion { dating: dated(100) })
+    expect bo.send(stray) fails e and e.kind is :not_found
     tighter = Suggestion { dating: Dating { ..dated(3_000), uncertainty: 2 } }
-    id = bo.send(Server.revisions.propose(middle, tighter))
+    id = bo.send(proposing(bo, middle, tighter))
     expect cy.send(declining(cy, id, " ")) fails e and e.message == "Tell the proposer why."
   })
 }
@@ -140,6 +142,24 @@ test "a curator can't decide on an effect that they weren't shown" {
     expect cy.send(Server.revisions.one(id)).outcome is none and age_of(cy, middle) != 3_400
     cy.send(accepting(cy, id))
     expect age_of(cy, middle) == 3_400
+  })
+}
+
+test "nobody proposes against a dating that has since changed, in any of its parts" {
+  play(() => {
+    Group { ann, bo, cy, middle, .. } = Group()
+    suggestion = Suggestion { dating: dated(3_100) }
+    out_of_date = proposing(ann, middle, suggestion)
+    dating = each(
+      dated(3_400),
+      Dating { ..dated(3_000), uncertainty: 2 },
+      Dating { ..dated(3_000), source: "A later paper" },
+    )
+
+    cy.send(accepting(cy, bo.send(proposing(bo, middle, Suggestion { dating }))))
+    expect ann.send(out_of_date) fails e and e.code == "changed_elsewhere"
+    id = ann.send(proposing(ann, middle, suggestion))
+    expect cy.send(Server.revisions.one(id)).made_against == dating
   })
 }
 

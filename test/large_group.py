@@ -70,7 +70,8 @@ def fill(client):
 
 
 def revise(client, marker):
-    revision = client.call("revisions/propose", marker_id=marker, suggestion={"dating": dating(100_250)})
+    suggestion = {"dating": dating(100_250)}
+    revision = client.call("revisions/propose", marker_id=marker, seen=dating(100_000), suggestion=suggestion)
     review = client.call("revisions/one", id=revision)["review"]
     assert len(review["standing"]["citations"]) == CORES
 

@@ -1,4 +1,5 @@
 // Where a researcher proposes a new age, and sees its effect before they send it.
+import calls
 import editing { Draft }
 import router
 import ../../share/dating { Dating }
@@ -35,7 +36,7 @@ view ProposeScreen(id: Text) at "/markers/{id}/revise" in Shell {
       edits={edit @draft}
       key={id}
       on.submit={
-        revision_id = await Server.revisions.propose(id, form)
+        revision_id = await Server.revisions.propose(id, calls.Seen.of(@standing.dating), form)
         form.reset()
         router.push("/revisions/{revision_id}")
       }
