@@ -44,6 +44,7 @@ Revisions:
 - A marker can be removed only if no core cites it and no revision was ever proposed for it.
 - A revision that would turn a core backward can be proposed, and waits until the core's owner changes the depths or a curator declines it.
 - A revision may change just the uncertainty or the source. Declining one takes a reason.
+- If a marker is revised while someone types a proposal for it, they're asked to look again before it's saved.
 - Several revisions of one marker can wait at once. Accepting one leaves the others open, and they're then measured from the new age.
 - Sample depths are read one to a line, and never saved. A line with a comma in it gets no age.
 - A settled revision goes on showing its effect on the cores as they stood then, even one that has since been deleted.

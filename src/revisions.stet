@@ -105,6 +105,10 @@ export mutation propose(
 
   Suggestion { dating, reason } = suggestion
   made_against = access.marker(db, user, marker_id).dating
+  seen.check_unchanged(
+    made_against,
+    "This marker has been revised since you saw it. Look again first.",
+  )
   if dating == made_against { fail calls.invalid("The register already says just that.") }
   markers.check_is_past(dating, tx.now)
 

@@ -14,6 +14,7 @@ import ./words { room_text }
 view ProposeScreen(id: Text) at "/markers/{id}/revise" in Shell {
   live marker = await Server.markers.one(id)
   live standing = @marker.standing
+  live decision = calls.deciding_on(@standing.dating)
   var draft = Draft<Suggestion>.blank()
 
   // The effect is shown as soon as there's an age.
@@ -36,7 +37,7 @@ view ProposeScreen(id: Text) at "/markers/{id}/revise" in Shell {
       edits={edit @draft}
       key={id}
       on.submit={
-        revision_id = await Server.revisions.propose(id, calls.Seen.of(@standing.dating), form)
+        revision_id = await Server.revisions.propose(id, @decision.seen, form)
         form.reset()
         router.push("/revisions/{revision_id}")
       }
