@@ -192,6 +192,33 @@ test "an owner adds, moves and removes markers in one save" with test_tabs {
   })
 }
 
+type Detour = reload | link_and_back | closed_tab
+
+test "depths that aren't saved yet are still there after a detour" with test_tabs {
+  play(() => {
+    Group { ann, middle, lower, base, lake, .. } = Group()
+    var tab = ann.open_tab("/cores/{lake}/depths")
+    cite(tab, "Lower, 5,000 BP", "150.5")
+    tab.click("Remove Top")
+    tab.type("Depth of Base", "200")
+    match Detour.all[each(0..3)] {
+      :reload => tab.reload()
+      :link_and_back => {
+        tab.click("Markers")
+        tab.back()
+      }
+      :closed_tab => {
+        tab.close()
+        tab = ann.open_tab("/cores/{lake}/depths")
+      }
+    }
+
+    expect tab.texts(css(".labels text")) == ["Middle", "Lower", "Base"]
+    tab.click("Save depths")
+    expect picks_in(ann, lake) == [at(middle, 110), at(lower, 150.5), at(base, 200)]
+  })
+}
+
 test "depths that run backward are flagged as they're typed, and can't be saved" with test_tabs {
   play(() => {
     group = Group()
