@@ -38,6 +38,7 @@ Revisions:
 ## Other rules
 - Ages are whole calendar years before 1950 (BP), so a later eruption has a negative age. None is in the future or over 5,000,000 years.
 - Depths are centimeters, to one decimal place, from 0 to 100,000.
+- Depths that are typed and not saved stay on that device, for that account, until they're saved or canceled.
 - Two markers in a core can't share a depth or an age. A tie counts as running backward.
 - Estimates are rounded to the nearest year, and a half goes to the older one.
 - No two markers have the same name, ignoring case, and nor do two cores.

@@ -219,6 +219,43 @@ test "depths that aren't saved yet are still there after a detour" with test_tab
   })
 }
 
+test "depths that were canceled or saved don't come back" with test_tabs {
+  play(() => {
+    Group { ann, top, lake, .. } = Group()
+    tab = ann.open_tab("/cores/{lake}/depths")
+    cite(tab, "Lower, 5,000 BP", "150.5")
+    tab.click(each("Cancel", "Save depths"))
+    set_depths(ann, lake, [at(top, 12)])
+    tab.visit("/cores/{lake}/depths")
+    expect tab.texts(css(".labels text")) == ["Top"] and not tab.has_text(css("body"), "150.5")
+  })
+}
+
+test "unsaved depths don't undo what has been saved elsewhere since" with test_tabs {
+  play(() => {
+    Group { ann, top, middle, lower, base, lake, .. } = Group()
+    tab = ann.open_tab("/cores/{lake}/depths")
+    cite(tab, "Lower, 5,000 BP", "150.5")
+    tab.close()
+    set_depths(ann, lake, [at(top, 12), at(middle, 110), at(base, 310)])
+
+    later = ann.open_tab("/cores/{lake}/depths")
+    later.click("Save depths")
+    expect picks_in(ann, lake) == [at(top, 12), at(middle, 110), at(lower, 150.5), at(base, 310)]
+  })
+}
+
+test "unsaved depths can still be read once their core has gone" with test_tabs {
+  play(() => {
+    Group { ann, lake, .. } = Group()
+    tab = ann.open_tab("/cores/{lake}/depths")
+    cite(tab, "Lower, 5,000 BP", "150.5")
+    ann.send(Server.cores.delete(Seen.of(ann.send(Server.cores.to_edit(lake)))))
+    tab.reload()
+    expect tab.is_visible("Depth of Lower") and tab.is_visible("150.5")
+  })
+}
+
 test "depths that run backward are flagged as they're typed, and can't be saved" with test_tabs {
   play(() => {
     group = Group()

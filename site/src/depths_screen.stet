@@ -1,4 +1,5 @@
 // Where an owner records a core's depths, and sees its chart change as they type.
+import drafts
 import editing { Draft }
 import icons { Icon }
 import router
@@ -11,7 +12,7 @@ import ../../src/markers { ListedMarker }
 import ../../src/state { Pick }
 import ./core_chart { CoreChart }
 import ./layout { Shell }
-import ./parts { Empty, FormButtons }
+import ./parts { Empty }
 
 view DepthsScreen(id: Text) at "/cores/{id}/depths" in Shell {
   live contents = await Server.cores.to_edit(id)
@@ -73,7 +74,19 @@ view DepthsForm(contents: Contents, register: List<ListedMarker>) {
           />
         }
       </ul>
-      <FormButtons submit="Save depths" on.cancel={router.push("/cores/{contents.id}")}/>
+      <drafts.Autosave name="depths"/>
+      <footer>
+        <button
+          type="button"
+          on.click={
+            form.reset()
+            router.push("/cores/{contents.id}")
+          }
+        >
+          "Cancel"
+        </button>
+        <button class="primary">"Save depths"</button>
+      </footer>
     </form>
     <div class="card stack">
       if @ties.is_empty() {
