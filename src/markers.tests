@@ -49,6 +49,15 @@ test "a name that's taken, or an age that's impossible, is explained" with test_
   })
 }
 
+test "a marker can't be registered again with a no-break space in its name" {
+  play(() => {
+    ann = joined("ann")
+    _ = add_marker(ann, "Vedde Ash", 12_121)
+    expect add_marker(ann, "Vedde\u{a0}Ash", 12_000) fails e
+      and e.message == "Vedde Ash is already in the register."
+  })
+}
+
 test "a visitor can't read or add to the register" {
   play(() => {
     adding = Server.markers.add(MarkerDetails { name: "Fake" }, dated(100))
