@@ -1,0 +1,62 @@
+import calls { Edit }
+import server/scenarios
+import ./account { signed_in }
+import ./group { add_core, add_marker }
+import ./main { play }
+import ./state { CoreDetails, MarkerDetails, Name }
+import ./cores
+import ./markers
+
+with scenarios
+
+// What a keyboard, a web page or a PDF may put in a name without changing how it reads.
+type Space = plain | double | tab | line_break | no_break | narrow | thin
+type Unseen = nothing | soft_hyphen | zero_width | joiner | direction_mark | byte_order_mark
+type Hyphen = typed | typeset | non_breaking
+
+data Spelling { space: Space, unseen: List<Unseen>, hyphen: Hyphen, is_shouted: Bool }
+
+fn spelled(spelling: Spelling) -> Name {
+  space = [" ", "  ", "\t", "\n", "\u{a0}", "\u{202f}", "\u{2009}"][Int(spelling.space)]
+  hyphen = ["-", "\u{2010}", "\u{2011}"][Int(spelling.hyphen)]
+  start = if spelling.is_shouted { "ASK" } else { "Ask" }
+  var name = ""
+  for i, part in [start, "ja", hyphen, "S", space, "Ash"] {
+    unseen = spelling.unseen.get(i) else :nothing
+    name.add(part)
+    name.add(["", "\u{ad}", "\u{200b}", "\u{2060}", "\u{200e}", "\u{feff}"][Int(unseen)])
+  }
+
+  Name(name)
+}
+
+test "no two markers or cores get names that read the same" (first: Spelling, second: Spelling) {
+  (taken, name) = (spelled(first), spelled(second))
+  play(() => {
+    admin = signed_in("admin")
+    _ = (add_marker(admin, taken, 1_000), add_core(admin, taken, []))
+    (marker, core) = (add_marker(admin, "Other", 2_000), add_core(admin, "Other", []))
+
+    registered = "{taken} is already in the register."
+    expect add_marker(admin, name, 3_000) fails e and e.message == registered
+    marker_edit = Edit.of(MarkerDetails { name: "Other" }, MarkerDetails { name })
+    expect admin.send(Server.markers.describe(marker, marker_edit)) fails e
+      and e.message == registered
+
+    added = "There's already a core called {taken}."
+    expect add_core(admin, name, []) fails e and e.message == added
+    core_edit = Edit.of(CoreDetails { name: "Other" }, CoreDetails { name })
+    expect admin.send(Server.cores.describe(core, core_edit)) fails e and e.message == added
+  })
+}
+
+test "names that read differently are all allowed" {
+  play(() => {
+    admin = signed_in("admin")
+    names: List<Name> = ["Hekla 1 2", "Hekla 12", "Hekla 1-2", "Hekla-12", "Hékla 12"]
+    for name in names {
+      expect add_marker(admin, name, 1_000) succeeds
+      expect add_core(admin, name, []) succeeds
+    }
+  })
+}
