@@ -41,7 +41,7 @@ Revisions:
 - Depths that are typed and not saved stay on that device, for that account, until they're saved or canceled.
 - Two markers in a core can't share a depth or an age. A tie counts as running backward.
 - Estimates are rounded to the nearest year, and a half goes to the older one.
-- No two markers have the same name, ignoring case, and nor do two cores.
+- A marker can't be given another's name, and nor can a core. Case, extra spaces, the kind of space or hyphen, and invisible characters don't make a name different.
 - A marker can be removed only if no core cites it and no revision was ever proposed for it.
 - A revision that would turn a core backward can be proposed, and waits until the core's owner changes the depths or a curator declines it.
 - A revision may change just the uncertainty or the source. Declining one takes a reason.

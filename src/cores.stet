@@ -1,11 +1,11 @@
 // Sediment cores, and the depths at which they contain each marker.
 import calls { Edit, Seen }
-import unicode
 import server/backend { Tx, User }
 import ../share/age_model { Tie, first_reversal }
 import ./access
 import ./account
 import ./history
+import ./names
 import ./state { Core, CoreDetails, Pick, State }
 
 // A core, with its markers at their present ages.
@@ -92,8 +92,8 @@ export mutation describe(
 }
 
 fn check_name_is_free(db: State, id: Str, name: Str) {
-  (holder_id, holder) = db.cores.find(it => it.name, unicode.name_key(name)) else return
-  if holder_id != id {
+  holders = db.cores.all_with_key(it => it.name, names.key(name)).to_map()
+  if not holders.has(id) and holders.values().first() is some(holder) {
     fail calls.invalid("There's already a core called {holder.details.name}.", field: "name")
   }
 }

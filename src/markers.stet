@@ -1,12 +1,12 @@
 // The register of marker layers.
 import calls { Edit, Seen }
 import time
-import unicode
 import server/backend { Tx, User }
 import ../share/dating { Dating, is_in_the_future }
 import ../share/effects { Bracket, Citation }
 import ./access
 import ./account
+import ./names
 import ./state { Core, Marker, MarkerDetails, Registration, Standing, State }
 
 pub data ListedMarker { key id: Text, details: MarkerDetails, dating: Dating, core_count: Int }
@@ -52,10 +52,7 @@ pub fn standing(db: State, id: Str) -> Standing {
   marker = db.markers.get(id) else panic("a marker that has revisions is never removed")
   citing = db.cores.all_with_key(it => it.marker, id).to_list()
   citations = citing.map(((core_id, core)) => citation(db, id, core_id, core))
-  Standing {
-    dating: marker.dating,
-    citations: citations.sorted_by(it => unicode.name_key(it.core_name)),
-  }
+  Standing { dating: marker.dating, citations: citations.sorted_by(it => names.key(it.core_name)) }
 }
 
 fn citation(db: State, marker_id: Str, core_id: Str, core: Core) -> Citation {
@@ -119,8 +116,8 @@ export mutation remove(user: User, edit db: State, id: Text, seen: Seen<MarkerDe
 }
 
 fn check_name_is_free(db: State, id: Str, name: Str) {
-  (holder_id, holder) = db.markers.find(it => it.name, unicode.name_key(name)) else return
-  if holder_id != id {
+  holders = db.markers.all_with_key(it => it.name, names.key(name)).to_map()
+  if not holders.has(id) and holders.values().first() is some(holder) {
     fail calls.invalid("{holder.details.name} is already in the register.", field: "name")
   }
 }

@@ -21,6 +21,7 @@ pub State is saved_state.Stored {
     core_rules(before, after, edit tx)
     revision_rules(before, after, edit tx)
     history_rules(before, after, edit tx)
+    name_rules(before, after, edit tx)
 
     // Each mutation refuses to turn a core backward by itself, and never leaves it to the guard.
     if not tx.skips_proof {
@@ -147,6 +148,25 @@ fn revision_rules(before: State, after: State, edit tx: saved_state.Tx) {
 
   kept_standings = tx.keeps_rule("a revision is settled on the cores as they stand", as_they_stood)
   proved require kept_standings
+}
+
+// The indexes aren't unique, since older data may have two names with one key, and has to load.
+fn name_rules(before: State, after: State, edit tx: saved_state.Tx) {
+  State { markers, cores, .. } = after
+
+  markers_differ = markers.all_new_values(
+    before.markers,
+    marker => names.key(marker.details.name),
+    key => markers.count_by(it => it.name, key) == 1,
+  )
+
+  cores_differ = cores.all_new_values(
+    before.cores,
+    core => names.key(core.details.name),
+    key => cores.count_by(it => it.name, key) == 1,
+  )
+
+  tx.guard_rule("a new name doesn't read the same as another", markers_differ and cores_differ)
 }
 
 // ## Running forward

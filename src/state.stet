@@ -4,13 +4,13 @@ part history_rules
 part rules
 part standing_checks
 
-import unicode
 import server/members
 import server/saved_state
 import server/store
 import ../share/age_model { Depth, Tie }
 import ../share/dating { Dating }
 import ../share/effects { Citation }
+import ./names
 import ./roles { Role }
 
 // A form shows the message that follows each `where`.
@@ -37,9 +37,7 @@ pub data Marker {
 pub data MarkerIndexes { name: store.Index<Text> }
 
 pub MarkerIndexes is store.Indexes<Text, Marker> {
-  fn add_keys(edit self, _id: Text, marker: Marker) {
-    @name.add_unique(unicode.name_key(marker.details.name))
-  }
+  fn add_keys(edit self, _id: Text, marker: Marker) { @name.add(names.key(marker.details.name)) }
 }
 
 // ## Cores
@@ -59,7 +57,7 @@ pub CoreIndexes is store.Indexes<Text, Core> {
   fn add_keys(edit self, _id: Text, core: Core) {
     claim every id: Text { @marker.has(id) == ((old @marker).has(id) or core.cites(id)) }
 
-    @name.add_unique(unicode.name_key(core.details.name))
+    @name.add(names.key(core.details.name))
     for pick in core.picks { @marker.add(pick.marker_id) }
   }
 }

@@ -132,6 +132,17 @@ test "a marker's registration is true, and stays as it is" {
   expect broken_rule("cy", db => db.markers.put("upper", marker_by("cy", "Upper", 1_000))) == rule
 }
 
+test "a new name doesn't read the same as another" {
+  rule = "a new name doesn't read the same as another"
+  expect broken_rule("bo", db => db.markers.put("new", marker_by("bo", "UP\u{ad}PER", 500))) == rule
+  expect broken_rule("cy", db => db.markers.put("lower", marker_by("ann", "upper", 2_000))) == rule
+  expect broken_rule("cy", db => db.markers.put("upper", marker_by("ann", "upper", 1_000))) is none
+  expect broken_rule("bo", db => {
+    add_pond(edit db, "bo")
+    _ = db.cores.update("pond", core => { core.details.name = "Ann's  core" })
+  }) == rule
+}
+
 test "only a core's owner changes it" {
   rule = "only a core's owner changes it"
   expect broken_rule("ann", db => move_lower(edit db, "ann", 30)) is none
