@@ -8,9 +8,14 @@ import subprocess
 import time
 import uuid
 
-MARKERS, CORES, MARKERS_PER_CORE = 200, 500, 20
+MARKERS, CORES, MARKERS_PER_CORE = 200, 1000, 20
 PORT = int(os.environ["PORT"])
 LOGIN = {"email": "admin@example.com", "password": "a-long-test-password"}
+
+
+def as_sent(value):
+    """As the page sends it, with no padding or escapes."""
+    return json.dumps(value, ensure_ascii=False, separators=(",", ":")).encode()
 
 
 class Client:
@@ -25,7 +30,7 @@ class Client:
             "Idempotency-Key": str(uuid.uuid4()),
             "Origin": f"http://127.0.0.1:{PORT}",
         }
-        connection.request("POST", f"/_calls/{export}", json.dumps(arguments), headers)
+        connection.request("POST", f"/_calls/{export}", as_sent(arguments), headers)
         reply = connection.getresponse()
         body = reply.read()
         connection.close()
@@ -46,7 +51,8 @@ def signed_in():
 
 
 def longest_name(number):
-    return f"{number:04} ".ljust(100, "x")
+    """A hundred characters, nearly all of which take four bytes."""
+    return f"{number:04} ".ljust(100, "\U00020000")
 
 
 def dating(age):
@@ -55,6 +61,7 @@ def dating(age):
 
 def fill(client):
     """Returns the id of the marker that every core cites."""
+    client.call("account/rename", change={"was": "Admin", "now": longest_name(0)})
     markers = [
         client.call("markers/add", details={"name": longest_name(i)}, dating=dating(1000 * i))
         for i in range(MARKERS)
@@ -77,7 +84,7 @@ def revise(client, marker):
 
     started = time.monotonic()
     client.call("revisions/accept", seen=review, note="")
-    print(f"Accepted a review of {len(json.dumps(review)):,} bytes in {time.monotonic() - started:.2f} s")
+    print(f"Accepted a review of {len(as_sent(review)):,} bytes in {time.monotonic() - started:.2f} s")
 
     cores = client.call("cores/list")
     ties = [tie for core in cores for tie in core["ties"]]
