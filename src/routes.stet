@@ -20,6 +20,9 @@ pub fn config() -> http.Config {
   }
 }
 
+// A decision sends the whole review back, which takes up to 2.4 KB for each core that's in it.
+const largest_review = 24_000_000
+
 // A file's add_routes serves its queries and mutations.
 pub fn add(edit router: backend.Router) {
   account.add_routes(edit router)
@@ -30,7 +33,7 @@ pub fn add(edit router: backend.Router) {
   people.add_routes(edit router)
   reset.add_routes(edit router)
   revision_lists.add_routes(edit router)
-  revisions.add_routes(edit router)
+  router.with(http.Options { max_body: largest_review }, group => revisions.add_routes(edit group))
   backend.add_sign_out(edit router, database)
   router.background(() => account_mail.send_codes(database))
   router.background(() => account_mail.send_links(database))
