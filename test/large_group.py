@@ -1,6 +1,7 @@
 #!/usr/bin/env python3
 """Starts the built server, fills it with more than a large group would have, and accepts a revision
-of a marker that every core cites. Accepting sends back the whole review, so it's the largest call."""
+of a marker that every core cites. Accepting sends back the whole review, so it's the largest call.
+Each settled revision keeps its review, so the lists are then read with a long record of those."""
 import http.client
 import json
 import os
@@ -9,6 +10,7 @@ import time
 import uuid
 
 MARKERS, CORES, MARKERS_PER_CORE = 200, 1000, 20
+SETTLED = 150
 PORT = int(os.environ["PORT"])
 LOGIN = {"email": "admin@example.com", "password": "a-long-test-password"}
 
@@ -97,11 +99,24 @@ def revise(client, marker):
         assert len(earlier) == 2 and revision in json.dumps(newest["event"])
 
 
+def read_a_long_record(client, marker):
+    for _ in range(SETTLED - 1):
+        suggestion = {"dating": dating(100_300)}
+        revision = client.call("revisions/propose", marker_id=marker, seen=dating(100_250), suggestion=suggestion)
+        client.call("revisions/withdraw", id=revision)
+
+    assert len(client.call("revision_lists/settled")) == SETTLED
+    assert len(client.call("revision_lists/of_marker", marker_id=marker)) == SETTLED
+    assert len(client.call("revision_lists/lately_accepted")) == 1
+
+
 settings = {"ADMIN_EMAIL": LOGIN["email"], "ADMIN_PASSWORD": LOGIN["password"], "DATA": "data"}
 server = subprocess.Popen([os.environ["PROGRAM"]], env=os.environ | settings, stderr=subprocess.DEVNULL)
 try:
     admin = signed_in()
-    revise(admin, fill(admin))
+    marker = fill(admin)
+    revise(admin, marker)
+    read_a_long_record(admin, marker)
 finally:
     server.terminate()
     server.wait()
