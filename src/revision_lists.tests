@@ -1,9 +1,10 @@
 import test_tabs { BrowserTab, css }
 import server/scenarios { wait }
-import ../share/dating { Dating }
-import ./group { Group, accepting, dated, declining, propose, proposing, rows }
+import ../share/dating { Age, Dating }
+import ./group { Group, accepting, add_core, at, dated, declining, propose, proposing, rows }
 import ./main { play }
 import ./revisions { Suggestion }
+import ./state { Name }
 
 with scenarios, test_tabs
 
@@ -62,6 +63,36 @@ test "settled revisions stay on record, each with the age that it was measured f
     ]
 
     expect tab.has_text(css(".registration"), "bo registered it on Mar 1, 2027, at 3,000 ± 10 BP.")
+  })
+}
+
+// The record only grows, so a list can't afford to go into each revision's cores.
+test "a settled revision takes no more room in a list for having had more cores" {
+  play(() => {
+    Group { ann, bo, cy, lower, .. } = Group()
+    way = each(0..3)
+    var sizes = List<List<Size>>()
+    for age in [5_100, 5_200, 5_300] {
+      id = propose(bo, lower, Age(age))
+      match way {
+        0 => cy.send(accepting(cy, id))
+        1 => cy.send(declining(cy, id))
+        else => bo.send(Server.revisions.withdraw(id))
+      }
+
+      lists = [
+        Server.revision_lists.settled(),
+        Server.revision_lists.lately_accepted(),
+        Server.revision_lists.of_marker(lower),
+      ]
+
+      sizes.push(lists.map(list => ann.post_call(list).body.size))
+      _ = add_core(ann, Name("Mere {age}"), [at(lower, 3)])
+    }
+
+    for i in 0..3 {
+      expect sizes[2][i] - sizes[1][i] == sizes[1][i] - sizes[0][i]
+    }
   })
 }
 
