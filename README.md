@@ -46,7 +46,7 @@ Where the proofs stop:
 - That visitors are refused everything but signing in and choosing a password, and that only curators can tell an email address. The compiler also keeps the register's modules from reading an account (package.stet). Everyone in the group may read every other row, so no table is private.
 - That no age is in the future, that a core is handed only to someone in the group, and who may invite, disable or give a role. Names are checked to be unique as they're saved.
 - Screens that are out of date, people acting at once, lost replies, crashes and restarts. src/model.tests also compares the server with a plain model, on generated steps.
-- Size. test/large_group.py runs 200 markers and 1,000 cores through the built server, but not through the page. A decision sends the whole review back, so a marker that over 10,000 cores cite could need a higher `largest_review` in src/routes.stet.
+- Size. test/large_group.py runs 200 markers, 1,000 cores and 150 settled revisions through the built server, but not through the page. A decision sends the whole review back, so a marker that over 10,000 cores cite could need a higher `largest_review` in src/routes.stet.
 
 ## Finding your way
 

@@ -96,6 +96,15 @@ test "a settled revision takes no more room in a list for having had more cores"
   })
 }
 
+test "a revision that shifted nothing isn't said to have shifted any of yours" {
+  play(() => {
+    Group { bo, cy, middle, .. } = Group()
+    tighter = Suggestion { dating: Dating { ..dated(3_000), uncertainty: 2 } }
+    cy.send(accepting(cy, bo.send(proposing(bo, middle, tighter))))
+    expect bo.open_tab("/").texts(css("[aria-label=Accepted] .badge")) == ["Accepted"]
+  })
+}
+
 test "a core's screen warns of the waiting revisions that would shift it, and no others" {
   play(() => {
     Group { ann, bo, cy, middle, top, lower, pond, .. } = Group()

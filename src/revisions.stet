@@ -17,14 +17,14 @@ import ./state {
 pub data Review { id: Text, standing: Standing }
 
 // An open revision is reviewed against the depths as they are now, and a settled one as they were.
-pub fn review(db: State, id: Str, revision: Revision) -> Review {
+fn review(db: State, id: Str, revision: Revision) -> Review {
   claim result.id == id and shows_rightly(db, revision, result.standing)
 
   standing = revision.outcome?.standing else markers.standing(db, revision.proposal.marker_id)
   Review { id, standing }
 }
 
-pub spec fn shows_rightly(db: State, revision: Revision, standing: Standing) -> Bool {
+spec fn shows_rightly(db: State, revision: Revision, standing: Standing) -> Bool {
   match revision.outcome {
     some(outcome) => standing == outcome.standing
     none => db.is_standing_of(revision.proposal.marker_id, standing)

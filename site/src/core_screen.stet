@@ -23,7 +23,9 @@ view CoreScreen(id: Text) at "/cores/{id}" in Shell {
   live entries = await Server.history.of_core(id)
   live waiting = await Server.revision_lists.open()
   live core = @found.core
-  live pending = @waiting.filter(revision => revision.shifted.any(shifted => shifted.id == id))
+  live pending = @waiting.filter(revision => {
+    revision.status is :waiting(shifted) and shifted.any(it => it.id == id)
+  })
 
   <title>{@core.details.name}</title>
   <header>

@@ -1,6 +1,6 @@
 // A list of revisions, each with what it would do or what became of it.
 import locale
-import ../../src/revision_lists { ListedRevision }
+import ../../src/revision_lists { ListedRevision, ShiftedCore }
 import ../../src/state { Verdict }
 import ./words { shift }
 
@@ -16,14 +16,12 @@ pub view RevisionList(revisions: List<ListedRevision>, ...ul) {
           </small>
         </div>
         <div class="badges">
-          if revision.verdict is some(verdict) {
-            <VerdictBadge verdict={verdict}/>
-            mine = revision.shifted.count(core => core.is_mine)
-            if verdict is :accepted and mine > 0 {
-              <span class="badge primary">"Shifted {mine} of yours"</span>
+          match revision.status {
+            :waiting(shifted) => <OpenBadges shifted={shifted}/>
+            :settled(verdict, mine) => {
+              <VerdictBadge verdict={verdict}/>
+              if mine > 0 { <span class="badge primary">"Shifted {mine} of yours"</span> }
             }
-          } else {
-            <OpenBadges revision={revision}/>
           }
         </div>
       </li>
@@ -39,15 +37,15 @@ pub view VerdictBadge(verdict: Verdict) {
   }
 }
 
-view OpenBadges(revision: ListedRevision) {
-  mine = revision.shifted.count(core => core.is_mine)
-  backward = revision.shifted.filter(core => core.runs_backward)
+view OpenBadges(shifted: List<ShiftedCore>) {
+  mine = shifted.count(core => core.is_mine)
+  backward = shifted.filter(core => core.runs_backward)
 
-  if revision.shifted.is_empty() {
+  if shifted.is_empty() {
     <span class="badge">"Would shift no core"</span>
   } else {
     <span class="badge primary">
-      "Would shift {revision.shifted.size.with_noun("core", "cores")}"
+      "Would shift {shifted.size.with_noun("core", "cores")}"
       if mine > 0 { ", {mine} of yours" }
     </span>
   }

@@ -51,6 +51,7 @@ data Row {
 Row is fields.Fields
 
 fn row_of(revision: ListedRevision) -> Row? {
+  :settled(verdict, _) = revision.status else return none
   Row {
     id: revision.id,
     marker: revision.marker_name,
@@ -58,7 +59,7 @@ fn row_of(revision: ListedRevision) -> Row? {
     after: revision.after.age,
     proposer: revision.proposer,
     proposed_at: revision.proposed_at,
-    verdict: try revision.verdict,
+    verdict,
   }
 }
 
