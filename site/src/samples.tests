@@ -15,6 +15,11 @@ test "pasted lines are trimmed, and one that isn't plainly a depth gets no age" 
   expect samples[2..].all(sample => sample.basis == "Not a depth such as 12.5")
 }
 
+test "a depth that's pasted with a space of another kind is still dated" {
+  typed = each("2\u{a0}", "\u{feff}2", "\u{2009}2\u{202f}")
+  expect date_lines(model(), typed).map(sample => sample.age) == [some(14)]
+}
+
 test "every centimeter stays within the outermost markers" {
   expect every_centimeter(model()).map(sample => sample.depth) == ["1.0", "2.0", "3.0"]
 }
