@@ -1,6 +1,7 @@
 // Dates a list of sample depths, such as a column that's pasted from a spreadsheet.
 import csv
 import fields
+import unicode
 import ../../share/age_model { AgeModel, Centimeters, Depth }
 
 // `basis` says what the age rests on, or else why there's none.
@@ -13,7 +14,7 @@ pub Sample is fields.Fields
 pub fn date_lines(model: AgeModel, text: Str) -> List<Sample> {
   claim result.size == text.lines().count(typed => not typed.is_blank())
   claim every sample in result {
-    text.lines().get(sample.line) is some(typed) and match read_depth(typed.trim()) {
+    text.lines().get(sample.line) is some(typed) and match read_depth(unicode.trim(typed)) {
       some(depth) => is_dated_at(model, depth, sample)
       none => sample.age is none
     }
@@ -22,9 +23,14 @@ pub fn date_lines(model: AgeModel, text: Str) -> List<Sample> {
   var samples = List<Sample>()
   for line, typed in text.lines() {
     if typed.is_blank() { continue }
-    samples.push(match read_depth(typed.trim()) {
+    samples.push(match read_depth(unicode.trim(typed)) {
       some(depth) => date(model, line, depth)
-      none => Sample { line, depth: typed.trim(), age: none, basis: "Not a depth such as 12.5" }
+      none => Sample {
+        line,
+        depth: unicode.trim(typed),
+        age: none,
+        basis: "Not a depth such as 12.5",
+      }
     })
   }
 
