@@ -159,29 +159,41 @@ fn propose(
   }))
 }
 
+fn expect_screens_to_fit_a_phone(lakes: Lakes) {
+  tab = lakes.owner.open_tab("/")
+  tab.resize(360, 740)
+  addresses: List<Text> = [
+    "/",
+    "/markers",
+    "/markers/{lakes.marker}",
+    "/markers/{lakes.marker}/revise",
+    "/cores",
+    "/cores/{lakes.core}",
+    "/cores/{lakes.core}/depths",
+    "/revisions",
+    "/revisions/{lakes.harmless_revision}",
+    "/revisions/{lakes.blocked_revision}",
+    "/revisions/{lakes.accepted_revision}",
+  ]
+
+  expect addresses.filter(address => {
+    tab.visit(address)
+    tab.overflows_horizontally(css("body"))
+  }) == []
+}
+
 test "no screen runs off the side of a phone" {
   set_time_limit(2m)
-  play(() => {
-    lakes = Lakes()
-    tab = lakes.owner.open_tab("/")
-    tab.resize(360, 740)
-    addresses: List<Text> = [
-      "/",
-      "/markers",
-      "/markers/{lakes.marker}",
-      "/markers/{lakes.marker}/revise",
-      "/cores",
-      "/cores/{lakes.core}",
-      "/cores/{lakes.core}/depths",
-      "/revisions",
-      "/revisions/{lakes.harmless_revision}",
-      "/revisions/{lakes.blocked_revision}",
-      "/revisions/{lakes.accepted_revision}",
-    ]
+  play(() => expect_screens_to_fit_a_phone(Lakes()))
+}
 
-    for address in addresses {
-      tab.visit(address)
-      expect not tab.overflows_horizontally(css("body"))
-    }
+test "nor does a marker's, when its source is a long link" {
+  set_time_limit(2m)
+  play(() => {
+    admin = signed_in("admin")
+    link = "https://www.sciencedirect.com/science/article/pii/S0277379114004168"
+    tab = admin.open_tab("/markers/{marker(admin, "Vedde Ash", "", 12_023, 43, Source(link))}")
+    tab.resize(360, 740)
+    expect not tab.overflows_horizontally(css("body"))
   })
 }
