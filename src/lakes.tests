@@ -174,6 +174,8 @@ fn expect_screens_to_fit_a_phone(lakes: Lakes) {
     "/revisions/{lakes.harmless_revision}",
     "/revisions/{lakes.blocked_revision}",
     "/revisions/{lakes.accepted_revision}",
+    "/people",
+    "/account",
   ]
 
   expect addresses.filter(address => {
@@ -195,5 +197,28 @@ test "nor does a marker's, when its source is a long link" {
     tab = admin.open_tab("/markers/{marker(admin, "Vedde Ash", "", 12_023, 43, Source(link))}")
     tab.resize(360, 740)
     expect not tab.overflows_horizontally(css("body"))
+  })
+}
+
+test "nor does any screen, when every text is one word and as long as it may be" {
+  set_time_limit(2m)
+  play(() => {
+    (long, place, note) = ("W".repeat(99), Place("W".repeat(200)), Note("W".repeat(4_000)))
+    source = Source("W".repeat(500))
+    owner = person(Name("{long}P"), "ann", :curator)
+    upper = marker(owner, Name("{long}A"), place, 1_000, 10, source)
+    lower = marker(owner, Name("{long}B"), place, 2_000, 10, source)
+    core = add(owner, Name("{long}C"), place, [at(upper, 10), at(lower, 20)])
+    accepted_revision = propose(owner, upper, 1_100, 10, source, note)
+    owner.send(accepting(owner, accepted_revision))
+    expect_screens_to_fit_a_phone(Lakes {
+      harmless_revision: propose(owner, upper, 1_200, 10, source, note),
+      blocked_revision: propose(owner, upper, 2_500, 10, source, note),
+      curator: copy owner,
+      owner,
+      marker: upper,
+      core,
+      accepted_revision,
+    })
   })
 }
