@@ -12,6 +12,9 @@
 
 /* The frame */
 .account { display: flex; align-items: center; gap: 0.5rem; color: inherit; text-decoration: none }
+/* A name or a link may be one long word. Tables wrap their own cells, and keep numbers whole. */
+main { overflow-wrap: anywhere }
+main table { overflow-wrap: break-word }
 .doorway { display: grid; min-height: 100dvh; grid-template-columns: minmax(0, 5fr) minmax(0, 6fr) }
 .doorway > main { align-self: center }
 .doorway > aside {
@@ -57,7 +60,7 @@ form.short { max-width: 28rem }
 .pair { display: grid; grid-template-columns: repeat(2, minmax(0, 1fr)); gap: 1rem; align-items: start }
 .titled { font-weight: 500 }
 .titled small { display: block; color: var(--muted-foreground); font-weight: 400 }
-.notes { max-width: 46rem; white-space: pre-line; overflow-wrap: anywhere }
+.notes { max-width: 46rem; white-space: pre-line }
 
 /* Charts. Their ticks and labels hang outside the drawing, in the figure's padding. */
 .plot { position: relative; margin: 0; padding: 3rem 8.25rem 0 4rem; font-size: 0.75rem }
@@ -119,7 +122,7 @@ form.short { max-width: 28rem }
 .facts dd { margin: 0; font-variant-numeric: tabular-nums }
 .evidence { display: grid; gap: 0.5rem }
 .evidence > div { display: grid; grid-template-columns: 8rem minmax(0, 1fr); gap: 1rem; align-items: baseline }
-.evidence dd { margin: 0; overflow-wrap: anywhere }
+.evidence dd { margin: 0 }
 .summary, .history p { max-width: none }
 .decision { max-width: 46rem }
 
@@ -128,6 +131,7 @@ form.short { max-width: 28rem }
 .revisions > li > :first-child { flex: 1 1 19rem }
 .revisions small, .history small { white-space: normal }
 .revisions > li > .badges { display: flex; flex: 0 1 auto; flex-flow: row wrap; gap: 0.375rem }
+.revisions .badge { height: auto; max-width: 100%; white-space: normal }
 .revisions a { font-weight: 500 }
 
 /* Dating samples */
@@ -154,4 +158,5 @@ form.short { max-width: 28rem }
 .plot .bands text { fill: var(--foreground); font-weight: 600; paint-order: stroke; stroke: var(--card); stroke-width: 3 }
 .faded { opacity: 0.15 }
 .layer-keys { display: flex; flex-wrap: wrap; gap: 0.25rem; justify-content: center }
-.swatch { width: 1rem; height: 0.375rem; border-radius: 1px }
+.layer-keys button { height: auto; max-width: 100%; white-space: normal }
+.swatch { flex: none; width: 1rem; height: 0.375rem; border-radius: 1px }
