@@ -1,7 +1,7 @@
 import test_tabs { css }
 import server/scenarios { wait }
 import ./account { joined }
-import ./group { Group, accepting, add_core, declining, lines, propose }
+import ./group { Group, accepting, add_core, at, declining, lines, propose, set_depths }
 import ./main { play }
 import ./revision_lists
 
@@ -38,6 +38,18 @@ test "the cores stand side by side, and a marker can be followed through them" {
       "50.00% 30.00% 50.00% 50.00%",
       "83.33% 10.00% 83.33% 90.00%",
     ]
+  })
+}
+
+test "the drawing doesn't stay faded once no core has the marker that was followed" {
+  play(() => {
+    Group { ann, bo, middle, pond, .. } = Group()
+    tab = ann.open_tab("/")
+    tab.click("Lower")
+    set_depths(bo, pond, [at(middle, 40)])
+    wait(5s)
+    expect tab.texts(css(".layer-keys button")) == ["Top", "Middle", "Base"]
+    expect tab.count(css(".faded")) == 0
   })
 }
 
