@@ -53,9 +53,11 @@ fn hue(position: Int) -> Int { (40 + position * 137) % 360 }
 // Each of the cores has at least one marker.
 pub view Correlation(cores: List<DatedCore>) {
   var lineup = Lineup.by_depth
-  var followed: Text? = none
+  var picked: Text? = none
   live frame = Frame(cores, @lineup)
   live layers = layers_in(cores)
+  // Someone may take the marker out of the last core that has it.
+  live followed = @layers.first_where(layer => layer.marker_id == @picked)?.marker_id
 
   <section class="card stack correlation">
     <header>
@@ -78,7 +80,7 @@ pub view Correlation(cores: List<DatedCore>) {
         <button
           class="ghost small"
           aria-pressed={is_followed}
-          on.click={@followed = if is_followed { none } else { layer.marker_id }}
+          on.click={@picked = if is_followed { none } else { layer.marker_id }}
         >
           <span class="swatch" style.background-color="hsl({hue(position)} 55% 60%)"></span>
           {layer.name}
