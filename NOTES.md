@@ -3,8 +3,11 @@
 ## Open questions
 The brief is silent on these. Each says what the app does today.
 
-- **May a curator accept their own revision?** Yes, since a small group may have only one. The record names who proposed it and who accepted it.
-- **What happens to the cores of someone who has left?** One of them could block a revision for good, so once an account is disabled, a curator may hand its cores to someone else. Curators also disable accounts, so one could take a core that way. The core's history would show it.
+- **Should a curator be able to take a researcher's core?** Today they can, though the brief says that only its owner changes its depths. Someone who has left could block a revision for good, so once an account is disabled, a curator may hand its cores to anyone. But a curator can also disable a researcher, hand the core to themselves and enable the researcher again, all in a minute, and an admin can do that to anyone. They can then change the depths, which the core's history shows, or delete the core, which erases that history too. A handover could instead need a second curator, or a wait after the account is disabled.
+- **May a curator accept their own revision?** Yes, since a small group may have only one. The record names who proposed it and who accepted it. It could instead need another curator.
+- **May two people have the same name?** Yes, and anyone can take a colleague's. Their work then looks like that colleague's, and an owner who hands a core over can't tell the two apart. Names could instead be unique, or be changed only by a curator.
+- **Should renaming a marker leave a record?** It leaves none. So a curator can swap two markers' names, and each name then has another age, with no revision and nothing in any core's history. A rename could instead be listed on the marker's screen.
+- **Should there be a limit on proposals?** There's none. Each settled one keeps its cores for good, at about 300 bytes a core, so a member with a script could fill the server by proposing and withdrawing, or swamp the waiting list.
 - **Do uncertainties count when markers are put in order?** No. Only the central ages do, and an estimate has no uncertainty of its own.
 - **Who may join?** Only people who are invited, since the data is unpublished and any core can block a revision.
 
@@ -22,8 +25,8 @@ Ages:
 - No age is estimated above a core's top marker or below its bottom one.
 
 Cores:
-- Only a core's owner changes its depths. Not even a curator or an admin can.
-- A core is never taken from an owner who is still in the group. They can hand it to a colleague.
+- Only a core's owner changes its depths. A curator or an admin would first have to become its owner.
+- A core is never taken from an owner unless their account is disabled. They can hand it to a colleague.
 - Every change to a core's depths, its ages or its owner is written in its history, with who made it and when, and nothing is written there that didn't happen.
 - A core's history is never edited, and goes only when its owner deletes the core.
 - A marker that a core cites is never removed.
@@ -47,6 +50,6 @@ Revisions:
 - A revision may change just the uncertainty or the source. Declining one takes a reason.
 - If a marker is revised while someone types a proposal for it, they're asked to look again before it's saved.
 - Several revisions of one marker can wait at once. Accepting one leaves the others open, and they're then measured from the new age.
-- Sample depths are read one to a line, and never saved. A line with a comma in it gets no age.
+- Sample depths are read one to a line, and never sent to the server. A line with a comma in it gets no age.
 - A settled revision goes on showing its effect on the cores as they stood then, even one that has since been deleted.
 - People can change their own name, and their earlier work then shows the new one. A settled revision's cores and a handover keep the names of the time.

@@ -23,7 +23,8 @@ Of every change that the server can make (src/rules.stet and src/history_rules.s
 Of what the server sends and accepts (src/):
 - For a marker or an open revision, the page is sent every core that cites the marker, each once and as it stands, and no other. A revision in the waiting list names just the cores that it would shift.
 - An acceptance goes through exactly when a curator sends back an open revision's review as it now stands, and no core in it is flagged as running backward. It changes no depth and no other marker.
-- An owner whose form is up to date is refused only depths that would run backward, or that name a marker that isn't in the register. The depths that are saved are the ones that were sent, and so is a proposal.
+- An owner whose form is up to date is refused only depths that would run backward, or that name a marker that isn't in the register. The depths that are saved are the ones that were sent.
+- A proposal is saved as it was sent, and only if the register still has the age, uncertainty and source that its proposer's page showed.
 - A core is sent with each of its markers at its own depth, and with the name, age and uncertainty that the register has. Its history is sent with every event.
 
 Of the functions that the screens get their ages from (share/, and two files in site/src/):
@@ -35,6 +36,7 @@ Of the functions that the screens get their ages from (share/, and two files in 
 Where the proofs stop:
 - They take Stet's libraries on trust to store rows, to say who is calling and to carry values to and from the page.
 - They're about calls that return. One that panics saves nothing, and it isn't proved that none does.
+- They judge one change at a time. In several steps, a curator can disable a researcher, take their core, and then change or delete it. They can also swap two markers' names, which moves no age but looks as if it had. NOTES.md asks about both.
 - They cover this release's changes. Rows that are already there are checked at the start, but only for cores that run forward and revisions whose marker exists.
 - They end at the values that a view is given.
 
@@ -44,15 +46,15 @@ Where the proofs stop:
 - The register's list of markers, that the lists of cores and revisions leave none out, the badges in a list of revisions, and the order of every list.
 - That the server allows the other things that it should, such as adding a core, proposing, declining and handing over.
 - That visitors are refused everything but signing in and choosing a password, and that only curators can tell an email address. The compiler also keeps the register's modules from reading an account (package.stet). Everyone in the group may read every other row, so no table is private.
-- That no age is in the future, that a core is handed only to someone in the group, and who may invite, disable or give a role. Names are checked to be unique as they're saved.
-- Screens that are out of date, people acting at once, lost replies, crashes and restarts. src/model.tests also compares the server with a plain model, on generated steps.
+- That no age is in the future, that a core is handed only to someone in the group, and who may invite, disable or give a role. A marker's or a core's new name is checked against the others as it's saved.
+- Screens that are out of date, unsaved depths that outlast a reload, people acting at once, lost replies, crashes and restarts. src/model.tests also compares the server with a plain model, on generated steps.
 - Size. test/large_group.py runs 200 markers, 1,000 cores and 150 settled revisions through the built server, but not through the page. A decision sends the whole review back, so a marker that over 10,000 cores cite could need a higher `largest_review` in src/routes.stet.
 
 ## Finding your way
 
 NOTES.md has the rules in a user's words, and the open questions. share/ has the age model and a revision's effect on it. src/ is the server: state.stet is what's saved, rules.stet and history_rules.stet are how that may change, standing_checks.stet is what a curator has to be shown, and access.stet is who may do what. site/src/ has a file for each screen. src/lakes.tests builds a realistic register to take screenshots of.
 
-The page uses Stet's look, data_table, dialog, toasts, combobox, avatar and icons. Stet has no part for charts, so those are plain SVG. These parts were left:
+The page uses Stet's look, data_table, dialog, drafts, toasts, combobox, avatar and icons. Stet has no part for charts, so those are plain SVG. These parts were left:
 - zoomable would scale a chart's labels with it and take over the pointer, which reads off ages. A revision's charts are already cropped to what shifts.
 - data_table's grid saves each cell as it's edited, but a core's depths have to be saved together, so they're a form.
 - tabs and menus would hide things that fit on the screen, and tooltips follow an element, where a chart's readout follows a depth.
