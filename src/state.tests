@@ -108,7 +108,10 @@ fn sample_state() -> State {
 
 // Returns the name of the rule that stops this edit, if any does. Cy is the only curator.
 fn broken_rule(user_id: Str, make_edit: fn(edit State)) -> Text? {
-  before = sample_state()
+  broken_rule_from(sample_state(), user_id, make_edit)
+}
+
+fn broken_rule_from(before: State, user_id: Str, make_edit: fn(edit State)) -> Text? {
   role = if user_id == "cy" { Role.curator } else { Role.researcher }
   var after = copy before, tx = saved_state.fake_tx(user_id, Moment.epoch(), role.rank())
   make_edit(edit after)
@@ -141,6 +144,22 @@ test "a new name doesn't read the same as another" {
     add_pond(edit db, "bo")
     _ = db.cores.update("pond", core => { core.details.name = "Ann's  core" })
   }) == rule
+}
+
+test "of two older names that read the same, each may stay or be told apart, but no more" {
+  var twins = sample_state()
+  twins.markers.insert("twin", marker_by("ann", "Up\u{ad}per", 500))
+  cases: List<(MarkerDetails, Text?)> = [
+    (MarkerDetails { name: "Up\u{ad}per", notes: "A mistake" }, none),
+    (MarkerDetails { name: "Upper 2" }, none),
+    (MarkerDetails { name: "Upper" }, "a new name doesn't read the same as another"),
+  ]
+
+  for (details, verdict) in cases {
+    expect broken_rule_from(twins, "cy", db => {
+      _ = db.markers.update("twin", marker => { marker.details = details })
+    }) == verdict
+  }
 }
 
 test "only a core's owner changes it" {
