@@ -92,8 +92,9 @@ export mutation describe(
 }
 
 fn check_name_is_free(db: State, id: Str, name: Str) {
-  holders = db.cores.all_with_key(it => it.name, names.key(name)).to_map()
-  if not holders.has(id) and holders.values().first() is some(holder) {
+  if db.cores.get(id)?.details.name == name { return }
+  holders = db.cores.all_with_key(it => it.name, names.key(name)).to_list()
+  if holders.first_where(((holder_id, _)) => holder_id != id) is some((_, holder)) {
     fail calls.invalid("There's already a core called {holder.details.name}.", field: "name")
   }
 }

@@ -116,8 +116,9 @@ export mutation remove(user: User, edit db: State, id: Text, seen: Seen<MarkerDe
 }
 
 fn check_name_is_free(db: State, id: Str, name: Str) {
-  holders = db.markers.all_with_key(it => it.name, names.key(name)).to_map()
-  if not holders.has(id) and holders.values().first() is some(holder) {
+  if db.markers.get(id)?.details.name == name { return }
+  holders = db.markers.all_with_key(it => it.name, names.key(name)).to_list()
+  if holders.first_where(((holder_id, _)) => holder_id != id) is some((_, holder)) {
     fail calls.invalid("{holder.details.name} is already in the register.", field: "name")
   }
 }

@@ -156,14 +156,14 @@ fn name_rules(before: State, after: State, edit tx: saved_state.Tx) {
 
   markers_differ = markers.all_new_values(
     before.markers,
-    marker => names.key(marker.details.name),
-    key => markers.count_by(it => it.name, key) == 1,
+    marker => copy marker.details.name,
+    name => markers.count_by(it => it.name, names.key(name)) == 1,
   )
 
   cores_differ = cores.all_new_values(
     before.cores,
-    core => names.key(core.details.name),
-    key => cores.count_by(it => it.name, key) == 1,
+    core => copy core.details.name,
+    name => cores.count_by(it => it.name, names.key(name)) == 1,
   )
 
   tx.guard_rule("a new name doesn't read the same as another", markers_differ and cores_differ)
