@@ -245,6 +245,23 @@ test "unsaved depths don't undo what has been saved elsewhere since" with test_t
   })
 }
 
+test "an unsaved marker that has been saved elsewhere since isn't drawn or saved twice"
+    with test_tabs {
+  play(() => {
+    Group { ann, top, middle, lower, base, lake, .. } = Group()
+    tab = ann.open_tab("/cores/{lake}/depths")
+    cite(tab, "Lower, 5,000 BP", "150.5")
+    tab.close()
+    saved = [at(top, 10), at(middle, 110), at(lower, 200), at(base, 310)]
+    set_depths(ann, lake, saved)
+
+    later = ann.open_tab("/cores/{lake}/depths")
+    expect later.texts(css(".labels text")) == ["Top", "Middle", "Lower", "Base"]
+    later.click("Save depths")
+    expect later.is_visible("Keep mine") and picks_in(ann, lake) == saved
+  })
+}
+
 test "unsaved depths can still be read once their core has gone" with test_tabs {
   play(() => {
     Group { ann, lake, .. } = Group()
