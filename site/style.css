@@ -10,11 +10,12 @@
   --ash: light-dark(#f4ead2, #e6d9b8);
 }
 
-/* The frame */
-.account { display: flex; align-items: center; gap: 0.5rem; color: inherit; text-decoration: none }
 /* A name or a link may be one long word. Tables wrap their own cells, and keep numbers whole. */
 main { overflow-wrap: anywhere }
 main table { overflow-wrap: break-word }
+
+/* The frame */
+.account { display: flex; align-items: center; gap: 0.5rem; color: inherit; text-decoration: none }
 .doorway { display: grid; min-height: 100dvh; grid-template-columns: minmax(0, 5fr) minmax(0, 6fr) }
 .doorway > main { align-self: center }
 .doorway > aside {

@@ -56,6 +56,7 @@ pub view Correlation(cores: List<DatedCore>) {
   var picked: Text? = none
   live frame = Frame(cores, @lineup)
   live layers = layers_in(cores)
+
   // Someone may take the marker out of the last core that has it.
   live followed = @layers.first_where(layer => layer.marker_id == @picked)?.marker_id
 

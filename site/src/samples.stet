@@ -23,14 +23,10 @@ pub fn date_lines(model: AgeModel, text: Str) -> List<Sample> {
   var samples = List<Sample>()
   for line, typed in text.lines() {
     if typed.is_blank() { continue }
-    samples.push(match read_depth(unicode.trim(typed)) {
+    trimmed = unicode.trim(typed)
+    samples.push(match read_depth(trimmed) {
       some(depth) => date(model, line, depth)
-      none => Sample {
-        line,
-        depth: unicode.trim(typed),
-        age: none,
-        basis: "Not a depth such as 12.5",
-      }
+      none => Sample { line, depth: trimmed, age: none, basis: "Not a depth such as 12.5" }
     })
   }
 
