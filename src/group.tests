@@ -42,6 +42,11 @@ pub fn set_depths(person: TestClient, core_id: Str, picks: List<Pick>) {
   _ = person.send(setting_depths(person, core_id, picks))
 }
 
+// The call that deletes a core as this person sees it now.
+pub fn deleting(person: TestClient, core_id: Str) -> ExportCall<()> {
+  Server.cores.delete(Seen.of(person.send(Server.cores.one(core_id)).contents))
+}
+
 pub fn age_of(person: TestClient, marker_id: Str) -> Int? {
   person.send(Server.markers.list()).first_where(marker => marker.id == marker_id)?.dating.age
 }

@@ -1,9 +1,9 @@
 import test_tabs { css }
-import server/scenarios
+import server/scenarios { move_clock }
 import ./account { joined, signed_in }
-import ./group { add_core, add_marker, at, set_depths }
+import ./group { Group, add_core, add_marker, at, deleting, set_depths }
 import ./main { play }
-import ./people { invited }
+import ./people { id_of, invited }
 import ./cores
 
 with scenarios
@@ -55,5 +55,24 @@ test "a core can't go to someone who has left, is only invited, or doesn't exist
       expect ann.send(Server.handover.hand_over(id, other_id)) fails e
         and e.message == "Choose someone who is in the group."
     }
+  })
+}
+
+test "a curator can't take a core by disabling its owner for a moment" {
+  play(() => {
+    Group { cy, lake, .. } = Group()
+    cy.send(Server.people.set_disabled(id_of(cy, "ann"), true))
+    expect cy.send(Server.handover.hand_over(lake, id_of(cy, "cy"))) fails e
+      and e.kind is :forbidden
+  })
+}
+
+test "whoever is given the core of someone who has left can't erase its history" {
+  play(() => {
+    Group { cy, lake, .. } = Group()
+    cy.send(Server.people.set_disabled(id_of(cy, "ann"), true))
+    move_clock(336h)
+    cy.send(Server.handover.hand_over(lake, id_of(cy, "cy")))
+    expect cy.send(deleting(cy, lake)) fails e and e.kind is :forbidden
   })
 }
