@@ -1,6 +1,6 @@
 // The rules that every change to the saved data has to keep, whichever mutation makes it. A change
 // that broke one would save nothing. Where there's a `proved require`, no mutation ever does.
-// Those for a core's history are in history_rules.stet.
+// Those for who has a core are in ownership_rules.stet, and for its history in history_rules.stet.
 part of state
 
 pub State is saved_state.Stored {
@@ -10,7 +10,7 @@ pub State is saved_state.Stored {
 
   fn rules(before: State, after: State, edit tx: saved_state.Tx) {
     // A new table won't compile until it's listed here.
-    State { names, markers: _, cores: _, history: _, revisions: _ } = after
+    State { names, disabled_since: _, markers: _, cores: _, history: _, revisions: _ } = after
 
     only_own_name = names.all_changes(before.names, (member_id, _, _) => member_id == tx.user_id)
     kept_names =
@@ -19,6 +19,7 @@ pub State is saved_state.Stored {
 
     marker_rules(before, after, edit tx)
     core_rules(before, after, edit tx)
+    wait_rules(before, after, edit tx)
     revision_rules(before, after, edit tx)
     history_rules(before, after, edit tx)
     name_rules(before, after, edit tx)
@@ -90,29 +91,6 @@ fn is_accepted_now(before: State, after: State, marker_id: Str, marker: Marker) 
     and revision.outcome?.verdict == :accepted
     and revision.proposal.marker_id == marker_id
     and revision.proposal.dating == marker.dating
-}
-
-fn core_rules(before: State, after: State, edit tx: saved_state.Tx) {
-  State { cores, .. } = after
-
-  only_own_cores = cores.all_changes(before.cores, (_, old_core, new_core) => {
-    previous = old_core else return new_core?.owner_id == tx.user_id
-    previous.owner_id == tx.user_id
-      or (new_core?.picks == previous.picks and new_core?.details == previous.details)
-  })
-
-  kept_owners = tx.keeps_rule("only a core's owner changes it", only_own_cores)
-  proved require kept_owners
-
-  handed_over_rightly = cores.all_changes(before.cores, (_, old_core, new_core) => {
-    (some(previous), some(core)) = (old_core, new_core) else return true
-    core.owner_id == previous.owner_id
-      or previous.owner_id == tx.user_id
-      or (is_curator(tx) and tx.members.get(previous.owner_id)?.disabled == true)
-  })
-
-  kept_handovers = tx.keeps_rule("a core isn't taken from its owner", handed_over_rightly)
-  proved require kept_handovers
 }
 
 fn revision_rules(before: State, after: State, edit tx: saved_state.Tx) {

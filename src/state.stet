@@ -1,6 +1,7 @@
 // What the server saves. Rows are held in memory, and each change is synced to a log on disk before
 // the reply is sent. Every change has to pass the rules in rules.stet.
 part history_rules
+part ownership_rules
 part rules
 part standing_checks
 
@@ -48,8 +49,12 @@ pub data CoreDetails { name: Name, lake: Place = "", notes: Note = "" }
 // a revision reaches every core at once.
 pub data Pick { key marker_id: Text, depth: Depth }
 
-// The picks go from the top down.
-pub data Core { owner_id: Text, details: CoreDetails, picks: List<Pick> = [] }
+pub data Core {
+  owner_id: Text,
+  details: CoreDetails,
+  picks: List<Pick> = [],   // From the top down.
+  was_taken: Bool = false,  // Whether anyone but its owner has ever handed it over.
+}
 
 pub data CoreIndexes { name: store.Index<Text>, marker: store.Index<Text> }
 
@@ -113,7 +118,8 @@ pub RevisionIndexes is store.Indexes<Text, Revision> {
 
 // Everyone in the group may see all of these rows. Email addresses are kept apart, in the accounts.
 pub type State {
-  pub names: store.Table<Text, Name> = store.Table(),  // by user id
+  pub names: store.Table<Text, Name> = store.Table(),             // by user id
+  pub disabled_since: store.Table<Text, Moment> = store.Table(),  // by user id
   pub markers: store.Table<Text, Marker, store.InMemory, MarkerIndexes> = store.Table(),
   pub cores: store.Table<Text, Core, store.InMemory, CoreIndexes> = store.Table(),
   pub history: store.Table<(Text, Text), Entry> = store.Table(),  // by core id, and then in order
