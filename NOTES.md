@@ -3,7 +3,6 @@
 ## Open questions
 The brief is silent on these. Each says what the app does today.
 
-- **Should a curator be able to take a researcher's core?** Today they can, though the brief says that only its owner changes its depths. Someone who has left could block a revision for good, so once an account is disabled, a curator may hand its cores to anyone. But a curator can also disable a researcher, hand the core to themselves and enable the researcher again, all in a minute, and an admin can do that to anyone. They can then change the depths, which the core's history shows, or delete the core, which erases that history too. A handover could instead need a second curator, or a wait after the account is disabled.
 - **May a curator accept their own revision?** Yes, since a small group may have only one. The record names who proposed it and who accepted it. It could instead need another curator.
 - **May two people have the same name?** Yes, and anyone can take a colleague's. Their work then looks like that colleague's, and an owner who hands a core over can't tell the two apart. Names could instead be unique, or be changed only by a curator.
 - **Should renaming a marker leave a record?** It leaves none. So a curator can swap two markers' names, and each name then has another age, with no revision and nothing in any core's history. A rename could instead be listed on the marker's screen.
@@ -26,7 +25,8 @@ Ages:
 
 Cores:
 - Only a core's owner changes its depths. A curator or an admin would first have to become its owner.
-- A core is never taken from an owner unless their account is disabled. They can hand it to a colleague.
+- Nobody loses a core unless they gave it away, deleted it, or were disabled for the 14 days (336 hours) before, without a break. Only a curator or an admin can then hand it over, and it counts as **taken**.
+- A core that was taken is never deleted, by any later owner, so its history is never erased.
 - Every change to a core's depths, its ages or its owner is written in its history, with who made it and when, and nothing is written there that didn't happen.
 - A core's history is never edited, and goes only when its owner deletes the core.
 - A marker that a core cites is never removed.
@@ -42,6 +42,9 @@ Revisions:
 - Ages are whole calendar years before 1950 (BP), so a later eruption has a negative age. None is in the future or over 5,000,000 years.
 - Depths are centimeters, to one decimal place, from 0 to 100,000.
 - Depths that are typed and not saved stay on that device, for that account, until they're saved or canceled.
+- An owner hands over their own core at once, and that doesn't make it a taken one. Nor does a handover in older data.
+- Enabling an account ends its 14 days' wait, and disabling it again starts a new one. Disabling one that's already disabled changes nothing. One that's disabled in older data waits from this version's first start.
+- A taken core's owner can still rename it, hand it on, and change or clear its depths.
 - Two markers in a core can't share a depth or an age. A tie counts as running backward.
 - Estimates are rounded to the nearest year, and a half goes to the older one.
 - A marker can't be given another's name, and nor can a core. Case, extra spaces, the kind of space or hyphen, and invisible characters don't make a name different.

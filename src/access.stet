@@ -1,6 +1,7 @@
 // Who may do what. Queries and mutations get their rows from these functions, and don't test the
 // user themselves. Everyone who is signed in belongs to the group, and may read every row.
 import calls
+import time
 import server/backend { User }
 import server/members { Members }
 import ./membership
@@ -39,17 +40,46 @@ pub fn own_core(db: State, user: User, id: Str) -> Core {
   saved
 }
 
-pub fn may_hand_over(user: User, saved: Core, accounts: Members) -> Bool {
-  owns(user, saved) or (is_curator(user) and membership.has_left(accounts, saved.owner_id))
-}
-
-pub fn core_to_hand_over(db: State, user: User, id: Str, accounts: Members) -> Core {
-  saved = core(db, user, id)
-  if not may_hand_over(user, saved, accounts) {
-    fail calls.forbidden("Only a core's owner can hand it over, or a curator once they've left.")
+pub fn core_to_delete(db: State, user: User, id: Str) -> Core {
+  saved = own_core(db, user, id)
+  if saved.was_taken {
+    fail calls.forbidden("This core was handed over for an absent owner, so it can't be deleted.")
   }
 
   saved
+}
+
+// A curator can disable a researcher, so without a wait they could take any researcher's core.
+const handover_wait = 336h
+
+// When this user may first hand over the core of an owner who is disabled. It's none if the owner
+// isn't, or if the user is no curator.
+pub fn wait_ends(db: State, user: User, saved: Core, accounts: Members) -> Moment? {
+  if not is_curator(user) or not membership.has_left(accounts, saved.owner_id) { return none }
+  db.disabled_since.get(saved.owner_id).map(since => since + handover_wait)
+}
+
+pub fn may_hand_over(db: State, user: User, saved: Core, accounts: Members, now: Moment) -> Bool {
+  owns(user, saved) or (wait_ends(db, user, saved, accounts) is some(end) and now >= end)
+}
+
+pub fn core_to_hand_over(db: State, user: User, id: Str, accounts: Members, now: Moment) -> Core {
+  saved = core(db, user, id)
+  if may_hand_over(db, user, saved, accounts, now) { return saved }
+  if wait_ends(db, user, saved, accounts) is some(end) {
+    fail calls.forbidden("This core can be handed over after {in_utc(end)}, if its owner is still disabled.")
+  }
+
+  fail calls.forbidden(
+    "Only a core's owner can hand it over, or a curator once they've been disabled for 14 days.",
+  )
+}
+
+// The server doesn't know the reader's time zone.
+fn in_utc(at: Moment) -> Text {
+  (date, clock) = (time.date(at), time.time_of_day(at))
+  day = "{date.day} {time.month_names[date.month - 1]} {date.year}"
+  "{clock.hour.zero_pad(2)}:{clock.minute.zero_pad(2)} UTC on {day}"
 }
 
 // ## Revisions

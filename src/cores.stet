@@ -148,7 +148,7 @@ fn check_depths(db: State, picks: [Pick]) {
 
 export mutation delete(user: User, edit db: State, seen: Seen<Contents>) {
   id = seen.value.id
-  core = access.own_core(db, user, id)
+  core = access.core_to_delete(db, user, id)
   seen.check_unchanged(contents(id, core))
   history.erase(edit db, id)
   db.cores.remove(id)

@@ -1,10 +1,15 @@
+import calls { Edit }
+import tasks
 import test_tabs { css }
-import server/scenarios { move_clock }
+import time
+import server/scenarios { checkpoint, kill, move_clock, start }
 import ./account { joined, signed_in }
 import ./group { Group, add_core, add_marker, at, deleting, set_depths }
 import ./main { play }
 import ./people { id_of, invited }
 import ./cores
+import ./history
+import ./state { CoreDetails, DepthChange }
 
 with scenarios
 
@@ -35,6 +40,7 @@ test "a curator can hand over someone else's core only once they've left" with t
     expect not cy.open_tab("/cores/{id}").is_visible("Hand over")
 
     cy.send(Server.people.set_disabled(ann_id, true))
+    move_clock(336h)
     expect bo.send(handing) fails e and e.kind is :forbidden
     expect bo.send(Server.handover.candidates(id)).is_empty()
     expect cy.open_tab("/cores/{id}").is_visible("Hand over")
@@ -73,6 +79,131 @@ test "whoever is given the core of someone who has left can't erase its history"
     cy.send(Server.people.set_disabled(id_of(cy, "ann"), true))
     move_clock(336h)
     cy.send(Server.handover.hand_over(lake, id_of(cy, "cy")))
+    expect cy.send(deleting(cy, lake)) fails e and e.kind is :forbidden
+  })
+}
+
+// Sets the clock to a time in March 2027, in UTC.
+fn move_to(day: Int, clock: Str) {
+  then = time.parse("2027-03-{day.zero_pad(2)}T{clock}:00Z") else never
+  move_clock(Duration.from_ms(then.ms() - checkpoint().at))
+}
+
+fn refusal_until(day: Int) -> Text {
+  "This core can be handed over after 12:00 UTC on {day} March 2027, if its owner is still disabled."
+}
+
+test "a curator or an admin has to wait 14 days, through a restart, and is told until when" {
+  play(() => {
+    (Group { bo, cy, lake, .. }, admin) = (Group(), signed_in("admin"))
+    (ann_id, bo_id, cy_id) = (id_of(cy, "ann"), id_of(cy, "bo"), id_of(cy, "cy"))
+    entries = cy.send(Server.history.of_core(lake))
+    move_to(1, "12:00")
+    cy.send(Server.people.set_disabled(ann_id, true))
+
+    for (day, clock) in [(1, "12:01"), (10, "12:00"), (15, "11:59")] {
+      move_to(day, clock)
+      if day == 10 {
+        kill()
+        start([])
+      }
+
+      for (person, new_owner_id) in [(copy cy, cy_id), (copy cy, bo_id), (copy admin, bo_id)] {
+        expect person.send(Server.handover.hand_over(lake, new_owner_id)) fails e
+          and e.message == refusal_until(15)
+        expect person.send(Server.handover.candidates(lake)).is_empty()
+      }
+
+      expect bo.send(Server.handover.hand_over(lake, bo_id)) fails e
+        and e.message.starts_with("Only a core's owner")
+    }
+
+    expect cy.send(Server.history.of_core(lake)) == entries
+    move_to(15, "12:00")
+    cy.send(Server.handover.hand_over(lake, bo_id))
+    expect bo.send(Server.cores.one(lake)).core.is_mine
+  })
+}
+
+test "enabling an account ends the wait, and disabling it twice doesn't start another" {
+  play(() => {
+    Group { bo, cy, lake, .. } = Group()
+    (ann_id, handing) = (id_of(cy, "ann"), Server.handover.hand_over(lake, id_of(cy, "bo")))
+    for (day, is_disabled) in [(1, true), (10, false), (11, true), (12, true)] {
+      move_to(day, "12:00")
+      cy.send(Server.people.set_disabled(ann_id, is_disabled))
+    }
+
+    for (day, clock) in [(16, "12:00"), (25, "11:59")] {
+      move_to(day, clock)
+      expect cy.send(handing) fails e and e.message == refusal_until(25)
+    }
+
+    move_to(25, "12:00")
+    cy.send(handing)
+    expect bo.send(Server.cores.one(lake)).core.is_mine
+  })
+}
+
+test "a core that was taken can be changed and handed on, and no later owner can delete it" {
+  play(() => {
+    Group { bo, cy, top, middle, base, lake, .. } = Group()
+    first_entries = cy.send(Server.history.of_core(lake))
+    cy.send(Server.people.set_disabled(id_of(cy, "ann"), true))
+    move_clock(336h)
+    cy.send(Server.handover.hand_over(lake, id_of(cy, "bo")))
+
+    set_depths(bo, lake, [at(top, 10), at(middle, 150), at(base, 310)])
+    expect bo.send(Server.history.of_core(lake))[0].event
+      == :depths_changed([DepthChange { marker_name: "Middle", was: 110, now: 150 }])
+    expect bo.send(deleting(bo, lake)) fails e and e.message.ends_with("it can't be deleted.")
+
+    renaming = Edit.of(CoreDetails { name: "Lake" }, CoreDetails { name: "Loch" })
+    _ = bo.send(Server.cores.describe(lake, renaming))
+    set_depths(bo, lake, [])
+    bo.send(Server.handover.hand_over(lake, id_of(cy, "cy")))
+    expect cy.send(deleting(cy, lake)) fails e and e.message.ends_with("it can't be deleted.")
+
+    entries = cy.send(Server.history.of_core(lake))
+    expect entries.map(it => it.person) == ["bo", "bo", "bo", "cy", "ann", "ann"]
+    expect entries[4..] == first_entries
+  })
+}
+
+test "an owner hands a core over with no wait, and it can still be deleted" {
+  play(() => {
+    Group { ann, cy, lake, .. } = Group()
+    ann.send(Server.handover.hand_over(lake, id_of(cy, "cy")))
+    cy.send(deleting(cy, lake))
+    expect cy.send(Server.cores.one(lake)) fails e and e.kind is :not_found
+  })
+}
+
+test "an invitation can be withdrawn while its account is disabled" {
+  play(() => {
+    admin = signed_in("admin")
+    admin.send(Server.people.invite("di", "di@example.com", :researcher))
+    admin.send(Server.people.set_disabled(id_of(admin, "di"), true))
+    admin.send(Server.people.withdraw(id_of(admin, "di")))
+    expect admin.send(Server.people.list()).size == 1
+  })
+}
+
+test "if an owner is enabled just as their core is taken, they keep it or it's marked" {
+  play(() => {
+    (admin, (ann, ann_id), (cy, cy_id)) =
+      (signed_in("admin"), invited("ann"), invited("cy", :curator))
+    lake = add_core(ann, "Lake", [])
+    cy.send(Server.people.set_disabled(ann_id, true))
+    move_clock(336h)
+    statuses = simulate(only: [], () => tasks.map_index(2, i => if i == 0 {
+      cy.post_call(Server.handover.hand_over(lake, cy_id)).status()
+    } else {
+      admin.post_call(Server.people.set_disabled(ann_id, false)).status()
+    }))
+
+    expect statuses is [200 | 403, 200]
+    expect cy.send(Server.cores.one(lake)).core.is_mine == (statuses[0] == 200)
     expect cy.send(deleting(cy, lake)) fails e and e.kind is :forbidden
   })
 }

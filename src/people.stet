@@ -7,6 +7,7 @@
 import server/backend { After, Staff, Tx }
 import server/members
 import server/password_reset
+import server/rules
 import ./account
 import ./account { UserName }
 import ./account_mail
@@ -24,6 +25,20 @@ pub fn add_first_admin() {
     Role.admin.rank(),
     (draft, admin) => { draft.state.names.insert(admin.id, "Admin") },
   )
+}
+
+// Older data doesn't say when an account was disabled, so its wait starts now.
+pub fn start_missing_waits() {
+  database.change(rules.no_caller(), (db, tx) => {
+    for member in tx.members.list().items {
+      if member.disabled { start_wait(edit db, member.id, tx.now) }
+    }
+  })
+}
+
+// A wait that has begun goes on.
+fn start_wait(edit db: State, id: Str, now: Moment) {
+  if not db.disabled_since.has(id) { db.disabled_since.insert(id, now) }
 }
 
 pub data Person {
@@ -72,6 +87,7 @@ Invitation is backend.Change {
 export mutation withdraw(staff: Staff, edit db: State, edit tx: Tx, id: Text) {
   members.withdraw_invitation(edit tx, id, members.as_staff(staff), database)
   db.names.remove(id)
+  db.disabled_since.remove(id)
 }
 
 export mutation set_role(staff: Staff, edit _db: State, edit tx: Tx, id: Text, role: Role) {
@@ -79,17 +95,20 @@ export mutation set_role(staff: Staff, edit _db: State, edit tx: Tx, id: Text, r
   members.set_role(edit tx, id, role.rank(), members.as_staff(staff), database)
 }
 
-// For someone who has left. They're signed out and can't sign in, and their rows stay.
+// For someone who has left. They're signed out and can't sign in, and their rows stay. It starts
+// the wait after which a curator may hand over their cores.
 export mutation set_disabled(
   staff: Staff,
-  edit _db: State,
+  edit db: State,
   edit tx: Tx,
   id: Text,
   is_disabled: Bool,
 ) {
   if is_disabled {
     members.disable(edit tx, id, members.as_staff(staff), database)
+    start_wait(edit db, id, tx.now)
   } else {
     members.enable(edit tx, id, members.as_staff(staff), database)
+    db.disabled_since.remove(id)
   }
 }
