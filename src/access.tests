@@ -20,6 +20,7 @@ test "each route keeps users apart" with scenarios {
     :shared("/_calls/cores/list"),
     :shared("/_calls/cores/one"),
     :shared("/_calls/handover/candidates"),
+    :shared("/_calls/handover/waits_until"),
     :shared_input("/_calls/handover/hand_over", "new_owner_id"),
     :shared("/_calls/history/of_core"),
     :shared("/_calls/revisions/propose"),

@@ -53,7 +53,7 @@ fn contents(id: Str, core: Core) -> Contents {
   Contents { id, details: core.details, picks: core.picks }
 }
 
-pub data CorePage { core: DatedCore, contents: Contents }
+pub data CorePage { core: DatedCore, contents: Contents, was_taken: Bool }
 
 export query one(user: User, db: State, id: Text) -> CorePage {
   claim succeeds == (db.cores.row(id) is not none)
@@ -62,7 +62,7 @@ export query one(user: User, db: State, id: Text) -> CorePage {
   }
 
   core = access.core(db, user, id)
-  CorePage { core: dated(db, user, id, core), contents: contents(id, core) }
+  CorePage { core: dated(db, user, id, core), contents: contents(id, core), was_taken: core.was_taken }
 }
 
 export query to_edit(user: User, db: State, id: Text) -> Contents {

@@ -19,6 +19,13 @@ export query candidates(user: User, now: Now, id: Text) -> List<Colleague> {
   others.map(other_id => Colleague { id: other_id, name: account.name_of(db, other_id) })
 }
 
+// When this user will be able to hand the core over, if there's only a wait in the way.
+export query waits_until(user: User, now: Now, id: Text) -> Moment? {
+  (db, accounts) = (database.state(), database.members())
+  end = try access.wait_ends(db, user, access.core(db, user, id), accounts)
+  if now < end { end } else { none }
+}
+
 export mutation hand_over(user: User, edit db: State, edit tx: Tx, id: Text, new_owner_id: Text) {
   core = access.core_to_hand_over(db, user, id, tx.members, tx.now)
   if not membership.can_own_cores(tx.members, new_owner_id) {

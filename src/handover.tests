@@ -2,7 +2,7 @@ import calls { Edit }
 import tasks
 import test_tabs { css }
 import time
-import server/scenarios { checkpoint, kill, move_clock, start }
+import server/scenarios { checkpoint, kill, move_clock, start, wait }
 import ./account { joined, signed_in }
 import ./group { Group, add_core, add_marker, at, deleting, set_depths }
 import ./main { play }
@@ -21,6 +21,7 @@ test "an owner hands a core over, and then only the new owner can change it" wit
     tab = ann.open_tab("/cores/{id}")
     tab.click("Hand over")
     expect tab.texts(css("dialog option")) == ["Choose someone", "Admin", "bo"]
+    expect tab.count(css("dialog p")) == 1
     tab.type("New owner", bo_id)
     tab.click("Hand it over")
     expect tab.is_visible("bo's core") and tab.is_visible("ann handed it over to bo.")
@@ -205,5 +206,56 @@ test "if an owner is enabled just as their core is taken, they keep it or it's m
     expect statuses is [200 | 403, 200]
     expect cy.send(Server.cores.one(lake)).core.is_mine == (statuses[0] == 200)
     expect cy.send(deleting(cy, lake)) fails e and e.kind is :forbidden
+  })
+}
+
+test "a core's screen tells curators when the wait ends, and offers a handover then"
+    with test_tabs {
+  play(() => {
+    Group { bo, cy, lake, .. } = Group()
+    tab = cy.open_tab("/cores/{lake}")
+    expect tab.count(css(".handover-wait")) == 0
+    move_to(1, "12:00")
+    cy.send(Server.people.set_disabled(id_of(cy, "ann"), true))
+    move_to(15, "11:59")
+    wait(5s)
+    expect tab.texts(css(".handover-wait")) == [
+      "ann's account is disabled. If it stays so, this core can be handed over after Mar 15, 2027, 12:00:00 PM UTC.",
+    ]
+
+    expect not tab.is_visible("Hand over")
+    expect bo.open_tab("/cores/{lake}").count(css(".handover-wait")) == 0
+
+    wait(1m)
+    expect tab.count(css(".handover-wait, .taken")) == 0
+    tab.click("Hand over")
+    expect tab.is_visible("Since it isn't yours, nobody will ever be able to delete it.")
+    tab.type("New owner", id_of(cy, "bo"))
+    tab.click("Hand it over")
+    expect tab.is_visible("cy handed it over to bo.")
+
+    owners_tab = bo.open_tab("/cores/{lake}")
+    expect owners_tab.has_text(css(".taken"), "was disabled. It can't be deleted")
+    expect owners_tab.texts(css("main > header :is(a, button)"))
+      == ["Hand over", "Edit details", "Edit depths"]
+  })
+}
+
+test "a curator whose screen is out of date is told of the new wait" with test_tabs {
+  play(() => {
+    Group { cy, lake, .. } = Group()
+    ann_id = id_of(cy, "ann")
+    cy.send(Server.people.set_disabled(ann_id, true))
+    move_to(16, "12:00")
+    tab = cy.open_tab("/cores/{lake}")
+    tab.click("Hand over")
+    tab.type("New owner", id_of(cy, "bo"))
+    tab.set_network(:offline)
+    for is_disabled in [false, true] { cy.send(Server.people.set_disabled(ann_id, is_disabled)) }
+    tab.click("Hand it over")
+    tab.set_network(:ok)
+    wait(10s)
+    expect tab.has_text(css(".handover-wait"), "Mar 30, 2027") and tab.is_visible("ann's core")
+    expect tab.screen().contains(refusal_until(30))
   })
 }

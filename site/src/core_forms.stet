@@ -57,7 +57,7 @@ view CoreFields(edit details: Draft<CoreDetails>) {
 }
 
 // Draws nothing for someone who may not hand the core over.
-pub view HandOverButton(id: Text) {
+pub view HandOverButton(id: Text, is_mine: Bool) {
   live candidates = Server.handover.candidates(id)
   var is_choosing = false
 
@@ -73,6 +73,7 @@ pub view HandOverButton(id: Text) {
         >
           <h2>"Hand over this core"</h2>
           <p>"Only its new owner will be able to change its depths, or to hand it back."</p>
+          if not is_mine { <p>"Since it isn't yours, nobody will ever be able to delete it."</p> }
           <label>
             "New owner"
             <select name="new_owner_id" required>

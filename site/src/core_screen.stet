@@ -2,11 +2,13 @@
 import calls
 import fields
 import icons { Icon }
+import locale
 import router
 import extra/data_table { column }
 import widgets/dialog
 import ../../share/age_model { AgeModel, Centimeters, Stretch, Tie }
 import ../../src/cores { Contents }
+import ../../src/handover
 import ../../src/history
 import ../../src/revision_lists
 import ./core_chart { CoreChart }
@@ -22,6 +24,7 @@ view CoreScreen(id: Text) at "/cores/{id}" in Shell {
   live found = await Server.cores.one(id)
   live entries = await Server.history.of_core(id)
   live waiting = await Server.revision_lists.open()
+  live wait_ends = await Server.handover.waits_until(id)
   live core = @found.core
   live pending = @waiting.filter(revision => {
     revision.status is :waiting(shifted) and shifted.any(it => it.id == id)
@@ -37,10 +40,20 @@ view CoreScreen(id: Text) at "/cores/{id}" in Shell {
       </p>
     </hgroup>
     <div class="row">
-      <HandOverButton id={id}/>
-      if @core.is_mine { <OwnerButtons contents={@found.contents}/> }
+      <HandOverButton id={id} is_mine={@core.is_mine}/>
+      if @core.is_mine { <OwnerButtons contents={@found.contents} may_delete={not @found.was_taken}/> }
     </div>
   </header>
+  if @wait_ends is some(end) {
+    <p class="alert handover-wait">
+      "{@core.owner}'s account is disabled. If it stays so, this core can be handed over after {locale.date_time(end, time_style: :long)}."
+    </p>
+  }
+  if @found.was_taken {
+    <p class="muted taken">
+      "A curator handed this core over while its owner's account was disabled. It can't be deleted, so that its history stays on record."
+    </p>
+  }
   if not @core.details.notes.is_blank() { <p class="notes">{@core.details.notes}</p> }
   if @core.ties.is_empty() {
     <Empty icon={icons.ruler} title="No markers are recorded in this core">
@@ -70,23 +83,25 @@ view CoreScreen(id: Text) at "/cores/{id}" in Shell {
   <History entries={@entries}/>
 }
 
-view OwnerButtons(contents: Contents) {
+view OwnerButtons(contents: Contents, may_delete: Bool) {
   live decision = calls.deciding_on(contents)
   var is_describing = false
 
-  <button
-    class="ghost"
-    on.click={
-      question = "Delete {contents.details.name}?"
-      detail = "This can't be undone. Settled revisions will still show their effect on it."
-      if await dialog.confirm(question, detail, accept: "Delete core", is_destructive: true) {
-        await Server.cores.delete(@decision.seen)
-        router.push("/cores")
+  if may_delete {
+    <button
+      class="ghost"
+      on.click={
+        question = "Delete {contents.details.name}?"
+        detail = "This can't be undone. Settled revisions will still show their effect on it."
+        if await dialog.confirm(question, detail, accept: "Delete core", is_destructive: true) {
+          await Server.cores.delete(@decision.seen)
+          router.push("/cores")
+        }
       }
-    }
-  >
-    "Delete"
-  </button>
+    >
+      "Delete"
+    </button>
+  }
   <button class="ghost" on.click={@is_describing = true}>"Edit details"</button>
   <a class="button primary" href="/cores/{contents.id}/depths">
     <Icon name={icons.ruler}/>
