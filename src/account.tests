@@ -34,6 +34,11 @@ pub fn signed_in(name: Str) -> TestClient {
   as_user(name).with_login(anonymous().post_call(signing_in))
 }
 
+// The call that changes someone's name from what it is now.
+pub fn renaming(person: TestClient, name: UserName) -> calls.ExportCall<UserName> {
+  Server.account.rename(Edit.of(person.send(Server.account.my_name()), name))
+}
+
 pub fn join_by_form(tab: BrowserTab, name: Str) {
   if not anyone_may_join {
     _ = invited(name)

@@ -1,11 +1,12 @@
 import calls { Edit }
 import server/scenarios
-import ./account { signed_in }
-import ./group { add_core, add_marker }
+import ./account { renaming, signed_in }
+import ./group { Group, add_core, add_marker }
 import ./main { play }
 import ./state { CoreDetails, MarkerDetails, Name }
 import ./cores
 import ./markers
+import ./people { id_of }
 
 with scenarios
 
@@ -58,5 +59,20 @@ test "names that read differently are all allowed" {
       expect add_marker(admin, name, 1_000) succeeds
       expect add_core(admin, name, []) succeeds
     }
+  })
+}
+
+// ## People
+
+test "nobody takes a colleague's name, even a disabled one's, but they may respell their own" {
+  play(() => {
+    Group { bo, cy, .. } = Group()
+    for name in [Name("Cy"), " cy ", "CY"] {
+      expect bo.send(renaming(bo, name)) fails e and e.kind is :invalid
+    }
+
+    for name in [Name("BO"), "Bo Lund"] { expect bo.send(renaming(bo, name)) == name }
+    cy.send(Server.people.set_disabled(id_of(cy, "ann"), true))
+    expect bo.send(renaming(bo, "Ann")) fails e and e.kind is :invalid
   })
 }
