@@ -1,6 +1,6 @@
-import calls { Edit }
+import calls { CallError, Edit }
 import server/scenarios
-import ./account { renaming, signed_in }
+import ./account { joined, renaming, signed_in }
 import ./group { Group, add_core, add_marker }
 import ./main { play }
 import ./state { CoreDetails, MarkerDetails, Name }
@@ -63,6 +63,30 @@ test "names that read differently are all allowed" {
 }
 
 // ## People
+
+test "no two people get names that read the same" (first: Spelling, second: Spelling) {
+  (taken, name) = (spelled(first), spelled(second))
+  play(() => {
+    (admin, bo) = (signed_in("admin"), joined("bo"))
+    admin.send(Server.people.invite(taken, "di@example.com", :researcher))
+    admin.send(Server.people.invite("Ed", "ed@example.com", :researcher))
+
+    expect bo.send(renaming(bo, name)) fails e and is_name_refusal(e)
+    for address in ["ed@example.com", "flo@example.com"] {
+      expect admin.send(Server.people.invite(name, address, :researcher)) fails e
+        and is_name_refusal(e)
+    }
+
+    admin.send(Server.people.invite(name, "di@example.com", :researcher))
+    expect admin.send(Server.people.list()).map(it => it.name) == ["Admin", "bo", name, "Ed"]
+  })
+}
+
+const name_is_taken = "Someone else already has that name."
+
+fn is_name_refusal(error: CallError) -> Bool {
+  error.message == name_is_taken and error.field == "name"
+}
 
 test "nobody takes a colleague's name, even a disabled one's, but they may respell their own" {
   play(() => {

@@ -145,6 +145,14 @@ fn name_rules(before: State, after: State, edit tx: saved_state.Tx) {
   )
 
   tx.guard_rule("a new name doesn't read the same as another", markers_differ and cores_differ)
+
+  people_differ = after.names.all_changes(before.names, (_, _, new_name) => {
+    name = new_name else return true
+    after.names.count_by(it => it.name, names.key(name)) == 1
+  })
+
+  kept_people_apart = tx.keeps_rule("no change gives two people the same name", people_differ)
+  proved require kept_people_apart
 }
 
 // ## Running forward

@@ -21,6 +21,14 @@ pub type Name = Text
 pub type Place = Text where it.char_count() <= 200, "Keep this to 200 characters."
 pub type Note = Text where it.char_count() <= 4_000, "Keep this to 4,000 characters."
 
+// ## People
+
+pub data NameIndexes { name: store.Index<Text> }
+
+pub NameIndexes is store.Indexes<Text, Name> {
+  fn add_keys(edit self, _id: Text, name: Name) { @name.add(names.key(name)) }
+}
+
 // ## Markers
 
 pub data MarkerDetails { name: Name, volcano: Place = "", notes: Note = "" }
@@ -118,8 +126,8 @@ pub RevisionIndexes is store.Indexes<Text, Revision> {
 
 // Everyone in the group may see all of these rows. Email addresses are kept apart, in the accounts.
 pub type State {
-  pub names: store.Table<Text, Name> = store.Table(),             // by user id
-  pub disabled_since: store.Table<Text, Moment> = store.Table(),  // by user id
+  pub names: store.Table<Text, Name, store.InMemory, NameIndexes> = store.Table(),  // by user id
+  pub disabled_since: store.Table<Text, Moment> = store.Table(),                    // by user id
   pub markers: store.Table<Text, Marker, store.InMemory, MarkerIndexes> = store.Table(),
   pub cores: store.Table<Text, Core, store.InMemory, CoreIndexes> = store.Table(),
   pub history: store.Table<(Text, Text), Entry> = store.Table(),  // by core id, and then in order

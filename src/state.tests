@@ -134,6 +134,19 @@ test "only a curator can set someone else's name" {
     == "only a curator can set someone else's name"
 }
 
+test "no change gives two people the same name, though older twins may stay" {
+  rule = "no change gives two people the same name"
+  var twins = sample_state()
+  for (id, name) in [("ann", Name("Ann")), ("bo", "ann"), ("cy", "Cy")] {
+    twins.names.put(id, name)
+  }
+
+  expect broken_rule_from(twins, "cy", db => db.names.put(each("bo", "di"), " C\u{ad}Y")) == rule
+  expect broken_rule_from(twins, "bo", db => db.names.put("bo", "Ann")) == rule
+  expect broken_rule_from(twins, "bo", db => db.names.put("bo", Name(each("ann", "Bo")))) is none
+  expect broken_rule_from(twins, "cy", db => db.names.put("cy", "CY")) is none
+}
+
 test "a marker's registration is true, and stays as it is" {
   rule = "a marker's registration is true, and stays as it is"
   marker = marker_by("bo", "New", 500)
