@@ -3,8 +3,8 @@
 ## Open questions
 The brief is silent on these. Each says what the app does today.
 
+- **May someone respell a name that they share in older data?** No, as for markers and cores. People may respell their own name, but this one is someone else's too, and "cy" could become just "Cy". They can take a free name.
 - **May a curator accept their own revision?** Yes, since a small group may have only one. The record names who proposed it and who accepted it. It could instead need another curator.
-- **May two people have the same name?** Yes, and anyone can take a colleague's. Their work then looks like that colleague's, and an owner who hands a core over can't tell the two apart. Names could instead be unique, or be changed only by a curator.
 - **Should renaming a marker leave a record?** It leaves none. So a curator can swap two markers' names, and each name then has another age, with no revision and nothing in any core's history. A rename could instead be listed on the marker's screen.
 - **Should there be a limit on proposals?** There's none. Each settled one keeps its cores for good, at about 300 bytes a core, so a member with a script could fill the server by proposing and withdrawing, or swamp the waiting list.
 - **Do uncertainties count when markers are put in order?** No. Only the central ages do, and an estimate has no uncertainty of its own.
@@ -17,6 +17,7 @@ Who may see and do what:
 - A **researcher** registers markers, adds cores, records depths in their own cores, proposes revisions and withdraws their own.
 - A **curator** also accepts and declines revisions, corrects or removes a marker's entry, and invites or disables researchers.
 - An **admin** is a curator who also gives out roles.
+- No change gives two people the same name, whether they're active, invited or disabled.
 
 Ages:
 - Within a core, a deeper marker is always older. No change of depths and no revision can make a core run backward.
@@ -47,7 +48,7 @@ Revisions:
 - A taken core's owner can still rename it, hand it on, and change or clear its depths.
 - Two markers in a core can't share a depth or an age. A tie counts as running backward.
 - Estimates are rounded to the nearest year, and a half goes to the older one.
-- A marker can't be given another's name, and nor can a core. Case, extra spaces, the kind of space or hyphen, and invisible characters don't make a name different.
+- A marker can't be given another's name, and nor can a core or a person. Case, extra spaces, the kind of space or hyphen, and invisible characters don't make a name different.
 - A marker can be removed only if no core cites it and no revision was ever proposed for it.
 - A revision that would turn a core backward can be proposed, and waits until the core's owner changes the depths or a curator declines it.
 - A revision may change just the uncertainty or the source. Declining one takes a reason.
@@ -56,3 +57,6 @@ Revisions:
 - Sample depths are read one to a line, and never sent to the server. A line with a comma in it gets no age.
 - A settled revision goes on showing its effect on the cores as they stood then, even one that has since been deleted.
 - People can change their own name, and their earlier work then shows the new one. A settled revision's cores and a handover keep the names of the time.
+- A rename or an invitation with someone else's name is refused at the name's field, with no email address. People may respell their own name, an invitation can be sent again under the same name, and a withdrawn one frees its name.
+- People who share a name in older data still sign in and work. Either can keep that name as it's spelled, or take a free one.
+- An admin who is added at the start is called "Admin", or else the first free one of "Admin 2", "Admin 3" and so on.

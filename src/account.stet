@@ -1,8 +1,10 @@
 // Joining, signing in, and a user's own account.
 import calls { Edit }
+import error
 import server/backend { Password, Session, User }
 import ../share/joining { anyone_may_join }
 import ./account_mail
+import ./names
 import ./roles { Role }
 import ./state { database, State }
 
@@ -14,12 +16,28 @@ fn own_name(db: State, user: User) -> UserName {
   db.names.get(user.id) else panic("every account has a name")
 }
 
+// How many people have a name that reads as this one does, whether active, invited or disabled.
+pub fn count_named(db: State, name: Str) -> Int {
+  db.names.count_by(it => it.name, names.key(name))
+}
+
+// Older data may have two people with one name, and each may keep it as it is. If this fails, so
+// does the whole change.
+pub fn set_name(edit db: State, user_id: Str, name: UserName) {
+  if db.names.get(user_id) == name { return }
+  db.names.put(user_id, name)
+  if count_named(db, name) > 1 {
+    // A researcher sees this, so it mustn't give an address.
+    fail calls.invalid("Someone else already has that name.", field: "name")
+  }
+}
+
 export query my_name(user: User, db: State) -> UserName { own_name(db, user) }
 
 // The name goes on a person's cores, proposals and decisions. The first admin's begins as "Admin".
 export mutation rename(user: User, edit db: State, change: Edit<UserName>) -> UserName {
   name = change.over(own_name(db, user))
-  db.names.put(user.id, name)
+  set_name(edit db, user.id, name)
   name
 }
 
@@ -48,6 +66,7 @@ export mutation join(
   if not anyone_may_join { fail calls.forbidden("You need an invitation to join.") }
   account_mail.check_can_send()
   backend.sign_up_with_code(edit session, email, password, code, database, (draft, user) => {
+    if count_named(draft.state, name) > 0 { fail error.bad_request("That name is taken.") }
     draft.state.names.insert(user.id, name)
   })
 }

@@ -1,12 +1,15 @@
 import calls { CallError, Edit }
-import server/scenarios
-import ./account { joined, renaming, signed_in }
+import tasks
+import test_tabs { css }
+import server/scenarios { anonymous, checkpoint, consistently, kill, start }
+import ./account { joined, mailed_code, renaming, signed_in }
 import ./group { Group, add_core, add_marker }
 import ./main { play }
 import ./state { CoreDetails, MarkerDetails, Name }
 import ./cores
 import ./markers
 import ./people { id_of }
+import ./reset
 
 with scenarios
 
@@ -20,9 +23,9 @@ data Spelling { space: Space, unseen: List<Unseen>, hyphen: Hyphen, is_shouted: 
 fn spelled(spelling: Spelling) -> Name {
   space = [" ", "  ", "\t", "\n", "\u{a0}", "\u{202f}", "\u{2009}"][Int(spelling.space)]
   hyphen = ["-", "\u{2010}", "\u{2011}"][Int(spelling.hyphen)]
-  start = if spelling.is_shouted { "ASK" } else { "Ask" }
+  beginning = if spelling.is_shouted { "ASK" } else { "Ask" }
   var name = ""
-  for i, part in [start, "ja", hyphen, "S", space, "Ash"] {
+  for i, part in [beginning, "ja", hyphen, "S", space, "Ash"] {
     unseen = spelling.unseen.get(i) else :nothing
     name.add(part)
     name.add(["", "\u{ad}", "\u{200b}", "\u{2060}", "\u{200e}", "\u{feff}"][Int(unseen)])
@@ -92,11 +95,93 @@ test "nobody takes a colleague's name, even a disabled one's, but they may respe
   play(() => {
     Group { bo, cy, .. } = Group()
     for name in [Name("Cy"), " cy ", "CY"] {
-      expect bo.send(renaming(bo, name)) fails e and e.kind is :invalid
+      expect bo.send(renaming(bo, name)) fails e and is_name_refusal(e)
     }
 
     for name in [Name("BO"), "Bo Lund"] { expect bo.send(renaming(bo, name)) == name }
     cy.send(Server.people.set_disabled(id_of(cy, "ann"), true))
-    expect bo.send(renaming(bo, "Ann")) fails e and e.kind is :invalid
+    expect bo.send(renaming(bo, "Ann")) fails e and is_name_refusal(e)
+  })
+}
+
+test "an invitation holds its name until it's withdrawn, and can be sent again" {
+  play(() => {
+    Group { bo, cy, .. } = Group()
+    for _ in 0..2 {
+      since = checkpoint()
+      cy.send(Server.people.invite("Di", "di@example.com", :researcher))
+      _ = mailed_code("di", since)
+    }
+
+    since = checkpoint()
+    expect cy.send(Server.people.invite("di", "other@example.com", :researcher)) fails e
+      and is_name_refusal(e)
+    expect consistently(1m, () => since.outgoing_calls("MAIL").is_empty())
+    expect cy.send(Server.people.list()).size == 5
+    expect bo.send(renaming(bo, "Di")) fails e and is_name_refusal(e)
+
+    cy.send(Server.people.withdraw(id_of(cy, "di")))
+    expect bo.send(renaming(bo, "Di")) == "Di"
+  })
+}
+
+test "an invitation's link still works after sending it under a taken name is refused" {
+  play(() => {
+    (admin, since) = (signed_in("admin"), checkpoint())
+    admin.send(Server.people.invite("Di", "di@example.com", :researcher))
+    code = mailed_code("di", since)
+    expect admin.send(Server.people.invite("admin", "di@example.com", :researcher)) fails e
+      and is_name_refusal(e)
+    anonymous().send(Server.reset.set_password(code, "a-password"))
+    expect signed_in("di").send(Server.account.my_name()) == "Di"
+  })
+}
+
+test "a taken name is refused at its field, in a rename and in an invitation" with test_tabs {
+  play(() => {
+    tab = Group().cy.open_tab("/account")
+    tab.type("Your name", "ANN")
+    tab.click("Change name")
+    expect tab.texts(css(".field-error")) == [name_is_taken]
+    expect tab.has_text(css("fieldset[aria-invalid=true]"), "Your name")
+
+    tab.visit("/people")
+    tab.type("Their name", "Bo")
+    tab.type("Their email", "other@example.com")
+    tab.click("Invite")
+    expect tab.texts(css(".field-error")) == [name_is_taken]
+    expect tab.attribute("Their name", "aria-invalid") == "true"
+  })
+}
+
+test "an admin who is added at the start gets the first free name" {
+  play(() => {
+    (first, bo) = (signed_in("admin"), joined("bo"))
+    _ = bo.send(renaming(bo, "ADMIN  3"))
+    expect [added_admin("second"), added_admin("third")] == ["Admin 2", "Admin 4"]
+    _ = first.send(renaming(first, "Ingrid"))
+    expect added_admin("fourth") == "Admin"
+  })
+}
+
+// Starts the server with another admin's address, and returns the name that they get.
+fn added_admin(mailbox: Str) -> Text {
+  kill()
+  start(["ADMIN_EMAIL={mailbox}@example.com"])
+  signed_in(mailbox).send(Server.account.my_name())
+}
+
+test "of several people who go for one name at once, just one gets it" {
+  play(() => {
+    (admin, ann, bo) = (signed_in("admin"), joined("ann"), joined("bo"))
+    requests = [
+      ann.new_call(renaming(ann, "Di")),
+      bo.new_call(renaming(bo, "di")),
+      admin.new_call(Server.people.invite("DI", "di@example.com", :researcher)),
+    ]
+
+    statuses = simulate(only: [], () => tasks.map_index(3, i => requests[i].send().status()))
+    expect statuses.sorted() == [200, 400, 400]
+    expect admin.send(Server.people.list()).count(it => it.name.lower_ascii() == "di") == 1
   })
 }

@@ -23,8 +23,20 @@ pub fn add_first_admin() {
     "ADMIN_PASSWORD",
     database,
     Role.admin.rank(),
-    (draft, admin) => { draft.state.names.insert(admin.id, "Admin") },
+    (draft, admin) => {
+      draft.state.names.insert(admin.id, free_admin_name(draft.state))
+    },
   )
+}
+
+fn free_admin_name(db: State) -> UserName {
+  var name: UserName = "Admin", number = 1
+  while account.count_named(db, name) > 0 {
+    number += 1
+    name = UserName("Admin {number}")
+  }
+
+  name
 }
 
 // Older data doesn't say when an account was disabled, so its wait starts now.
@@ -79,11 +91,11 @@ Invitation is backend.Change {
     if @role is not :researcher { roles.check_at_least(staff.role, :admin) }
     member = password_reset.invite(edit tx, @email, members.as_staff(staff), database)
     members.set_role(edit tx, member.id, @role.rank(), members.as_staff(staff), database)
-    db.names.put(member.id, @name)
+    account.set_name(edit db, member.id, @name)
   }
 }
 
-// Removes someone who hasn't accepted, which ends their link and frees their address.
+// Removes someone who hasn't accepted, which ends their link and frees their address and name.
 export mutation withdraw(staff: Staff, edit db: State, edit tx: Tx, id: Text) {
   members.withdraw_invitation(edit tx, id, members.as_staff(staff), database)
   db.names.remove(id)

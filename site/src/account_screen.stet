@@ -53,7 +53,10 @@ view NameForm(name: UserName) {
       toasts.show("Your name has been changed.", kind: :success)
     }
   >
-    <Field label="Your name" value={edit @draft} required autocomplete="name"/>
+    // The draft is one bare text, so this gives its field the name that a refusal looks for.
+    <fieldset name="name">
+      <Field label="Your name" value={edit @draft} required autocomplete="name"/>
+    </fieldset>
     <button>"Change name"</button>
   </form>
 }
