@@ -1,0 +1,49 @@
+import calls { Edit }
+import test_tabs { BrowserTab, css }
+import server/scenarios { TestClient, wait }
+import ./cores
+import ./group { Group }
+import ./history
+import ./main { play }
+import ./markers
+import ./state { MarkerDetails, Name }
+
+with scenarios
+
+fn describe(curator: TestClient, id: Str, details: MarkerDetails) {
+  was = curator.send(Server.markers.one(id)).details
+  _ = curator.send(Server.markers.describe(id, Edit.of(was, details)))
+}
+
+fn rename(curator: TestClient, id: Str, name: Name) {
+  describe(curator, id, MarkerDetails { name })
+}
+
+fn listed_renames(tab: BrowserTab) -> List<Text> { tab.texts(css(".renames li > *")) }
+
+test "when two markers' names are swapped, each one's screen says so" with test_tabs {
+  play(() => {
+    Group { ann, cy, top, middle, base, lake, .. } = Group()
+    entries = ann.send(Server.history.of_core(lake))
+    rename(cy, top, "X")
+    rename(cy, middle, "Top")
+    wait(24h)
+    rename(cy, top, "Middle")
+    describe(cy, base, MarkerDetails { name: "Base", volcano: "Katla", notes: "Gray" })
+
+    tab = ann.open_tab("/markers/{top}")
+    expect listed_renames(tab) == [
+      "cy renamed it from “X” to “Middle”.", "Mar 2, 2027",
+      "cy renamed it from “Top” to “X”.", "Mar 1, 2027",
+    ]
+
+    expect tab.is_visible("History of its name")
+    tab.visit("/markers/{middle}")
+    expect listed_renames(tab) == ["cy renamed it from “Middle” to “Top”.", "Mar 1, 2027"]
+    tab.visit("/markers/{base}")
+    expect tab.count(css(".renames")) == 0 and not tab.is_visible("History of its name")
+
+    expect ann.send(Server.cores.one(lake)).core.ties.map(tie => tie.age) == [1_000, 3_000, 9_000]
+    expect ann.send(Server.history.of_core(lake)) == entries
+  })
+}
