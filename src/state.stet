@@ -2,6 +2,7 @@
 // the reply is sent. Every change has to pass the rules in rules.stet.
 part history_rules
 part ownership_rules
+part rename_rules
 part rules
 part standing_checks
 
@@ -48,6 +49,9 @@ pub data MarkerIndexes { name: store.Index<Text> }
 pub MarkerIndexes is store.Indexes<Text, Marker> {
   fn add_keys(edit self, _id: Text, marker: Marker) { @name.add(names.key(marker.details.name)) }
 }
+
+// A change of a marker's name.
+pub data Rename { was: Text, now: Text, person_id: Text, at: Moment }
 
 // ## Cores
 
@@ -129,6 +133,8 @@ pub type State {
   pub names: store.Table<Text, Name, store.InMemory, NameIndexes> = store.Table(),  // by user id
   pub disabled_since: store.Table<Text, Moment> = store.Table(),                    // by user id
   pub markers: store.Table<Text, Marker, store.InMemory, MarkerIndexes> = store.Table(),
+  // by marker id, and then in order
+  pub renames: store.Table<(Text, Text), Rename> = store.Table(),
   pub cores: store.Table<Text, Core, store.InMemory, CoreIndexes> = store.Table(),
   pub history: store.Table<(Text, Text), Entry> = store.Table(),  // by core id, and then in order
   pub revisions: store.Table<Text, Revision, store.InMemory, RevisionIndexes> = store.Table(),

@@ -82,6 +82,20 @@ fn moved(marker_name: Str, was: Depth?, now: Depth?) -> DepthChange {
   DepthChange { marker_name, was, now }
 }
 
+fn renamed_by_cy(was: Str, now: Str) -> Rename {
+  Rename { was, now, person_id: "cy", at: Moment.epoch() }
+}
+
+// Gives a marker these details as Cy, and puts any new name on its record.
+fn describe(edit db: State, id: Str, details: MarkerDetails) {
+  marker = db.markers.get(id) else panic("no such marker")
+  if details.name != marker.details.name {
+    db.renames.insert((Text(id), "1"), renamed_by_cy(marker.details.name, details.name))
+  }
+
+  db.markers.put(id, Marker { ..marker, details })
+}
+
 fn add_pond(edit db: State, person_id: Str) {
   db.cores.put("pond", Core { owner_id: person_id, details: CoreDetails { name: "Pond" } })
   note(edit db, "pond", person_id, :added)
@@ -161,7 +175,8 @@ test "a new name doesn't read the same as another" {
   rule = "a new name doesn't read the same as another"
   expect broken_rule("bo", db => db.markers.put("new", marker_by("bo", "UP\u{ad}PER", 500))) == rule
   expect broken_rule("cy", db => db.markers.put("lower", marker_by("ann", "upper", 2_000))) == rule
-  expect broken_rule("cy", db => db.markers.put("upper", marker_by("ann", "upper", 1_000))) is none
+  expect broken_rule("cy", db => describe(edit db, "upper", MarkerDetails { name: "upper" }))
+    is none
   expect broken_rule("bo", db => {
     add_pond(edit db, "bo")
     _ = db.cores.update("pond", core => { core.details.name = "Ann's  core" })
@@ -178,9 +193,7 @@ test "of two older names that read the same, each may stay or be told apart, but
   ]
 
   for (details, verdict) in cases {
-    expect broken_rule_from(twins, "cy", db => {
-      _ = db.markers.update("twin", marker => { marker.details = details })
-    }) == verdict
+    expect broken_rule_from(twins, "cy", db => describe(edit db, "twin", details)) == verdict
   }
 }
 
@@ -301,9 +314,9 @@ test "a revision is settled on the cores as they stand" {
 
 test "only a curator changes or removes a marker" {
   rule = "only a curator changes or removes a marker"
-  renamed = marker_by("ann", "Renamed", 1_000)
-  expect broken_rule("cy", db => db.markers.put("upper", renamed)) is none
-  expect broken_rule("ann", db => db.markers.put("upper", renamed)) == rule
+  renamed = MarkerDetails { name: "Renamed" }
+  expect broken_rule("cy", db => describe(edit db, "upper", renamed)) is none
+  expect broken_rule("ann", db => describe(edit db, "upper", renamed)) == rule
   expect broken_rule("bo", db => accept(edit db, "small", "bo", 1_500)) == rule
 }
 
@@ -482,6 +495,46 @@ test "a wait isn't backdated or moved, and doesn't outlast its account's being d
 
 test "a deleted core leaves no history" {
   expect broken_rule("ann", db => db.cores.remove("lake")) == "a deleted core leaves no history"
+}
+
+test "a marker's record has each change of its name, once and truly" {
+  (unrecorded, false_rename) =
+    ("a marker's new name is on its record, once", "a new rename is true")
+  true_one = renamed_by_cy("Upper", "UPPER")
+  cases: List<(Name, List<Rename>, Text?)> = [
+    ("UPPER", [true_one], none),
+    ("UPPER", [], unrecorded),
+    ("UPPER", [true_one, true_one], unrecorded),
+    ("UPPER", [Rename { ..true_one, was: "Lower" }], false_rename),
+    ("UPPER", [Rename { ..true_one, now: "Other" }], false_rename),
+    ("UPPER", [Rename { ..true_one, person_id: "ann" }], false_rename),
+    ("UPPER", [Rename { ..true_one, at: Moment.epoch() + 1s }], false_rename),
+    ("Upper", [true_one], false_rename),
+    ("Upper", [renamed_by_cy("Upper", "Upper")], false_rename),
+  ]
+
+  for (name, listed, verdict) in cases {
+    expect broken_rule("cy", db => {
+      db.markers.put("upper", marker_by("ann", name, 1_000))
+      for i, rename in listed { db.renames.insert(("upper", "{i}"), rename) }
+    }) == verdict
+  }
+}
+
+test "a rename stands as long as its marker does, and no longer" {
+  rule = "a rename stands as long as its marker does"
+  var before = sample_state()
+  before.markers.insert("spare", marker_by("ann", "Spare", 500))
+  describe(edit before, "spare", MarkerDetails { name: "SPARE" })
+  key: (Text, Text) = ("spare", "1")
+  expect broken_rule_from(before, "cy", db => db.renames.remove(key)) == rule
+  expect broken_rule_from(before, "cy", db => db.renames.put(key, renamed_by_cy("A", "B"))) == rule
+  expect broken_rule_from(before, "cy", db => db.markers.remove("spare"))
+    == "a removed marker leaves no renames"
+  expect broken_rule_from(before, "cy", db => {
+    db.markers.remove("spare")
+    db.renames.remove(key)
+  }) is none
 }
 
 test "a pick gets its own marker's name and present dating" {
