@@ -5,7 +5,6 @@ The brief is silent on these. Each says what the app does today.
 
 - **May someone respell a name that they share in older data?** No, as for markers and cores. People may respell their own name, but this one is someone else's too, and "cy" could become just "Cy". They can take a free name.
 - **May a curator accept their own revision?** Yes, since a small group may have only one. The record names who proposed it and who accepted it. It could instead need another curator.
-- **Should renaming a marker leave a record?** It leaves none. So a curator can swap two markers' names, and each name then has another age, with no revision and nothing in any core's history. A rename could instead be listed on the marker's screen.
 - **Should there be a limit on proposals?** There's none. Each settled one keeps its cores for good, at about 300 bytes a core, so a member with a script could fill the server by proposing and withdrawing, or swamp the waiting list.
 - **Do uncertainties count when markers are put in order?** No. Only the central ages do, and an estimate has no uncertainty of its own.
 - **Who may join?** Only people who are invited, since the data is unpublished and any core can block a revision.
@@ -32,6 +31,10 @@ Cores:
 - A core's history is never edited, and goes only when its owner deletes the core.
 - A marker that a core cites is never removed.
 
+Markers:
+- Every change of a marker's name is on its record, with the old name, the new one, who and when.
+- That record is never edited, and goes only when the marker is removed.
+
 Revisions:
 - Every age has a source.
 - A marker's age changes only when a curator accepts a revision, and then to just what was proposed.
@@ -49,7 +52,8 @@ Revisions:
 - Two markers in a core can't share a depth or an age. A tie counts as running backward.
 - Estimates are rounded to the nearest year, and a half goes to the older one.
 - A marker can't be given another's name, and nor can a core or a person. Case, extra spaces, the kind of space or hyphen, and invisible characters don't make a name different.
-- A marker can be removed only if no core cites it and no revision was ever proposed for it.
+- A marker can be removed only if no core cites it and no revision was ever proposed for it. Its renames don't keep it from being removed.
+- A marker's screen lists its renames for the whole group, newest first, if it has any. A change of case or spacing counts, and one of only the volcano or the notes doesn't.
 - A revision that would turn a core backward can be proposed, and waits until the core's owner changes the depths or a curator declines it.
 - A revision may change just the uncertainty or the source. Declining one takes a reason.
 - If a marker is revised while someone types a proposal for it, they're asked to look again before it's saved.

@@ -135,6 +135,9 @@ form.short { max-width: 28rem }
 .revisions .badge { height: auto; max-width: 100%; white-space: normal }
 .revisions a { font-weight: 500 }
 
+/* A rename may change nothing but the spacing. */
+.renames p { white-space: pre-wrap }
+
 /* Dating samples */
 .samples { display: grid; grid-template-columns: 15rem minmax(0, 1fr); gap: 1rem 2rem; align-items: start }
 .samples textarea { max-height: 20rem }

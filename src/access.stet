@@ -67,11 +67,13 @@ pub fn core_to_hand_over(db: State, user: User, id: Str, accounts: Members, now:
   saved = core(db, user, id)
   if may_hand_over(db, user, saved, accounts, now) { return saved }
   if wait_ends(db, user, saved, accounts) is some(end) {
-    fail calls.forbidden("This core can be handed over after {in_utc(end)}, if its owner is still disabled.")
+    fail calls.forbidden(
+      "This core can be handed over after {in_utc(end)}, if its owner is still disabled."
+    )
   }
 
   fail calls.forbidden(
-    "Only a core's owner can hand it over, or a curator once they've been disabled for 14 days.",
+    "Only a core's owner can hand it over, or a curator once they've been disabled for 14 days."
   )
 }
 

@@ -62,7 +62,11 @@ export query one(user: User, db: State, id: Text) -> CorePage {
   }
 
   core = access.core(db, user, id)
-  CorePage { core: dated(db, user, id, core), contents: contents(id, core), was_taken: core.was_taken }
+  CorePage {
+    core: dated(db, user, id, core),
+    contents: contents(id, core),
+    was_taken: core.was_taken,
+  }
 }
 
 export query to_edit(user: User, db: State, id: Text) -> Contents {

@@ -1,5 +1,6 @@
 // A register like a real group's, for looking at the screens. The markers are real tephras, with
 // ages close to the published ones. The people, the cores and their depths are made up.
+import calls { Edit }
 import test_tabs { css }
 import server/scenarios { TestClient, anonymous, checkpoint, wait }
 import ../share/dating { Age, Dating, Source, Uncertainty }
@@ -208,6 +209,9 @@ test "nor does any screen, when every text is one word and as long as it may be"
     owner = person(Name("{long}P"), "ann", :curator)
     upper = marker(owner, Name("{long}A"), place, 1_000, 10, source)
     lower = marker(owner, Name("{long}B"), place, 2_000, 10, source)
+    details = owner.send(Server.markers.one(upper)).details
+    renaming = Edit.of(details, MarkerDetails { ..details, name: Name("{long}R") })
+    _ = owner.send(Server.markers.describe(upper, renaming))
     core = add(owner, Name("{long}C"), place, [at(upper, 10), at(lower, 20)])
     accepted_revision = propose(owner, upper, 1_100, 10, source, note)
     owner.send(accepting(owner, accepted_revision))

@@ -7,7 +7,7 @@ import ../share/effects { Bracket, Citation }
 import ./access
 import ./account
 import ./names
-import ./state { Core, Marker, MarkerDetails, Registration, Standing, State }
+import ./state { Core, Marker, MarkerDetails, Registration, Rename, Standing, State }
 
 pub data ListedMarker { key id: Text, details: MarkerDetails, dating: Dating, core_count: Int }
 
@@ -22,17 +22,21 @@ export query list(_: User, db: State) -> List<ListedMarker> {
   listed.sorted_by(marker => marker.dating.age)
 }
 
+pub data ShownRename { key id: Text, was: Text, now: Text, person: Text, at: Moment }
+
 pub data MarkerPage {
   details: MarkerDetails,
   standing: Standing,
   first_dating: Dating,
   registrant: Text,
   registered_at: Moment,
+  renames: List<ShownRename>,  // The newest first.
   may_edit: Bool,
 }
 
 export query one(user: User, db: State, id: Text) -> MarkerPage {
   claim if succeeds { db.is_standing_of(id, result.standing) }
+  claim if succeeds { are_renames_of(db, id, result.renames) }
 
   Marker { details, registration, .. } = access.marker(db, user, id)
   MarkerPage {
@@ -41,8 +45,30 @@ export query one(user: User, db: State, id: Text) -> MarkerPage {
     first_dating: registration.dating,
     registrant: account.name_of(db, registration.person_id),
     registered_at: registration.at,
+    renames: renames_of(db, id),
     may_edit: access.may_edit_markers(user),
   }
+}
+
+fn renames_of(db: State, marker_id: Str) -> List<ShownRename> {
+  claim are_renames_of(db, marker_id, result)
+
+  db.renames.all().under(marker_id).reversed().map(row => {
+    Rename { was, now, person_id, at } = row.value()
+    ShownRename { id: row.key().1, was, now, person: account.name_of(db, person_id), at }
+  })
+}
+
+// Whether this has every rename of the marker, as it was saved, and no other.
+spec fn are_renames_of(db: State, marker_id: Str, listed: [ShownRename]) -> Bool {
+  every id: Text {
+    if db.renames.row((marker_id, id)) is not none { listed.any(shown => shown.id == id) }
+  }
+    and every shown in listed {
+      db.renames.row((marker_id, shown.id)) is some(saved)
+        and (shown.was, shown.now, shown.at) == (saved.was, saved.now, saved.at)
+        and shown.person == (db.names.row(saved.person_id) else "")
+    }
 }
 
 // The marker's dating and the cores that cite it, as they are now.
@@ -89,14 +115,20 @@ export mutation add(
 export mutation describe(
   user: User,
   edit db: State,
+  edit tx: Tx,
   id: Text,
   change: Edit<MarkerDetails>,
 ) -> MarkerDetails {
-  var marker = access.marker_to_edit(db, user, id)
-  marker.details = change.over(marker.details)
-  check_name_is_free(db, id, marker.details.name)
-  db.markers.put(id, marker)
-  marker.details
+  marker = access.marker_to_edit(db, user, id)
+  details = change.over(marker.details)
+  (was, now) = (marker.details.name, details.name)
+  check_name_is_free(db, id, now)
+  if now != was {
+    db.renames.insert((id, tx.new_id()), Rename { was, now, person_id: user.id, at: tx.now })
+  }
+
+  db.markers.put(id, Marker { ..marker, details })
+  details
 }
 
 // This is for an entry that was a mistake, so nothing may refer to it.
@@ -112,6 +144,7 @@ export mutation remove(user: User, edit db: State, id: Text, seen: Seen<MarkerDe
     fail calls.invalid("This marker has revisions on record, so it has to stay.")
   }
 
+  _ = db.renames.remove_range(:under(id))
   db.markers.remove(id)
 }
 

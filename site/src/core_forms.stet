@@ -73,7 +73,9 @@ pub view HandOverButton(id: Text, is_mine: Bool) {
         >
           <h2>"Hand over this core"</h2>
           <p>"Only its new owner will be able to change its depths, or to hand it back."</p>
-          if not is_mine { <p>"Since it isn't yours, nobody will ever be able to delete it."</p> }
+          if not is_mine {
+            <p>"Since it isn't yours, nobody will ever be able to delete it."</p>
+          }
           <label>
             "New owner"
             <select name="new_owner_id" required>

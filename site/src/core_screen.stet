@@ -41,7 +41,9 @@ view CoreScreen(id: Text) at "/cores/{id}" in Shell {
     </hgroup>
     <div class="row">
       <HandOverButton id={id} is_mine={@core.is_mine}/>
-      if @core.is_mine { <OwnerButtons contents={@found.contents} may_delete={not @found.was_taken}/> }
+      if @core.is_mine {
+        <OwnerButtons contents={@found.contents} may_delete={not @found.was_taken}/>
+      }
     </div>
   </header>
   if @wait_ends is some(end) {

@@ -1,4 +1,4 @@
-// One marker: its age, the cores that cite it, and how the age has been revised.
+// One marker: its age, the cores that cite it, and how its age and its name have changed.
 import calls
 import fields
 import icons { Icon }
@@ -8,7 +8,7 @@ import extra/data_table { column }
 import widgets/dialog
 import ../../share/age_model { Centimeters, Tie }
 import ../../share/effects { Citation, room }
-import ../../src/markers
+import ../../src/markers { ShownRename }
 import ../../src/revision_lists
 import ../../src/state { MarkerDetails }
 import ./layout { Shell }
@@ -65,6 +65,21 @@ view MarkerScreen(id: Text) at "/markers/{id}" in Shell {
       "{@marker.registrant} registered it on {locale.moment_date(@marker.registered_at)}, at {@marker.first_dating.text()}. "
       "Source: {@marker.first_dating.source}"
     </p>
+  </section>
+  if not @marker.renames.is_empty() { <Renames renames={@marker.renames}/> }
+}
+
+view Renames(renames: List<ShownRename>) {
+  <section>
+    <h2>"History of its name"</h2>
+    <ul class="list history renames">
+      for rename in renames {
+        <li>
+          <div><p>"{rename.person} renamed it from “{rename.was}” to “{rename.now}”."</p></div>
+          <span class="muted">{locale.moment_date(rename.at)}</span>
+        </li>
+      }
+    </ul>
   </section>
 }
 
