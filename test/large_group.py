@@ -2,54 +2,13 @@
 """Starts the built server, fills it with more than a large group would have, and accepts a revision
 of a marker that every core cites. Accepting sends back the whole review, so it's the largest call.
 Each settled revision keeps its review, so the lists are then read with a long record of those."""
-import http.client
 import json
-import os
-import subprocess
 import time
-import uuid
+
+from built_server import as_sent, running, signed_in
 
 MARKERS, CORES, MARKERS_PER_CORE = 200, 1000, 20
 SETTLED = 150
-PORT = int(os.environ["PORT"])
-LOGIN = {"email": "admin@example.com", "password": "a-long-test-password"}
-
-
-def as_sent(value):
-    """As the page sends it, with no padding or escapes."""
-    return json.dumps(value, ensure_ascii=False, separators=(",", ":")).encode()
-
-
-class Client:
-    def __init__(self):
-        self.cookie = ""
-
-    def call(self, export, **arguments):
-        connection = http.client.HTTPConnection("127.0.0.1", PORT, timeout=60)
-        headers = {
-            "Content-Type": "application/json",
-            "Cookie": self.cookie,
-            "Idempotency-Key": str(uuid.uuid4()),
-            "Origin": f"http://127.0.0.1:{PORT}",
-        }
-        connection.request("POST", f"/_calls/{export}", as_sent(arguments), headers)
-        reply = connection.getresponse()
-        body = reply.read()
-        connection.close()
-        assert reply.status < 300, f"{export} got {reply.status}: {body[:300]}"
-        self.cookie = reply.getheader("Set-Cookie", self.cookie).split(";")[0]
-        return json.loads(body) if body else None
-
-
-def signed_in():
-    client = Client()
-    for _ in range(300):
-        try:
-            client.call("account/sign_in", **LOGIN)
-            return client
-        except ConnectionRefusedError:
-            time.sleep(0.1)
-    raise SystemExit("The server didn't start.")
 
 
 def longest_name(number):
@@ -110,13 +69,8 @@ def read_a_long_record(client, marker):
     assert len(client.call("revision_lists/lately_accepted")) == 1
 
 
-settings = {"ADMIN_EMAIL": LOGIN["email"], "ADMIN_PASSWORD": LOGIN["password"], "DATA": "data"}
-server = subprocess.Popen([os.environ["PROGRAM"]], env=os.environ | settings, stderr=subprocess.DEVNULL)
-try:
-    admin = signed_in()
+with running("admin"):
+    admin = signed_in("admin")
     marker = fill(admin)
     revise(admin, marker)
     read_a_long_record(admin, marker)
-finally:
-    server.terminate()
-    server.wait()
