@@ -53,22 +53,24 @@ export query one(user: User, db: State, id: Text) -> MarkerPage {
 fn renames_of(db: State, marker_id: Str) -> List<ShownRename> {
   claim are_renames_of(db, marker_id, result)
 
-  db.renames.all().under(marker_id).reversed().map(row => {
-    Rename { was, now, person_id, at } = row.value()
-    ShownRename { id: row.key().1, was, now, person: account.name_of(db, person_id), at }
+  rows = db.renames.all().under(marker_id).reversed().to_list()
+  rows.map(((key, saved)) => {
+    Rename { was, now, person_id, at } = saved
+    ShownRename { id: key.1, was, now, person: account.name_of(db, person_id), at }
   })
 }
 
 // Whether this has every rename of the marker, as it was saved, and no other.
 spec fn are_renames_of(db: State, marker_id: Str, listed: [ShownRename]) -> Bool {
-  every id: Text {
+  has_all = every id: Text {
     if db.renames.row((marker_id, id)) is not none { listed.any(shown => shown.id == id) }
   }
-    and every shown in listed {
-      db.renames.row((marker_id, shown.id)) is some(saved)
-        and (shown.was, shown.now, shown.at) == (saved.was, saved.now, saved.at)
-        and shown.person == (db.names.row(saved.person_id) else "")
-    }
+
+  has_all and every shown in listed {
+    db.renames.row((marker_id, shown.id)) is some(saved)
+      and (shown.was, shown.now, shown.at) == (saved.was, saved.now, saved.at)
+      and shown.person == (db.names.row(saved.person_id) else "")
+  }
 }
 
 // The marker's dating and the cores that cite it, as they are now.
