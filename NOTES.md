@@ -1,16 +1,11 @@
 # Notes
 
 ## Open questions
-The brief is silent on these. Each says what the app does today.
-
 - **May someone respell a name that they share in older data?** No, as for markers and cores. People may respell their own name, but this one is someone else's too, and "cy" could become just "Cy". They can take a free name.
-- **May a curator accept their own revision?** Yes, since a small group may have only one. The record names who proposed it and who accepted it. It could instead need another curator.
-- **Should there be a limit on proposals?** There's none. Each settled one keeps its cores for good, at about 300 bytes a core, so a member with a script could fill the server by proposing and withdrawing, or swamp the waiting list.
-- **Do uncertainties count when markers are put in order?** No. Only the central ages do, and an estimate has no uncertainty of its own.
-- **Who may join?** Only people who are invited, since the data is unpublished and any core can block a revision.
 
 ## Rules that must always hold
 Who may see and do what:
+- People join only by invitation.
 - A visitor sees nothing of the register. Everyone in the group sees every marker, core and revision.
 - Only curators and admins see email addresses.
 - A **researcher** registers markers, adds cores, records depths in their own cores, proposes revisions and withdraws their own.
@@ -20,6 +15,7 @@ Who may see and do what:
 
 Ages:
 - Within a core, a deeper marker is always older. No change of depths and no revision can make a core run backward.
+- Only central ages put markers in order. Uncertainties don't count, and an estimate has none of its own.
 - Between two markers, ages lie on a straight line.
 - No age is estimated above a core's top marker or below its bottom one.
 
@@ -55,6 +51,8 @@ Revisions:
 - A marker can be removed only if no core cites it and no revision was ever proposed for it. Its renames don't keep it from being removed.
 - A marker's screen lists its renames for the whole group, newest first, if it has any. A change of case or spacing counts, and one of only the volcano or the notes doesn't.
 - A revision that would turn a core backward can be proposed, and waits until the core's owner changes the depths or a curator declines it.
+- A curator may accept their own revision. The record names who proposed it and who accepted it.
+- Proposals have no limit, since every member was invited and can be disabled.
 - A revision may change just the uncertainty or the source. Declining one takes a reason.
 - If a marker is revised while someone types a proposal for it, they're asked to look again before it's saved.
 - Several revisions of one marker can wait at once. Accepting one leaves the others open, and they're then measured from the new age.

@@ -8,13 +8,20 @@ A climate group's register of dated ash layers, and of the lake cores that cite 
 
 Open http://127.0.0.1:8081 and sign in with those. People join only by invitation, so invite researchers and curators from the People screen. With no mail settings, each invitation's link is printed in the terminal. An admin is also a curator, and any admin can demote or disable another.
 
+When someone leaves, disable their account. After 14 days a curator can hand their cores to others, and those cores can then never be deleted.
+
+Proposals have no limit, since every member was invited and can be disabled. Each settled one keeps the cores that cited its marker for good, at about 300 bytes a core.
+
 `stet test` runs the tests, and `stet prove` the proofs. They need Node 22.15 or later and Chromium, and `stet test --scripts` needs Python 3 too. Run `stet accept` after changing a saved type.
 
 ## What's proved
 
-Of every change that the server can make (src/rules.stet and src/history_rules.stet), which is also checked as it's saved:
+Of every change that the server can make (src/rules.stet and src/*_rules.stet), which is also checked as it's saved:
 - Within a core, a deeper marker is always older, and a marker that a core cites is never removed.
-- Only a core's owner changes its depths or deletes it. Only they can give it a new owner, or else a curator once their account is disabled.
+- Only a core's owner changes its depths or deletes it. Only they can give it a new owner, or else a curator, while their account is disabled and at least 336 hours after its wait began. A wait is never backdated or moved. That enabling the account ends it is checked on every change, and not proved.
+- A core that anyone but its owner has handed over is marked for good, and is never deleted, so its history is never erased.
+- No change gives a person a name that someone else has. Which spellings count as one name is only tested.
+- Each change of a marker's name adds one entry to its record, with the old name, the new one, who and when, and nothing else does. None is ever edited, and they go only with their marker.
 - A marker's age changes only as a curator accepts an open revision, and then to just what was proposed.
 - A proposal is never reworded or erased, and is settled only once: by a curator, or withdrawn by its proposer.
 - A settled revision records every core that cited its marker at that moment, each once, with the depths and ages that the marker and its neighbors had there.
@@ -22,6 +29,7 @@ Of every change that the server can make (src/rules.stet and src/history_rules.s
 
 Of what the server sends and accepts (src/):
 - For a marker or an open revision, the page is sent every core that cites the marker, each once and as it stands, and no other. A revision in the waiting list names just the cores that it would shift.
+- A marker is sent with every one of its renames, as it was saved, and no other.
 - An acceptance goes through exactly when a curator sends back an open revision's review as it now stands, and no core in it is flagged as running backward. It changes no depth and no other marker.
 - An owner whose form is up to date is refused only depths that would run backward, or that name a marker that isn't in the register. The depths that are saved are the ones that were sent.
 - A proposal is saved as it was sent, and only if the register still has the age, uncertainty and source that its proposer's page showed.
@@ -36,7 +44,8 @@ Of the functions that the screens get their ages from (share/, and two files in 
 Where the proofs stop:
 - They take Stet's libraries on trust to store rows, to say who is calling and to carry values to and from the page.
 - They're about calls that return. One that panics saves nothing, and it isn't proved that none does.
-- They judge one change at a time. In several steps, a curator can disable a researcher, take their core, and then change or delete it. They can also swap two markers' names, which moves no age but looks as if it had. NOTES.md asks about both.
+- They judge one change at a time. In several steps, a curator can still disable a researcher, take their core 14 days later and change its depths, or swap two markers' names. The core's history and the markers' records then show it.
+- The 14 days are by the server's clock.
 - They cover this release's changes. Rows that are already there are checked at the start, but only for cores that run forward and revisions whose marker exists.
 - They end at the values that a view is given.
 
@@ -44,15 +53,16 @@ Where the proofs stop:
 
 - All that the screens draw or download: that each core which is sent gets a card, the wording, the charts' positions, the rates in years per centimeter, and reading a pasted line as a depth.
 - The register's list of markers, that the lists of cores and revisions leave none out, the badges in a list of revisions, and the order of every list.
-- That the server allows the other things that it should, such as adding a core, proposing, declining and handing over.
+- That the server allows the other things that it should, such as adding a core, proposing, declining, handing over and taking a free name. That disabling an account starts its wait, which nothing but enabling it ends, and the time that curators are told. The name that a new admin gets.
 - That visitors are refused everything but signing in and choosing a password, and that only curators can tell an email address. The compiler also keeps the register's modules from reading an account (package.stet). Everyone in the group may read every other row, so no table is private.
 - That no age is in the future, that a core is handed only to someone in the group, and who may invite, disable or give a role. A marker's or a core's new name is checked against the others as it's saved.
-- Screens that are out of date, unsaved depths that outlast a reload, people acting at once, lost replies, crashes and restarts. src/model.tests also compares the server with a plain model, on generated steps.
+- Screens that are out of date, unsaved depths that outlast a reload, people acting at once, lost replies, crashes and restarts. src/model.tests and src/ownership_model.tests also compare the server with plain models, on generated steps.
+- Older data. test/older_data.py starts the built server on data from before handovers had a wait, which has a disabled account and two people with one name.
 - Size. test/large_group.py runs 200 markers, 1,000 cores and 150 settled revisions through the built server, but not through the page. A decision sends the whole review back, so a marker that over 10,000 cores cite could need a higher `largest_review` in src/routes.stet.
 
 ## Finding your way
 
-NOTES.md has the rules in a user's words, and the open questions. share/ has the age model and a revision's effect on it. src/ is the server: state.stet is what's saved, rules.stet and history_rules.stet are how that may change, standing_checks.stet is what a curator has to be shown, and access.stet is who may do what. site/src/ has a file for each screen. src/lakes.tests builds a realistic register to take screenshots of.
+NOTES.md has the rules in a user's words, and the open questions. share/ has the age model and a revision's effect on it. src/ is the server: state.stet is what's saved, rules.stet and the *_rules.stet files are how that may change, standing_checks.stet is what a curator has to be shown, and access.stet is who may do what. site/src/ has a file for each screen. src/lakes.tests builds a realistic register to take screenshots of.
 
 The page uses Stet's look, data_table, dialog, drafts, toasts, combobox, avatar and icons. Stet has no part for charts, so those are plain SVG. These parts were left:
 - zoomable would scale a chart's labels with it and take over the pointer, which reads off ages. A revision's charts are already cropped to what shifts.
