@@ -1,14 +1,14 @@
 # Notes
 
 ## Open questions
-- **May someone respell a name that they share in older data?** No, as for markers and cores. People may respell their own name, but this one is someone else's too, and "cy" could become just "Cy". They can take a free name.
+None.
 
 ## Rules that must always hold
 Who may see and do what:
 - People join only by invitation.
-- A visitor sees nothing of the register. Everyone in the group sees every marker, core and revision.
+- A visitor sees nothing of the register. Everyone in the group sees every marker, core, saved sample and revision.
 - Only curators and admins see email addresses.
-- A **researcher** registers markers, adds cores, records depths in their own cores, proposes revisions and withdraws their own.
+- A **researcher** registers markers, adds cores, records depths and samples in their own cores, proposes revisions and withdraws their own.
 - A **curator** also accepts and declines revisions, corrects or removes a marker's entry, and invites or disables researchers.
 - An **admin** is a curator who also gives out roles.
 - No change gives two people the same name, whether they're active, invited or disabled.
@@ -18,12 +18,13 @@ Ages:
 - Only central ages put markers in order. Uncertainties don't count, and an estimate has none of its own.
 - Between two markers, ages lie on a straight line.
 - No age is estimated above a core's top marker or below its bottom one.
+- No sample has an age beyond its core's outermost markers, and a deeper one is never younger. A slice is as deep as its exact middle.
 
 Cores:
-- Only a core's owner changes its depths. A curator or an admin would first have to become its owner.
+- Only a core's owner changes its depths or its samples. A curator or an admin would first have to become its owner.
 - Nobody loses a core unless they gave it away, deleted it, or were disabled for the 14 days (336 hours) before, without a break. Only a curator or an admin can then hand it over, and it counts as **taken**.
 - A core that was taken is never deleted, by any later owner, so its history is never erased.
-- Every change to a core's depths, its ages or its owner is written in its history, with who made it and when, and nothing is written there that didn't happen.
+- Every change to a core's depths, its samples, its ages or its owner is written in its history, with who made it and when, and nothing is written there that didn't happen.
 - A core's history is never edited, and goes only when its owner deletes the core.
 - A marker that a core cites is never removed.
 
@@ -36,15 +37,16 @@ Revisions:
 - A marker's age changes only when a curator accepts a revision, and then to just what was proposed.
 - Before accepting, the curator sees which cores would shift, by how much, and whether any would run backward.
 - A revision is checked against the depths as they stand when it's accepted. If its effect isn't the one that the curator was shown, nothing is saved, and they're asked to look again.
+- An accepted revision changes the ages of exactly the samples that its curator was shown, each to the age shown, and its record of them never changes.
 - A proposal is never reworded or erased, and it's settled only once.
 
 ## Other rules
 - Ages are whole calendar years before 1950 (BP), so a later eruption has a negative age. None is in the future or over 5,000,000 years.
-- Depths are centimeters, to one decimal place, from 0 to 100,000.
-- Depths that are typed and not saved stay on that device, for that account, until they're saved or canceled.
+- Depths are centimeters, from 0 to 100,000. A marker's has one decimal place, and a sample's has two.
+- Markers' depths and a core's samples that are typed and not saved stay on that device, for that account, until they're saved or canceled.
 - An owner hands over their own core at once, and that doesn't make it a taken one. Nor does a handover in older data.
 - Enabling an account ends its 14 days' wait, and disabling it again starts a new one. Disabling one that's already disabled changes nothing. One that's disabled in older data waits from this version's first start.
-- A taken core's owner can still rename it, hand it on, and change or clear its depths.
+- A taken core's owner can still rename it, hand it on, and change or clear its depths and its samples.
 - Two markers in a core can't share a depth or an age. A tie counts as running backward.
 - Estimates are rounded to the nearest year, and a half goes to the older one.
 - A marker can't be given another's name, and nor can a core or a person. Case, extra spaces, the kind of space or hyphen, and invisible characters don't make a name different.
@@ -56,9 +58,27 @@ Revisions:
 - A revision may change just the uncertainty or the source. Declining one takes a reason.
 - If a marker is revised while someone types a proposal for it, they're asked to look again before it's saved.
 - Several revisions of one marker can wait at once. Accepting one leaves the others open, and they're then measured from the new age.
-- Sample depths are read one to a line, and never sent to the server. A line with a comma in it gets no age.
 - A settled revision goes on showing its effect on the cores as they stood then, even one that has since been deleted.
 - People can change their own name, and their earlier work then shows the new one. A settled revision's cores and a handover keep the names of the time.
 - A rename or an invitation with someone else's name is refused at the name's field, with no email address. People may respell their own name, an invitation can be sent again under the same name, and a withdrawn one frees its name.
-- People who share a name in older data still sign in and work. Either can keep that name as it's spelled, or take a free one.
+- People who share a name in older data still sign in and work. Either can keep that name as it's spelled, or take a free one, but can't respell it.
 - An admin who is added at the start is called "Admin", or else the first free one of "Admin 2", "Admin 3" and so on.
+- Names and labels are sorted with numbers by their value, so "Core 2" comes before "Core 10". Case and accents don't count.
+
+Samples:
+- A core's samples are saved as one pasted list of up to 2,000, which replaces the last and may be empty. Editing starts from the saved list.
+- A line is a label, a tab or a semicolon, and a depth (`20.25`) or a slice (`60-61`, with a hyphen or an en dash, top first and above its bottom). Blank lines, and spaces around any part, are ignored. A third column is refused, and so is a comma in a depth.
+- A label has 1 to 40 characters, of which one has to show, and no tab, semicolon or line break. It's unique in its core, compared as names are. Samples may overlap.
+- One bad line refuses the whole list, with its number, counting blank lines, and why. So does a list that was changed elsewhere since editing began. The typing is kept.
+- A save that changes something adds one entry to the history, counting the samples added, removed and moved, matched by exact label. The order of lines doesn't count.
+- Samples go with their core when it's handed over or deleted. A deletion is stopped if they've changed since the owner saw them.
+- A sample's age always follows the markers as they stand. One that's outside them, or in a core with none, is kept, and says why it has no age.
+- Samples are listed by middle depth and then label. Their download has each one's label, top, bottom and age, and the name, age, uncertainty and source of each marker that the age rests on.
+- "Date your samples" reads one depth or slice to a line, and never sends them to the server. A line with a comma in it gets no age.
+
+Samples in a revision:
+- A sample shifts if its rounded age would change. A revision's screen gives their total, and for each citing core its owner, how many shift, and the largest shift with its direction.
+- Cores that would run backward come first, flagged, with no sample figures, and add nothing to the total. The rest go by the size of that shift, largest first, and then by name. The decision comes straight after that table, above the cards.
+- Any member can open a core's shifting samples, and download all the cores' at once.
+- Accepting or declining saves nothing if the shifting samples aren't the ones that the curator was shown, down to a label or a depth. Changes to other samples never stop a decision.
+- A revision that's accepted, declined or withdrawn goes on showing its samples as they stood then. One that was settled in older data says that none were recorded.
