@@ -4,7 +4,7 @@ import error
 import server/backend { Password, Session, User }
 import ../share/joining { anyone_may_join }
 import ./account_mail
-import ./names
+import ../share/names
 import ./roles { Role }
 import ./state { database, State }
 

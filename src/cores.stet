@@ -5,7 +5,7 @@ import ../share/age_model { Tie, first_reversal }
 import ./access
 import ./account
 import ./history
-import ./names
+import ../share/names
 import ./state { Core, CoreDetails, Pick, State }
 
 // A core, with its markers at their present ages.
@@ -43,7 +43,8 @@ export query list(user: User, db: State) -> List<DatedCore> {
     db.cores.row(shown.id) is some(core) and is_dated(db, user, shown.id, core, shown)
   }
 
-  db.cores.all_by(it => it.name).map(row => dated(db, user, row.key(), row.value()))
+  listed = db.cores.all().map(row => dated(db, user, row.key(), row.value()))
+  listed.sorted_by(core => names.order(core.details.name))
 }
 
 // What an owner sees as they edit a core, or decide to delete it.

@@ -6,7 +6,7 @@ import ../share/dating { Dating, is_in_the_future }
 import ../share/effects { Bracket, Citation }
 import ./access
 import ./account
-import ./names
+import ../share/names
 import ./state { Core, Marker, MarkerDetails, Registration, Rename, Standing, State }
 
 pub data ListedMarker { key id: Text, details: MarkerDetails, dating: Dating, core_count: Int }
@@ -80,7 +80,10 @@ pub fn standing(db: State, id: Str) -> Standing {
   marker = db.markers.get(id) else panic("a marker that has revisions is never removed")
   citing = db.cores.all_with_key(it => it.marker, id).to_list()
   citations = citing.map(((core_id, core)) => citation(db, id, core_id, core))
-  Standing { dating: marker.dating, citations: citations.sorted_by(it => names.key(it.core_name)) }
+  Standing {
+    dating: marker.dating,
+    citations: citations.sorted_by(it => names.order(it.core_name)),
+  }
 }
 
 fn citation(db: State, marker_id: Str, core_id: Str, core: Core) -> Citation {

@@ -3,7 +3,7 @@ import tasks
 import test_tabs { css }
 import server/scenarios { anonymous, checkpoint, consistently, kill, start }
 import ./account { joined, mailed_code, renaming, signed_in }
-import ./group { Group, add_core, add_marker }
+import ./group { Group, add_core, add_marker, at, propose }
 import ./main { play }
 import ./state { CoreDetails, MarkerDetails, Name }
 import ./cores
@@ -183,5 +183,27 @@ test "of several people who go for one name at once, just one gets it" {
     statuses = simulate(only: [], () => tasks.map_index(3, i => requests[i].send().status()))
     expect statuses.sorted() == [200, 400, 400]
     expect admin.send(Server.people.list()).count(it => it.name.lower_ascii() == "di") == 1
+  })
+}
+
+test "wherever names are sorted, a number goes by its value" with test_tabs {
+  play(() => {
+    ann = joined("ann")
+    (ash, _) = (add_marker(ann, "Ash 10", 1_000), add_marker(ann, "Ash 2", 2_000))
+    for name in [Name("Core 10"), "core 2", "Core 9"] { _ = add_core(ann, name, [at(ash, 10)]) }
+    in_order: List<Text> = ["core 2", "Core 9", "Core 10"]
+
+    tab = ann.open_tab("/")
+    expect tab.texts(css(".core-names a")) == in_order
+    for address in [Text("/cores"), "/markers/{ash}"] {
+      tab.visit(address)
+      expect tab.texts(css("table .row-link")) == in_order
+    }
+
+    tab.visit("/revisions/{propose(ann, ash, 1_100)}")
+    expect tab.texts(css(".effects .titled a")) == in_order
+    tab.visit("/markers")
+    tab.click("Marker")
+    expect tab.texts(css("table .row-link")) == ["Ash 2", "Ash 10"]
   })
 }

@@ -12,7 +12,7 @@ import server/store
 import ../share/age_model { Depth, Tie }
 import ../share/dating { Dating }
 import ../share/effects { Citation }
-import ./names
+import ../share/names
 import ./roles { Role }
 
 // A form shows the message that follows each `where`.

@@ -4,6 +4,7 @@ import locale
 import ../../share/age_model { Stretch }
 import ../../share/dating { Dating }
 import ../../share/effects { Bracket, Citation }
+import ../../share/names
 import ../../src/state { Standing }
 import ./plot { AgeLine, Axes, Grid, MarkerLabels }
 import ./words { depth_span, rate, shift }
@@ -39,8 +40,13 @@ pub view EffectSummary(standing: Standing, dating: Dating) {
   </p>
 }
 
-// A card for each core, beginning with any that would run backward.
+// A card for each core, beginning with any that would run backward. A revision that was settled in
+// older data has its cores in another order, so they're sorted by name here too.
 pub view EffectCards(standing: Standing, dating: Dating) {
+  live in_order = standing.citations.sorted_by(it => {
+    (not it.would_run_backward(dating.age), names.order(it.core_name))
+  })
+
   if not standing.citations.is_empty() {
     <p class="legend">
       <span class="former">"Before"</span>
@@ -48,7 +54,7 @@ pub view EffectCards(standing: Standing, dating: Dating) {
       <span>"Depth (cm) runs down, and age (BP) across. Bars are uncertainties."</span>
     </p>
     <ul class="effects">
-      for citation in standing.citations.sorted_by(it => not it.would_run_backward(dating.age)) {
+      for citation in @in_order {
         <EffectCard citation={citation} dating={dating}/>
       }
     </ul>

@@ -1,5 +1,6 @@
-// When two markers, or two cores, count as having the same name.
+// When two names count as the same, and how names are sorted.
 import unicode
+import extra/text_order
 
 // Names that read the same have the same key. One that's pasted from a paper often has spaces and
 // hyphens of other kinds, or characters that don't show.
@@ -12,3 +13,8 @@ pub fn key(name: Str) -> Text {
 
   unicode.name_key(unicode.words(shown).join(" "))
 }
+
+// What to sort names by, so that "Core 2" comes before "Core 10". The tables sort in this way too.
+pub fn order(name: Str) -> Text { text_order.sort_key(key(name)) }
+
+expect order("Core 2") < order(" core\u{a0} 10") and order("S\u{ad}10") < order("S100")
