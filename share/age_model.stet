@@ -8,12 +8,20 @@ pub type Centimeters = Decimal(1)
 pub type Depth = Centimeters
   where 0 <= it <= 100_000, "Enter a depth from 0 to 100,000 cm, to one decimal place."
 
+// A depth to be dated. It has three decimals, so as to hold the exact middle of any slice.
+pub type FineCentimeters = Decimal(3)
+pub type Level = FineCentimeters where 0 <= it <= 100_000
+
+pub fn level_of(depth: Depth) -> Level { Level(FineCentimeters.units(depth.units * 100)) }
+
 // Where a marker lies in one core, and how old it is.
 pub data Tie { key marker_id: Text, name: Text, depth: Depth, age: Age, uncertainty: Uncertainty }
 
 pub fn Tie.of(marker_id: Str, name: Str, dating: Dating, depth: Depth) -> Tie {
   Tie { marker_id, name, depth, age: dating.age, uncertainty: dating.uncertainty }
 }
+
+pub fn Tie.level(self) -> Level { level_of(@depth) }
 
 pub fn is_forward(upper: Tie, lower: Tie) -> Bool {
   upper.depth < lower.depth and upper.age < lower.age
@@ -71,20 +79,20 @@ pub fn Stretch.years_per_cm(self) -> F64 {
 
 // Whether `age` is the year nearest to the straight line between two markers, at this depth. A half
 // goes to the older year. Both sides are multiplied by twice the thickness, to keep them whole.
-pub spec fn is_on_line(upper: Tie, lower: Tie, depth: Depth, age: Int) -> Bool {
-  thickness = lower.depth.units - upper.depth.units
-  exact =
-    upper.age * (lower.depth.units - depth.units) + lower.age * (depth.units - upper.depth.units)
+pub spec fn is_on_line(upper: Tie, lower: Tie, depth: Level, age: Int) -> Bool {
+  (top, bottom) = (upper.level().units, lower.level().units)
+  thickness = bottom - top
+  exact = upper.age * (bottom - depth.units) + lower.age * (depth.units - top)
   (2 * age - 1) * thickness <= 2 * exact < (2 * age + 1) * thickness
 }
 
-fn interpolate(upper: Tie, lower: Tie, depth: Depth) -> Age {
-  require upper.depth < depth < lower.depth and upper.age < lower.age
+fn interpolate(upper: Tie, lower: Tie, depth: Level) -> Age {
+  require upper.level() < depth < lower.level() and upper.age < lower.age
   claim is_on_line(upper, lower, depth, result)
   claim upper.age <= result <= lower.age
 
-  thickness = lower.depth.units - upper.depth.units
-  below_upper = depth.units - upper.depth.units
+  thickness = lower.level().units - upper.level().units
+  below_upper = depth.units - upper.level().units
   upper.age + (2 * (lower.age - upper.age) * below_upper + thickness) / (2 * thickness)
 }
 
@@ -99,28 +107,28 @@ pub fn AgeModel.of(ties: [Tie]) -> AgeModel? {
   if first_reversal(ties) is none { AgeModel { ties: copy ties } } else { none }
 }
 
-pub fn AgeModel.age_at(self, depth: Depth) -> Age? {
+pub fn AgeModel.age_at(self, depth: Level) -> Age? {
   // There's an age just where there's a marker at or above the depth, and one at or below it.
   claim (result is not none)
-    == (@ties.any(tie => tie.depth <= depth) and @ties.any(tie => tie.depth >= depth))
+    == (@ties.any(tie => tie.level() <= depth) and @ties.any(tie => tie.level() >= depth))
   claim every tie in @ties {
-    if tie.depth == depth { result == tie.age }
+    if tie.level() == depth { result == tie.age }
   }
 
   claim every i in 1..@ties.size {
-    if @ties[i - 1].depth < depth < @ties[i].depth {
+    if @ties[i - 1].level() < depth < @ties[i].level() {
       result is some(age) and is_on_line(@ties[i - 1], @ties[i], depth, age)
     }
   }
 
-  i = try @ties.find_where(tie => tie.depth >= depth)
-  if @ties[i].depth == depth { return @ties[i].age }
+  i = try @ties.find_where(tie => tie.level() >= depth)
+  if @ties[i].level() == depth { return @ties[i].age }
   if i == 0 { return none }
   interpolate(@ties[i - 1], @ties[i], depth)
 }
 
 // The harm that an age model must never do, however it rounds.
-pub proof fn deeper_mud_is_never_younger(model: AgeModel, higher: Depth, deeper: Depth) {
+pub proof fn deeper_mud_is_never_younger(model: AgeModel, higher: Level, deeper: Level) {
   require higher <= deeper
   claim if model.age_at(higher) is some(above) and model.age_at(deeper) is some(below) {
     above <= below

@@ -1,5 +1,5 @@
 // What a new age for one marker would do to the cores that cite it.
-import ./age_model { AgeModel, Depth, Stretch, Tie, first_reversal, is_on_line, runs_forward }
+import ./age_model { AgeModel, Level, Stretch, Tie, first_reversal, is_on_line, runs_forward }
 import ./dating { Age, Dating }
 
 // A marker in one core, with the markers next to it. A new age for it reaches no further than them.
@@ -124,19 +124,19 @@ pub proof fn nothing_shifts_outside_a_bracket(
   before: AgeModel,
   after: AgeModel,
   position: Size,
-  depth: Depth,
+  depth: Level,
 ) {
   require is_revision(before.ties, after.ties, position)
 
   spec bracket = Bracket.around(before.ties, position)
-  claim if (bracket.above is some(above) and depth <= above.depth)
-      or (bracket.below is some(below) and depth >= below.depth) {
+  claim if (bracket.above is some(above) and depth <= above.level())
+      or (bracket.below is some(below) and depth >= below.level()) {
     after.age_at(depth) == before.age_at(depth)
   }
 }
 
 // No age moves further than the marker's own, or the other way.
-pub proof fn marker_shifts_most(before: AgeModel, after: AgeModel, position: Size, depth: Depth) {
+pub proof fn marker_shifts_most(before: AgeModel, after: AgeModel, position: Size, depth: Level) {
   require is_revision(before.ties, after.ties, position)
 
   spec shift = after.ties[position].age - before.ties[position].age
@@ -144,9 +144,9 @@ pub proof fn marker_shifts_most(before: AgeModel, after: AgeModel, position: Siz
     after.age_at(depth) is some(now) and min(0, shift) <= now - was <= max(0, shift)
   }
 
-  i = before.ties.find_where(tie => tie.depth >= depth) else return
+  i = before.ties.find_where(tie => tie.level() >= depth) else return
   if i > 0
-      and depth < before.ties[i].depth
+      and depth < before.ties[i].level()
       and before.age_at(depth) is some(was)
       and after.age_at(depth) is some(now) {
     line_shifts_with_its_ends(
@@ -162,12 +162,12 @@ pub proof fn marker_shifts_most(before: AgeModel, after: AgeModel, position: Siz
 proof fn line_shifts_with_its_ends(
   before: Stretch,
   after: Stretch,
-  depth: Depth,
+  depth: Level,
   was: Age,
   now: Age,
 ) {
   require after.upper.depth == before.upper.depth and after.lower.depth == before.lower.depth
-  require before.upper.depth < depth < before.lower.depth
+  require before.upper.level() < depth < before.lower.level()
   require is_on_line(before.upper, before.lower, depth, was)
   require is_on_line(after.upper, after.lower, depth, now)
 

@@ -310,7 +310,7 @@ test "samples are dated between the markers and nowhere else, and follow a revis
       "110.0 | 3,000 | Middle",
       "260.0 | 7,500 | Middle to Base",
       "310.1 | No age | Below the bottom marker",
-      "abc | No age | Not a depth such as 12.5",
+      "abc | No age | Not a depth such as 12.5 or 60-61",
     ]
 
     cy.send(accepting(cy, propose(bo, middle, 3_400)))

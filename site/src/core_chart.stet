@@ -1,5 +1,5 @@
 // A core's age–depth chart, with the column of mud beside it. Pointing at a depth gives its age.
-import ../../share/age_model { AgeModel, Centimeters, Depth, Tie }
+import ../../share/age_model { AgeModel, Centimeters, Depth, Tie, level_of }
 import ./plot { AgeLine, Axes, Grid, MarkerLabels, label_height }
 import ./words { age_span, depth_span }
 
@@ -8,7 +8,7 @@ pub view CoreChart(ties: List<Tie>) {
   live model = AgeModel.of(ties)
   live height = max(400, ties.size * label_height)
   var pointed: Depth? = none
-  live estimate = if @pointed is some(depth) { @model?.age_at(depth) } else { none }
+  live estimate = if @pointed is some(depth) { @model?.age_at(level_of(depth)) } else { none }
 
   <figure class="plot core-chart">
     <p class="axis-title">"Age (years BP)"</p>

@@ -2,20 +2,20 @@
 import csv
 import fields
 import unicode
-import ../../share/age_model { AgeModel, Centimeters, Depth }
+import ../../share/age_model { AgeModel }
+import ../../share/spans { SampleDepth, Span, read_span }
 
 // `basis` says what the age rests on, or else why there's none.
 pub data Sample { line: Int, depth: Text, age: Int?, basis: Text }
 
 pub Sample is fields.Fields
 
-// Each line that isn't blank is one depth. A comma isn't read, since it could mean a decimal point,
-// thousands or another depth.
+// Each line that isn't blank is one depth or slice.
 pub fn date_lines(model: AgeModel, text: Str) -> List<Sample> {
   claim result.size == text.lines().count(typed => not typed.is_blank())
   claim every sample in result {
-    text.lines().get(sample.line) is some(typed) and match read_depth(unicode.trim(typed)) {
-      some(depth) => is_dated_at(model, depth, sample)
+    text.lines().get(sample.line) is some(typed) and match span_in(unicode.trim(typed)) {
+      some(span) => is_dated_at(model, span, sample)
       none => sample.age is none
     }
   }
@@ -24,50 +24,54 @@ pub fn date_lines(model: AgeModel, text: Str) -> List<Sample> {
   for line, typed in text.lines() {
     if typed.is_blank() { continue }
     trimmed = unicode.trim(typed)
-    samples.push(match read_depth(trimmed) {
-      some(depth) => date(model, line, depth)
-      none => Sample { line, depth: trimmed, age: none, basis: "Not a depth such as 12.5" }
+    samples.push(match span_in(trimmed) {
+      some(span) => date(model, line, span)
+      none => Sample { line, depth: trimmed, age: none, basis: "Not a depth such as 12.5 or 60-61" }
     })
   }
 
   samples
 }
 
-// The sample has the model's own age, or lack of one, for the depth that it shows.
-spec fn is_dated_at(model: AgeModel, depth: Depth, sample: Sample) -> Bool {
-  sample.depth == "{depth}" and sample.age == model.age_at(depth).map(age => Int(age))
+// The sample has the model's own age, or lack of one, for the middle of the span that it shows.
+spec fn is_dated_at(model: AgeModel, span: Span, sample: Sample) -> Bool {
+  sample.depth == span.text() and sample.age == model.age_at(span.middle()).map(age => Int(age))
 }
 
-fn read_depth(text: Str) -> Depth? { Depth.of(try Centimeters.read(text)) }
+fn span_in(text: Str) -> Span? {
+  read_span(text) catch _ { return none }
+}
 
 // Every whole centimeter that has an age.
 pub fn every_centimeter(model: AgeModel) -> List<Sample> {
   claim every sample in result {
-    any depth: Depth { is_dated_at(model, depth, sample) }
+    any span: Span { is_dated_at(model, span, sample) }
   }
 
   (some(top), some(bottom)) = (model.ties.first(), model.ties.last()) else return []
   var samples = List<Sample>()
   for centimeters in top.depth.to_int(:ceiling)..=bottom.depth.to_int(:floor) {
-    samples.push(date(model, samples.size, Depth(centimeters)))
+    depth = SampleDepth(centimeters)
+    samples.push(date(model, samples.size, Span { top: depth, bottom: depth }))
   }
 
   samples
 }
 
-fn date(model: AgeModel, line: Int, depth: Depth) -> Sample {
-  claim result.line == line and is_dated_at(model, depth, result)
+fn date(model: AgeModel, line: Int, span: Span) -> Sample {
+  claim result.line == line and is_dated_at(model, span, result)
 
-  above = model.ties.last_where(tie => tie.depth <= depth)
-  below = model.ties.first_where(tie => tie.depth >= depth)
+  depth = span.middle()
+  above = model.ties.last_where(tie => tie.level() <= depth)
+  below = model.ties.first_where(tie => tie.level() >= depth)
   basis: Text = match (above, below) {
     (none, _) => "Above the top marker"
     (_, none) => "Below the bottom marker"
-    (some(upper), some(_)) if upper.depth == depth => upper.name
+    (some(upper), some(_)) if upper.level() == depth => upper.name
     (some(upper), some(lower)) => "{upper.name} to {lower.name}"
   }
 
-  Sample { line, depth: "{depth}", age: model.age_at(depth), basis }
+  Sample { line, depth: span.text(), age: model.age_at(depth), basis }
 }
 
 // It begins with the mark that Excel needs to read UTF-8.

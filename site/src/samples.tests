@@ -10,9 +10,15 @@ fn model() -> AgeModel {
 }
 
 test "pasted lines are trimmed, and one that isn't plainly a depth gets no age" {
-  samples = date_lines(model(), " 2 \r\n\r\n2.50\r\n1,5\n-1\n2.25\ndepth")
+  samples = date_lines(model(), " 2 \r\n\r\n2.50\r\n1,5\n-1\n2.255\ndepth")
   expect samples.map(sample => sample.age) == [some(14), some(39), none, none, none, none]
-  expect samples[2..].all(sample => sample.basis == "Not a depth such as 12.5")
+  expect samples[2..].all(sample => sample.basis == "Not a depth such as 12.5 or 60-61")
+}
+
+test "a slice is dated at its exact middle, and a depth may have two decimals" {
+  samples = date_lines(model(), "2.25\n1-3\n0.5 – 0.51\n0.49-0.5\n3-1")
+  expect samples.map(sample => sample.age) == [some(27), some(14), some(-61), none, none]
+  expect samples.map(sample => sample.depth) == ["2.25", "1.0–3.0", "0.5–0.51", "0.49–0.5", "3-1"]
 }
 
 test "a depth that's pasted with a space of another kind is still dated" {
