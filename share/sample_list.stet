@@ -1,0 +1,85 @@
+// A core's samples, as the list that its owner pastes and edits.
+import unicode
+import ./names
+import ./spans { Span, read_span }
+
+pub const most_samples = 2_000
+
+pub type Label = Text where 1 <= it.char_count() <= 40
+
+pub data Sample { label: Label, span: Span }
+
+// Lines count from 1, and blank ones count too.
+pub data BadLine { number: Int, reason: Text }
+
+// Gives the samples by middle depth and then label, so the order of the lines makes no difference.
+pub fn read_list(text: Str) -> List<Sample> fails BadLine {
+  claim if succeeds { result.size <= most_samples }
+
+  var samples = List<Sample>(), first_lines = Map<Text, Int>()
+  for i, typed in text.lines() {
+    (number, line) = (i + 1, unicode.trim(typed))
+    if line.is_empty() { continue }
+    if samples.size >= most_samples {
+      fail BadLine {
+        number,
+        reason: "A core can have {most_samples.with_commas()} samples at most.",
+      }
+    }
+
+    sample = read_line(number, line)
+    key = names.key(sample.label)
+    if first_lines.get(key) is some(first) {
+      fail BadLine { number, reason: "Line {first} already has the label {sample.label}." }
+    }
+
+    first_lines[key] = number
+    samples.push(sample)
+  }
+
+  samples.sorted_by(it => (it.span.middle().units, names.order(it.label), copy it.label))
+}
+
+fn read_line(number: Int, line: Str) -> Sample fails BadLine {
+  (start, rest) = line.cut(if line.has(';') { ';' } else { '\t' })
+  name = unicode.trim(start)
+  depth = unicode.trim(rest else "")
+
+  // A form's field would turn a carriage return into a new line.
+  if rest is none or name.has('\t') or name.has('\r') or depth.has(';') or depth.has('\t') {
+    fail BadLine { number, reason: "Give a label, then one tab or semicolon, and then a depth." }
+  }
+
+  label = Label.of(name) else fail BadLine { number, reason: label_rule }
+  if names.key(label).is_empty() { fail BadLine { number, reason: label_rule } }
+  span = read_span(depth) catch misreading { fail BadLine { number, reason: misreading.reason } }
+  Sample { label, span }
+}
+
+const label_rule = "Give a label of 1 to 40 characters."
+
+// `read_list` reads this back.
+pub fn list_text(samples: [Sample]) -> Text {
+  samples.map(sample => "{sample.label}; {sample.span.text()}").join("\n")
+}
+
+// How one list differs from the last. Samples are matched by their exact labels.
+pub data SampleChanges { added: Int, removed: Int, moved: Int }
+
+pub fn SampleChanges.between(was: [Sample], now: [Sample]) -> SampleChanges {
+  claim result.added == now.count(sample => not has_label(was, sample.label))
+  claim result.removed == was.count(sample => not has_label(now, sample.label))
+  claim result.moved == now.count(sample => has_label(was, sample.label) and not was.has(sample))
+
+  (old_labels, new_labels) = (Set.of(was.map(it => it.label)), Set.of(now.map(it => it.label)))
+  old_samples = Set.of(was)
+  SampleChanges {
+    added: now.count(sample => not old_labels.has(sample.label)),
+    removed: was.count(sample => not new_labels.has(sample.label)),
+    moved: now.count(sample => old_labels.has(sample.label) and not old_samples.has(sample)),
+  }
+}
+
+spec fn has_label(samples: [Sample], label: Str) -> Bool { samples.any(it => it.label == label) }
+
+pub fn SampleChanges.is_empty(self) -> Bool { @added == 0 and @removed == 0 and @moved == 0 }
