@@ -1,4 +1,5 @@
 // A core's samples, as the list that its owner pastes and edits.
+import json { Json }
 import unicode
 import ./names
 import ./spans { Span, read_span }
@@ -8,6 +9,9 @@ pub const most_samples = 2_000
 pub type Label = Text where 1 <= it.char_count() <= 40
 
 pub data Sample { label: Label, span: Span }
+
+// The whole group may see all of a sample.
+pub Sample is Json
 
 // Lines count from 1, and blank ones count too.
 pub data BadLine { number: Int, reason: Text }

@@ -2,7 +2,7 @@ import server/access_test { Customer }
 import server/scenarios { Reply, TestClient, anonymous, checkpoint }
 import server/two_worlds
 import ./account { joined, mailed_code, signed_in }
-import ./group { add_core, add_marker, at, dated, propose, proposing }
+import ./group { add_core, add_marker, at, dated, propose, proposing, save_samples }
 import ./main { play }
 import ./people { invited }
 import ./revisions { Suggestion }
@@ -97,7 +97,8 @@ fn set_up_users(name: Str) -> Customer {
   ((clerk, _), (leaver, leaver_id)) =
     (invited("clerk-{name}", :curator), invited("left-{name}", :curator))
   marker = add_marker(user, "{name} ash", 1_000)
-  _ = add_core(user, "{name} lake", [at(marker, 10)])
+  lake = add_core(user, "{name} lake", [at(marker, 10)])
+  save_samples(user, lake, "{name} mud; 10")
   _ = propose(user, marker, 1_100)
   Customer {
     people: [user],

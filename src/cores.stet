@@ -2,6 +2,7 @@
 import calls { Edit, Seen }
 import server/backend { Tx, User }
 import ../share/age_model { Tie, first_reversal }
+import ../share/sample_list { Sample }
 import ./access
 import ./account
 import ./history
@@ -48,10 +49,10 @@ export query list(user: User, db: State) -> List<DatedCore> {
 }
 
 // What an owner sees as they edit a core, or decide to delete it.
-pub data Contents { id: Text, details: CoreDetails, picks: List<Pick> }
+pub data Contents { id: Text, details: CoreDetails, picks: List<Pick>, samples: List<Sample> = [] }
 
-fn contents(id: Str, core: Core) -> Contents {
-  Contents { id, details: core.details, picks: core.picks }
+fn contents(db: State, id: Str, core: Core) -> Contents {
+  Contents { id, details: core.details, picks: core.picks, samples: db.samples_in(id) }
 }
 
 pub data CorePage { core: DatedCore, contents: Contents, was_taken: Bool }
@@ -62,16 +63,18 @@ export query one(user: User, db: State, id: Text) -> CorePage {
     db.cores.row(id) is some(core) and is_dated(db, user, id, core, result.core)
   }
 
+  claim if succeeds { result.contents.samples == (db.samples.row(id) else []) }
+
   core = access.core(db, user, id)
   CorePage {
     core: dated(db, user, id, core),
-    contents: contents(id, core),
+    contents: contents(db, id, core),
     was_taken: core.was_taken,
   }
 }
 
 export query to_edit(user: User, db: State, id: Text) -> Contents {
-  contents(id, access.own_core(db, user, id))
+  contents(db, id, access.own_core(db, user, id))
 }
 
 // Returns the new core's id.
@@ -154,7 +157,8 @@ fn check_depths(db: State, picks: [Pick]) {
 export mutation delete(user: User, edit db: State, seen: Seen<Contents>) {
   id = seen.value.id
   core = access.core_to_delete(db, user, id)
-  seen.check_unchanged(contents(id, core))
+  seen.check_unchanged(contents(db, id, core))
   history.erase(edit db, id)
+  db.samples.remove(id)
   db.cores.remove(id)
 }

@@ -4,11 +4,13 @@ import test_tabs { BrowserTab, css }
 import server/scenarios { TestClient }
 import ../share/age_model { Depth }
 import ../share/dating { Age, Dating }
+import ../share/sample_list { list_text }
 import ./account { joined }
 import ./cores
 import ./markers
 import ./people { invited }
 import ./revisions { Suggestion }
+import ./samples { PastedList }
 import ./state { CoreDetails, MarkerDetails, Name, Note, Pick }
 
 pub fn dated(age: Age) -> Dating { Dating { age, uncertainty: 10, source: "A paper" } }
@@ -40,6 +42,21 @@ pub fn setting_depths(
 
 pub fn set_depths(person: TestClient, core_id: Str, picks: List<Pick>) {
   _ = person.send(setting_depths(person, core_id, picks))
+}
+
+// A core's samples, as its owner's form would begin.
+pub fn samples_in(person: TestClient, core_id: Str) -> Text {
+  list_text(person.send(Server.cores.one(core_id)).contents.samples)
+}
+
+// The call that changes a core's samples from what they are now.
+pub fn saving_samples(person: TestClient, core_id: Str, lines: Str) -> ExportCall<PastedList> {
+  was = PastedList { lines: samples_in(person, core_id) }
+  Server.samples.save(core_id, Edit.of(was, PastedList { lines }))
+}
+
+pub fn save_samples(person: TestClient, core_id: Str, lines: Str) {
+  _ = person.send(saving_samples(person, core_id, lines))
 }
 
 // The call that deletes a core as this person sees it now.
@@ -93,6 +110,17 @@ pub fn Group.new() -> Group {
   lake = add_core(ann, "Lake", [at(top, 10), at(middle, 110), at(base, 310)])
   pond = add_core(bo, "Pond", [at(middle, 40), at(lower, 90)])
   Group { ann, bo, cy, top, middle, lower, base, lake, pond, tarn }
+}
+
+pub const lake_lines =
+  "E; 210\nA; 5\nB; 10.02-10.03\nC; 20.25\nD; 60 – 61\nF; 309.5-310.5\nG; 310.01"
+
+// The same group, with seven samples in Lake and one in Pond.
+pub fn Group.with_samples() -> Group {
+  group = Group()
+  save_samples(group.ann, group.lake, lake_lines)
+  save_samples(group.bo, group.pond, "P; 50")
+  group
 }
 
 // Reads the table that has this label, with a bar between each row's cells.

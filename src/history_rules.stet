@@ -1,5 +1,5 @@
-// The rules of a core's history. It has every change to the core's ages or its owner, it has
-// nothing that didn't happen, and it's never edited.
+// The rules of a core's history. It has every change to the core's ages, its samples or its owner,
+// it has nothing that didn't happen, and it's never edited.
 part of state
 
 fn history_rules(before: State, after: State, edit tx: saved_state.Tx) {
@@ -44,6 +44,13 @@ fn history_rules(before: State, after: State, edit tx: saved_state.Tx) {
 
   tx.guard_rule("a core's new depths or new owner are in its history", changes_are_recorded)
 
+  samples_are_recorded = after.samples.all_changes(before.samples, (id, _, _) => {
+    not cores.has(id) or has_new_entry(before, after, id, it => it is :samples_changed(_))
+  })
+
+  kept_samples = tx.keeps_rule("a core's new samples are in its history", samples_are_recorded)
+  proved require kept_samples
+
   entries_are_true = history.all_changes(before.history, (key, old_entry, new_entry) => {
     (none, some(entry)) = (old_entry, new_entry) else return true
     entry.person_id == tx.user_id
@@ -53,7 +60,7 @@ fn history_rules(before: State, after: State, edit tx: saved_state.Tx) {
 
   tx.guard_rule("a new entry in a history is true", entries_are_true)
 
-  // The proofs of those two rest on no core's citing a marker twice.
+  // The proofs of these two rest on no core's citing a marker twice.
   if not tx.skips_proof {
     proved require if before.is_valid() { changes_are_recorded }
     proved require if before.is_valid() { entries_are_true }
@@ -86,6 +93,8 @@ fn has_happened(before: State, after: State, core_id: Str, event: Event) -> Bool
     }
     :handed_over(name) =>
       core.owner_id != previous.owner_id and name == (after.names.get(core.owner_id) else "")
+    :samples_changed(changes) => not changes.is_empty()
+      and changes == SampleChanges.between(before.samples_in(core_id), after.samples_in(core_id))
   }
 }
 

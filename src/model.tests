@@ -144,6 +144,7 @@ fn summary(event: Event) -> Text {
     :depths_changed(_) => "depths"
     :shifted(shift) => "{shift.marker_name} by {shift.years}"
     :handed_over(name) => "to {name}"
+    :samples_changed(it) => "samples +{it.added} -{it.removed} ~{it.moved}"
   }
 }
 

@@ -1,6 +1,6 @@
 // The rules that every change to the saved data has to keep, whichever mutation makes it. A change
 // that broke one would save nothing. Where there's a `proved require`, no mutation ever does.
-// More are in ownership_rules.stet, history_rules.stet and rename_rules.stet.
+// More are in ownership_rules.stet, history_rules.stet, rename_rules.stet and sample_rules.stet.
 part of state
 
 pub State is saved_state.Stored {
@@ -10,8 +10,16 @@ pub State is saved_state.Stored {
 
   fn rules(before: State, after: State, edit tx: saved_state.Tx) {
     // A new table won't compile until it's listed here.
-    State { names, disabled_since: _, markers: _, renames: _, cores: _, history: _, revisions: _ } =
-      after
+    State {
+      names,
+      disabled_since: _,
+      markers: _,
+      renames: _,
+      cores: _,
+      samples: _,
+      history: _,
+      revisions: _,
+    } = after
 
     only_own_name = names.all_changes(before.names, (member_id, _, _) => member_id == tx.user_id)
     kept_names =
@@ -25,6 +33,7 @@ pub State is saved_state.Stored {
     history_rules(before, after, edit tx)
     name_rules(before, after, edit tx)
     rename_rules(before, after, edit tx)
+    sample_rules(before, after, edit tx)
 
     // Each mutation refuses to turn a core backward by itself, and never leaves it to the guard.
     if not tx.skips_proof {

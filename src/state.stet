@@ -4,6 +4,7 @@ part history_rules
 part ownership_rules
 part rename_rules
 part rules
+part sample_rules
 part standing_checks
 
 import server/members
@@ -13,6 +14,7 @@ import ../share/age_model { Depth, Tie }
 import ../share/dating { Dating }
 import ../share/effects { Citation }
 import ../share/names
+import ../share/sample_list { Sample, SampleChanges }
 import ./roles { Role }
 
 // A form shows the message that follows each `where`.
@@ -92,6 +94,7 @@ pub type Event =
   | depths_changed(List<DepthChange>)
   | shifted(Shift)
   | handed_over(new_owner: Text)
+  | samples_changed(SampleChanges)
 
 pub data Entry { event: Event, person_id: Text, at: Moment }
 
@@ -136,11 +139,16 @@ pub type State {
   // by marker id, and then in order
   pub renames: store.Table<(Text, Text), Rename> = store.Table(),
   pub cores: store.Table<Text, Core, store.InMemory, CoreIndexes> = store.Table(),
+  // by core id. They're apart from the cores, which every change reads.
+  pub samples: store.Table<Text, List<Sample>> = store.Table(),
   pub history: store.Table<(Text, Text), Entry> = store.Table(),  // by core id, and then in order
   pub revisions: store.Table<Text, Revision, store.InMemory, RevisionIndexes> = store.Table(),
 }
 
 pub State is store.Tables
+
+// By middle depth, and then label.
+pub fn State.samples_in(self, core_id: Str) -> List<Sample> { @samples.get(core_id) else [] }
 
 // Gives each pick its marker's present age.
 pub fn State.ties(self, picks: [Pick]) -> List<Tie> {

@@ -548,3 +548,48 @@ test "a pick gets its own marker's name and present dating" {
     Tie { marker_id: "lower", name: "Lower", depth: 20, age: 2_100, uncertainty: 75 },
   ]
 }
+
+// ## Samples
+
+// Replaces the samples in Ann's core, and says so in its history.
+fn paste(edit db: State, person_id: Str, lines: Str) {
+  samples = sample_list.read_list(lines) catch _ { panic("these are good lines") }
+  changes = SampleChanges.between(db.samples_in("lake"), samples)
+  db.samples.put("lake", samples)
+  note(edit db, "lake", person_id, :samples_changed(changes))
+}
+
+fn sampled_state() -> State {
+  var db = sample_state()
+  paste(edit db, "ann", "A; 10\nB; 15\nC; 20")
+  db
+}
+
+test "only a core's owner changes its samples" {
+  rule = "only a core's owner changes its samples"
+  lines = each("", "A; 11")
+  expect broken_rule_from(sampled_state(), "ann", db => paste(edit db, "ann", lines)) is none
+  other = each("bo", "cy")
+  expect broken_rule_from(sampled_state(), other, db => paste(edit db, other, lines)) == rule
+  expect broken_rule(other, db => db.samples.put("no such core", [])) == rule
+}
+
+test "a deleted core leaves no samples" {
+  expect broken_rule_from(sampled_state(), "ann", db => {
+    db.cores.remove("lake")
+    _ = db.history.remove_range(:under("lake"))
+  }) == "a deleted core leaves no samples"
+}
+
+test "a core's new samples are in its history, and are counted truly" {
+  expect broken_rule_from(sampled_state(), "ann", db => db.samples.remove("lake"))
+    == "a core's new samples are in its history"
+
+  rule = "a new entry in a history is true"
+  expect broken_rule_from(sampled_state(), "ann", db => {
+    db.samples.remove("lake")
+    note(edit db, "lake", "ann", :samples_changed(SampleChanges { added: 0, removed: 2, moved: 0 }))
+  }) == rule
+
+  expect broken_rule("ann", db => paste(edit db, "ann", "")) == rule
+}

@@ -1,5 +1,6 @@
-// A core's history: each change of its depths, and each revision that has shifted it.
+// A core's history: each change of its depths or its samples, and each revision that has shifted it.
 import locale
+import ../../share/sample_list { SampleChanges }
 import ../../src/history { ShownEntry }
 import ../../src/state { DepthChange }
 import ./words { shift }
@@ -28,6 +29,7 @@ view EventText(entry: ShownEntry) {
     :added => "{entry.person} added this core."
     :depths_changed(_) => "{entry.person} changed its depths."
     :handed_over(new_owner) => "{entry.person} handed it over to {new_owner}."
+    :samples_changed(changes) => "{entry.person} {samples_text(changes)}."
     :shifted(revised) => {
       "{entry.person} accepted a "
       <a href="/revisions/{revised.revision_id}">"revision of {revised.marker_name}"</a>
@@ -43,4 +45,11 @@ fn change_text(change: DepthChange) -> Text {
     (some(was), none) => "{change.marker_name} at {was} cm removed."
     (none, none) => ""
   }
+}
+
+fn samples_text(changes: SampleChanges) -> Text {
+  counts = [(changes.added, "added"), (changes.removed, "removed"), (changes.moved, "moved")]
+  done = counts.filter(((count, _)) => count > 0)
+  if done is [(count, verb)] { return "{verb} {count.with_noun("sample", "samples")}" }
+  "changed its samples: {done.map(((count, verb)) => "{count.with_commas()} {verb}").join(", ")}"
 }
