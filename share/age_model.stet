@@ -127,6 +127,20 @@ pub fn AgeModel.age_at(self, depth: Level) -> Age? {
   interpolate(@ties[i - 1], @ties[i], depth)
 }
 
+// The markers that the age at this depth rests on: the one that's there, or those on each side.
+pub fn AgeModel.basis_at(self, depth: Level) -> List<Tie> {
+  claim result.is_empty() == (@age_at(depth) is none)
+  claim every tie in @ties { if tie.level() == depth { result == [tie] } }
+  claim every i in 1..@ties.size {
+    if @ties[i - 1].level() < depth < @ties[i].level() { result == [@ties[i - 1], @ties[i]] }
+  }
+
+  i = @ties.find_where(tie => tie.level() >= depth) else return []
+  if @ties[i].level() == depth { return [@ties[i]] }
+  if i == 0 { return [] }
+  [@ties[i - 1], @ties[i]]
+}
+
 // The harm that an age model must never do, however it rounds.
 pub proof fn deeper_mud_is_never_younger(model: AgeModel, higher: Level, deeper: Level) {
   require higher <= deeper

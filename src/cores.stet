@@ -55,7 +55,12 @@ fn contents(db: State, id: Str, core: Core) -> Contents {
   Contents { id, details: core.details, picks: core.picks, samples: db.samples_in(id) }
 }
 
-pub data CorePage { core: DatedCore, contents: Contents, was_taken: Bool }
+pub data CorePage {
+  core: DatedCore,
+  contents: Contents,
+  sources: List<Text>,  // One for each of the core's markers.
+  was_taken: Bool,
+}
 
 export query one(user: User, db: State, id: Text) -> CorePage {
   claim succeeds == (db.cores.row(id) is not none)
@@ -69,6 +74,7 @@ export query one(user: User, db: State, id: Text) -> CorePage {
   CorePage {
     core: dated(db, user, id, core),
     contents: contents(db, id, core),
+    sources: core.picks.map(pick => access.marker(db, user, pick.marker_id).dating.source),
     was_taken: core.was_taken,
   }
 }
@@ -154,6 +160,7 @@ fn check_depths(db: State, picks: [Pick]) {
   if first_reversal(db.ties(picks)) is some(reversal) { fail calls.invalid(reversal.problem()) }
 }
 
+// allow(mass-assignment): the samples in `seen` are only compared.
 export mutation delete(user: User, edit db: State, seen: Seen<Contents>) {
   id = seen.value.id
   core = access.core_to_delete(db, user, id)

@@ -1,5 +1,6 @@
 // What the scenes share.
 import calls { Edit, ExportCall, Seen }
+import csv
 import test_tabs { BrowserTab, css }
 import server/scenarios { TestClient }
 import ../share/age_model { Depth }
@@ -128,6 +129,12 @@ pub fn rows(tab: BrowserTab, label: Str) -> List<Text> {
   table = "table[aria-label='{label}']"
   cells = tab.texts(css("{table} tbody td"))
   cells.chunks(tab.count(css("{table} thead th"))).map(row => row.join(" | "))
+}
+
+// Reads the latest download in the same way, beginning with its header.
+pub fn downloaded(tab: BrowserTab) -> List<Text> {
+  text = (tab.downloads().last() else panic("nothing was downloaded")).text()
+  csv.rows(text, ',').map(row => row.join(" | "))
 }
 
 // Reads the lines in a chart, each as "x1 y1 x2 y2".

@@ -18,6 +18,7 @@ import ./layout { Shell }
 import ./parts { Empty, Stat, one_page }
 import ./revision_list { RevisionList }
 import ./samples_view { SampleAges }
+import ./saved_samples { SavedSamples }
 import ./words { age_span, depth_span, no_value, rate }
 
 view CoreScreen(id: Text) at "/cores/{id}" in Shell {
@@ -78,9 +79,10 @@ view CoreScreen(id: Text) at "/cores/{id}" in Shell {
       <h2>"Markers in this core"</h2>
       <TieTable ties={@core.ties}/>
     </section>
-    if AgeModel.of(@core.ties) is some(model) {
-      <SampleAges core_name={@core.details.name} model={model}/>
-    }
+  }
+  if AgeModel.of(@core.ties) is some(model) {
+    <SavedSamples found={@found} model={model}/>
+    if not @core.ties.is_empty() { <SampleAges core_name={@core.details.name} model={model}/> }
   }
   <History entries={@entries}/>
 }

@@ -2,7 +2,7 @@
 import csv
 import fields
 import unicode
-import ../../share/age_model { AgeModel }
+import ../../share/age_model { AgeModel, Level }
 import ../../share/spans { SampleDepth, Span, read_span }
 
 // `basis` says what the age rests on, or else why there's none.
@@ -62,16 +62,15 @@ fn date(model: AgeModel, line: Int, span: Span) -> Sample {
   claim result.line == line and is_dated_at(model, span, result)
 
   depth = span.middle()
-  above = model.ties.last_where(tie => tie.level() <= depth)
-  below = model.ties.first_where(tie => tie.level() >= depth)
-  basis: Text = match (above, below) {
-    (none, _) => "Above the top marker"
-    (_, none) => "Below the bottom marker"
-    (some(upper), some(_)) if upper.level() == depth => upper.name
-    (some(upper), some(lower)) => "{upper.name} to {lower.name}"
-  }
+  Sample { line, depth: span.text(), age: model.age_at(depth), basis: basis(model, depth) }
+}
 
-  Sample { line, depth: span.text(), age: model.age_at(depth), basis }
+// What the age at this depth rests on, or else why there's none.
+pub fn basis(model: AgeModel, depth: Level) -> Text {
+  markers = model.basis_at(depth)
+  if not markers.is_empty() { return markers.map(tie => tie.name).join(" to ") }
+  top = model.ties.first() else return "This core has no markers"
+  if depth < top.level() { "Above the top marker" } else { "Below the bottom marker" }
 }
 
 // It begins with the mark that Excel needs to read UTF-8.

@@ -4,6 +4,7 @@ import icons { Icon }
 import extra/data_table { column }
 import ../../share/age_model { AgeModel }
 import ./samples { Sample, as_csv, date_lines, every_centimeter }
+import ./words { age_text }
 
 pub view SampleAges(core_name: Text, model: AgeModel) {
   var typed = ""
@@ -51,7 +52,7 @@ view SampleTable(rows: List<Sample>) {
   <data_table.Table table={@table} label="Sample ages">
     view cell(row, field) {
       match field {
-        "age" => "{row.age.map(age => age.with_commas()) else "No age"}"
+        "age" => "{age_text(row.age)}"
         else => "{@table.cell_text(row, field)}"
       }
     }

@@ -17,6 +17,8 @@ pub fn age_span(ties: [Tie]) -> Text {
   "{top.age.with_commas()} to {bottom.age.with_commas()} BP"
 }
 
+pub fn age_text(age: Int?) -> Text { age.map(years => years.with_commas()) else "No age" }
+
 // In years per centimeter. Mud that settled fast needs more decimals, or it would read as 0.
 pub fn rate(stretch: Stretch) -> Text {
   years = stretch.years_per_cm()

@@ -1,0 +1,105 @@
+// A core's saved samples, with their ages as the markers now stand.
+import browser
+import csv
+import fields
+import icons { Icon }
+import extra/data_table { DataTable, column }
+import ../../share/age_model { AgeModel }
+import ../../share/sample_list { Sample }
+import ../../share/spans { depth_text }
+import ../../src/cores { CorePage }
+import ./samples { basis }
+import ./words { age_text }
+
+pub view SavedSamples(found: CorePage, model: AgeModel) {
+  live saved = found.contents.samples
+
+  fn download() {
+    sheet = as_csv(model, found.sources, @saved)
+    Files.download(File([sheet], "{found.core.details.name} saved samples.csv"))
+  }
+
+  <section>
+    <header>
+      <h2>"Samples"</h2>
+      <div class="row">
+        if not @saved.is_empty() {
+          <button class="small" on.click={download()}>
+            <Icon name={icons.download}/>
+            "Download samples"
+          </button>
+        }
+      </div>
+    </header>
+    if @saved.is_empty() {
+      <p class="muted">"No samples are saved in this core."</p>
+    } else {
+      <SavedTable rows={@saved.map(sample => row_of(model, sample))}/>
+    }
+  </section>
+}
+
+data Row { label: Text, depth: Text, age: Int?, basis: Text }
+
+Row is fields.Fields
+
+fn row_of(model: AgeModel, sample: Sample) -> Row {
+  claim result.label == sample.label and result.depth == sample.span.text()
+  claim result.age == model.age_at(sample.span.middle()).map(age => Int(age))
+
+  middle = sample.span.middle()
+  Row {
+    label: sample.label,
+    depth: sample.span.text(),
+    age: model.age_at(middle),
+    basis: basis(model, middle),
+  }
+}
+
+view SavedTable(rows: List<Row>) {
+  live columns = [
+    column("label", "Label", sortable: false),
+    column("depth", "Depth (cm)", sortable: false, numeric: true),
+    column("age", "Age (BP)", sortable: false),
+    column("basis", "Basis", sortable: false, cell_class: "wrap"),
+  ]
+
+  live table = data_table.table(rows, row => row.label, @columns)
+
+  <DataTable table={@table} label="Saved samples">
+    view cell(row, field) {
+      match field {
+        "age" => "{age_text(row.age)}"
+        else => "{@table.cell_text(row, field)}"
+      }
+    }
+  </DataTable>
+}
+
+// `sources` has one for each of the model's markers. A sample at a marker's own depth rests on that
+// one alone, and leaves the second's columns blank.
+fn as_csv(model: AgeModel, sources: [Text], saved: [Sample]) -> Text {
+  var header: List<Text> = ["label", "top_cm", "bottom_cm", "age_years_bp", "basis"]
+  var formats: List<csv.ColumnFormat> = [:words, :general, :general, :general, :words]
+  for marker in ["marker_1", "marker_2"] {
+    header += [Text(marker), "{marker}_age_years_bp", "{marker}_uncertainty_years", "{marker}_source"]
+    formats += [:words, :general, :general, :words]
+  }
+
+  var sheet = csv.Writer.for_people(',', formats)
+  sheet.write_row(header)
+  for sample in saved {
+    (row, span) = (row_of(model, sample), sample.span)
+    age = row.age.map(age => "{age}") else ""
+    var cells: List<Text> = [row.label, depth_text(span.top), depth_text(span.bottom), age, row.basis]
+    for tie in model.basis_at(span.middle()) {
+      source = sources[model.ties.find(tie) else panic("it's one of the model's markers")]
+      cells += [tie.name, "{tie.age}", "{tie.uncertainty}", source]
+    }
+
+    cells.grow_by(header.size - cells.size, "")
+    sheet.write_row(cells)
+  }
+
+  "\u{feff}{sheet.take_text()}"
+}
