@@ -141,6 +141,8 @@ form.short { max-width: 28rem }
 /* Dating samples */
 .samples { display: grid; grid-template-columns: 15rem minmax(0, 1fr); gap: 1rem 2rem; align-items: start }
 .samples textarea { max-height: 20rem }
+.sample-list { max-width: 46rem }
+.sample-list textarea { min-height: 14rem; max-height: 55dvh }
 
 @media (width < 48rem) {
   .samples { grid-template-columns: minmax(0, 1fr) }

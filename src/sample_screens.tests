@@ -1,9 +1,10 @@
 // Scenes of a core's saved samples.
 import test_tabs { BrowserTab, css }
-import server/scenarios { becomes_true, kill, start }
+import server/scenarios { becomes_true, kill, start, wait }
 import ../share/dating { Dating }
 import ./group {
-  Group, accepting, add_core, at, downloaded, proposing, rows, samples_in, save_samples, set_depths,
+  Group, accepting, add_core, at, downloaded, lake_lines, proposing, rows, samples_in, save_samples,
+  set_depths,
 }
 import ./main { play }
 import ./revisions { Suggestion }
@@ -95,5 +96,80 @@ test "a core with no markers keeps its samples, and a label is never run as a fo
     expect rows(tab, "Saved samples") == ["=1+1 | 3.0 | No age | This core has no markers"]
     tab.click("Download samples")
     expect downloaded(tab)[1].starts_with("'=1+1 | 3.0 | 3.0 |  | This core has no markers")
+  })
+}
+
+// ## Editing
+
+const field = "Samples, one to a line"
+
+test "an owner edits the saved list, and one entry counts what changed" {
+  play(() => {
+    Group { ann, lake, .. } = Group.with_samples()
+    tab = ann.open_tab("/cores/{lake}")
+    tab.click("Edit samples")
+    expect tab.value(field)
+      == "A; 5.0\nB; 10.02–10.03\nC; 20.25\nD; 60.0–61.0\nE; 210.0\nF; 309.5–310.5\nG; 310.01"
+    tab.type(field, lake_lines.replace("; ", "\t").lines().reversed().join("\n"))
+    tab.click("Save samples")
+    expect tab.address() == "/cores/{lake}" and tab.count(css(".history li")) == 3
+
+    tab.click("Edit samples")
+    edited = lake_lines.replace("A; 5\n", "").replace("60 – 61", "60.5")
+    tab.type(field, "{edited}\nS10; 30\nS2; 30")
+    tab.click("Save samples")
+    expect tab.texts(css(".history p"))[..2]
+      == ["ann changed its samples: 2 added, 1 removed, 1 moved.", "ann added 7 samples."]
+    expect tab.texts(css("table[aria-label='Saved samples'] td:first-child"))
+      == ["B", "C", "S2", "S10", "D", "E", "F", "G"]
+
+    tab.click("Edit samples")
+    tab.type(field, "")
+    tab.click("Save samples")
+    expect tab.texts(css(".history p"))[0] == "ann removed 8 samples."
+    expect tab.is_visible("Add samples")
+  })
+}
+
+test "a bad line is named, and the typing stays until it's canceled" {
+  play(() => {
+    Group { ann, lake, .. } = Group.with_samples()
+    (saved, typed) = (samples_in(ann, lake), "{lake_lines}\nH; 61-60")
+    tab = ann.open_tab("/cores/{lake}/samples")
+    tab.type(field, typed)
+    tab.click("Save samples")
+    expect tab.texts(css(".field-error"))
+      == ["Line 8: A slice's top comes first, and has to be above its bottom."]
+    expect tab.value(field) == typed and samples_in(ann, lake) == saved
+
+    tab.reload()
+    expect tab.value(field) == typed
+    tab.click("Cancel")
+    tab.click("Edit samples")
+    expect tab.value(field) == saved
+  })
+}
+
+test "a second window, where editing began before a save, is refused and keeps its typing" {
+  play(() => {
+    Group { ann, lake, .. } = Group.with_samples()
+    (tab, typed) = (ann.open_tab("/cores/{lake}/samples"), "{lake_lines}\nH; 160")
+    tab.type(field, typed)
+    save_samples(ann, lake, "{lake_lines}\nS2; 30")
+    saved = samples_in(ann, lake)
+
+    // The window may or may not have heard of that save.
+    wait(each(0s, 15s))
+    tab.click("Save samples")
+    expect tab.address() == "/cores/{lake}/samples" and tab.is_visible("Keep mine")
+    expect tab.value(field) == typed and samples_in(ann, lake) == saved
+  })
+}
+
+test "someone else who opens the form for samples is told why they can't use it" {
+  play(() => {
+    Group { cy, lake, .. } = Group()
+    expect cy.open_tab("/cores/{lake}/samples").texts(css("h1"))
+      == ["Only a core's owner can change it."]
   })
 }

@@ -15,6 +15,7 @@ import ./propose_screen
 import ./reset_screens
 import ./revision_screen
 import ./revisions_screen
+import ./samples_screen
 import ./sign_in { SignInForm }
 
 const config = site.Config {}

@@ -29,6 +29,12 @@ pub view SavedSamples(found: CorePage, model: AgeModel) {
             "Download samples"
           </button>
         }
+        if found.core.is_mine {
+          <a class="button small" href="/cores/{found.core.id}/samples">
+            <Icon name={icons.pencil}/>
+            if @saved.is_empty() { "Add samples" } else { "Edit samples" }
+          </a>
+        }
       </div>
     </header>
     if @saved.is_empty() {
