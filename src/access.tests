@@ -26,6 +26,7 @@ test "each route keeps users apart" with scenarios {
     :shared("/_calls/revisions/propose"),
     :shared("/_calls/revisions/one"),
     :shared("/_calls/revision_lists/*"),
+    :shared("/_calls/shifting/samples"),
     :shared_input("/_calls/cores/set_depths", "marker_id"),  // Any core may cite any marker.
   ])
 }

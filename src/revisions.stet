@@ -4,24 +4,40 @@ import server/backend { Tx, User }
 import ../share/age_model { first_reversal }
 import ../share/dating { Dating }
 import ../share/effects { Citation }
+import ../share/shifts { CoreShifts }
 import ./access
 import ./account
 import ./history
 import ./markers
 import ./roles { Role }
+import ./shifting { ShiftSummary }
 import ./state {
   Event, Marker, Note, Outcome, Proposal, Revision, Shift, Standing, State, Verdict, is_recorded,
 }
 
-// What a curator decides on. A proposal never changes, so its id stands for it.
-pub data Review { id: Text, standing: Standing }
+// What a curator decides on. A proposal never changes, so its id stands for it. `samples` is none
+// for a revision that was settled before they were recorded.
+pub data Review { id: Text, standing: Standing, samples: ShiftSummary? }
 
 // An open revision is reviewed against the depths as they are now, and a settled one as they were.
 fn review(db: State, id: Str, revision: Revision) -> Review {
   claim result.id == id and shows_rightly(db, revision, result.standing)
 
-  standing = revision.outcome?.standing else markers.standing(db, revision.proposal.marker_id)
-  Review { id, standing }
+  outcome = revision.outcome else return Findings(db, revision.proposal).review(id)
+  samples = db.sample_shifts.read(id, cores => ShiftSummary.of(cores))
+  Review { id, standing: outcome.standing, samples }
+}
+
+// All that a proposal would do just now. It's put on record when the revision is settled.
+data Findings { standing: Standing, shifts: List<CoreShifts> }
+
+fn Findings.new(db: State, proposal: Proposal) -> Findings {
+  standing = markers.standing(db, proposal.marker_id)
+  Findings { shifts: shifting.as_they_stand(db, proposal, standing.citations), standing }
+}
+
+fn Findings.review(self, id: Str) -> Review {
+  Review { id, standing: @standing, samples: ShiftSummary.of(@shifts) }
 }
 
 spec fn shows_rightly(db: State, revision: Revision, standing: Standing) -> Bool {
@@ -144,16 +160,18 @@ export mutation accept(user: User, edit db: State, edit tx: Tx, seen: Seen<Revie
         ))
   }
 
-  // Nothing else moves: no depth, and no other marker's age.
+  // Nothing else moves: no depth, no sample, and no other marker's age.
   claim if succeeds and db.revisions.row(seen.value.id) is some(saved) {
     db.markers.row(saved.proposal.marker_id)?.dating == saved.proposal.dating
       and db.markers.differs_only_at((old db).markers, saved.proposal.marker_id)
       and identical(db.cores, (old db).cores)
+      and identical(db.samples, (old db).samples)
   }
 
   id = seen.value.id
   revision = access.revision(db, user, id, :decide)
-  current = review(db, id, revision)
+  findings = Findings(db, revision.proposal)
+  current = findings.review(id)
 
   Proposal { marker_id, dating, .. } = revision.proposal
   marker = access.marker(db, user, marker_id)
@@ -161,7 +179,7 @@ export mutation accept(user: User, edit db: State, edit tx: Tx, seen: Seen<Revie
   check_cores_run_forward(db)
 
   seen.check_unchanged(current, effect_has_changed)
-  settle(edit db, tx, current, revision, :accepted, note)
+  settle(edit db, tx, id, revision, findings, :accepted, note)
   record_shifts(edit db, edit tx, current, dating)
 }
 
@@ -202,24 +220,27 @@ export mutation decline(user: User, edit db: State, edit tx: Tx, seen: Seen<Revi
   id = seen.value.id
   revision = access.revision(db, user, id, :decide)
   if note.is_blank() { fail calls.invalid("Tell the proposer why.", field: "note") }
-  current = review(db, id, revision)
-  seen.check_unchanged(current, effect_has_changed)
-  settle(edit db, tx, current, revision, :declined, note)
+  findings = Findings(db, revision.proposal)
+  seen.check_unchanged(findings.review(id), effect_has_changed)
+  settle(edit db, tx, id, revision, findings, :declined, note)
 }
 
 export mutation withdraw(user: User, edit db: State, edit tx: Tx, id: Text) {
   revision = access.revision(db, user, id, :withdraw)
-  settle(edit db, tx, review(db, id, revision), revision, :withdrawn, "")
+  settle(edit db, tx, id, revision, Findings(db, revision.proposal), :withdrawn, "")
 }
 
 fn settle(
   edit db: State,
   tx: Tx,
-  current: Review,
+  id: Str,
   revision: Revision,
+  take findings: Findings,
   verdict: Verdict,
   note: Note,
 ) {
-  outcome = Outcome { verdict, note, standing: current.standing, person_id: tx.user_id, at: tx.now }
-  db.revisions.put(current.id, Revision { ..revision, outcome })
+  Findings { standing, shifts } = take findings
+  outcome = Outcome { verdict, note, standing, person_id: tx.user_id, at: tx.now }
+  db.revisions.put(id, Revision { ..revision, outcome })
+  db.sample_shifts.insert(id, shifts)
 }

@@ -12,6 +12,7 @@ import ./reset
 import ./revision_lists
 import ./revisions
 import ./samples
+import ./shifting
 import ./state { database }
 
 // To keep one user from filling the server, add `calls_per_tenant` (`stet doc OVERLOAD`).
@@ -36,6 +37,7 @@ pub fn add(edit router: backend.Router) {
   revision_lists.add_routes(edit router)
   router.with(http.Options { max_body: largest_review }, group => revisions.add_routes(edit group))
   samples.add_routes(edit router)
+  shifting.add_routes(edit router)
   backend.add_sign_out(edit router, database)
   router.background(() => account_mail.send_codes(database))
   router.background(() => account_mail.send_links(database))

@@ -19,6 +19,7 @@ pub State is saved_state.Stored {
       samples: _,
       history: _,
       revisions: _,
+      sample_shifts: _,
     } = after
 
     only_own_name = names.all_changes(before.names, (member_id, _, _) => member_id == tx.user_id)
@@ -34,6 +35,7 @@ pub State is saved_state.Stored {
     name_rules(before, after, edit tx)
     rename_rules(before, after, edit tx)
     sample_rules(before, after, edit tx)
+    shift_rules(before, after, edit tx)
 
     // Each mutation refuses to turn a core backward by itself, and never leaves it to the guard.
     if not tx.skips_proof {

@@ -15,6 +15,7 @@ import ../share/dating { Dating }
 import ../share/effects { Citation }
 import ../share/names
 import ../share/sample_list { Sample, SampleChanges }
+import ../share/shifts { CoreShifts }
 import ./roles { Role }
 
 // A form shows the message that follows each `where`.
@@ -143,6 +144,9 @@ pub type State {
   pub samples: store.Table<Text, List<Sample>> = store.Table(),
   pub history: store.Table<(Text, Text), Entry> = store.Table(),  // by core id, and then in order
   pub revisions: store.Table<Text, Revision, store.InMemory, RevisionIndexes> = store.Table(),
+  // The samples that each settled revision shifted, or would have, by its id. They're apart from
+  // the revisions, which the lists read. One that was settled in older data has no row.
+  pub sample_shifts: store.Table<Text, List<CoreShifts>> = store.Table(),
 }
 
 pub State is store.Tables
