@@ -126,6 +126,8 @@ form.short { max-width: 28rem }
 .evidence dd { margin: 0 }
 .summary, .history p { max-width: none }
 .decision { max-width: 46rem }
+.sample-total:not(.muted) { font-weight: 600 }
+dialog.shifts { width: 50rem; max-width: calc(100vw - 2rem) }
 
 /* Lists of revisions */
 .revisions > li { flex-wrap: wrap; row-gap: 0.375rem }

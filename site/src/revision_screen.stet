@@ -8,6 +8,7 @@ import ../../src/state { Note }
 import ./effects_view { EffectCards, EffectSummary, backward_cores }
 import ./layout { Shell }
 import ./parts { Stat }
+import ./shifts_view { SampleShifts }
 import ./words { past_tense, shift }
 
 view RevisionScreen(id: Text) at "/revisions/{id}" in Shell {
@@ -41,11 +42,21 @@ view RevisionScreen(id: Text) at "/revisions/{id}" in Shell {
       <h2>"Effect on the cores as they stood then"</h2>
       if @standing.citations.is_empty() { <p class="muted">"No core cited this marker."</p> }
     }
-    <EffectCards standing={@standing} dating={@revision.dating}/>
+    if @revision.review.samples is some(summary) {
+      <SampleShifts revision={@revision} tallies={summary.tallies}/>
+    } else {
+      <p class="muted sample-total">"No samples were recorded for this revision."</p>
+    }
   </section>
   if @revision.may_decide {
     is_blocked = not backward_cores(@standing, @revision.dating).is_empty()
     <DecisionForm review={@revision.review} is_blocked={is_blocked}/>
+  }
+  if not @standing.citations.is_empty() {
+    <section>
+      <h2>"Each core's markers"</h2>
+      <EffectCards standing={@standing} dating={@revision.dating}/>
+    </section>
   }
 }
 
@@ -126,7 +137,7 @@ view DecisionForm(review: Review, is_blocked: Bool) {
           if is_blocked {
             "Accepting has to wait until no core would run backward."
           } else {
-            "The depths are checked again as you accept."
+            "The depths and samples are checked again as you accept."
           }
         </small>
       </div>

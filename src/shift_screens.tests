@@ -1,0 +1,142 @@
+// Scenes of the samples on a revision's screen.
+import test_tabs { BrowserTab, css }
+import server/scenarios { becomes_true, wait }
+import ../share/dating { Dating }
+import ./group {
+  Group, add_core, age_of, at, dated, declining, deleting, downloaded, lake_lines, propose,
+  proposing, rows, save_samples,
+}
+import ./main { play }
+import ./revisions { Suggestion }
+
+with scenarios, test_tabs
+
+// The total, and then each core's row.
+fn figures(tab: BrowserTab) -> List<Text> {
+  tab.texts(css(".sample-total")) + rows(tab, "Samples that shift in each core")
+}
+
+fn opened(tab: BrowserTab, button: Str) -> List<Text> {
+  tab.click(button)
+  listed = rows(tab, "Shifting samples")
+  tab.click("Close")
+  listed
+}
+
+fn expect_the_four_samples(tab: BrowserTab) {
+  expect figures(tab)[1..]
+    == ["Pond | bo | 1 sample | 160 years older", "Lake | ann | 3 samples | 101 years older"]
+  expect opened(tab, "Show 1 sample in Pond") == ["P | 50.0 | 3,400 | 3,560 | 160 years older"]
+  expect opened(tab, "Show 3 samples in Lake") == [
+    "C | 20.25 | 1,205 | 1,226 | 21 years older",
+    "D | 60.0–61.0 | 2,010 | 2,111 | 101 years older",
+    "E | 210.0 | 6,000 | 6,100 | 100 years older",
+  ]
+
+  tab.click("Download shifting samples")
+  expect downloaded(tab) == [
+    "core | label | top_cm | bottom_cm | age_before_years_bp | age_after_years_bp | years_older",
+    "Lake | C | 20.25 | 20.25 | 1205 | 1226 | 21",
+    "Lake | D | 60.0 | 61.0 | 2010 | 2111 | 101",
+    "Lake | E | 210.0 | 210.0 | 6000 | 6100 | 100",
+    "Pond | P | 50.0 | 50.0 | 3400 | 3560 | 160",
+  ]
+}
+
+test "everyone sees whose samples move, and the revision goes on showing them" {
+  play(() => {
+    Group { ann, bo, cy, middle, lake, pond, .. } = Group.with_samples()
+    address = "/revisions/{propose(bo, middle, 3_200)}"
+    (office, lab) = (cy.open_tab(address), ann.open_tab(address))
+    expect figures(lab)[0] == "4 samples would shift."
+    expect_the_four_samples(lab)
+    expect office.texts(css("main h2"))
+      == ["Effect on the cores as they stand", "Your decision", "Each core's markers"]
+    office.click("Accept")
+
+    lab.visit("/cores/{lake}")
+    expect rows(lab, "Saved samples")[1..5].map(row => row.split_text(" | ").list()[2])
+      == ["1,001", "1,226", "2,111", "6,100"]
+    lab.visit("/cores/{pond}")
+    expect rows(lab, "Saved samples") == ["P | 50.0 | 3,560 | Middle to Lower"]
+
+    save_samples(ann, lake, "")
+    bo.send(deleting(bo, pond))
+    lab.visit(address)
+    expect figures(lab)[0] == "4 samples shifted."
+    expect_the_four_samples(lab)
+  })
+}
+
+test "a new shifting sample stops the curator once, and other samples never do" {
+  play(() => {
+    Group { ann, bo, cy, middle, lake, .. } = Group.with_samples()
+    tab = cy.open_tab("/revisions/{propose(bo, middle, 3_200)}")
+    save_samples(ann, lake, "{lake_lines}\nH; 160")
+
+    // The screen may or may not have heard of each save.
+    pause = each(0s, 15s)
+    wait(pause)
+    tab.click("Accept")
+    expect tab.has_text(css(".form-error"), "has changed since") and age_of(bo, middle) == 3_000
+    expect becomes_true(15s, () => figures(tab)[0] == "5 samples would shift.")
+    expect figures(tab)[2] == "Lake | ann | 4 samples | 150 years older"
+    expect opened(tab, "Show 4 samples in Lake")[2] == "H | 160.0 | 4,500 | 4,650 | 150 years older"
+
+    save_samples(ann, lake, "{lake_lines.replace("A; 5", "J; 400")}\nH; 160")
+    wait(pause)
+    tab.click("Accept")
+    expect age_of(bo, middle) == 3_200
+  })
+}
+
+test "a core that would run backward comes first, and has no sample figures" {
+  play(() => {
+    Group { bo, cy, middle, .. } = Group.with_samples()
+    id = propose(bo, middle, 5_000)
+    tab = cy.open_tab("/revisions/{id}")
+    cores: List<Text> = [
+      "Pond Runs backward | bo | — | —",
+      "Lake | ann | 3 samples | 1,010 years older",
+    ]
+    expect figures(tab)[0] == "3 samples would shift." and tab.is_disabled("Accept")
+    expect figures(tab)[1..] == cores
+    expect opened(tab, "Show 3 samples in Lake") == [
+      "C | 20.25 | 1,205 | 1,410 | 205 years older",
+      "D | 60.0–61.0 | 2,010 | 3,020 | 1,010 years older",
+      "E | 210.0 | 6,000 | 7,000 | 1,000 years older",
+    ]
+
+    cy.send(declining(cy, id))
+    tab.reload()
+    expect figures(tab)[0] == "3 samples would have shifted." and figures(tab)[1..] == cores
+  })
+}
+
+test "a revision of just the uncertainty shifts no sample" {
+  play(() => {
+    Group { bo, cy, middle, .. } = Group.with_samples()
+    tighter = Suggestion { dating: Dating { ..dated(3_000), uncertainty: 2 } }
+    tab = cy.open_tab("/revisions/{bo.send(proposing(bo, middle, tighter))}")
+    expect figures(tab)
+      == ["No sample would shift.", "Lake | ann | None | —", "Pond | bo | None | —"]
+    expect not tab.is_visible("Download shifting samples")
+  })
+}
+
+test "younger samples go by the size of their shift too, and ties go by name" {
+  play(() => {
+    Group { ann, bo, cy, middle, .. } = Group.with_samples()
+    save_samples(ann, add_core(ann, "Mere 10", [at(middle, 3)]), "M; 3")
+    save_samples(ann, add_core(ann, "Mere 2", [at(middle, 3)]), "M; 3\nN; 4")
+    _ = add_core(ann, "Bog", [at(middle, 3)])
+    expect figures(cy.open_tab("/revisions/{propose(bo, middle, 2_900)}")) == [
+      "7 samples would shift.",
+      "Mere 2 | ann | 1 sample | 100 years younger",
+      "Mere 10 | ann | 1 sample | 100 years younger",
+      "Pond | bo | 1 sample | 80 years younger",
+      "Lake | ann | 4 samples | 50 years younger",
+      "Bog | ann | None | —",
+    ]
+  })
+}
