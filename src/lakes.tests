@@ -6,7 +6,7 @@ import server/scenarios { TestClient, anonymous, checkpoint, wait }
 import ../share/dating { Age, Dating, Source, Uncertainty }
 import ./account { mailed_code, signed_in }
 import ./cores
-import ./group { accepting, at, declining, proposing, set_depths }
+import ./group { accepting, at, declining, proposing, save_samples, set_depths }
 import ./main { play }
 import ./markers
 import ./people
@@ -76,6 +76,12 @@ pub fn Lakes.new() -> Lakes {
     at(vedde, 560),
     at(laacher, 591),
   ])
+
+  save_samples(
+    tomas,
+    core,
+    List.filled_by(60, i => "HAM-{i + 1}; {25 * i}-{25 * i + 1}").join("\n"),
+  )
 
   wait(48h)
   accepted_revision = propose(
@@ -171,6 +177,7 @@ fn expect_screens_to_fit_a_phone(lakes: Lakes) {
     "/cores",
     "/cores/{lakes.core}",
     "/cores/{lakes.core}/depths",
+    "/cores/{lakes.core}/samples",
     "/revisions",
     "/revisions/{lakes.harmless_revision}",
     "/revisions/{lakes.blocked_revision}",
@@ -213,6 +220,7 @@ test "nor does any screen, when every text is one word and as long as it may be"
     renaming = Edit.of(details, MarkerDetails { ..details, name: Name("{long}R") })
     _ = owner.send(Server.markers.describe(upper, renaming))
     core = add(owner, Name("{long}C"), place, [at(upper, 10), at(lower, 20)])
+    save_samples(owner, core, "{"W".repeat(40)}; 10.01-19.99")
     accepted_revision = propose(owner, upper, 1_100, 10, source, note)
     owner.send(accepting(owner, accepted_revision))
     expect_screens_to_fit_a_phone(Lakes {

@@ -22,6 +22,7 @@ pub view SampleAges(core_name: Text, model: AgeModel) {
         "Download every centimeter"
       </button>
     </header>
+    <p class="muted">"Depths that you type here aren't saved, and nobody else sees them."</p>
     <div class="samples">
       <label>
         "Depths in cm, one to a line"

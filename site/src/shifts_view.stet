@@ -78,10 +78,10 @@ view CoreTable(revision_id: Text, rows: List<CoreRow>) {
   <data_table.Table table={@table} label="Samples that shift in each core">
     view cell(row, field) {
       match field {
-        "core" => {
+        "core" => <div>
           "{row.core}"
           if row.runs_backward { " " <span class="badge danger">"Runs backward"</span> }
-        }
+        </div>
         "count" | "largest" if row.runs_backward => "{no_value}"
         "count" if row.count > 0 => <button
           class="link"
