@@ -4,7 +4,7 @@ import calls { ExportCall, Seen }
 import server/scenarios { TestClient, kill, start }
 import ../share/age_model { Depth, Tie }
 import ../share/dating { Age, Dating }
-import ./group { Group, at, proposing, setting_depths }
+import ./group { Group, at, proposing, samples_in, saving_samples, setting_depths }
 import ./main { play }
 import ./revisions { Review, Suggestion }
 import ./state { Event, Standing }
@@ -13,6 +13,7 @@ import ./handover
 import ./cores
 import ./history
 import ./revision_lists
+import ./shifting
 
 with scenarios
 
@@ -32,6 +33,19 @@ table Layer.title(self) -> Str {
 const depths: List<Depth> = [5, 10, 40, 110, 310]
 const ages: List<Age> = [-20, 1_000, 2_000, 3_000, 4_000, 5_000, 9_000, 9_500]
 
+// Each is a sample's place as it's typed, and its middle in thousandths of a centimeter.
+const places: List<(Text, Int)> = [
+  ("5.0", 5_000),
+  ("10.02–10.03", 10_025),
+  ("20.25", 20_250),
+  ("39.5–40.5", 40_000),
+  ("60.0–61.0", 60_500),
+  ("210.0", 210_000),
+  ("310.01", 310_010),
+]
+
+type Tag = a | b | c
+type PlaceChoice = Int where 0 <= it < 7
 type DepthChoice = Int where 0 <= it < 5
 type AgeChoice = Int where 0 <= it < 8
 
@@ -39,6 +53,8 @@ type AgeChoice = Int where 0 <= it < 8
 type Step =
   | place(Site, Layer, DepthChoice?)
   | meddle(Site, Person)
+  | sample(Site, Tag, PlaceChoice?)
+  | sample_as(Site, Person)
   | hand_over(Site, Person)
   | propose(Layer, AgeChoice, Person)
   | look_again
@@ -49,7 +65,12 @@ type Step =
 
 type Steps = List<Step> where 20 <= it.size <= 30
 
-data ModelCore { owner: Person, picks: List<(Depth, Layer)>, history: List<Text> }
+data ModelCore {
+  owner: Person,
+  picks: List<(Depth, Layer)>,
+  history: List<Text>,
+  samples: List<(PlaceChoice, Tag)> = [],
+}
 
 data Waiting {
   id: Text,
@@ -60,7 +81,12 @@ data Waiting {
   review: Review,
 }
 
-data Model { datings: List<Dating>, cores: List<ModelCore>, waiting: List<Waiting> = [] }
+data Model {
+  datings: List<Dating>,
+  cores: List<ModelCore>,
+  waiting: List<Waiting> = [],
+  settled: List<(Text, List<Text>)> = [],  // Each one's id, and the samples that it shifted.
+}
 
 fn Model.new() -> Model {
   history: List<Text> = ["added", "depths"]
@@ -74,15 +100,15 @@ fn Model.new() -> Model {
   }
 }
 
-fn Model.is_sound(self) -> Bool {
-  every core in @cores {
-    every (depth, layer) in core.picks {
-      every (other_depth, other) in core.picks {
-        layer == other
-          or (depth != other_depth
-            and (depth < other_depth) == (@age(layer) < @age(other))
-            and @age(layer) != @age(other))
-      }
+fn Model.is_sound(self) -> Bool { @cores.all(core => @runs_forward(core)) }
+
+fn Model.runs_forward(self, core: ModelCore) -> Bool {
+  every (depth, layer) in core.picks {
+    every (other_depth, other) in core.picks {
+      layer == other
+        or (depth != other_depth
+          and (depth < other_depth) == (@age(layer) < @age(other))
+          and @age(layer) != @age(other))
     }
   }
 }
@@ -107,6 +133,38 @@ fn Model.standing(self, layer: Layer) -> List<Text> {
   }
 
   lines
+}
+
+fn Model.age_at(self, core: ModelCore, middle: Int) -> Int? {
+  above = try core.picks.last_where(pick => pick.0.units * 100 <= middle)
+  below = try core.picks.first_where(pick => pick.0.units * 100 >= middle)
+  if above == below { return @age(above.1) }
+  (down, up) = (middle - above.0.units * 100, below.0.units * 100 - middle)
+  weighted = @age(above.1) * up + @age(below.1) * down
+  is_past_half = 2 * weighted.floor_mod(up + down) >= up + down
+  weighted.floor_div(up + down) + (if is_past_half { 1 } else { 0 })
+}
+
+// The samples whose ages this dating would change, in the cores that would still run forward.
+fn Model.shifts(self, layer: Layer, dating: Dating) -> List<Text> {
+  var next = copy self, lines = List<Text>()
+  next.datings[Int(layer)] = dating
+  for i, core in @cores {
+    if not next.runs_forward(core) { continue }
+    for (choice, tag) in core.samples {
+      (place, middle) = places[choice]
+      (was, now) = (@age_at(core, middle), next.age_at(core, middle))
+      if was != now {
+        lines.push("{Site.all[i].name} {tag.name} {place} {was else never} {now else never}")
+      }
+    }
+  }
+
+  lines
+}
+
+fn ModelCore.list(self) -> Text {
+  @samples.map(((choice, tag)) => "{tag.name}; {places[choice].0}").join("\n")
 }
 
 // ## The server's side
@@ -138,6 +196,12 @@ fn lines_of(review: Review) -> List<Text> {
   [dating.text()] + citations.map(it => "{it.owner}: {line(it.bracket.ties())}")
 }
 
+fn shifts_of(real: Group, id: Str) -> List<Text> {
+  real.ann.send(Server.shifting.samples(id, none)).flat_map(core => core.samples.map(it => {
+    "{core.core_name.lower_ascii()} {it.sample.label} {it.sample.span.text()} {it.before} {it.after}"
+  }))
+}
+
 fn summary(event: Event) -> Text {
   match event {
     :added => "added"
@@ -164,6 +228,32 @@ fn place(real: Group, edit model: Model, person: Person, site: Site, layer: Laye
   if is_allowed { model = next }
 }
 
+fn sample(
+  real: Group,
+  edit model: Model,
+  person: Person,
+  site: Site,
+  tag: Tag,
+  choice: PlaceChoice?,
+) {
+  var core = copy model.cores[Int(site)]
+  was = core.samples.first_where(it => it.1 == tag).map(it => it.0)
+  core.samples.retain(it => it.1 != tag)
+  if choice is some(found) { core.samples.push((found, tag)) }
+  call = saving_samples(real.cy, core_id(real, site), core.list())
+  core.samples.sort_by(it => (Int(it.0), Int(it.1)))
+  if was != choice {
+    core.history.push(match (was, choice) {
+      (none, _) => "samples +1 -0 ~0"
+      (_, none) => "samples +0 -1 ~0"
+      else => "samples +0 -0 ~1"
+    })
+  }
+
+  expect is_saved(real, person, call) == (person == core.owner)
+  if person == core.owner { model.cores[Int(site)] = core }
+}
+
 fn hand_over(real: Group, edit model: Model, site: Site, person: Person) {
   edit core = model.cores[Int(site)]
   call = Server.handover.hand_over(core_id(real, site), user_id(real, person))
@@ -176,12 +266,14 @@ fn propose(real: Group, edit model: Model, layer: Layer, dating: Dating, propose
   call = proposing(real.cy, marker_id(real, layer), Suggestion { dating })
   id = client(real, proposer).send(call)
   review = real.cy.send(Server.revisions.one(id)).review
-  model.waiting.push(Waiting { id, layer, dating, proposer, saw: model.standing(layer), review })
+  saw = model.standing(layer) + model.shifts(layer, dating)
+  model.waiting.push(Waiting { id, layer, dating, proposer, saw, review })
 }
 
 fn accept(real: Group, edit model: Model, person: Person) {
   var next = copy model
-  Waiting { layer, dating, saw, review, .. } = next.waiting.pop() else return
+  Waiting { id, layer, dating, saw, review, .. } = next.waiting.pop() else return
+  next.settled.push((id, model.shifts(layer, dating)))
   next.datings[Int(layer)] = dating
   years = dating.age - model.age(layer)
   for edit core in next.cores {
@@ -190,7 +282,7 @@ fn accept(real: Group, edit model: Model, person: Person) {
     }
   }
 
-  is_current = saw == model.standing(layer)
+  is_current = saw == model.standing(layer) + model.shifts(layer, dating)
   if is_current {
     expect review.standing.citations.any(it => it.would_run_backward(dating.age))
       == (not next.is_sound())
@@ -202,9 +294,11 @@ fn accept(real: Group, edit model: Model, person: Person) {
 }
 
 fn withdraw(real: Group, edit model: Model, person: Person) {
-  Waiting { id, proposer, .. } = copy model.waiting.last() else return
+  Waiting { id, layer, dating, proposer, .. } = copy model.waiting.last() else return
   expect is_saved(real, person, Server.revisions.withdraw(id)) == (person == proposer)
-  if person == proposer { _ = model.waiting.pop() }
+  if person != proposer { return }
+  _ = model.waiting.pop()
+  model.settled.push((id, model.shifts(layer, dating)))
 }
 
 fn take_step(real: Group, edit model: Model, number: Int, step: Step) {
@@ -214,6 +308,11 @@ fn take_step(real: Group, edit model: Model, number: Int, step: Step) {
       place(real, edit model, owner, site, layer, choice.map(i => depths[i]))
     }
     :meddle(site, person) => place(real, edit model, person, site, :top, none)
+    :sample(site, tag, choice) => {
+      owner = model.cores[Int(site)].owner
+      sample(real, edit model, owner, site, tag, choice)
+    }
+    :sample_as(site, person) => sample(real, edit model, person, site, :a, 2)
     :hand_over(site, person) => hand_over(real, edit model, site, person)
     :propose(layer, choice, person) => {
       dating = Dating { age: ages[choice], uncertainty: 20 + number, source: "Step {number}" }
@@ -221,7 +320,8 @@ fn take_step(real: Group, edit model: Model, number: Int, step: Step) {
     }
     :look_again => if model.waiting.pop() is some(last) {
       review = real.cy.send(Server.revisions.one(last.id)).review
-      model.waiting.push(Waiting { ..last, saw: model.standing(last.layer), review })
+      saw = model.standing(last.layer) + model.shifts(last.layer, last.dating)
+      model.waiting.push(Waiting { ..last, saw, review })
     }
     :accept => accept(real, edit model, :cy)
     :accept_as(person) => accept(real, edit model, person)
@@ -240,6 +340,7 @@ fn compare(real: Group, model: Model) {
   for i, core in cores {
     entries = real.ann.send(Server.history.of_core(core.id))
     expect entries.map(entry => summary(entry.event)).reversed() == model.cores[i].history
+    expect samples_in(real.ann, core.id) == model.cores[i].list()
   }
 
   expect real.ann.send(Server.revision_lists.open()).map(it => it.id).reversed()
@@ -247,7 +348,10 @@ fn compare(real: Group, model: Model) {
   if model.waiting.last() is some(last) {
     expect lines_of(real.cy.send(Server.revisions.one(last.id)).review)
       == model.standing(last.layer)
+    expect shifts_of(real, last.id) == model.shifts(last.layer, last.dating)
   }
+
+  for (id, shifted) in model.settled { expect shifts_of(real, id) == shifted }
 }
 
 test "the server agrees with a plain model of the register" (steps: Steps) {
@@ -255,6 +359,12 @@ test "the server agrees with a plain model of the register" (steps: Steps) {
   play(() => {
     real = Group()
     var model = Model()
+    for site in Site.all {
+      for (tag, choice) in [(Tag.a, PlaceChoice(1)), (:b, 4)] {
+        take_step(real, edit model, 0, :sample(site, tag, choice))
+      }
+    }
+
     for number, step in steps {
       take_step(real, edit model, number, step)
       compare(real, model)
