@@ -130,7 +130,10 @@ pub fn AgeModel.age_at(self, depth: Level) -> Age? {
 // The markers that the age at this depth rests on: the one that's there, or those on each side.
 pub fn AgeModel.basis_at(self, depth: Level) -> List<Tie> {
   claim result.is_empty() == (@age_at(depth) is none)
-  claim every tie in @ties { if tie.level() == depth { result == [tie] } }
+  claim every tie in @ties {
+    if tie.level() == depth { result == [tie] }
+  }
+
   claim every i in 1..@ties.size {
     if @ties[i - 1].level() < depth < @ties[i].level() { result == [@ties[i - 1], @ties[i]] }
   }

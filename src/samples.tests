@@ -3,7 +3,6 @@ import calls { Edit }
 import tasks
 import server/scenarios { TestClient, anonymous }
 import ./account { signed_in }
-import ./cores
 import ./group { Group, add_core, deleting, lake_lines, samples_in, save_samples, saving_samples }
 import ./handover
 import ./main { play }

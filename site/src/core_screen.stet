@@ -82,7 +82,9 @@ view CoreScreen(id: Text) at "/cores/{id}" in Shell {
   }
   if AgeModel.of(@core.ties) is some(model) {
     <SavedSamples found={@found} model={model}/>
-    if not @core.ties.is_empty() { <SampleAges core_name={@core.details.name} model={model}/> }
+    if not @core.ties.is_empty() {
+      <SampleAges core_name={@core.details.name} model={model}/>
+    }
   }
   <History entries={@entries}/>
 }

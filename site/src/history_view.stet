@@ -1,4 +1,5 @@
-// A core's history: each change of its depths or its samples, and each revision that has shifted it.
+// A core's history: each change of its depths or its samples, and each revision that has shifted
+// it.
 import locale
 import ../../share/sample_list { SampleChanges }
 import ../../src/history { ShownEntry }

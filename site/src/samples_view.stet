@@ -26,7 +26,10 @@ pub view SampleAges(core_name: Text, model: AgeModel) {
     <div class="samples">
       <label>
         "Depths in cm, one to a line"
-        <textarea value={edit @typed} placeholder="Type or paste a column, such as 20.25 or 60-61"></textarea>
+        <textarea
+          value={edit @typed}
+          placeholder="Type or paste a column, such as 20.25 or 60-61"
+        ></textarea>
       </label>
       if not @dated.is_empty() {
         <div class="stack">

@@ -88,7 +88,12 @@ fn as_csv(model: AgeModel, sources: [Text], saved: [Sample]) -> Text {
   var header: List<Text> = ["label", "top_cm", "bottom_cm", "age_years_bp", "basis"]
   var formats: List<csv.ColumnFormat> = [:words, :general, :general, :general, :words]
   for marker in ["marker_1", "marker_2"] {
-    header += [Text(marker), "{marker}_age_years_bp", "{marker}_uncertainty_years", "{marker}_source"]
+    header += [
+      Text(marker),
+      "{marker}_age_years_bp",
+      "{marker}_uncertainty_years",
+      "{marker}_source",
+    ]
     formats += [:words, :general, :general, :words]
   }
 
@@ -97,7 +102,13 @@ fn as_csv(model: AgeModel, sources: [Text], saved: [Sample]) -> Text {
   for sample in saved {
     (row, span) = (row_of(model, sample), sample.span)
     age = row.age.map(age => "{age}") else ""
-    var cells: List<Text> = [row.label, depth_text(span.top), depth_text(span.bottom), age, row.basis]
+    var cells: List<Text> = [
+      row.label,
+      depth_text(span.top),
+      depth_text(span.bottom),
+      age,
+      row.basis,
+    ]
     for tie in model.basis_at(span.middle()) {
       source = sources[model.ties.find(tie) else panic("it's one of the model's markers")]
       cells += [tie.name, "{tie.age}", "{tie.uncertainty}", source]

@@ -112,7 +112,13 @@ SampleRow is fields.Fields
 
 fn sample_row(shifted: ShiftedSample) -> SampleRow {
   ShiftedSample { sample, before, after } = shifted
-  SampleRow { label: sample.label, depth: sample.span.text(), before, after, change: shift(shifted.years()) }
+  SampleRow {
+    label: sample.label,
+    depth: sample.span.text(),
+    before,
+    after,
+    change: shift(shifted.years()),
+  }
 }
 
 view ShiftsDialog(revision_id: Text, core_id: Text, core_name: Text, on.close) {
@@ -148,14 +154,23 @@ view ShiftsDialog(revision_id: Text, core_id: Text, core_name: Text, on.close) {
 fn as_csv(cores: [CoreShifts]) -> Text {
   var sheet = csv.Writer.for_people(',', [:words, :words])
   sheet.write_row([
-    "core", "label", "top_cm", "bottom_cm", "age_before_years_bp", "age_after_years_bp", "years_older",
+    "core", "label", "top_cm", "bottom_cm", "age_before_years_bp", "age_after_years_bp",
+    "years_older",
   ])
 
   for core in cores {
     for shifted in core.samples {
       ShiftedSample { sample, before, after } = shifted
       (top, bottom) = (depth_text(sample.span.top), depth_text(sample.span.bottom))
-      sheet.write_row([core.core_name, sample.label, top, bottom, "{before}", "{after}", "{shifted.years()}"])
+      sheet.write_row([
+        core.core_name,
+        sample.label,
+        top,
+        bottom,
+        "{before}",
+        "{after}",
+        "{shifted.years()}",
+      ])
     }
   }
 
