@@ -18,10 +18,15 @@ pub data BadLine { number: Int, reason: Text }
 
 // Gives the samples by middle depth and then label, so the order of the lines makes no difference.
 pub fn read_list(text: Str) -> List<Sample> fails BadLine {
-  claim if succeeds { result.size <= most_samples }
+  claim if succeeds {
+    result.size <= most_samples and result.all_distinct(sample => names.key(sample.label))
+  }
 
   var samples = List<Sample>(), first_lines = Map<Text, Int>()
   for i, typed in text.lines() {
+    invariant samples.size <= most_samples and samples.all_distinct(it => names.key(it.label))
+    invariant samples.all(it => first_lines.has(names.key(it.label)))
+
     (number, line) = (i + 1, unicode.trim(typed))
     if line.is_empty() { continue }
     if samples.size >= most_samples {

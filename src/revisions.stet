@@ -32,8 +32,11 @@ fn review(db: State, id: Str, revision: Revision) -> Review {
 data Findings { standing: Standing, shifts: List<CoreShifts> }
 
 fn Findings.new(db: State, proposal: Proposal) -> Findings {
+  claim db.is_standing_of(proposal.marker_id, result.standing)
+  claim if db.is_valid() { db.would_shift(proposal, result.shifts) }
+
   standing = markers.standing(db, proposal.marker_id)
-  Findings { shifts: shifting.as_they_stand(db, proposal, standing.citations), standing }
+  Findings { shifts: shifting.as_they_stand(db, proposal, standing), standing }
 }
 
 fn Findings.review(self, id: Str) -> Review {
@@ -168,19 +171,51 @@ export mutation accept(user: User, edit db: State, edit tx: Tx, seen: Seen<Revie
       and identical(db.samples, (old db).samples)
   }
 
+  // The samples whose ages change are just those on its record, and the curator saw that summed up.
+  claim if succeeds and (old db).is_valid() {
+    db.sample_shifts.row(seen.value.id) is some(record)
+      and (old db).has_shifted(db, record)
+      and seen.value.samples == ShiftSummary.of(record)
+  }
+
   id = seen.value.id
   revision = access.revision(db, user, id, :decide)
   findings = Findings(db, revision.proposal)
   current = findings.review(id)
+  spec shifts = findings.shifts
 
   Proposal { marker_id, dating, .. } = revision.proposal
   marker = access.marker(db, user, marker_id)
+  spec shift = Shift {
+    revision_id: id,
+    marker_name: marker.details.name,
+    years: dating.age - marker.dating.age,
+  }
+
   db.markers.put(marker_id, Marker { ..marker, dating, revision_id: id })
   check_cores_run_forward(db)
 
   seen.check_unchanged(current, effect_has_changed)
   settle(edit db, tx, id, revision, findings, :accepted, note)
   record_shifts(edit db, edit tx, current, dating)
+
+  // These two are for the rule that a new age is in the history of each core that it shifts.
+  prove shift.years == 0 or every core_id: Text {
+    if db.cores.row(core_id) is some(core) and core.cites(marker_id) {
+      is_recorded(old db, db, core_id, it => it == :shifted(shift))
+    }
+  }
+
+  prove shift.years == 0
+    or db.cores.all_with_key(it => it.marker, marker_id).keys().all(core_id => {
+      is_recorded(old db, db, core_id, it => it == :shifted(shift))
+    })
+
+  prove if (old db).is_valid() { (old db).has_shifted(db, shifts) } by {
+    if (old db).is_valid() {
+      state.shifts_come_true(old db, db, revision.proposal, shifts)
+    }
+  }
 }
 
 fn record_shifts(edit db: State, edit tx: Tx, accepted: Review, dating: Dating) {

@@ -61,7 +61,7 @@ fn true_shifts(
   later = if verdict is :accepted {
     after.ties(try after.cores.get(core_id)?.picks)
   } else {
-    shifts.revised(ties, proposal.marker_id, proposal.dating)
+    revised(ties, proposal.marker_id, proposal.dating)
   }
 
   samples = shifts.shifted_samples(ties, later, saved)

@@ -16,6 +16,18 @@ export mutation save(
   core_id: Text,
   change: Edit<PastedList>,
 ) -> PastedList {
+  // An owner whose form is up to date is refused only a list that has a bad line, and what's saved
+  // is what was pasted.
+  claim if (old db).cores.row(core_id)?.owner_id == user.id
+      and change.over(PastedList { lines: list_text((old db).samples_in(core_id)) }) returns typed {
+    if read_list(typed.lines) returns wanted {
+      saved_now = db.samples_in(core_id)
+      succeeds and (saved_now == wanted or SampleChanges.between(saved_now, wanted).is_empty())
+    } else {
+      fails
+    }
+  }
+
   _ = access.own_core(db, user, core_id)
   saved = db.samples_in(core_id)
   pasted = change.over(PastedList { lines: list_text(saved) })

@@ -1,5 +1,6 @@
-// What it means to show the cores that cite a marker as they stand. These read the tables for
-// themselves, and don't call the code in markers.stet that they judge.
+// What it means to show the cores that cite a marker, and their samples, as they stand. These read
+// the tables for themselves, and don't call the code in markers.stet and shifting.stet that they
+// judge.
 part of state
 
 pub fn Core.cites(self, marker_id: Str) -> Bool { @picks.any(pick => pick.marker_id == marker_id) }
@@ -44,4 +45,85 @@ pub fn State.is_citation_of(self, marker_id: Str, citation: Citation) -> Bool {
 fn State.is_neighbor(self, pick: Pick?, tie: Tie?) -> Bool {
   (some(found), some(shown)) = (pick, tie) else return pick is none and tie is none
   @is_tie_of(found, shown)
+}
+
+// ## Samples
+
+// Whether this has just the samples that the proposal would shift, in each core of the register
+// that would still run forward.
+pub spec fn State.would_shift(self, proposal: Proposal, record: [CoreShifts]) -> Bool {
+  opaque
+
+  record.all(it => @would_shift_in(proposal, it.core_id, it.samples)) and every id: Text {
+    if @cores.row(id) is not none {
+      record.any(it => it.core_id == id) or @would_shift_in(proposal, id, [])
+    }
+  }
+}
+
+pub spec fn State.would_shift_in(
+  self,
+  proposal: Proposal,
+  core_id: Str,
+  listed: [ShiftedSample],
+) -> Bool {
+  core = @cores.row(core_id) else return false
+  saved = @samples.row(core_id) else return listed.is_empty()
+  ties = @ties(core.picks)
+  later = revised(ties, proposal.marker_id, proposal.dating)
+  if runs_forward(later) { are_shifts(ties, later, saved, listed) } else { listed.is_empty() }
+}
+
+// Whether this has just the samples whose ages differ in `later`, with their ages here and there.
+pub spec fn State.has_shifted(self, later: State, record: [CoreShifts]) -> Bool {
+  opaque
+
+  record.all(it => @has_shifted_in(later, it.core_id, it.samples)) and every id: Text {
+    if @cores.row(id) is not none {
+      record.any(it => it.core_id == id) or @has_shifted_in(later, id, [])
+    }
+  }
+}
+
+pub spec fn State.has_shifted_in(
+  self,
+  later: State,
+  core_id: Str,
+  listed: [ShiftedSample],
+) -> Bool {
+  core = @cores.row(core_id) else return false
+  saved = @samples.row(core_id) else return listed.is_empty()
+  if @ties(core.picks) returns was and later.ties(core.picks) returns now {
+    are_shifts(was, now, saved, listed)
+  }
+}
+
+// What a proposal would shift is what does shift, once the marker has its dating.
+pub proof fn shifts_come_true(
+  before: State,
+  after: State,
+  proposal: Proposal,
+  record: [CoreShifts],
+) {
+  require before.is_valid() and after.is_valid() and before.would_shift(proposal, record)
+  require after.has_redated(before, proposal)
+  claim before.has_shifted(after, record)
+
+  prove every id: Text {
+    if before.cores.row(id) is some(core)
+        and before.ties(core.picks) returns was
+        and after.ties(core.picks) returns now {
+      runs_forward(now) and now == revised(was, proposal.marker_id, proposal.dating)
+    }
+  }
+}
+
+// Whether the two differ, in all that ages rest on, by just the proposed dating.
+pub spec fn State.has_redated(self, before: State, proposal: Proposal) -> Bool {
+  (some(was), some(marker)) =
+    (before.markers.row(proposal.marker_id), @markers.row(proposal.marker_id)) else return false
+  marker.dating == proposal.dating
+    and marker.details == was.details
+    and @markers.differs_only_at(before.markers, proposal.marker_id)
+    and identical(@cores, before.cores)
 }

@@ -10,12 +10,12 @@ part standing_checks
 import server/members
 import server/saved_state
 import server/store
-import ../share/age_model { Depth, Tie }
+import ../share/age_model { Depth, Tie, runs_forward }
 import ../share/dating { Dating }
 import ../share/effects { Citation }
 import ../share/names
 import ../share/sample_list { Sample, SampleChanges }
-import ../share/shifts { CoreShifts }
+import ../share/shifts { CoreShifts, ShiftedSample, are_shifts, revised }
 import ./roles { Role }
 
 // A form shows the message that follows each `where`.
