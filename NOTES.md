@@ -1,7 +1,7 @@
 # Notes
 
 ## Open questions
-None.
+- Should a core be able to have a year if it cites a marker at 0 cm, or one from that year or later? Surface would share that marker's depth, or lie above it and not be younger. A core never runs backward, so for now the year is refused, with the reason.
 
 ## Rules that must always hold
 Who may see and do what:
@@ -14,17 +14,18 @@ Who may see and do what:
 - No change gives two people the same name, whether they're active, invited or disabled.
 
 Ages:
-- Within a core, a deeper marker is always older. No change of depths and no revision can make a core run backward.
+- Within a core, a deeper marker is always older. That includes its Surface. No change of depths or of its year, and no revision, can make a core run backward.
 - Only central ages put markers in order. Uncertainties don't count, and an estimate has none of its own.
 - Between two markers, ages lie on a straight line.
 - No age is estimated above a core's top marker or below its bottom one.
 - No sample has an age beyond its core's outermost markers, and a deeper one is never younger. A slice is as deep as its exact middle.
+- A year changes no age at or below its core's first registered marker, and none in another core. A core with no year gets its ages from registered markers alone.
 
 Cores:
-- Only a core's owner changes its depths or its samples. A curator or an admin would first have to become its owner.
+- Only a core's owner changes its depths, its year or its samples. A curator or an admin would first have to become its owner.
 - Nobody loses a core unless they gave it away, deleted it, or were disabled for the 14 days (336 hours) before, without a break. Only a curator or an admin can then hand it over, and it counts as **taken**.
 - A core that was taken is never deleted, by any later owner, so its history is never erased.
-- Every change to a core's depths, its samples, its ages or its owner is written in its history, with who made it and when, and nothing is written there that didn't happen.
+- Every change to a core's depths, its year, its samples, its ages or its owner is written in its history, with who made it and when, and nothing is written there that didn't happen.
 - A core's history is never edited, and goes only when its owner deletes the core.
 - A marker that a core cites is never removed.
 
@@ -36,7 +37,7 @@ Revisions:
 - Every age has a source.
 - A marker's age changes only when a curator accepts a revision, and then to just what was proposed.
 - Before accepting, the curator sees which cores would shift, by how much, and whether any would run backward.
-- A revision is checked against the depths as they stand when it's accepted. If its effect isn't the one that the curator was shown, nothing is saved, and they're asked to look again.
+- A revision is checked against the depths and years as they stand when it's accepted. If its effect isn't the one that the curator was shown, nothing is saved, and they're asked to look again.
 - An accepted revision changes the ages of exactly the samples that its curator was shown, each to the age shown, and its record of them never changes.
 - A proposal is never reworded or erased, and it's settled only once.
 
@@ -46,13 +47,13 @@ Revisions:
 - Markers' depths and a core's samples that are typed and not saved stay on that device, for that account, until they're saved or canceled.
 - An owner hands over their own core at once, and that doesn't make it a taken one. Nor does a handover in older data.
 - Enabling an account ends its 14 days' wait, and disabling it again starts a new one. Disabling one that's already disabled changes nothing. One that's disabled in older data waits from this version's first start.
-- A taken core's owner can still rename it, hand it on, and change or clear its depths and its samples.
+- A taken core's owner can still rename it, hand it on, and change or clear its depths, its year and its samples.
 - Two markers in a core can't share a depth or an age. A tie counts as running backward.
 - Estimates are rounded to the nearest year, and a half goes to the older one.
 - A marker can't be given another's name, and nor can a core or a person. Case, extra spaces, the kind of space or hyphen, and invisible characters don't make a name different.
 - A marker can be removed only if no core cites it and no revision was ever proposed for it. Its renames don't keep it from being removed.
 - A marker's screen lists its renames for the whole group, newest first, if it has any. A change of case or spacing counts, and one of only the volcano or the notes doesn't.
-- A revision that would turn a core backward can be proposed, and waits until the core's owner changes the depths or a curator declines it.
+- A revision that would turn a core backward can be proposed, and waits until the core's owner changes the depths or the year, or a curator declines it.
 - A curator may accept their own revision. The record names who proposed it and who accepted it.
 - Proposals have no limit, since every member was invited and can be disabled.
 - A revision may change just the uncertainty or the source. Declining one takes a reason.
@@ -64,6 +65,15 @@ Revisions:
 - People who share a name in older data still sign in and work. Either can keep that name as it's spelled, or take a free one, but can't respell it.
 - An admin who is added at the start is called "Admin", or else the first free one of "Admin 2", "Admin 3" and so on.
 - Names and labels are sorted with numbers by their value, so "Core 2" comes before "Core 10". Case and accents don't count.
+- The overview's search keeps the cores whose name, lake or owner contains the text, whatever its case or accents. It looks among the cores in the chart, which are those that have a marker, even if that's only Surface.
+
+The year cored:
+- A core may have a year, from 1900 to the present one in UTC. It's one of the core's details, and stays with the core when that's handed over.
+- With a year, the core's top marker is its own Surface, at 0 cm. For 2024 that's -74 ± 0 BP, and its source is "Cored in 2024". It counts among the core's markers on every screen and in every download.
+- Surface isn't in the register, can't be revised, and isn't joined from core to core on the overview. A registered marker may still be called "Surface", and is then an ordinary one.
+- A year that would turn its core backward is refused at the year's field. While a core has a year, a marker can't be put at 0 cm in it.
+- Each change of the year adds one entry to the history, with the old year and the new. So does adding a core that has a year.
+- Surface is the neighbor above a core's first registered marker. So it limits that marker's age, a revision of that marker shifts the mud up to it, and a change of the year makes that revision's curator look again.
 
 Samples:
 - A core's samples are saved as one pasted list of up to 2,000, which replaces the last and may be empty. Editing starts from the saved list.
@@ -77,7 +87,7 @@ Samples:
 - "Date your samples" reads one depth or slice to a line, and never sends them to the server. A line with a comma in it gets no age.
 
 Samples in a revision:
-- A sample shifts if its rounded age would change. A revision's screen gives their total, and for each citing core its owner, how many shift, and the largest shift with its direction.
+- A sample shifts if its rounded age would change. A revision's screen gives their total, and for each citing core its owner, how many shift, and the largest shift with its direction. It says that only saved samples are counted.
 - Cores that would run backward come first, flagged, with no sample figures, and add nothing to the total. The rest go by the size of that shift, largest first, and then by name. The decision comes straight after that table, above the cards.
 - Any member can open a core's shifting samples, and download all the cores' at once.
 - Accepting or declining saves nothing if the shifting samples aren't the ones that the curator was shown, down to a label or a depth. Changes to other samples never stop a decision.
