@@ -14,10 +14,11 @@ pub type Level = FineCentimeters where 0 <= it <= 100_000
 
 pub fn level_of(depth: Depth) -> Level { Level(FineCentimeters.units(depth.units * 100)) }
 
-// Where a marker lies in one core, and how old it is.
-pub data Tie { key marker_id: Text, name: Text, depth: Depth, age: Age, uncertainty: Uncertainty }
+// Where a marker lies in one core, and how old it is. A core's Surface isn't in the register, and
+// so has no id.
+pub data Tie { key marker_id: Text?, name: Text, depth: Depth, age: Age, uncertainty: Uncertainty }
 
-pub fn Tie.of(marker_id: Str, name: Str, dating: Dating, depth: Depth) -> Tie {
+pub fn Tie.of(take marker_id: Text?, name: Str, dating: Dating, depth: Depth) -> Tie {
   Tie { marker_id, name, depth, age: dating.age, uncertainty: dating.uncertainty }
 }
 

@@ -10,7 +10,7 @@ pub type Source = Text
 
 pub data Dating { age: Age, uncertainty: Uncertainty, source: Source }
 
-const year_of_age_zero = 1950
+pub const year_of_age_zero = 1950
 
 pub fn is_in_the_future(age: Age, this_year: Int) -> Bool { year_of_age_zero - age > this_year }
 

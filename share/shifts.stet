@@ -16,7 +16,7 @@ pub fn revised(ties: [Tie], marker_id: Str, dating: Dating) -> List<Tie> {
   }
 
   ties.map(tie => if tie.marker_id == marker_id {
-    Tie.of(marker_id, tie.name, dating, tie.depth)
+    Tie.of(tie.marker_id, tie.name, dating, tie.depth)
   } else {
     tie
   })

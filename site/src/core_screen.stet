@@ -122,7 +122,7 @@ view OwnerButtons(contents: Contents, may_delete: Bool) {
   }
 }
 
-data Row { id: Text, name: Text, depth: Centimeters, age: Text, rate: Text }
+data Row { marker_id: Text?, name: Text, depth: Centimeters, age: Text, rate: Text }
 
 Row is fields.Fields
 
@@ -130,7 +130,7 @@ fn rows_of(ties: [Tie]) -> List<Row> {
   var rows = List<Row>()
   for i, tie in ties {
     rows.push(Row {
-      id: tie.marker_id,
+      marker_id: tie.marker_id,
       name: tie.name,
       depth: tie.depth,
       age: "{tie.age.with_commas()} ± {tie.uncertainty.with_commas()}",
@@ -154,12 +154,14 @@ view TieTable(ties: List<Tie>) {
     column("rate", "Years per cm below", sortable: false, numeric: true),
   ]
 
-  live table = data_table.table(rows_of(ties), row => row.id, @columns, one_page(ties.size))
+  live table = data_table.table(rows_of(ties), row => "{row.depth}", @columns, one_page(ties.size))
 
   <data_table.Table table={@table} label="Markers in this core">
     view cell(row, field) {
       match field {
-        "name" => <a class="row-link" href="/markers/{row.id}">{row.name}</a>
+        "name" if row.marker_id is some(id) => <a class="row-link" href="/markers/{id}">
+          {row.name}
+        </a>
         else => "{@table.cell_text(row, field)}"
       }
     }

@@ -34,13 +34,14 @@ data Band { key column: Int, tie: Tie }
 // One marker, through all the cores that have it.
 data Layer { key marker_id: Text, name: Text, age: Int, bands: List<Band> = [] }
 
-// Gives the youngest first.
+// Gives the youngest first. Each core's Surface is its own, and so belongs to no layer.
 fn layers_in(cores: [DatedCore]) -> List<Layer> {
   var layers = Map<Text, Layer>()
   for column, core in cores {
     for tie in core.ties {
-      new_layer = Layer { marker_id: tie.marker_id, name: tie.name, age: tie.age }
-      layers.get_or_insert(tie.marker_id, new_layer).bands.push(Band { column, tie })
+      marker_id = tie.marker_id else continue
+      new_layer = Layer { marker_id, name: tie.name, age: tie.age }
+      layers.get_or_insert(marker_id, new_layer).bands.push(Band { column, tie })
     }
   }
 
