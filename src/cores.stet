@@ -1,13 +1,15 @@
 // Sediment cores, and the depths at which they contain each marker.
 import calls { Edit, Seen }
+import time
 import server/backend { Tx, User }
 import ../share/age_model { Tie, first_reversal }
 import ../share/sample_list { Sample }
+import ../share/surface { Year }
 import ./access
 import ./account
 import ./history
 import ../share/names
-import ./state { Core, CoreDetails, Pick, State }
+import ./state { Core, CoreDetails, Pick, State, YearChange }
 
 // A core, with its markers at their present ages.
 pub data DatedCore {
@@ -87,22 +89,40 @@ export query to_edit(user: User, db: State, id: Text) -> Contents {
 export mutation add(user: User, edit db: State, edit tx: Tx, details: CoreDetails) -> Text {
   id = tx.new_id()
   check_name_is_free(db, id, details.name)
+  check_year(details.year, tx.now)
   db.cores.insert(id, Core { owner_id: user.id, details })
   history.record(edit db, edit tx, id, :added)
+  record_year(edit db, edit tx, id, none, details.year)
   id
 }
 
 export mutation describe(
   user: User,
   edit db: State,
+  edit tx: Tx,
   id: Text,
   change: Edit<CoreDetails>,
 ) -> CoreDetails {
   var core = access.own_core(db, user, id)
+  old_year = core.details.year
   core.details = change.over(core.details)
   check_name_is_free(db, id, core.details.name)
+  check_year(core.details.year, tx.now)
   db.cores.put(id, core)
+  record_year(edit db, edit tx, id, old_year, core.details.year)
   core.details
+}
+
+fn check_year(year: Year?, now: Moment) {
+  if year is some(cored) and cored > time.date(now).year {
+    fail calls.invalid("That year is in the future.", field: "year")
+  }
+}
+
+fn record_year(edit db: State, edit tx: Tx, id: Str, was: Year?, now: Year?) {
+  if was != now {
+    history.record(edit db, edit tx, id, :year_changed(YearChange { was, now }))
+  }
 }
 
 fn check_name_is_free(db: State, id: Str, name: Str) {

@@ -6,6 +6,7 @@ import server/scenarios { TestClient }
 import ../share/age_model { Depth }
 import ../share/dating { Age, Dating }
 import ../share/sample_list { list_text }
+import ../share/surface { Year }
 import ./account { joined }
 import ./cores
 import ./markers
@@ -43,6 +44,20 @@ pub fn setting_depths(
 
 pub fn set_depths(person: TestClient, core_id: Str, picks: List<Pick>) {
   _ = person.send(setting_depths(person, core_id, picks))
+}
+
+pub fn details_of(person: TestClient, core_id: Str) -> CoreDetails {
+  person.send(Server.cores.one(core_id)).core.details
+}
+
+// The call that changes a core's year from what it is now.
+pub fn setting_year(person: TestClient, core_id: Str, year: Year?) -> ExportCall<CoreDetails> {
+  was = details_of(person, core_id)
+  Server.cores.describe(core_id, Edit.of(was, CoreDetails { ..was, year }))
+}
+
+pub fn set_year(person: TestClient, core_id: Str, year: Year?) {
+  _ = person.send(setting_year(person, core_id, year))
 }
 
 // A core's samples, as its owner's form would begin.

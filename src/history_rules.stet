@@ -1,5 +1,5 @@
-// The rules of a core's history. It has every change to the core's ages, its samples or its owner,
-// it has nothing that didn't happen, and it's never edited.
+// The rules of a core's history. It has every change to the core's ages, its year, its samples or
+// its owner, it has nothing that didn't happen, and it's never edited.
 part of state
 
 fn history_rules(before: State, after: State, edit tx: saved_state.Tx) {
@@ -43,6 +43,15 @@ fn history_rules(before: State, after: State, edit tx: saved_state.Tx) {
   })
 
   tx.guard_rule("a core's new depths or new owner are in its history", changes_are_recorded)
+
+  years_are_recorded = cores.all_changes(before.cores, (id, old_core, new_core) => {
+    core = new_core else return true
+    old_core?.details.year == core.details.year
+      or has_new_entry(before, after, id, it => it is :year_changed(_))
+  })
+
+  kept_years = tx.keeps_rule("a core's new year is in its history", years_are_recorded)
+  proved require kept_years
 
   samples_are_recorded = after.samples.all_changes(before.samples, (id, _, _) => {
     not cores.has(id) or has_new_entry(before, after, id, it => it is :samples_changed(_))
@@ -95,6 +104,8 @@ fn has_happened(before: State, after: State, core_id: Str, event: Event) -> Bool
       core.owner_id != previous.owner_id and name == (after.names.get(core.owner_id) else "")
     :samples_changed(changes) => not changes.is_empty()
       and changes == SampleChanges.between(before.samples_in(core_id), after.samples_in(core_id))
+    :year_changed(YearChange { was, now }) =>
+      was != now and was == before.cores.get(core_id)?.details.year and now == core.details.year
   }
 }
 

@@ -4,6 +4,7 @@ import calls { ExportCall, Seen }
 import server/scenarios { TestClient, kill, start }
 import ../share/age_model { Depth, Tie }
 import ../share/dating { Age, Dating }
+import ../share/surface { Year }
 import ./group { Group, at, proposing, samples_in, saving_samples, setting_depths }
 import ./main { play }
 import ./revisions { Review, Suggestion }
@@ -202,6 +203,10 @@ fn shifts_of(real: Group, id: Str) -> List<Text> {
   }))
 }
 
+fn year_summary(was: Year?, now: Year?) -> Text {
+  [was, now].map(year => year.map(it => "{it}") else "no year").join(" to ")
+}
+
 fn summary(event: Event) -> Text {
   match event {
     :added => "added"
@@ -209,6 +214,7 @@ fn summary(event: Event) -> Text {
     :shifted(shift) => "{shift.marker_name} by {shift.years}"
     :handed_over(name) => "to {name}"
     :samples_changed(it) => "samples +{it.added} -{it.removed} ~{it.moved}"
+    :year_changed(it) => year_summary(it.was, it.now)
   }
 }
 

@@ -16,6 +16,7 @@ import ../share/effects { Citation }
 import ../share/names
 import ../share/sample_list { Sample, SampleChanges }
 import ../share/shifts { CoreShifts, ShiftedSample, are_shifts, revised }
+import ../share/surface { Year }
 import ./roles { Role }
 
 // A form shows the message that follows each `where`.
@@ -58,7 +59,8 @@ pub data Rename { was: Text, now: Text, person_id: Text, at: Moment }
 
 // ## Cores
 
-pub data CoreDetails { name: Name, lake: Place = "", notes: Note = "" }
+// `year` is when it was cored.
+pub data CoreDetails { name: Name, lake: Place = "", notes: Note = "", year: Year? = none }
 
 // The depth at which a core contains a marker. The age is always looked up in the register, so that
 // a revision reaches every core at once.
@@ -88,6 +90,9 @@ pub CoreIndexes is store.Indexes<Text, Core> {
 // `was` is none for a marker that was added, and `now` for one that was removed.
 pub data DepthChange { marker_name: Text, was: Depth?, now: Depth? }
 
+// `was` is none for a year that was set, and `now` for one that was cleared.
+pub data YearChange { was: Year?, now: Year? }
+
 pub data Shift { revision_id: Text, marker_name: Text, years: Int }
 
 pub type Event =
@@ -96,6 +101,7 @@ pub type Event =
   | shifted(Shift)
   | handed_over(new_owner: Text)
   | samples_changed(SampleChanges)
+  | year_changed(YearChange)
 
 pub data Entry { event: Event, person_id: Text, at: Moment }
 

@@ -650,3 +650,57 @@ test "a revision records just the samples that it shifts" {
     }) == verdict
   }
 }
+
+// ## The year cored
+
+fn put_year(edit db: State, core_id: Str, year: Year?) {
+  _ = db.cores.update(core_id, core => { core.details.year = year })
+}
+
+// Gives Ann's core this year, and says so in its history.
+fn set_year(edit db: State, person_id: Str, year: Year?) {
+  was = db.cores.get("lake")?.details.year
+  put_year(edit db, "lake", year)
+  note(edit db, "lake", person_id, :year_changed(YearChange { was, now: year }))
+}
+
+fn cored_in(year: Year) -> State {
+  var db = sample_state()
+  set_year(edit db, "ann", year)
+  db
+}
+
+test "only a core's owner changes its year" {
+  year: Year? = each(none, some(Year(2000)))
+  expect broken_rule_from(cored_in(2024), "ann", db => set_year(edit db, "ann", year)) is none
+  other = each("bo", "cy")
+  expect broken_rule_from(cored_in(2024), other, db => set_year(edit db, other, year))
+    == "only a core's owner changes it"
+}
+
+test "a core's new year is in its history, even as the core is added" {
+  rule = "a core's new year is in its history"
+  expect broken_rule("ann", db => put_year(edit db, "lake", 2024)) == rule
+  expect broken_rule_from(cored_in(2024), "ann", db => put_year(edit db, "lake", 2000)) == rule
+  expect broken_rule_from(cored_in(2024), "ann", db => put_year(edit db, "lake", none)) == rule
+  expect broken_rule("bo", db => {
+    add_pond(edit db, "bo")
+    put_year(edit db, "pond", 2024)
+  }) == rule
+}
+
+test "an entry has the old year and the new, which differ" {
+  cases: List<(Year?, YearChange, Text?)> = [
+    (2000, YearChange { was: 2024, now: 2000 }, none),
+    (2000, YearChange { was: none, now: 2000 }, untrue),
+    (2000, YearChange { was: 2024, now: 2001 }, untrue),
+    (2024, YearChange { was: 2024, now: 2024 }, untrue),
+  ]
+
+  for (year, change, verdict) in cases {
+    expect broken_rule_from(cored_in(2024), "ann", db => {
+      put_year(edit db, "lake", year)
+      note(edit db, "lake", "ann", :year_changed(change))
+    }) == verdict
+  }
+}

@@ -50,6 +50,21 @@ pub view CoreDetailsDialog(id: Text, details: CoreDetails, on.close) {
 view CoreFields(edit details: Draft<CoreDetails>) {
   <Field label="Name" value={edit @details.name} placeholder="KRA-24A" required autofocus/>
   <Field label="Lake" value={edit @details.lake} placeholder="Kråkenes, Norway"/>
+  <div>
+    <label>
+      "Year cored"
+      <input
+        aria-label="Year cored"
+        aria-describedby="year-hint"
+        inputmode="numeric"
+        autocomplete="off"
+        value={edit @details.year}
+      />
+      <small id="year-hint">
+        "This dates the mud at 0 cm. Leave it empty if the core's top was lost."
+      </small>
+    </label>
+  </div>
   <label>
     "Notes"
     <textarea value={edit @details.notes} placeholder="When and how it was taken"></textarea>

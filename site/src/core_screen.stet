@@ -37,6 +37,7 @@ view CoreScreen(id: Text) at "/cores/{id}" in Shell {
       <h1>{@core.details.name}</h1>
       <p>
         if not @core.details.lake.is_blank() { "{@core.details.lake} · " }
+        if @core.details.year is some(year) { "Cored in {year} · " }
         if @core.is_mine { "Your core" } else { "{@core.owner}'s core" }
       </p>
     </hgroup>

@@ -1,9 +1,9 @@
-// A core's history: each change of its depths or its samples, and each revision that has shifted
-// it.
+// A core's history: each change of its depths, its year or its samples, and each revision that has
+// shifted it.
 import locale
 import ../../share/sample_list { SampleChanges }
 import ../../src/history { ShownEntry }
-import ../../src/state { DepthChange }
+import ../../src/state { DepthChange, YearChange }
 import ./words { shift }
 
 pub view History(entries: List<ShownEntry>) {
@@ -31,6 +31,7 @@ view EventText(entry: ShownEntry) {
     :depths_changed(_) => "{entry.person} changed its depths."
     :handed_over(new_owner) => "{entry.person} handed it over to {new_owner}."
     :samples_changed(changes) => "{entry.person} {samples_text(changes)}."
+    :year_changed(change) => "{entry.person} {year_text(change)}."
     :shifted(revised) => {
       "{entry.person} accepted a "
       <a href="/revisions/{revised.revision_id}">"revision of {revised.marker_name}"</a>
@@ -44,6 +45,15 @@ fn change_text(change: DepthChange) -> Text {
     (some(was), some(now)) => "{change.marker_name} moved from {was} to {now} cm."
     (none, some(now)) => "{change.marker_name} at {now} cm."
     (some(was), none) => "{change.marker_name} at {was} cm removed."
+    (none, none) => ""
+  }
+}
+
+fn year_text(change: YearChange) -> Text {
+  match (change.was, change.now) {
+    (some(was), some(now)) => "changed the year cored from {was} to {now}"
+    (none, some(now)) => "set the year cored to {now}"
+    (some(was), none) => "cleared the year cored, which was {was}"
     (none, none) => ""
   }
 }
