@@ -2,11 +2,13 @@ import server/access_test { Customer }
 import server/scenarios { Reply, TestClient, anonymous, checkpoint }
 import server/two_worlds
 import ./account { joined, mailed_code, signed_in }
-import ./group { add_core, add_marker, at, dated, propose, proposing, save_samples }
+import ./group { add_core, add_marker, at, dated, propose, proposing, save_samples, set_year }
 import ./main { play }
 import ./people { invited }
 import ./revisions { Suggestion }
 import ./reset
+import ./state { CoreDetails, Name }
+import ./cores
 
 // This fails if a user can see or change what's another's, or use what's only for curators. It
 // finds each export by itself. What the whole group is meant to share is listed here.
@@ -99,6 +101,8 @@ fn set_up_users(name: Str) -> Customer {
     (invited("clerk-{name}", :curator), invited("left-{name}", :curator))
   marker = add_marker(user, "{name} ash", 1_000)
   lake = add_core(user, "{name} lake", [at(marker, 10)])
+  set_year(user, lake, 2024)
+  _ = user.send(Server.cores.add(CoreDetails { name: Name("{name} mire"), year: 2024 }))
   save_samples(user, lake, "{name} mud; 10")
   _ = propose(user, marker, 1_100)
   Customer {

@@ -4,14 +4,14 @@ import time
 import server/backend { Tx, User }
 import ../share/age_model { Tie, first_reversal }
 import ../share/sample_list { Sample }
-import ../share/surface { Year }
+import ../share/surface { Year, with_surface }
 import ./access
 import ./account
 import ./history
 import ../share/names
 import ./state { Core, CoreDetails, Pick, State, YearChange }
 
-// A core, with its markers at their present ages.
+// A core, with its markers at their present ages. They begin with Surface if it has a year.
 pub data DatedCore {
   key id: Text,
   details: CoreDetails,
@@ -28,7 +28,7 @@ pub fn dated(db: State, user: User, id: Str, core: Core) -> DatedCore {
     details: core.details,
     owner: account.name_of(db, core.owner_id),
     is_mine: access.owns(user, core),
-    ties: db.ties(core.picks),
+    ties: db.ties_in(core),
   }
 }
 
@@ -36,8 +36,7 @@ spec fn is_dated(db: State, user: User, id: Str, core: Core, shown: DatedCore) -
   shown.id == id
     and shown.details == core.details
     and shown.is_mine == (core.owner_id == user.id)
-    and shown.ties.size == core.picks.size
-    and every i in 0..core.picks.size { db.is_tie_of(core.picks[i], shown.ties[i]) }
+    and db.are_ties_in(core, shown.ties)
 }
 
 // Gives them in the order of their names.
@@ -76,9 +75,19 @@ export query one(user: User, db: State, id: Text) -> CorePage {
   CorePage {
     core: dated(db, user, id, core),
     contents: contents(db, id, core),
-    sources: core.picks.map(pick => access.marker(db, user, pick.marker_id).dating.source),
+    sources: sources(db, user, core),
     was_taken: core.was_taken,
   }
+}
+
+fn sources(db: State, user: User, core: Core) -> List<Text> {
+  var found = List<Text>()
+  if core.details.year is some(year) { found.push(surface.dating_of(year).source) }
+  for pick in core.picks {
+    found.push(access.marker(db, user, pick.marker_id).dating.source)
+  }
+
+  found
 }
 
 export query to_edit(user: User, db: State, id: Text) -> Contents {
@@ -89,8 +98,9 @@ export query to_edit(user: User, db: State, id: Text) -> Contents {
 export mutation add(user: User, edit db: State, edit tx: Tx, details: CoreDetails) -> Text {
   id = tx.new_id()
   check_name_is_free(db, id, details.name)
-  check_year(details.year, tx.now)
-  db.cores.insert(id, Core { owner_id: user.id, details })
+  core = Core { owner_id: user.id, details }
+  check_year(db, core, tx.now)
+  db.cores.insert(id, core)
   history.record(edit db, edit tx, id, :added)
   record_year(edit db, edit tx, id, none, details.year)
   id
@@ -107,15 +117,20 @@ export mutation describe(
   old_year = core.details.year
   core.details = change.over(core.details)
   check_name_is_free(db, id, core.details.name)
-  check_year(core.details.year, tx.now)
+  check_year(db, core, tx.now)
   db.cores.put(id, core)
   record_year(edit db, edit tx, id, old_year, core.details.year)
   core.details
 }
 
-fn check_year(year: Year?, now: Moment) {
-  if year is some(cored) and cored > time.date(now).year {
+fn check_year(db: State, core: Core, now: Moment) {
+  year = core.details.year else return
+  if year > time.date(now).year {
     fail calls.invalid("That year is in the future.", field: "year")
+  }
+
+  if first_reversal(db.ties_in(core)) is some(reversal) {
+    fail calls.invalid(reversal.problem(), field: "year")
   }
 }
 
@@ -153,12 +168,14 @@ export mutation set_depths(
   claim if (old db).cores.row(id) is some(saved)
       and saved.owner_id == user.id
       and change.over(saved.picks) returns typed {
-    succeeds == (old db).is_in_order(typed.sorted_by(pick => pick.depth))
+    sorted = typed.sorted_by(pick => pick.depth)
+    succeeds
+      == ((old db).is_in_order(sorted) and (old db).is_below_surface(saved.details.year, sorted))
   }
 
   core = access.own_core(db, user, id)
   picks = change.over(core.picks).sorted_by(pick => pick.depth)
-  check_depths(db, picks)
+  check_depths(db, core.details.year, picks)
   changes = history.depth_changes(db, core.picks, picks)
   if not changes.is_empty() {
     history.record(edit db, edit tx, id, :depths_changed(changes))
@@ -168,7 +185,7 @@ export mutation set_depths(
   picks
 }
 
-fn check_depths(db: State, picks: [Pick]) {
+fn check_depths(db: State, year: Year?, picks: [Pick]) {
   if picks.any(pick => not db.markers.has(pick.marker_id)) {
     fail calls.invalid("One of those markers is no longer in the register.")
   }
@@ -177,7 +194,9 @@ fn check_depths(db: State, picks: [Pick]) {
     fail calls.invalid("A marker can be at only one depth in a core.")
   }
 
-  if first_reversal(db.ties(picks)) is some(reversal) { fail calls.invalid(reversal.problem()) }
+  if first_reversal(with_surface(year, db.ties(picks))) is some(reversal) {
+    fail calls.invalid(reversal.problem())
+  }
 }
 
 // allow(mass-assignment): the samples in `seen` are only compared.

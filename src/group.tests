@@ -139,6 +139,13 @@ pub fn Group.with_samples() -> Group {
   group
 }
 
+// The same group, with four samples at the top of Lake. Only C lies below its first marker.
+pub fn Group.with_top_samples() -> Group {
+  group = Group()
+  save_samples(group.ann, group.lake, "Z; 0\nS; 0-1\nA; 5\nC; 20.25")
+  group
+}
+
 // Reads the table that has this label, with a bar between each row's cells.
 pub fn rows(tab: BrowserTab, label: Str) -> List<Text> {
   table = "table[aria-label='{label}']"

@@ -90,7 +90,7 @@ fn citation(db: State, marker_id: Str, core_id: Str, core: Core) -> Citation {
   claim result.core_id == core_id
   claim if db.cores.row(core_id) == core { db.is_citation_of(marker_id, result) }
 
-  ties = db.ties(core.picks)
+  ties = db.ties_in(core)
   position = ties.find_where(tie => tie.marker_id == marker_id) else panic("the core cites it")
   Citation {
     core_id,

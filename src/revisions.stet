@@ -243,7 +243,7 @@ fn check_cores_run_forward(db: State) {
   claim succeeds == db.is_valid()
 
   for core in db.cores.all().values() {
-    if first_reversal(db.ties(core.picks)) is some(reversal) {
+    if first_reversal(db.ties_in(core)) is some(reversal) {
       fail calls.invalid("{core.details.name} would run backward. {reversal.problem()}")
     }
   }

@@ -174,7 +174,9 @@ fn State.can_date_every_core(self) -> Bool {
   claim result == @is_valid()
 
   for core in @cores.all().values() {
-    if not @can_date(core.picks) { return false }
+    if not @can_date(core.picks) or not @is_below_surface(core.details.year, core.picks) {
+      return false
+    }
   }
 
   true
@@ -194,10 +196,23 @@ pub fn State.can_date(self, picks: [Pick]) -> Bool {
   true
 }
 
-// In every core, every marker is in the register, and a deeper one is always older.
+// Whether these markers are all deeper and older than the Surface that this year would give.
+pub fn State.is_below_surface(self, year: Year?, picks: [Pick]) -> Bool {
+  cored = year else return true
+  picks.all(pick => {
+    pick.depth > 0
+      and @markers.get(pick.marker_id) is some(marker)
+      and marker.dating.age > 1950 - cored
+  })
+}
+
+// In every core, every cited marker is in the register, and a deeper one is always older. That goes
+// for its Surface too.
 pub spec fn State.is_valid(self) -> Bool {
   every id: Text {
-    if @cores.row(id) is some(core) { @is_in_order(core.picks) }
+    if @cores.row(id) is some(core) {
+      @is_in_order(core.picks) and @is_below_surface(core.details.year, core.picks)
+    }
   }
 }
 

@@ -57,9 +57,9 @@ fn true_shifts(
 ) -> CoreShifts? {
   Citation { core_id, core_name, .. } = citation
   saved = try before.samples.get(core_id)
-  ties = before.ties(try before.cores.get(core_id)?.picks)
+  ties = before.ties_in(try before.cores.get(core_id))
   later = if verdict is :accepted {
-    after.ties(try after.cores.get(core_id)?.picks)
+    after.ties_in(try after.cores.get(core_id))
   } else {
     revised(ties, proposal.marker_id, proposal.dating)
   }

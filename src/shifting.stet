@@ -30,7 +30,7 @@ fn in_core(db: State, proposal: Proposal, citation: Citation) -> CoreShifts? {
 
   Citation { core_id, core_name, .. } = citation
   saved = try db.samples.get(core_id)
-  ties = db.ties(db.cores.get(core_id)?.picks else panic("a deleted core leaves no samples"))
+  ties = db.ties_in(db.cores.get(core_id) else panic("a deleted core leaves no samples"))
   samples = shifted_samples(ties, revised(ties, proposal.marker_id, proposal.dating), saved)
   if samples.is_empty() { none } else { CoreShifts { core_id, core_name, samples } }
 }

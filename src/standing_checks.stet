@@ -35,9 +35,15 @@ pub fn State.is_citation_of(self, marker_id: Str, citation: Citation) -> Bool {
   Citation { core_id, core_name, owner, bracket } = citation
   core = @cores.get(core_id) else return false
   i = core.picks.find_where(pick => pick.marker_id == marker_id) else return false
+  has_above = if i == 0 {
+    bracket.above == core.surface()
+  } else {
+    @is_neighbor(core.picks.get(i - 1), bracket.above)
+  }
+
   core_name == core.details.name
     and owner == (@names.get(core.owner_id) else "")
-    and @is_neighbor(core.picks.get(i - 1), bracket.above)
+    and has_above
     and @is_tie_of(core.picks[i], bracket.tie)
     and @is_neighbor(core.picks.get(i + 1), bracket.below)
 }
@@ -69,7 +75,7 @@ pub spec fn State.would_shift_in(
 ) -> Bool {
   core = @cores.row(core_id) else return false
   saved = @samples.row(core_id) else return listed.is_empty()
-  ties = @ties(core.picks)
+  ties = @ties_in(core)
   later = revised(ties, proposal.marker_id, proposal.dating)
   if runs_forward(later) { are_shifts(ties, later, saved, listed) } else { listed.is_empty() }
 }
@@ -93,7 +99,7 @@ pub spec fn State.has_shifted_in(
 ) -> Bool {
   core = @cores.row(core_id) else return false
   saved = @samples.row(core_id) else return listed.is_empty()
-  if @ties(core.picks) returns was and later.ties(core.picks) returns now {
+  if @ties_in(core) returns was and later.ties_in(core) returns now {
     are_shifts(was, now, saved, listed)
   }
 }
@@ -111,8 +117,8 @@ pub proof fn shifts_come_true(
 
   prove every id: Text {
     if before.cores.row(id) is some(core)
-        and before.ties(core.picks) returns was
-        and after.ties(core.picks) returns now {
+        and before.ties_in(core) returns was
+        and after.ties_in(core) returns now {
       runs_forward(now) and now == revised(was, proposal.marker_id, proposal.dating)
     }
   }

@@ -16,7 +16,7 @@ import ../share/effects { Citation }
 import ../share/names
 import ../share/sample_list { Sample, SampleChanges }
 import ../share/shifts { CoreShifts, ShiftedSample, are_shifts, revised }
-import ../share/surface { Year }
+import ../share/surface { Year, with_surface }
 import ./roles { Role }
 
 // A form shows the message that follows each `where`.
@@ -72,6 +72,8 @@ pub data Core {
   picks: List<Pick> = [],   // From the top down.
   was_taken: Bool = false,  // Whether anyone but its owner has ever handed it over.
 }
+
+pub fn Core.surface(self) -> Tie? { @details.year.map(year => surface.tie_of(year)) }
 
 pub data CoreIndexes { name: store.Index<Text>, marker: store.Index<Text> }
 
@@ -159,6 +161,20 @@ pub State is store.Tables
 
 // By middle depth, and then label.
 pub fn State.samples_in(self, core_id: Str) -> List<Sample> { @samples.get(core_id) else [] }
+
+// All that a core's ages rest on: its Surface if it has a year, and then the markers that it cites.
+pub fn State.ties_in(self, core: Core) -> List<Tie> {
+  claim @are_ties_in(core, result)
+
+  with_surface(core.details.year, @ties(core.picks))
+}
+
+pub spec fn State.are_ties_in(self, core: Core, ties: [Tie]) -> Bool {
+  first = if core.details.year is none { 0 } else { 1 }
+  ties.size == first + core.picks.size
+    and (first == 0 or ties[0] == core.surface())
+    and every i in 0..core.picks.size { @is_tie_of(core.picks[i], ties[first + i]) }
+}
 
 // Gives each pick its marker's present age.
 pub fn State.ties(self, picks: [Pick]) -> List<Tie> {

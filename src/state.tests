@@ -704,3 +704,27 @@ test "an entry has the old year and the new, which differ" {
     }) == verdict
   }
 }
+
+test "a core runs forward from its Surface too" {
+  rule = "every core runs forward"
+  var recent = sample_state()
+  redate(edit recent, "upper", -50, none)
+  expect broken_rule_from(recent, "ann", db => set_year(edit db, "ann", 2001)) is none
+  expect broken_rule_from(recent, "ann", db => set_year(edit db, "ann", each(2000, 1999))) == rule
+  expect broken_rule_from(cored_in(2024), "ann", db => {
+    _ = db.cores.update("lake", core => { core.picks[0].depth = 0 })
+    note(edit db, "lake", "ann", :depths_changed([moved("Upper", 10, 0)]))
+  }) == rule
+}
+
+test "a revision is settled on the Surface that the core has" {
+  rule = "a revision is settled on the cores as they stand"
+  cases: List<(Year?, Text?)> = [(2024, none), (2000, rule), (none, rule)]
+  for (year, verdict) in cases {
+    var standing = upper_standing()
+    standing.citations[0].bracket.above = year.map(it => surface.tie_of(it))
+    expect broken_rule_from(cored_in(2024), "cy", db => {
+      settle_on(edit db, "small", "cy", :declined, standing)
+    }) == verdict
+  }
+}
