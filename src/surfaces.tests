@@ -140,3 +140,15 @@ test "a registered marker that's called Surface is an ordinary one" {
     expect tab.count(css("td a")) == 1
   })
 }
+
+test "the form for depths charts Surface, and flags a clash with it as it's typed" {
+  play(() => {
+    Group { ann, lake, .. } = Group()
+    set_year(ann, lake, 2024)
+    tab = ann.open_tab("/cores/{lake}/depths")
+    expect tab.texts(css(".labels text")) == ["Surface", "Top", "Middle", "Base"]
+    expect tab.count(css(".picks li")) == 3 and tab.count(css(".alert")) == 0
+    tab.type("Depth of Top", "0")
+    expect tab.texts(css(".alert")) == ["Surface and Top can't both be at 0.0 cm."]
+  })
+}

@@ -7,6 +7,7 @@ import text_search
 import widgets/combobox
 import widgets/toasts
 import ../../share/age_model { Tie, first_reversal }
+import ../../share/surface { with_surface }
 import ../../src/cores { Contents }
 import ../../src/markers { ListedMarker }
 import ../../src/state { Pick }
@@ -36,7 +37,8 @@ view DepthsScreen(id: Text) at "/cores/{id}/depths" in Shell {
 
 view DepthsForm(contents: Contents, register: List<ListedMarker>) {
   var draft = Draft.of(contents.picks)
-  live ties = preview(@draft.filter_map(row => row.value()), register)
+  live placed = preview(@draft.filter_map(row => row.value()), register)
+  live ties = with_surface(contents.details.year, @placed)
   live cited = @draft.map(row => row.marker_id.text())
 
   // The rows stay in order of age, which is the order that their depths have to be in.
@@ -89,7 +91,7 @@ view DepthsForm(contents: Contents, register: List<ListedMarker>) {
       </footer>
     </form>
     <div class="card stack">
-      if @ties.is_empty() {
+      if @placed.is_empty() {
         <p class="muted">"Add a marker and enter its depth, and the chart will appear here."</p>
       } else {
         <CoreChart ties={@ties}/>
@@ -101,7 +103,7 @@ view DepthsForm(contents: Contents, register: List<ListedMarker>) {
   </div>
 }
 
-// The core as it would be, from the top down.
+// The markers that the core would cite, from the top down.
 fn preview(picks: [Pick], register: [ListedMarker]) -> List<Tie> {
   ties = picks.filter_map(pick => {
     marker = try register.first_where(it => it.id == pick.marker_id)
