@@ -140,3 +140,15 @@ test "younger samples go by the size of their shift too, and ties go by name" {
     ]
   })
 }
+
+test "the table says that it counts only saved samples, before a decision and after" {
+  play(() => {
+    Group { bo, cy, top, .. } = Group()
+    tab = cy.open_tab("/revisions/{propose(bo, top, 1_100)}")
+    if each(false, true) { tab.click("Accept") }
+    expect figures(tab)[1..] == ["Lake | ann | None | —", "Tarn | bo | None | —"]
+    expect tab.texts(css("th"))[2..] == ["Saved samples that shift", "Their largest shift"]
+    expect tab.has_text(css(".only-saved"), "Only saved samples are counted.")
+    expect tab.texts(css(".effects .badge")) == ["Up to 100 years older", "Up to 100 years older"]
+  })
+}

@@ -32,6 +32,9 @@ pub view SampleShifts(revision: RevisionPage, tallies: List<Tally>) {
     }
   </div>
   if not revision.review.standing.citations.is_empty() {
+    <p class="muted only-saved">
+      "Only saved samples are counted. A core with none here may still shift, as its card below shows."
+    </p>
     <CoreTable revision_id={revision.review.id} rows={core_rows(revision, tallies)}/>
   }
 }
@@ -69,8 +72,8 @@ view CoreTable(revision_id: Text, rows: List<CoreRow>) {
   live columns = [
     column("core", "Core", sortable: false),
     column("owner", "Owner", sortable: false),
-    column("count", "Samples that shift", sortable: false),
-    column("largest", "Largest shift", sortable: false),
+    column("count", "Saved samples that shift", sortable: false),
+    column("largest", "Their largest shift", sortable: false),
   ]
 
   live table = data_table.table(rows, row => row.id, @columns, one_page(rows.size))
