@@ -3,8 +3,8 @@ import test_tabs { BrowserTab, css }
 import server/scenarios { becomes_true, wait }
 import ../share/dating { Dating }
 import ./group {
-  Group, add_core, age_of, at, dated, declining, deleting, downloaded, lake_lines, propose,
-  proposing, rows, save_samples,
+  Group, accepting, add_core, age_of, at, dated, declining, deleting, downloaded, lake_lines,
+  propose, proposing, rows, save_samples, set_year,
 }
 import ./main { play }
 import ./revisions { Suggestion }
@@ -150,5 +150,64 @@ test "the table says that it counts only saved samples, before a decision and af
     expect tab.texts(css("th"))[2..] == ["Saved samples that shift", "Their largest shift"]
     expect tab.has_text(css(".only-saved"), "Only saved samples are counted.")
     expect tab.texts(css(".effects .badge")) == ["Up to 100 years older", "Up to 100 years older"]
+  })
+}
+
+// ## Between Surface and the first marker
+
+fn expect_the_top_samples(tab: BrowserTab) {
+  expect figures(tab)[1..] == ["Lake | ann | 3 samples | 90 years older", "Tarn | bo | None | —"]
+  expect opened(tab, "Show 3 samples in Lake") == [
+    "S | 0.0–1.0 | -20 | -15 | 5 years older",
+    "A | 5.0 | 463 | 513 | 50 years older",
+    "C | 20.25 | 1,205 | 1,295 | 90 years older",
+  ]
+
+  tab.click("Download shifting samples")
+  expect downloaded(tab)[1] == "Lake | S | 0.0 | 1.0 | -20 | -15 | 5"
+  expect tab.texts(css("[aria-label=Lake] .labels text")) == ["Surface", "Top", "Middle"]
+  expect tab.texts(css("[aria-label=Lake] .facts dd"))
+    == ["0.0 to 110.0 cm", "10.0 cm", "107.4 → 117.4", "20.0 → 19.0"]
+}
+
+test "a revision shifts the samples up to Surface, and goes on showing them without the year" {
+  play(() => {
+    Group { ann, bo, cy, top, lake, .. } = Group.with_top_samples()
+    set_year(ann, lake, 2024)
+    address = "/revisions/{propose(bo, top, 1_100)}"
+    tab = cy.open_tab(address)
+    expect figures(tab)[0] == "3 samples would shift."
+    expect_the_top_samples(tab)
+    tab.click("Accept")
+
+    tab.visit("/cores/{lake}")
+    expect rows(tab, "Saved samples").map(row => row.split_text(" | ").list()[2])
+      == ["-74", "-15", "513", "1,295"]
+
+    set_year(ann, lake, none)
+    tab.visit(address)
+    expect figures(tab)[0] == "3 samples shifted."
+    expect_the_top_samples(tab)
+  })
+}
+
+test "a revision that would reach a core's Surface is flagged, and waits for another year" {
+  play(() => {
+    Group { ann, bo, cy, top, lake, .. } = Group.with_top_samples()
+    set_year(ann, lake, 1950)
+    tab = cy.open_tab("/markers/{top}")
+    expect tab.has_text(css(".room"), "older than 0 and younger than 3,000 BP")
+    expect rows(tab, "Cores that cite it")[0].starts_with("Lake | ann | Surface, 0 BP | Middle")
+
+    id = propose(bo, top, 0)
+    tab.visit("/revisions/{id}")
+    expect figures(tab)[1] == "Lake Runs backward | ann | — | —" and tab.is_disabled("Accept")
+    expect cy.send(accepting(cy, id)) fails e
+      and e.message
+        == "Lake would run backward. Top (0 BP, at 10.0 cm) would lie below Surface (0 BP, at 0.0 cm), but not be older."
+
+    set_year(ann, lake, 1951)
+    cy.send(accepting(cy, id))
+    expect age_of(bo, top) == 0
   })
 }

@@ -2,9 +2,10 @@
 import tasks
 import server/scenarios { TestClient, kill, start }
 import ./account { signed_in }
+import ./cores
 import ./group {
   Group, accepting, add_core, add_marker, age_of, at, declining, deleting, lake_lines, propose,
-  save_samples, saving_samples,
+  save_samples, saving_samples, set_year, setting_year,
 }
 import ./main { play }
 import ./revisions
@@ -94,5 +95,32 @@ test "an acceptance that races with a new sample never moves one that wasn't sho
     expect statuses[1] == 200
     expect (statuses[0], age_of(admin, ash), listed(admin, id).size) is (200, some(1_200), 0)
       | (400, some(1_000), 1)
+  })
+}
+
+test "a new year stops a decision on the core's first marker, and on no other" {
+  play(() => {
+    Group { ann, bo, cy, top, base, lake, .. } = Group.with_top_samples()
+    on_top = accepting(cy, propose(bo, top, 1_100))
+    on_base = accepting(cy, propose(bo, base, 9_100))
+    set_year(ann, lake, 2024)
+    expect cy.send(on_top) fails e and e.message.ends_with("Look again first.")
+    cy.send(on_base)
+  })
+}
+
+test "of an acceptance and a year that would turn a core backward together, just one is saved" {
+  play(() => {
+    admin = signed_in("admin")
+    ash = add_marker(admin, "Ash", 1_000)
+    lake = add_core(admin, "Lake", [at(ash, 10)])
+    (accept, save) = (accepting(admin, propose(admin, ash, 20)), setting_year(admin, lake, 1900))
+    statuses = simulate(only: [], () => tasks.map_index(2, i => {
+      (if i == 0 { admin.post_call(accept) } else { admin.post_call(save) }).status()
+    }))
+
+    ages = admin.send(Server.cores.one(lake)).core.ties.map(tie => Int(tie.age))
+    expect (statuses == [200, 400] and ages == [20])
+      or (statuses == [400, 200] and ages == [50, 1_000])
   })
 }
