@@ -163,6 +163,7 @@ dialog.shifts { width: 50rem; max-width: calc(100vw - 2rem) }
 .links line { stroke-width: 1.5 }
 .links .skipping { stroke-dasharray: 3 4; opacity: 0.7 }
 .bands rect { translate: -16px -2.5px; stroke: var(--card); stroke-width: 0.75 }
+.mud-column .surface { translate: -16px -2.5px; fill: var(--foreground); stroke: var(--card) }
 .plot .bands text { fill: var(--foreground); font-weight: 600; paint-order: stroke; stroke: var(--card); stroke-width: 3 }
 .faded { opacity: 0.15 }
 .layer-keys { display: flex; flex-wrap: wrap; gap: 0.25rem; justify-content: center }

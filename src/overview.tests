@@ -1,7 +1,7 @@
 import test_tabs { css }
 import server/scenarios { wait }
 import ./account { joined }
-import ./group { Group, accepting, add_core, at, declining, lines, propose, set_depths }
+import ./group { Group, accepting, add_core, at, declining, lines, propose, set_depths, set_year }
 import ./main { play }
 import ./revision_lists
 
@@ -50,6 +50,23 @@ test "the drawing doesn't stay faded once no core has the marker that was follow
     wait(5s)
     expect tab.texts(css(".layer-keys button")) == ["Top", "Middle", "Base"]
     expect tab.count(css(".faded")) == 0
+  })
+}
+
+test "each core's Surface is drawn, and no line joins one to another" {
+  play(() => {
+    Group { ann, bo, lake, tarn, .. } = Group()
+    set_year(ann, lake, 2024)
+    set_year(bo, tarn, 2024)
+    tab = ann.open_tab("/")
+    expect tab.count(css(".surface")) == 2 and tab.count(css(".links line")) == 3
+    expect tab.texts(css(".layer-keys button")) == ["Top", "Middle", "Lower", "Base"]
+    expect lines(tab, ".dated")[0] == "16.67% 0.00% 16.67% 88.57%"
+
+    // The axis goes from -74 to 10,000 BP.
+    tab.click("By age")
+    expect lines(tab, ".dated")[..2]
+      == ["16.67% 0.00% 16.67% 90.07%", "50.00% 30.51% 50.00% 50.37%"]
   })
 }
 

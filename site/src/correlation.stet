@@ -151,6 +151,11 @@ view Mud(ties: [Tie], x: Text, frame: Frame) {
     <line class="undated" x1={x} x2={x} y1="0" y2={frame.y(top)}/>
   }
   <line class="dated" x1={x} x2={x} y1={frame.y(top)} y2={frame.y(bottom)}/>
+  if top.marker_id is none {
+    <rect class="surface" x={x} y={frame.y(top)} width="32" height="5">
+      <title>{top.text()}</title>
+    </rect>
+  }
 }
 
 // A link is dashed where it passes cores that don't have the marker.
