@@ -155,6 +155,7 @@ dialog.shifts { width: 50rem; max-width: calc(100vw - 2rem) }
 .step:hover { border-color: var(--ring) }
 .step > svg { width: 1.75rem; height: 1.75rem; color: var(--primary-text) }
 .correlation > header { display: flex; flex-wrap: wrap; gap: 0.75rem; align-items: start; justify-content: space-between }
+.correlation > input { max-width: 22rem }
 .correlation .scroller { overflow-x: auto }
 .correlation .plot { padding: 0 0 0.75rem 4.75rem }
 .correlation .mud-column line { stroke-width: 26 }

@@ -1,9 +1,14 @@
+import calls { Edit }
 import test_tabs { css }
 import server/scenarios { wait }
 import ./account { joined }
-import ./group { Group, accepting, add_core, at, declining, lines, propose, set_depths, set_year }
+import ./cores
+import ./group {
+  Group, accepting, add_core, at, declining, details_of, lines, propose, set_depths, set_year,
+}
 import ./main { play }
 import ./revision_lists
+import ./state { CoreDetails }
 
 with scenarios, test_tabs
 
@@ -67,6 +72,47 @@ test "each core's Surface is drawn, and no line joins one to another" {
     tab.click("By age")
     expect lines(tab, ".dated")[..2]
       == ["16.67% 0.00% 16.67% 90.07%", "50.00% 30.51% 50.00% 50.37%"]
+  })
+}
+
+test "the search keeps the cores whose name, lake or owner contains the text, in any case" {
+  play(() => {
+    Group { ann, lake, .. } = Group()
+    was = details_of(ann, lake)
+    _ = ann.send(Server.cores.describe(lake, Edit.of(was, CoreDetails { ..was, lake: "Kråkenes" })))
+    tab = ann.open_tab("/")
+    cases: List<(Text, List<Text>)> = [
+      ("BO", ["Pond", "Tarn"]),
+      ("tar", ["Tarn"]),
+      ("RÅKEN ", ["Lake"]),
+      ("xyz", []),
+      ("", ["Lake", "Pond", "Tarn"]),
+    ]
+
+    for (typed, names) in cases {
+      tab.type("Search the cores", typed)
+      expect tab.texts(css(".core-names a")) == names and tab.count(css(".dated")) == names.size
+      expect tab.is_visible("No core matches “{typed}”.") == names.is_empty()
+    }
+  })
+}
+
+test "cores that a search brings together are joined, in the same colors, and outlast a detour" {
+  play(() => {
+    Group { ann, top, base, .. } = Group()
+    _ = add_core(ann, "Upper Lake", [at(top, 20), at(base, 350)])
+    tab = ann.open_tab("/")
+    tab.click("Base")
+    color = tab.attribute(css(".links:not(.faded)"), "stroke")
+    tab.type("Search the cores", "lake")
+    expect tab.texts(css(".layer-keys button")) == ["Top", "Middle", "Base"]
+    expect lines(tab, ".links:not(.faded) line") == ["25.00% 88.57% 75.00% 100.00%"]
+    expect tab.attribute(css(".links:not(.faded)"), "stroke") == color
+    expect tab.count(css(".skipping")) == 0
+
+    tab.click("Upper Lake")
+    tab.back()
+    expect tab.texts(css(".core-names a")) == ["Lake", "Upper Lake"]
   })
 }
 

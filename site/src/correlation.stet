@@ -1,4 +1,6 @@
 // The cores side by side, with a line that follows each marker from one to the next.
+import text_search
+import unicode
 import ../../share/age_model { Tie }
 import ../../src/cores { DatedCore }
 import ./scale { Scale, percent_text }
@@ -32,7 +34,7 @@ fn Frame.y(self, tie: Tie) -> Text { @scale.at(@lineup.value(tie)) }
 data Band { key column: Int, tie: Tie }
 
 // One marker, through all the cores that have it.
-data Layer { key marker_id: Text, name: Text, age: Int, bands: List<Band> = [] }
+data Layer { key marker_id: Text, name: Text, age: Int, hue: Int = 0, bands: List<Band> = [] }
 
 // Gives the youngest first. Each core's Surface is its own, and so belongs to no layer.
 fn layers_in(cores: [DatedCore]) -> List<Layer> {
@@ -48,17 +50,36 @@ fn layers_in(cores: [DatedCore]) -> List<Layer> {
   layers.values().sorted_by(layer => layer.age)
 }
 
+// The layers in the cores that are shown. They're colored by their places among all the cores'
+// layers, so that a search changes no color.
+fn colored_layers(shown: [DatedCore], cores: [DatedCore]) -> List<Layer> {
+  var hues = Map<Text, Int>()
+  for position, layer in layers_in(cores) { hues[layer.marker_id] = hue(position) }
+  layers_in(shown).map(layer => Layer {
+    ..layer,
+    hue: hues.get(layer.marker_id) else panic("a shown core is one of the cores"),
+  })
+}
+
 // Steps of the golden angle keep layers that lie close together far apart in color.
 fn hue(position: Int) -> Int { (40 + position * 137) % 360 }
 
+fn matches(core: DatedCore, search: Str) -> Bool {
+  wanted = unicode.trim(search)
+  text_search.contains(core.details.name, wanted)
+    or text_search.contains(core.details.lake, wanted)
+    or text_search.contains(core.owner, wanted)
+}
+
 // Each of the cores has at least one marker.
-pub view Correlation(cores: List<DatedCore>) {
+pub view Correlation(cores: List<DatedCore>, edit search: Text) {
   var lineup = Lineup.by_depth
   var picked: Text? = none
-  live frame = Frame(cores, @lineup)
-  live layers = layers_in(cores)
+  live shown = cores.filter(core => matches(core, @search))
+  live frame = Frame(@shown, @lineup)
+  live layers = colored_layers(@shown, cores)
 
-  // Someone may take the marker out of the last core that has it.
+  // Someone may take the marker out of the last core that has it, or a search may hide that core.
   live followed = @layers.first_where(layer => layer.marker_id == @picked)?.marker_id
 
   <section class="card stack correlation">
@@ -75,16 +96,26 @@ pub view Correlation(cores: List<DatedCore>) {
         }
       </div>
     </header>
-    <Drawing cores={cores} layers={@layers} frame={@frame} followed={@followed}/>
+    <input
+      type="search"
+      aria-label="Search the cores"
+      placeholder="Search by core, lake or owner"
+      value={edit @search}
+    />
+    if @shown.is_empty() {
+      <p class="empty" role="status">"No core matches “{@search}”."</p>
+    } else {
+      <Drawing cores={@shown} layers={@layers} frame={@frame} followed={@followed}/>
+    }
     <div class="layer-keys">
-      for position, layer in @layers {
+      for layer in @layers {
         is_followed = @followed == layer.marker_id
         <button
           class="ghost small"
           aria-pressed={is_followed}
           on.click={@picked = if is_followed { none } else { layer.marker_id }}
         >
-          <span class="swatch" style.background-color="hsl({hue(position)} 55% 60%)"></span>
+          <span class="swatch" style.background-color="hsl({layer.hue} 55% 60%)"></span>
           {layer.name}
         </button>
       }
@@ -107,21 +138,20 @@ view Drawing(cores: [DatedCore], layers: [Layer], frame: Frame, followed: Text?)
       </div>
       <svg role="img" aria-label="{frame.lineup.axis} of each marker in each core" height="320">
         <Rulings frame={frame}/>
-        for position, layer in layers {
+        for layer in layers {
           is_faded = followed is some(id) and id != layer.marker_id
-          <Links layer={layer} frame={frame} hue={hue(position)} class.faded={is_faded}/>
+          <Links layer={layer} frame={frame} class.faded={is_faded}/>
         }
         <g class="mud-column">
           for column, core in cores {
             <Mud ties={core.ties} x={frame.x(column)} frame={frame}/>
           }
         </g>
-        for position, layer in layers {
+        for layer in layers {
           is_followed = followed == layer.marker_id
           <Bands
             layer={layer}
             frame={frame}
-            hue={hue(position)}
             is_labeled={is_followed}
             class.faded={followed is not none and not is_followed}
           />
@@ -159,8 +189,8 @@ view Mud(ties: [Tie], x: Text, frame: Frame) {
 }
 
 // A link is dashed where it passes cores that don't have the marker.
-view Links(layer: Layer, frame: Frame, hue: Int, ...g) {
-  <g class="links" stroke="hsl({hue} 45% 50%)" ...>
+view Links(layer: Layer, frame: Frame, ...g) {
+  <g class="links" stroke="hsl({layer.hue} 45% 50%)" ...>
     for i in 1..layer.bands.size {
       (left, right) = (layer.bands[i - 1], layer.bands[i])
       <line
@@ -174,8 +204,8 @@ view Links(layer: Layer, frame: Frame, hue: Int, ...g) {
   </g>
 }
 
-view Bands(layer: Layer, frame: Frame, hue: Int, is_labeled: Bool, ...g) {
-  <g class="bands" fill="hsl({hue} 55% 60%)" ...>
+view Bands(layer: Layer, frame: Frame, is_labeled: Bool, ...g) {
+  <g class="bands" fill="hsl({layer.hue} 55% 60%)" ...>
     for band in layer.bands {
       (x, y) = (frame.x(band.column), frame.y(band.tie))
       <rect x={x} y={y} width="32" height="5"><title>{band.tie.text()}</title></rect>

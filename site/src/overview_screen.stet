@@ -6,7 +6,7 @@ import ./correlation { Correlation }
 import ./layout { Shell }
 import ./revision_list { RevisionList }
 
-view OverviewScreen() at "/" in Shell {
+view OverviewScreen(edit search: Text = "") at "/" in Shell {
   live all_cores = await Server.cores.list()
   live waiting = await Server.revision_lists.open()
   live accepted = await Server.revision_lists.lately_accepted()
@@ -18,7 +18,11 @@ view OverviewScreen() at "/" in Shell {
       <p>"An ash layer that's found in several cores gives them all the same date."</p>
     </hgroup>
   </header>
-  if @dated.is_empty() { <FirstSteps/> } else { <Correlation cores={@dated}/> }
+  if @dated.is_empty() {
+    <FirstSteps/>
+  } else {
+    <Correlation cores={@dated} search={edit @search}/>
+  }
   <div class="columns">
     <section>
       <h2>"Waiting for a curator"</h2>
