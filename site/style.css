@@ -90,6 +90,7 @@ form.short { max-width: 28rem }
 .mud-column .undated { opacity: 0.25 }
 .mud-column .guide { stroke: var(--input); stroke-dasharray: 1 4 }
 .mud-column rect { fill: var(--ash); stroke: var(--mud); stroke-width: 0.75; translate: 0 -2px }
+.mud-column .surface { fill: var(--foreground); stroke: var(--card) }
 
 /* A phone has no room beside the plot, so the markers are only named in the text below it. */
 @media (width < 40rem) {
@@ -164,7 +165,7 @@ dialog.shifts { width: 50rem; max-width: calc(100vw - 2rem) }
 .links line { stroke-width: 1.5 }
 .links .skipping { stroke-dasharray: 3 4; opacity: 0.7 }
 .bands rect { translate: -16px -2.5px; stroke: var(--card); stroke-width: 0.75 }
-.mud-column .surface { translate: -16px -2.5px; fill: var(--foreground); stroke: var(--card) }
+.correlation .surface { translate: -16px -2.5px }
 .plot .bands text { fill: var(--foreground); font-weight: 600; paint-order: stroke; stroke: var(--card); stroke-width: 3 }
 .faded { opacity: 0.15 }
 .layer-keys { display: flex; flex-wrap: wrap; gap: 0.25rem; justify-content: center }

@@ -6,7 +6,7 @@ import server/scenarios { TestClient, anonymous, checkpoint, wait }
 import ../share/dating { Age, Dating, Source, Uncertainty }
 import ./account { mailed_code, signed_in }
 import ./cores
-import ./group { accepting, at, declining, proposing, save_samples, set_depths }
+import ./group { accepting, at, declining, proposing, save_samples, set_depths, set_year }
 import ./main { play }
 import ./markers
 import ./people
@@ -77,6 +77,7 @@ pub fn Lakes.new() -> Lakes {
     at(laacher, 591),
   ])
 
+  set_year(tomas, core, 2024)
   save_samples(
     tomas,
     core,
@@ -220,6 +221,7 @@ test "nor does any screen, when every text is one word and as long as it may be"
     renaming = Edit.of(details, MarkerDetails { ..details, name: Name("{long}R") })
     _ = owner.send(Server.markers.describe(upper, renaming))
     core = add(owner, Name("{long}C"), place, [at(upper, 10), at(lower, 20)])
+    set_year(owner, core, 2024)
     save_samples(owner, core, "{"W".repeat(40)}; 10.01-19.99")
     accepted_revision = propose(owner, upper, 1_100, 10, source, note)
     owner.send(accepting(owner, accepted_revision))
