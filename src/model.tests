@@ -5,7 +5,7 @@ import server/scenarios { TestClient, kill, start }
 import ../share/age_model { Depth, Tie }
 import ../share/dating { Age, Dating }
 import ../share/surface { Year }
-import ./group { Group, at, proposing, samples_in, saving_samples, setting_depths }
+import ./group { Group, at, proposing, samples_in, saving_samples, setting_depths, setting_year }
 import ./main { play }
 import ./revisions { Review, Suggestion }
 import ./state { Event, Standing }
@@ -31,11 +31,14 @@ table Layer.title(self) -> Str {
 }
 
 // There are so few that depths and ages often tie.
-const depths: List<Depth> = [5, 10, 40, 110, 310]
+const depths: List<Depth> = [0, 5, 10, 40, 110, 310]
 const ages: List<Age> = [-20, 1_000, 2_000, 3_000, 4_000, 5_000, 9_000, 9_500]
+const years: List<Year> = [1900, 1970, 2024, 2028]
+const this_year = 2027
 
 // Each is a sample's place as it's typed, and its middle in thousandths of a centimeter.
 const places: List<(Text, Int)> = [
+  ("0.0", 0),
   ("5.0", 5_000),
   ("10.02–10.03", 10_025),
   ("20.25", 20_250),
@@ -46,9 +49,10 @@ const places: List<(Text, Int)> = [
 ]
 
 type Tag = a | b | c
-type PlaceChoice = Int where 0 <= it < 7
-type DepthChoice = Int where 0 <= it < 5
+type PlaceChoice = Int where 0 <= it < 8
+type DepthChoice = Int where 0 <= it < 6
 type AgeChoice = Int where 0 <= it < 8
+type YearChoice = Int where 0 <= it < 4
 
 // A revision is looked at as it's proposed, and decided on later from that same screen.
 type Step =
@@ -56,6 +60,8 @@ type Step =
   | meddle(Site, Person)
   | sample(Site, Tag, PlaceChoice?)
   | sample_as(Site, Person)
+  | core_in(Site, YearChoice?)
+  | core_as(Site, Person)
   | hand_over(Site, Person)
   | propose(Layer, AgeChoice, Person)
   | look_again
@@ -71,7 +77,11 @@ data ModelCore {
   picks: List<(Depth, Layer)>,
   history: List<Text>,
   samples: List<(PlaceChoice, Tag)> = [],
+  year: Year? = none,
 }
+
+// A marker in a core. Surface is in no layer.
+data Point { layer: Layer?, depth: Depth, age: Int, uncertainty: Int }
 
 data Waiting {
   id: Text,
@@ -103,25 +113,35 @@ fn Model.new() -> Model {
 
 fn Model.is_sound(self) -> Bool { @cores.all(core => @runs_forward(core)) }
 
+fn Model.points(self, core: ModelCore) -> List<Point> {
+  var points = core.picks.map(((depth, layer)) => {
+    Point { layer, depth, age: @age(layer), uncertainty: @datings[Int(layer)].uncertainty }
+  })
+
+  if core.year is some(year) {
+    points.insert(0, Point { layer: none, depth: 0, age: 1950 - year, uncertainty: 0 })
+  }
+
+  points
+}
+
 fn Model.runs_forward(self, core: ModelCore) -> Bool {
-  every (depth, layer) in core.picks {
-    every (other_depth, other) in core.picks {
-      layer == other
-        or (depth != other_depth
-          and (depth < other_depth) == (@age(layer) < @age(other))
-          and @age(layer) != @age(other))
+  points = @points(core)
+  every one in points {
+    every other in points {
+      one.layer == other.layer
+        or (one.depth != other.depth
+          and (one.depth < other.depth) == (one.age < other.age)
+          and one.age != other.age)
     }
   }
 }
 
 fn Model.age(self, layer: Layer) -> Age { @datings[Int(layer)].age }
 
-fn Model.line(self, picks: [(Depth, Layer)]) -> Text {
-  picks
-    .map(((depth, layer)) => {
-      dating = @datings[Int(layer)]
-      "{layer.title()} {depth} {dating.age}±{dating.uncertainty}"
-    })
+fn model_line(points: [Point]) -> Text {
+  points
+    .map(it => "{it.layer?.title() else "Surface"} {it.depth} {it.age}±{it.uncertainty}")
     .join(", ")
 }
 
@@ -129,19 +149,21 @@ fn Model.line(self, picks: [(Depth, Layer)]) -> Text {
 fn Model.standing(self, layer: Layer) -> List<Text> {
   var lines: List<Text> = [@datings[Int(layer)].text()]
   for core in @cores {
-    i = core.picks.find_where(pick => pick.1 == layer) else continue
-    lines.push("{core.owner.name}: {@line(core.picks[max(0, i - 1)..min(core.picks.size, i + 2)])}")
+    points = @points(core)
+    i = points.find_where(point => point.layer == layer) else continue
+    lines.push("{core.owner.name}: {model_line(points[max(0, i - 1)..min(points.size, i + 2)])}")
   }
 
   lines
 }
 
 fn Model.age_at(self, core: ModelCore, middle: Int) -> Int? {
-  above = try core.picks.last_where(pick => pick.0.units * 100 <= middle)
-  below = try core.picks.first_where(pick => pick.0.units * 100 >= middle)
-  if above == below { return @age(above.1) }
-  (down, up) = (middle - above.0.units * 100, below.0.units * 100 - middle)
-  weighted = @age(above.1) * up + @age(below.1) * down
+  points = @points(core)
+  above = try points.last_where(point => point.depth.units * 100 <= middle)
+  below = try points.first_where(point => point.depth.units * 100 >= middle)
+  if above == below { return above.age }
+  (down, up) = (middle - above.depth.units * 100, below.depth.units * 100 - middle)
+  weighted = above.age * up + below.age * down
   is_past_half = 2 * weighted.floor_mod(up + down) >= up + down
   weighted.floor_div(up + down) + (if is_past_half { 1 } else { 0 })
 }
@@ -260,6 +282,17 @@ fn sample(
   if person == core.owner { model.cores[Int(site)] = core }
 }
 
+fn core_in(real: Group, edit model: Model, person: Person, site: Site, year: Year?) {
+  var core = copy model.cores[Int(site)]
+  if year != core.year { core.history.push(year_summary(core.year, year)) }
+  core.year = year
+
+  is_allowed =
+    person == core.owner and (year else this_year) <= this_year and model.runs_forward(core)
+  expect is_saved(real, person, setting_year(real.cy, core_id(real, site), year)) == is_allowed
+  if is_allowed { model.cores[Int(site)] = core }
+}
+
 fn hand_over(real: Group, edit model: Model, site: Site, person: Person) {
   edit core = model.cores[Int(site)]
   call = Server.handover.hand_over(core_id(real, site), user_id(real, person))
@@ -281,10 +314,10 @@ fn accept(real: Group, edit model: Model, person: Person) {
   Waiting { id, layer, dating, saw, review, .. } = next.waiting.pop() else return
   next.settled.push((id, model.shifts(layer, dating)))
   next.datings[Int(layer)] = dating
-  years = dating.age - model.age(layer)
+  shift = dating.age - model.age(layer)
   for edit core in next.cores {
-    if years != 0 and core.picks.any(pick => pick.1 == layer) {
-      core.history.push("{layer.title()} by {years}")
+    if shift != 0 and core.picks.any(pick => pick.1 == layer) {
+      core.history.push("{layer.title()} by {shift}")
     }
   }
 
@@ -318,7 +351,12 @@ fn take_step(real: Group, edit model: Model, number: Int, step: Step) {
       owner = model.cores[Int(site)].owner
       sample(real, edit model, owner, site, tag, choice)
     }
-    :sample_as(site, person) => sample(real, edit model, person, site, :a, 2)
+    :sample_as(site, person) => sample(real, edit model, person, site, :a, 3)
+    :core_in(site, choice) => {
+      owner = model.cores[Int(site)].owner
+      core_in(real, edit model, owner, site, choice.map(i => years[i]))
+    }
+    :core_as(site, person) => core_in(real, edit model, person, site, 1970)
     :hand_over(site, person) => hand_over(real, edit model, site, person)
     :propose(layer, choice, person) => {
       dating = Dating { age: ages[choice], uncertainty: 20 + number, source: "Step {number}" }
@@ -342,7 +380,7 @@ fn take_step(real: Group, edit model: Model, number: Int, step: Step) {
 fn compare(real: Group, model: Model) {
   cores = real.ann.send(Server.cores.list())
   expect cores.map(core => "{core.owner}: {line(core.ties)}")
-    == model.cores.map(core => "{core.owner.name}: {model.line(core.picks)}")
+    == model.cores.map(core => "{core.owner.name}: {model_line(model.points(core))}")
   for i, core in cores {
     entries = real.ann.send(Server.history.of_core(core.id))
     expect entries.map(entry => summary(entry.event)).reversed() == model.cores[i].history
@@ -366,7 +404,7 @@ test "the server agrees with a plain model of the register" (steps: Steps) {
     real = Group()
     var model = Model()
     for site in Site.all {
-      for (tag, choice) in [(Tag.a, PlaceChoice(1)), (:b, 4)] {
+      for (tag, choice) in [(Tag.a, PlaceChoice(2)), (:b, 5), (:c, 1)] {
         take_step(real, edit model, 0, :sample(site, tag, choice))
       }
     }
