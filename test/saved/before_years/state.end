@@ -1,0 +1,2 @@
+
+819023021 32084 43 2 5470
