@@ -96,6 +96,10 @@ export query to_edit(user: User, db: State, id: Text) -> Contents {
 
 // Returns the new core's id.
 export mutation add(user: User, edit db: State, edit tx: Tx, details: CoreDetails) -> Text {
+  claim if succeeds {
+    db.cores.row(result)?.details == details and has_begun(details.year, tx.now)
+  }
+
   id = tx.new_id()
   check_name_is_free(db, id, details.name)
   core = Core { owner_id: user.id, details }
@@ -113,6 +117,35 @@ export mutation describe(
   id: Text,
   change: Edit<CoreDetails>,
 ) -> CoreDetails {
+  // Nothing else that an age rests on moves: no depth, no sample, no marker and no other core.
+  claim if succeeds {
+    (old db).cores.row(id) is some(saved)
+      and change.over(saved.details) returns typed
+      and db.cores.row(id) == Core { ..saved, details: typed }
+      and db.cores.differs_only_at((old db).cores, id)
+      and identical(db.markers, (old db).markers)
+      and identical(db.samples, (old db).samples)
+  }
+
+  // A new year is one entry in the history, and any other detail is none.
+  claim if succeeds {
+    added = if result.year == (old db).cores.row(id)?.details.year { 0 } else { 1 }
+    db.history.count_under(id) == (old db).history.count_under(id) + added
+  }
+
+  // An owner whose form is up to date, and who keeps the name, is refused only a year that's in the
+  // future or that would turn the core backward.
+  claim if (old db).is_valid()
+      and (old db).cores.row(id) is some(saved)
+      and saved.owner_id == user.id
+      and change.over(saved.details) returns typed
+      and typed.name == saved.details.name {
+    succeeds
+      == (has_begun(typed.year, tx.now) and (old db).is_below_surface(typed.year, saved.picks))
+  }
+
+  claim if succeeds { has_begun(result.year, tx.now) }
+
   var core = access.own_core(db, user, id)
   old_year = core.details.year
   core.details = change.over(core.details)
@@ -121,6 +154,10 @@ export mutation describe(
   db.cores.put(id, core)
   record_year(edit db, edit tx, id, old_year, core.details.year)
   core.details
+}
+
+spec fn has_begun(year: Year?, now: Moment) -> Bool {
+  if year is some(cored) { cored <= time.date(now).year }
 }
 
 fn check_year(db: State, core: Core, now: Moment) {
