@@ -58,6 +58,18 @@ def revise(client, marker):
         assert len(earlier) == 2 and revision in json.dumps(newest["event"])
 
 
+def give_each_core_a_year(client):
+    cores = client.call("cores/list")
+    started = time.monotonic()
+    for core in cores:
+        change = {"was": core["details"], "now": core["details"] | {"year": 2024}}
+        client.call("cores/describe", id=core["id"], change=change)
+    print(f"Gave {CORES:,} cores a year in {time.monotonic() - started:.2f} s")
+
+    surface = {"name": "Surface", "depth": 0, "age": -74, "uncertainty": 0}
+    assert [core["ties"] for core in client.call("cores/list")] == [[surface] + core["ties"] for core in cores]
+
+
 def read_a_long_record(client, marker):
     for _ in range(SETTLED - 1):
         suggestion = {"dating": dating(100_300)}
@@ -73,4 +85,5 @@ with running("admin"):
     admin = signed_in("admin")
     marker = fill(admin)
     revise(admin, marker)
+    give_each_core_a_year(admin)
     read_a_long_record(admin, marker)
