@@ -65,7 +65,7 @@ Revisions:
 - People who share a name in older data still sign in and work. Either can keep that name as it's spelled, or take a free one, but can't respell it.
 - An admin who is added at the start is called "Admin", or else the first free one of "Admin 2", "Admin 3" and so on.
 - Names and labels are sorted with numbers by their value, so "Core 2" comes before "Core 10". Case and accents don't count.
-- The overview's search keeps the cores whose name, lake or owner contains the text, whatever its case or accents. It looks among the cores in the chart, which are those that have a marker, even if that's only Surface.
+- The overview's search keeps the cores whose name, lake or owner contains the text, whatever its case or accents. It looks among the cores in the chart, which are those that have a marker, even if that's only Surface. There's no chart until some core cites a registered marker.
 
 The year cored:
 - A core may have a year, from 1900 to the present one in UTC. It's one of the core's details, and stays with the core when that's handed over.

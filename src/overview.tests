@@ -4,7 +4,8 @@ import server/scenarios { wait }
 import ./account { joined }
 import ./cores
 import ./group {
-  Group, accepting, add_core, at, declining, details_of, lines, propose, set_depths, set_year,
+  Group, accepting, add_core, add_marker, at, declining, details_of, lines, propose, set_depths,
+  set_year,
 }
 import ./main { play }
 import ./revision_lists
@@ -16,6 +17,18 @@ test "a new group is shown where to start" {
   play(() => {
     tab = joined("ann").open_tab("/")
     expect tab.is_visible("1. Register your markers") and tab.is_visible("No revision is waiting.")
+  })
+}
+
+test "a core with just a year doesn't end those first steps, and is charted once another has depths" {
+  play(() => {
+    ann = joined("ann")
+    set_year(ann, add_core(ann, "Mire", []), 2024)
+    tab = ann.open_tab("/")
+    expect tab.is_visible("1. Register your markers")
+    _ = add_core(ann, "Lake", [at(add_marker(ann, "Ash", 1_000), 10)])
+    tab.reload()
+    expect tab.texts(css(".core-names a")) == ["Lake", "Mire"]
   })
 }
 

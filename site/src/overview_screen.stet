@@ -11,6 +11,7 @@ view OverviewScreen(edit search: Text = "") at "/" in Shell {
   live waiting = await Server.revision_lists.open()
   live accepted = await Server.revision_lists.lately_accepted()
   live dated = @all_cores.filter(core => not core.ties.is_empty())
+  live has_depths = @dated.any(core => core.ties.any(tie => tie.marker_id is not none))
 
   <header>
     <hgroup>
@@ -18,7 +19,7 @@ view OverviewScreen(edit search: Text = "") at "/" in Shell {
       <p>"An ash layer that's found in several cores gives them all the same date."</p>
     </hgroup>
   </header>
-  if @dated.is_empty() {
+  if not @has_depths {
     <FirstSteps/>
   } else {
     <Correlation cores={@dated} search={edit @search}/>
