@@ -1,6 +1,6 @@
 # The Shared Ash Layers
 
-A climate group's register of dated ash layers, and of the lake cores that cite them. Researchers record the depths at which their cores contain each marker, and propose revised ages with sources. The app charts each core, keeps its samples and dates them along straight lines, and keeps a history of what has moved each core's ages. Before accepting a revision, a curator sees which cores and samples would shift, by how much, and whether any would run backward.
+A climate group's register of dated ash layers, and of the lake cores that cite them. Researchers record the depths at which their cores contain each marker, and propose revised ages with sources. The app charts each core, keeps its samples and dates them along straight lines, and keeps a history of what has moved each core's ages. A core that's given the year it was cored is dated from its top, by a marker of its own called Surface. Before accepting a revision, a curator sees which cores and samples would shift, by how much, and whether any would run backward.
 
 ## Starting it
 
@@ -17,15 +17,15 @@ Proposals have no limit, since every member was invited and can be disabled. Eac
 ## What's proved
 
 Of every change that the server can make (src/rules.stet and src/*_rules.stet), which is also checked as it's saved:
-- Within a core, a deeper marker is always older, and a marker that a core cites is never removed.
-- Only a core's owner changes its depths or its samples, or deletes it, and a deleted core leaves no samples. Only they can give it a new owner, or else a curator, while their account is disabled and at least 336 hours after its wait began. A wait is never backdated or moved. That enabling the account ends it is checked on every change, and not proved.
+- Within a core, a deeper marker is always older, counting its Surface, and a marker that a core cites is never removed.
+- Only a core's owner changes its depths, its year or its samples, or deletes it, and a deleted core leaves no samples. Only they can give it a new owner, or else a curator, while their account is disabled and at least 336 hours after its wait began. A wait is never backdated or moved. That enabling the account ends it is checked on every change, and not proved.
 - A core that anyone but its owner has handed over is marked for good, and is never deleted, so its history is never erased.
 - No change gives a person a name that someone else has. Which spellings count as one name is only tested.
 - Each change of a marker's name adds one entry to its record, with the old name, the new one, who and when, and nothing else does. None is ever edited, and they go only with their marker.
 - A marker's age changes only as a curator accepts an open revision, and then to just what was proposed.
 - A proposal is never reworded or erased, and is settled only once: by a curator, or withdrawn by its proposer.
-- A settled revision records every core that cited its marker at that moment, each once, with the depths and ages that the marker and its neighbors had there.
-- A core's history gets an entry when the core is added or handed over, when its depths or its samples change, and when a marker in it gets a new age. Each new entry says just what happened, who did it and when. None is ever edited, and they go only with their core.
+- A settled revision records every core that cited its marker at that moment, each once, with the depths and ages that the marker and its neighbors had there. A Surface counts as a neighbor.
+- A core's history gets an entry when the core is added or handed over, when its depths, its year or its samples change, and when a marker in it gets a new age. Each new entry says just what happened, who did it and when. None is ever edited, and they go only with their core.
 - A revision gets its record of shifting samples as it's settled, and that never changes.
 
 Of what the server sends and accepts (src/):
@@ -36,11 +36,13 @@ Of what the server sends and accepts (src/):
 - The download of an open revision is sent just the samples that would shift, with both ages, and none from a core that would run backward. A settled one's is sent its record.
 - An owner whose form is up to date is refused a list of samples only if it can't be read, and what's saved is what was read. That has 2,000 at most, and no two with one label. Reading the lines is only tested.
 - An owner whose form is up to date is refused only depths that would run backward, or that name a marker that isn't in the register. The depths that are saved are the ones that were sent.
+- Saving a core's details changes no depth, no sample, no marker and no other core. It adds one entry to the history if the year changed, and otherwise none. Neither that nor adding a core saves a year that's in the future, in UTC. An owner whose form is up to date, and who keeps the core's name, is refused only such a year, or one that would turn the core backward.
 - A proposal is saved as it was sent, and only if the register still has the age, uncertainty and source that its proposer's page showed.
-- A core is sent with each of its markers at its own depth, and with the name, age and uncertainty that the register has, and with its samples as they were saved. Its history is sent with every event.
+- A core is sent with each of its markers at its own depth, and with the name, age and uncertainty that the register has, and with its samples as they were saved. It has no other marker, unless it has a year. Surface then comes first, at 0 cm, with no uncertainty and an age of 1950 minus that year. Its history is sent with every event.
 
 Of the functions that the screens get their ages from (share/, and three files in site/src/):
 - A depth has an age only from a core's top marker to its bottom one, and always has one there. It's the year nearest to the straight line between the markers on each side, and deeper mud is never younger. A sample, whether it's saved or only typed, gets just the age at its exact middle, and the markers that it's said to rest on are the one there or those on each side.
+- A year changes no age at or below the core's first registered marker.
 - A core is flagged as running backward exactly when the new age would make it so, both on its card and in the summary. The range that's given for a marker's age is exactly the ages that no core is flagged for.
 - A card's shift is the marker's own. Its chart is given the marker with the proposed age and uncertainty, between neighbors that are unchanged.
 - A revision shifts no age beyond the neighboring markers, and none by more than the marker's own.
@@ -56,21 +58,21 @@ Where the proofs stop:
 
 ## What's only tested
 
-- All that the screens draw or download: that each core which is sent gets a card, the wording, the charts' positions, the rates in years per centimeter, reading a pasted line as a depth or a slice, the sources in a download, the total of shifting samples, and that an opened row gets its own core's.
+- All that the screens draw or download: that each core which is sent gets a card, the wording, the charts' positions, the rates in years per centimeter, reading a pasted line as a depth or a slice, the sources in a download, the total of shifting samples, that an opened row gets its own core's, the overview's search, and that no line there joins two Surfaces.
 - That a change to other samples doesn't stop a decision. That a declined or withdrawn revision's record of samples is true is checked as it's saved.
 - The register's list of markers, that the lists of cores and revisions leave none out, the badges in a list of revisions, and the order of every list.
 - That the server allows the other things that it should, such as adding a core, proposing, declining, handing over and taking a free name. That disabling an account starts its wait, which nothing but enabling it ends, and the time that curators are told. The name that a new admin gets.
 - That visitors are refused everything but signing in and choosing a password, and that only curators can tell an email address. The compiler also keeps the register's modules from reading an account (package.stet). Everyone in the group may read every other row, so no table is private.
-- That no age is in the future, that a core is handed only to someone in the group, and who may invite, disable or give a role. A marker's or a core's new name is checked against the others as it's saved.
+- That no registered marker's age is in the future, that a core is handed only to someone in the group, and who may invite, disable or give a role. A marker's or a core's new name is checked against the others as it's saved.
 - Screens that are out of date, unsaved depths that outlast a reload, people acting at once, lost replies, crashes and restarts. src/model.tests and src/ownership_model.tests also compare the server with plain models, on generated steps.
-- Older data. test/older_data.py starts the built server on data from before handovers had a wait, which has a disabled account and two people with one name. test/before_samples.py and src/older_data.tests start on data from before cores had samples.
+- Older data. test/older_data.py starts the built server on data from before handovers had a wait, which has a disabled account and two people with one name. test/before_samples.py and src/older_data.tests start on data from before cores had samples. test/before_years.py starts on data from before they had a year, and compares the replies with that version's.
 - Size. test/large_group.py runs 200 markers, 1,000 cores and 150 settled revisions through the built server, but not through the page. A decision sends the whole review back, so a marker that over 10,000 cores cite could need a higher `largest_review` in src/routes.stet. test/many_samples.py does the same with 50 cores of 2,000 shifting samples, at the longest labels. By hand, a revision was accepted with 300,000 such samples, and with a million short ones. With 400,000 long ones it was refused, for a request's `memory` limit, which is Stet's default.
 
 ## Finding your way
 
-NOTES.md has the rules in a user's words, and the open questions. share/ has the age model, the list of samples, and a revision's effect on both. src/ is the server: state.stet is what's saved, rules.stet and the *_rules.stet files are how that may change, standing_checks.stet is what a curator has to be shown, and access.stet is who may do what. site/src/ has a file for each screen. src/lakes.tests builds a realistic register to take screenshots of.
+NOTES.md has the rules in a user's words, and the open questions. share/ has the age model, a core's Surface, the list of samples, and a revision's effect on them. src/ is the server: state.stet is what's saved, rules.stet and the *_rules.stet files are how that may change, standing_checks.stet is what a curator has to be shown, and access.stet is who may do what. site/src/ has a file for each screen. src/lakes.tests builds a realistic register to take screenshots of.
 
-The page uses Stet's look, data_table, dialog, drafts, toasts, combobox, avatar and icons, and names are sorted by text_order. Stet has no part for charts, so those are plain SVG. These parts were left:
+The page uses Stet's look, data_table, dialog, drafts, toasts, combobox, avatar and icons. Names are sorted by text_order, and searched by text_search. Stet has no part for charts, so those are plain SVG. These parts were left:
 - zoomable would scale a chart's labels with it and take over the pointer, which reads off ages. A revision's charts are already cropped to what shifts.
 - data_table's grid saves each cell as it's edited, but a core's depths have to be saved together, so they're a form. So do its samples, which are one pasted text.
 - tabs and menus would hide things that fit on the screen, and tooltips follow an element, where a chart's readout follows a depth.
