@@ -16,45 +16,50 @@ Proposals have no limit, since every member was invited and can be disabled. Eac
 
 ## What's proved
 
-Of every change that the server can make (src/rules.stet and src/*_rules.stet), which is also checked as it's saved:
+Every change that the server can make keeps these rules, which are also checked as it's saved (src/rules.stet and src/*_rules.stet):
 - Within a core, a deeper marker is always older, counting its Surface, and a marker that a core cites is never removed.
-- Only a core's owner changes its depths, its year or its samples, or deletes it, and a deleted core leaves no samples. Only they can give it a new owner, or else a curator, while their account is disabled and at least 336 hours after its wait began. A wait is never backdated or moved. That enabling the account ends it is checked on every change, and not proved.
+- Only a core's owner changes its depths, its year or its samples, or deletes it, and a deleted core leaves no samples.
+- Only its owner hands a core over, unless their account is disabled and a wait of 14 days (336 hours) has passed. A curator then may. The start of that wait is never backdated or moved. That enabling the account ends the wait is checked on every change, and not proved.
 - A core that anyone but its owner has handed over is marked for good, and is never deleted, so its history is never erased.
 - No change gives a person a name that someone else has. Which spellings count as one name is only tested.
 - Each change of a marker's name adds one entry to its record, with the old name, the new one, who and when, and nothing else does. None is ever edited, and they go only with their marker.
 - A marker's age changes only as a curator accepts an open revision, and then to just what was proposed.
 - A proposal is never reworded or erased, and is settled only once: by a curator, or withdrawn by its proposer.
 - A settled revision records every core that cited its marker at that moment, each once, with the depths and ages that the marker and its neighbors had there. A Surface counts as a neighbor.
-- A core's history gets an entry when the core is added or handed over, when its depths, its year or its samples change, and when a marker in it gets a new age. Each new entry says just what happened, who did it and when. None is ever edited, and they go only with their core.
+- A core's history gets an entry when the core is added or handed over, when its depths, its year or its samples change, and when a marker in it gets a new age. Each new entry says truly what happened, who did it and when. For samples, it only counts those added, removed and moved. None is ever edited, and they go only with their core.
 - A revision gets its record of shifting samples as it's settled, and that never changes.
 
-Of what the server sends and accepts (src/):
+What the server sends and accepts (src/):
 - For a marker or an open revision, the page is sent every core that cites the marker, each once and as it stands, and no other. A revision in the waiting list names just the cores that it would shift.
 - A marker is sent with every one of its renames, as it was saved, and no other.
-- An acceptance goes through exactly when a curator sends back an open revision's review as it now stands, and no core in it is flagged as running backward. It changes no depth, no sample and no other marker.
-- An acceptance changes the ages of just the samples on its record, each from and to the ages there. The review that the curator sent back had that record's summary and SHA-256 fingerprint. That other samples would have another fingerprint is only tested.
+- Accepting an open revision works exactly when a curator does it, the effect that their page sends back is still the true one, and no core would run backward. It changes no depth, no sample and no other marker.
+- An acceptance changes the ages of just the samples on its record, each from and to the ages there. The curator's page had that record's summary. Making the summary is only tested: that it has every core's figures, and that its fingerprint changes if any shifting sample does.
 - The download of an open revision is sent just the samples that would shift, with both ages, and none from a core that would run backward. A settled one's is sent its record.
-- An owner whose form is up to date is refused a list of samples only if it can't be read, and what's saved is what was read. That has 2,000 at most, and no two with one label. Reading the lines is only tested.
+- An owner whose form is up to date is refused a list of samples only if it can't be read, and what's saved is what was read. A saved list has 2,000 samples at most, and no two with one label. Reading the lines is only tested.
 - An owner whose form is up to date is refused only depths that would run backward, or that name a marker that isn't in the register. The depths that are saved are the ones that were sent.
-- Saving a core's details changes no depth, no sample, no marker and no other core. It adds one entry to the history if the year changed, and otherwise none. Neither that nor adding a core saves a year that's in the future, in UTC. An owner whose form is up to date, and who keeps the core's name, is refused only such a year, or one that would turn the core backward.
-- A proposal is saved as it was sent, and only if the register still has the age, uncertainty and source that its proposer's page showed.
-- A core is sent with each of its markers at its own depth, and with the name, age and uncertainty that the register has, and with its samples as they were saved. It has no other marker, unless it has a year. Surface then comes first, at 0 cm, with no uncertainty and an age of 1950 minus that year. Its history is sent with every event.
+- Saving a core's details changes no depth, no sample, no marker and no other core. It adds one entry to the history if the year changed, and otherwise none.
+- Adding a core, or saving its details, never gives it a year that's in the future, in UTC. An owner whose form is up to date, and who keeps the core's name, is refused only such a year, or one that would turn the core backward.
+- A proposal is saved as it was sent, and only if the register still has the age, uncertainty and source that the page showed when Propose was pressed. Those may have changed since the typing began.
+- A core is sent with each of its markers at its own depth, and with the name, age and uncertainty that the register has, and with its samples as they were saved. It has no other marker, unless it has a year. Surface then comes first, at 0 cm, with no uncertainty and an age of 1950 minus that year.
+- A core's history is sent with every event, and no other. That each is sent with the right person and date is only tested.
 
-Of the functions that the screens get their ages from (share/, and three files in site/src/):
-- A depth has an age only from a core's top marker to its bottom one, and always has one there. It's the year nearest to the straight line between the markers on each side, and deeper mud is never younger. A sample, whether it's saved or only typed, gets just the age at its exact middle, and the markers that it's said to rest on are the one there or those on each side.
+How the screens work out ages (share/, and three files in site/src/):
+- A depth has an age only from a core's top marker to its bottom one, and always has one there. It's the year nearest to the straight line between the markers on each side, and deeper mud is never younger.
+- A sample, whether it's saved or only typed, gets just the age at its exact middle. That age rests on the marker there, or on those on each side. Naming them in a table or a download is only tested.
 - A year changes no age at or below the core's first registered marker.
 - A core is flagged as running backward exactly when the new age would make it so, both on its card and in the summary. The range that's given for a marker's age is exactly the ages that no core is flagged for.
 - A card's shift is the marker's own. Its chart is given the marker with the proposed age and uncertainty, between neighbors that are unchanged.
 - A revision shifts no age beyond the neighboring markers, and none by more than the marker's own.
-- A core's tally in a revision is the number of its shifting samples, and the shift of one that moves furthest.
+- A core's figures in a revision are the number of samples listed as shifting in it, and the largest of their shifts.
 
 Where the proofs stop:
 - They take Stet's libraries on trust to store rows, to say who is calling and to carry values to and from the page.
-- They're about calls that return. One that panics saves nothing, and it isn't proved that none does.
+- They're about calls that finish. One that panics, or is too large for the server's limits, saves nothing. It isn't proved that this never happens.
+- A list of shifting samples has all the right ones and no others, but that none is listed or counted twice is only tested.
 - They judge one change at a time. In several steps, a curator can still disable a researcher, take their core 14 days later and change its depths, or swap two markers' names. The core's history and the markers' records then show it.
 - The 14 days are by the server's clock.
 - They cover this release's changes. Rows that are already there are checked at the start, but only for cores that run forward and revisions whose marker exists.
-- They end at the values that a view is given.
+- They don't cover what a screen draws, or what a download writes.
 
 ## What's only tested
 
@@ -66,7 +71,7 @@ Where the proofs stop:
 - That no registered marker's age is in the future, that a core is handed only to someone in the group, and who may invite, disable or give a role. A marker's or a core's new name is checked against the others as it's saved.
 - Screens that are out of date, unsaved depths that outlast a reload, people acting at once, lost replies, crashes and restarts. src/model.tests and src/ownership_model.tests also compare the server with plain models, on generated steps.
 - Older data. test/older_data.py starts the built server on data from before handovers had a wait, which has a disabled account and two people with one name. test/before_samples.py and src/older_data.tests start on data from before cores had samples. test/before_years.py starts on data from before they had a year, and compares the replies with that version's.
-- Size. test/large_group.py runs 200 markers, 1,000 cores and 150 settled revisions through the built server, but not through the page. A decision sends the whole review back, so a marker that over 10,000 cores cite could need a higher `largest_review` in src/routes.stet. test/many_samples.py does the same with 50 cores of 2,000 shifting samples, at the longest labels. By hand, a revision was accepted with 300,000 such samples, and with a million short ones. With 400,000 long ones it was refused, for a request's `memory` limit, which is Stet's default.
+- Size. test/large_group.py runs 200 markers, 1,000 cores and 150 settled revisions through the built server, but not through the page. A decision sends the whole review back, so a marker that over 10,000 cores cite could need a higher `largest_review` in src/routes.stet. test/many_samples.py does the same with 50 cores of 2,000 shifting samples, at the longest labels. By hand, a revision was accepted with 300,000 such samples, and with a million short ones. With 400,000 long ones it couldn't be accepted, declined or withdrawn, for a request's `memory` limit, which is Stet's default.
 
 ## Finding your way
 
