@@ -1,9 +1,12 @@
 // Scenes of a proposal whose marker is revised before it's sent.
 import test_tabs { BrowserTab, css }
 import server/scenarios { wait }
-import ./group { Group, accepting, propose }
+import ../share/dating { Dating }
+import ./group { Group, accepting, dated, propose, proposing }
 import ./main { play }
 import ./revision_lists
+import ./revisions { Suggestion }
+import ./markers
 
 with scenarios, test_tabs
 
@@ -51,5 +54,98 @@ test "typing that comes back after another marker was revised is saved at the fi
     tab.back()
     tab.click("Propose")
     expect tab.texts(css(".stats dd")) == ["1,000 ± 10 BP", "1,000 ± 5 BP", "Same age"]
+  })
+}
+
+// ## Whatever happens between the typing and the press
+
+type Detour = stay | back | link | reload | closed_tab
+type Meanwhile = nothing | other_marker | age | uncertainty | source | there_and_back | repeat
+data Leg { detour: Detour, meanwhile: Meanwhile, types_more: Bool, presses: Bool }
+type Legs = List<Leg> where 1 <= it.size <= 4
+
+fn revise(group: Group, marker_id: Str, dating: Dating) {
+  id = group.ann.send(proposing(group.ann, marker_id, Suggestion { dating }))
+  group.cy.send(accepting(group.cy, id))
+}
+
+// Returns whether Top's figures changed. `twin` waits with the figures that Top has.
+fn happen(group: Group, meanwhile: Meanwhile, edit twin: Text?, number: Int) -> Bool {
+  was = group.ann.send(Server.markers.one(group.top)).standing.dating
+  older = Dating { ..was, age: was.age + 100 }
+  match meanwhile {
+    :nothing => return false
+    :other_marker => {
+      revise(group, group.middle, dated(3_001 + number))
+      return false
+    }
+    :repeat => {
+      if twin.take() is some(id) { group.cy.send(accepting(group.cy, id)) }
+      return false
+    }
+    :age => revise(group, group.top, older)
+    :uncertainty => revise(group, group.top, Dating { ..was, uncertainty: was.uncertainty + 1 })
+    :source => revise(group, group.top, Dating { ..was, source: "Paper {number}" })
+    :there_and_back => {
+      revise(group, group.top, older)
+      wait(2s)
+      revise(group, group.top, was)
+    }
+  }
+
+  twin = none
+  true
+}
+
+fn proposals_by_bo(group: Group) -> List<Dating> {
+  waiting = group.bo.send(Server.revision_lists.open())
+  waiting.filter(it => it.proposer == "bo").map(it => it.after)
+}
+
+test "a press is stopped just when the figures have changed since the typing or the last stop" (
+  legs: Legs,
+) {
+  set_time_limit(2m)
+  play(() => {
+    group = Group()
+    var twin = some(propose(group.ann, group.top, 1_050))
+    revise(group, group.top, dated(1_050))
+
+    address = "/markers/{group.top}/revise"
+    var tab = group.bo.open_tab(address)
+    type_proposal(tab)
+    var is_stale = false
+    for number, leg in legs {
+      match leg.detour {
+        :stay | :reload => {}
+        :back | :link => tab.click("Markers")
+        :closed_tab => tab.close()
+      }
+
+      if happen(group, leg.meanwhile, edit twin, number) { is_stale = true }
+      wait(2s)
+      match leg.detour {
+        :stay => {}
+        :back => tab.back()
+        :link => {
+          tab.click("Top")
+          tab.click("Propose a revision")
+        }
+        :reload => tab.reload()
+        :closed_tab => tab = group.bo.open_tab(address)
+      }
+
+      wait(2s)
+      if leg.types_more { tab.type("Reason", "Thought {number}") }
+      if is_stale and (leg.presses or number == legs.size - 1) {
+        tab.click("Propose")
+        wait(2s)
+        expect proposals_by_bo(group) == [] and tab.has_text(css(".form-error"), "since")
+        is_stale = false
+      }
+    }
+
+    tab.click("Propose")
+    expect proposals_by_bo(group) == [Dating { age: 1_000, uncertainty: 5, source: "Olsen 2026" }]
   })
 }
