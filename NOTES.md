@@ -39,12 +39,13 @@ Revisions:
 - Before accepting, the curator sees which cores would shift, by how much, and whether any would run backward.
 - A revision is checked against the depths and years as they stand when it's accepted. If its effect isn't the one that the curator was shown, nothing is saved, and they're asked to look again.
 - An accepted revision changes the ages of exactly the samples that its curator was shown, each to the age shown, and its record of them never changes.
+- Nobody's proposal is saved against figures that changed after they began typing, until they've been asked to look again.
 - A proposal is never reworded or erased, and it's settled only once.
 
 ## Other rules
 - Ages are whole calendar years before 1950 (BP), so a later eruption has a negative age. None is in the future or over 5,000,000 years.
 - Depths are centimeters, from 0 to 100,000. A marker's has one decimal place, and a sample's has two.
-- Markers' depths and a core's samples that are typed and not saved stay on that device, for that account, until they're saved or canceled.
+- Markers' depths, a core's samples and a proposal that are typed and not saved stay on that device, for that account, until they're saved or canceled.
 - An owner hands over their own core at once, and that doesn't make it a taken one. Nor does a handover in older data.
 - Enabling an account ends its 14 days' wait, and disabling it again starts a new one. Disabling one that's already disabled changes nothing. One that's disabled in older data waits from this version's first start.
 - A taken core's owner can still rename it, hand it on, and change or clear its depths, its year and its samples.
@@ -57,7 +58,7 @@ Revisions:
 - A curator may accept their own revision. The record names who proposed it and who accepted it.
 - Proposals have no limit, since every member was invited and can be disabled.
 - A revision may change just the uncertainty or the source. Declining one takes a reason.
-- If a marker is revised while someone types a proposal for it, they're asked to look again before it's saved.
+- If a marker's age, uncertainty or source changes after someone has begun to type a proposal for it, their next press is stopped, and their typing is kept. That holds after Back, a reload or a closed tab, and if it was changed back. Canceling, or emptying every field, begins afresh.
 - Several revisions of one marker can wait at once. Accepting one leaves the others open, and they're then measured from the new age.
 - A settled revision goes on showing its effect on the cores as they stood then, even one that has since been deleted.
 - People can change their own name, and their earlier work then shows the new one. A settled revision's cores and a handover keep the names of the time.

@@ -27,6 +27,7 @@ pub data ShownRename { key id: Text, was: Text, now: Text, person: Text, at: Mom
 pub data MarkerPage {
   details: MarkerDetails,
   standing: Standing,
+  edition: Int,
   first_dating: Dating,
   registrant: Text,
   registered_at: Moment,
@@ -35,13 +36,17 @@ pub data MarkerPage {
 }
 
 export query one(user: User, db: State, id: Text) -> MarkerPage {
-  claim if succeeds { db.is_standing_of(id, result.standing) }
+  claim if succeeds {
+    db.is_standing_of(id, result.standing) and result.edition == db.edition_of(id)
+  }
+
   claim if succeeds { are_renames_of(db, id, result.renames) }
 
   Marker { details, registration, .. } = access.marker(db, user, id)
   MarkerPage {
     details,
     standing: standing(db, id),
+    edition: db.edition_of(id),
     first_dating: registration.dating,
     registrant: account.name_of(db, registration.person_id),
     registered_at: registration.at,

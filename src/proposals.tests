@@ -57,6 +57,72 @@ test "typing that comes back after another marker was revised is saved at the fi
   })
 }
 
+test "typing that was canceled or erased doesn't come back, or stop the next proposal" {
+  play(() => {
+    Group { ann, bo, cy, top, .. } = Group()
+    tab = bo.open_tab("/markers/{top}/revise")
+    type_proposal(tab)
+    if each(true, false) {
+      tab.click("Cancel")
+    } else {
+      for label in ["New age", "Uncertainty", "Source"] { tab.type(label, "") }
+    }
+
+    cy.send(accepting(cy, propose(ann, top, 1_200)))
+    tab.visit("/markers/{top}/revise")
+    expect tab.value("Source") == "" and not tab.has_text(css("form"), "Discard")
+    type_proposal(tab)
+    tab.click("Propose")
+    expect tab.is_visible("200 years younger")
+  })
+}
+
+test "typing in one tab is stopped, though a later proposal has been sent from another" {
+  play(() => {
+    group = Group()
+    address = "/markers/{group.top}/revise"
+    tab = group.bo.open_tab(address)
+    type_proposal(tab)
+    group.cy.send(accepting(group.cy, propose(group.ann, group.top, 1_200)))
+
+    other = group.bo.open_tab(address)
+    type_proposal(other)
+    other.type("New age", "1300")
+    other.click("Propose")
+    tab.reload()
+    wait(2s)
+    tab.click("Propose")
+    expect proposals_by_bo(group).map(it => it.age) == [1_300]
+    expect tab.has_text(css(".form-error"), "since") and tab.value("New age") == "1000"
+  })
+}
+
+test "typing that's continued in another tab is stopped there" {
+  play(() => {
+    group = Group()
+    address = "/markers/{group.top}/revise"
+    type_proposal(group.bo.open_tab(address))
+    group.cy.send(accepting(group.cy, propose(group.ann, group.top, 1_200)))
+    other = group.bo.open_tab(address)
+    other.click("Continue here")
+    other.click("Propose")
+    expect_a_stop(group, other)
+  })
+}
+
+test "a proposal is saved once, though its reply is lost and the form is reloaded" {
+  play(() => {
+    group = Group()
+    tab = group.bo.open_tab("/markers/{group.top}/revise")
+    type_proposal(tab)
+    tab.set_network(:lost_reply(1))
+    tab.click("Propose")
+    tab.reload()
+    wait(30s)
+    expect tab.value("Source") == "" and proposals_by_bo(group).size == 1
+  })
+}
+
 // ## Whatever happens between the typing and the press
 
 type Detour = stay | back | link | reload | closed_tab

@@ -97,7 +97,9 @@ fn shown_outcome(db: State, outcome: Outcome) -> ShownOutcome {
   ShownOutcome { verdict, note, person: account.name_of(db, person_id), at }
 }
 
-pub data Suggestion { dating: Dating, reason: Note = "" }
+// `edition` is the marker's as the typing began. It's kept with the typing, which may outlast the
+// screen that it was typed on.
+pub data Suggestion { dating: Dating, reason: Note = "", edition: Int? = none }
 
 // Returns the new revision's id. It may be one that would turn a core backward, since the mistake
 // could be in that core's depths.
@@ -122,12 +124,17 @@ export mutation propose(
       and (old db).markers.row(marker_id)?.dating == seen.value
   }
 
-  Suggestion { dating, reason } = suggestion
+  claim if succeeds and suggestion.edition is some(began_at) {
+    began_at == (old db).edition_of(marker_id)
+  }
+
+  Suggestion { dating, reason, edition } = suggestion
   made_against = access.marker(db, user, marker_id).dating
-  seen.check_unchanged(
-    made_against,
-    "This marker has been revised since you saw it. Look again first.",
-  )
+  seen.check_unchanged(made_against, marker_has_changed)
+  if edition is some(began_at) {
+    Seen.of(began_at).check_unchanged(db.edition_of(marker_id), marker_has_changed)
+  }
+
   if dating == made_against { fail calls.invalid("The register already says just that.") }
   markers.check_is_past(dating, tx.now)
 
@@ -136,6 +143,8 @@ export mutation propose(
   db.revisions.insert(id, Revision { proposal })
   id
 }
+
+const marker_has_changed = "This marker has been revised since you saw it. Look again first."
 
 // The cores are checked in the same transaction that saves the new age, so no depth can change in
 // between. If this fails, none of its edits are saved.

@@ -129,12 +129,20 @@ pub data Outcome { verdict: Verdict, note: Note, standing: Standing, person_id: 
 // It's open until it has an outcome.
 pub data Revision { proposal: Proposal, outcome: Outcome? = none }
 
-pub data RevisionIndexes { marker: store.Index<Text>, is_open: store.Index<Bool> }
+pub data RevisionIndexes {
+  marker: store.Index<Text>,
+  is_open: store.Index<Bool>,
+  redated: store.Index<Text>,  // The marker, if this changed its age, uncertainty or source.
+}
 
 pub RevisionIndexes is store.Indexes<Text, Revision> {
   fn add_keys(edit self, _id: Text, revision: Revision) {
-    @marker.add(revision.proposal.marker_id)
-    @is_open.add(revision.outcome is none)
+    Revision { proposal, outcome } = revision
+    @marker.add(proposal.marker_id)
+    @is_open.add(outcome is none)
+    if outcome?.verdict == :accepted and outcome?.standing.dating != proposal.dating {
+      @redated.add(proposal.marker_id)
+    }
   }
 }
 
@@ -161,6 +169,11 @@ pub State is store.Tables
 
 // By middle depth, and then label.
 pub fn State.samples_in(self, core_id: Str) -> List<Sample> { @samples.get(core_id) else [] }
+
+// How many times the marker's age, uncertainty or source has changed, even if it was changed back.
+pub fn State.edition_of(self, marker_id: Str) -> Int {
+  @revisions.count_by(it => it.redated, marker_id)
+}
 
 // All that a core's ages rest on: its Surface if it has a year, and then the markers that it cites.
 pub fn State.ties_in(self, core: Core) -> List<Tie> {

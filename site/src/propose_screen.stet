@@ -1,5 +1,6 @@
 // Where a researcher proposes a new age, and sees its effect before they send it.
 import calls
+import drafts
 import editing { Draft }
 import router
 import ../../share/dating { Dating }
@@ -8,7 +9,7 @@ import ../../src/markers
 import ../../src/revisions { Suggestion }
 import ./effects_view { EffectCards, EffectSummary }
 import ./layout { Field, Shell }
-import ./parts { FormButtons, UnitField }
+import ./parts { UnitField }
 import ./words { room_text }
 
 view ProposeScreen(id: Text) at "/markers/{id}/revise" in Shell {
@@ -24,6 +25,17 @@ view ProposeScreen(id: Text) at "/markers/{id}/revise" in Shell {
     uncertainty: @draft.dating.uncertainty.value() else 0,
   })
 
+  // `decision` only knows of changes since this screen appeared, and the typing may be older. It
+  // begins with the first key, or again once every field has been emptied.
+  fn note_edition() {
+    numbers = "{@draft.dating.age.text()}{@draft.dating.uncertainty.text()}"
+    if "{numbers}{@draft.dating.source.text()}{@draft.reason.text()}".is_empty() {
+      @draft.edition.set(none)
+    } else if @draft.edition.value() is none {
+      @draft.edition.set(@marker.edition)
+    }
+  }
+
   <title>"Revise {@marker.details.name}"</title>
   <header>
     <hgroup>
@@ -36,8 +48,14 @@ view ProposeScreen(id: Text) at "/markers/{id}/revise" in Shell {
       class="card"
       edits={edit @draft}
       key={id}
+      on.input={note_edition()}
       on.submit={
-        revision_id = await Server.revisions.propose(id, @decision.seen, form)
+        revision_id = await Server.revisions.propose(id, @decision.seen, form) catch error {
+          // They're asked to look again just once for each change.
+          if error.code == "changed_elsewhere" { @draft.edition.set(@marker.edition) }
+          fail error
+        }
+
         form.reset()
         router.push("/revisions/{revision_id}")
       }
@@ -63,7 +81,19 @@ view ProposeScreen(id: Text) at "/markers/{id}/revise" in Shell {
         "Reason"
         <textarea value={edit @draft.reason} placeholder="Why is this age better?"></textarea>
       </label>
-      <FormButtons submit="Propose" on.cancel={router.push("/markers/{id}")}/>
+      <drafts.Autosave name="proposal"/>
+      <footer>
+        <button
+          type="button"
+          on.click={
+            form.reset()
+            router.push("/markers/{id}")
+          }
+        >
+          "Cancel"
+        </button>
+        <button class="primary">"Propose"</button>
+      </footer>
     </form>
     <div class="stack">
       if @typed is some(dating) {
