@@ -150,6 +150,33 @@ test "a bad line is named, and the typing stays until it's canceled" {
   })
 }
 
+test "a row with an empty column is refused, and tabs at a line's end are ignored" {
+  play(() => {
+    Group { ann, lake, .. } = Group()
+    tab = ann.open_tab("/cores/{lake}/samples")
+    refused: List<(Text, Int)> = [
+      ("\t60\t61", 1),
+      ("B\t\t70", 1),
+      ("\tA\t5", 1),
+      ("A;\t5", 1),
+      ("A\t20\n\t60\t61", 2),
+    ]
+
+    for (pasted, line) in refused {
+      tab.type("Samples, one to a line", pasted)
+      tab.click("Save samples")
+      expect samples_in(ann, lake) == ""
+      expect tab.texts(css(".field-error"))
+        == ["Line {line}: Give a label, then one tab or semicolon, and then a depth."]
+    }
+
+    tab.type("Samples, one to a line", "A\t20\t\n\t\t\n60\t61")
+    tab.click("Save samples")
+    expect rows(tab, "Saved samples")
+      == ["A | 20.0 | 1,200 | Top to Middle", "60 | 61.0 | 2,020 | Top to Middle"]
+  })
+}
+
 test "a second window, where editing began before a save, is refused and keeps its typing" {
   play(() => {
     Group { ann, lake, .. } = Group.with_samples()
