@@ -48,3 +48,39 @@ test "changes are counted by exact label" {
     == SampleChanges { added: 3, removed: 2, moved: 1 }
   expect SampleChanges.between(was, was.reversed()).is_empty()
 }
+
+// ## Rows of a spreadsheet
+
+table Cell | typed: Str | shown: Str | is_depth: Bool {
+  empty    | ""         | ""         | false
+  spaces   | " \u{a0}"  | ""         | false
+  word     | " A"       | "A"        | false
+  number   | "60.5 "    | "60.5"     | true
+  slice    | "1.0–2.0"  | "1.0–2.0"  | true
+}
+
+type Separator = tab | semicolon
+type LaterCells = List<(Separator, Cell)> where it.size <= 4
+
+test "a row is read just if it's a label and a depth, and then only from its first two columns" (
+  first: Cell,
+  later: LaterCells,
+) {
+  var row = Text(first.typed)
+  for (separator, cell) in later {
+    row.add("{if separator is :tab { "\t" } else { ";" }}{cell.typed}")
+  }
+
+  text = "Z; 0\n{row}"
+  unused = later.map(((separator, cell)) => separator is :tab and cell.shown == "")
+  if first.shown == "" and unused.all(it => it) {
+    expect tidied(text) == ["Z; 0.0"]
+  } else if first.shown != ""
+      and later.first() is some((_, second))
+      and second.is_depth
+      and unused[1..].all(it => it) {
+    expect tidied(text) == ["Z; 0.0", "{first.shown}; {second.shown}"]
+  } else {
+    expect read_list(text) fails BadLine { number: 2, .. }
+  }
+}
