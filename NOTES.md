@@ -28,6 +28,7 @@ Cores:
 - Every change to a core's depths, its year, its samples, its ages or its owner is written in its history, with who made it and when, and nothing is written there that didn't happen.
 - A core's history is never edited, and goes only when its owner deletes the core.
 - A marker that a core cites is never removed.
+- A sample is saved only with the label and depth in its line's first two columns.
 
 Markers:
 - Every change of a marker's name is on its record, with the old name, the new one, who and when.
@@ -78,7 +79,7 @@ The year cored:
 
 Samples:
 - A core's samples are saved as one pasted list of up to 2,000, which replaces the last and may be empty. Editing starts from the saved list.
-- A line is a label, a tab or a semicolon, and a depth (`20.25`) or a slice (`60-61`, with a hyphen or an en dash, top first and above its bottom). Blank lines, and spaces around any part, are ignored. A third column is refused, and so is a comma in a depth.
+- A line is a label, exactly one tab or semicolon, and a depth (`20.25`) or a slice (`60-61`, with a hyphen or an en dash, top first and above its bottom). Spaces around any part and tabs at a line's end are ignored, and so is a line that has nothing else. A third column is refused, even if the first or second is empty, and so is a comma in a depth.
 - A label has 1 to 40 characters, of which one has to show, and no tab, semicolon or line break. It's unique in its core, compared as names are. Samples may overlap.
 - One bad line refuses the whole list, with its number, counting blank lines, and why. So does a list that was changed elsewhere since editing began. The typing is kept.
 - A save that changes something adds one entry to the history, counting the samples added, removed and moved, matched by exact label. The order of lines doesn't count.

@@ -27,7 +27,9 @@ pub fn read_list(text: Str) -> List<Sample> fails BadLine {
     invariant samples.size <= most_samples and samples.all_distinct(it => names.key(it.label))
     invariant samples.all(it => first_lines.has(names.key(it.label)))
 
-    (number, line) = (i + 1, unicode.trim(typed))
+    // Only the end is trimmed, since a tab anywhere else marks a column.
+    (line, _) = unicode.split_suffix_where(typed, it => it.is_space() or it == '\u{feff}')
+    number = i + 1
     if line.is_empty() { continue }
     if samples.size >= most_samples {
       fail BadLine {
@@ -50,14 +52,12 @@ pub fn read_list(text: Str) -> List<Sample> fails BadLine {
 }
 
 fn read_line(number: Int, line: Str) -> Sample fails BadLine {
-  (start, rest) = line.cut(if line.has(';') { ';' } else { '\t' })
-  name = unicode.trim(start)
-  depth = unicode.trim(rest else "")
+  tabbed = line.replace(";", "\t")
+  [first, depth] = tabbed.split('\t').list() else fail BadLine { number, reason: layout_rule }
+  name = unicode.trim(first)
 
   // A form's field would turn a carriage return into a new line.
-  if rest is none or name.has('\t') or name.has('\r') or depth.has(';') or depth.has('\t') {
-    fail BadLine { number, reason: "Give a label, then one tab or semicolon, and then a depth." }
-  }
+  if name.has('\r') { fail BadLine { number, reason: layout_rule } }
 
   label = Label.of(name) else fail BadLine { number, reason: label_rule }
   if names.key(label).is_empty() { fail BadLine { number, reason: label_rule } }
@@ -65,6 +65,7 @@ fn read_line(number: Int, line: Str) -> Sample fails BadLine {
   Sample { label, span }
 }
 
+const layout_rule = "Give a label, then one tab or semicolon, and then a depth."
 const label_rule = "Give a label of 1 to 40 characters."
 
 // `read_list` reads this back.

@@ -1,7 +1,7 @@
 fn tidied(text: Str) -> List<Text> { list_text(read_list(text)).lines().map(line => Text(line)) }
 
 test "blank lines and spaces are ignored, and a tab does for a semicolon" {
-  expect tidied("\u{feff} B 1 ;\t60 – 61 \r\n\r\n\u{a0}\t\nA\u{a0}\t 20.25\t\n")
+  expect tidied("\u{feff} B 1 ; 60 – 61 \r\n\r\n\u{a0}\t\nA\u{a0}\t 20.25\t\n")
     == ["A; 20.25", "B 1; 60.0–61.0"]
   expect read_list(each("", " \n\t")) == []
 }
@@ -24,8 +24,11 @@ test "a bad line is refused with its number, and why" {
     ("H; 20; 21", layout),
     ("H\t20\t-28", layout),
     ("H\t20; 21", layout),
+    ("H;\t20", layout),
+    ("H\t; 20", layout),
     ("H\rI; 20", layout),
     ("; 20", label_rule),
+    ("\t20", label_rule),
     ("\u{200b}; 20", label_rule),
     ("H;", spans.Misreading.not_a_depth.reason),
     ("H; 61-60", "A slice's top comes first, and has to be above its bottom."),
