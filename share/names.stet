@@ -1,6 +1,19 @@
-// When two names count as the same, and how names are sorted.
+// When a name can be read, when two count as the same, and how names are sorted.
 import unicode
 import extra/text_order
+
+// Whether any character shows. `is_blank` misses a direction mark, a soft hyphen and the like.
+// Older data may have such text, so this is asked of what's new, and isn't part of a saved type.
+pub fn is_readable(text: Str) -> Bool {
+  for character in text.chars {
+    is_control = character is '\u{0}'..='\u{1f}' | '\u{7f}'..='\u{9f}'
+    if not (is_control or character.is_space() or unicode.is_default_ignorable(character)) {
+      return true
+    }
+  }
+
+  false
+}
 
 // Names that read the same have the same key. One that's pasted from a paper often has spaces and
 // hyphens of other kinds, or characters that don't show.
@@ -18,3 +31,11 @@ pub fn key(name: Str) -> Text {
 pub fn order(name: Str) -> Text { text_order.sort_key(key(name)) }
 
 expect order("Core 2") < order(" core\u{a0} 10") and order("S\u{ad}10") < order("S100")
+
+test "text can be read just if it has more than spaces, controls and ignorable characters" (
+  character: Char,
+) {
+  is_unseen = unicode.category(character).label is "Cc" | "Zs" | "Zl" | "Zp"
+    or unicode.is_default_ignorable(character)
+  expect is_readable(" \u{1}\u{200e}{character}\u{3164}\u{9f}\u{3000}") == not is_unseen
+}
