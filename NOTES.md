@@ -35,7 +35,7 @@ Markers:
 - That record is never edited, and goes only when the marker is removed.
 
 Revisions:
-- Every age has a source.
+- Every age has a source, and every new source has something in it to read.
 - A marker's age changes only when a curator accepts a revision, and then to just what was proposed.
 - Before accepting, the curator sees which cores would shift, by how much, and whether any would run backward.
 - A revision is checked against the depths and years as they stand when it's accepted. If its effect isn't the one that the curator was shown, nothing is saved, and they're asked to look again.
@@ -53,6 +53,7 @@ Revisions:
 - Two markers in a core can't share a depth or an age. A tie counts as running backward.
 - Estimates are rounded to the nearest year, and a half goes to the older one.
 - A marker can't be given another's name, and nor can a core or a person. Case, extra spaces, the kind of space or hyphen, and invisible characters don't make a name different.
+- A new source, name or label, or a reason for declining, needs a character that isn't a space, a control character or one that Unicode calls ignorable. One in older data may stay: its core or marker can be edited, its list saved again and its revision accepted.
 - A marker can be removed only if no core cites it and no revision was ever proposed for it. Its renames don't keep it from being removed.
 - A marker's screen lists its renames for the whole group, newest first, if it has any. A change of case or spacing counts, and one of only the volcano or the notes doesn't.
 - A revision that would turn a core backward can be proposed, and waits until the core's owner changes the depths or the year, or a curator declines it.

@@ -17,7 +17,12 @@ pub Sample is Json
 pub data BadLine { number: Int, reason: Text }
 
 // Gives the samples by middle depth and then label, so the order of the lines makes no difference.
-pub fn read_list(text: Str) -> List<Sample> fails BadLine {
+// Older data may have a label that shows nothing, and one that's in `saved` may stay.
+pub fn read_list(text: Str, saved: [Sample] = []) -> List<Sample> fails BadLine {
+  claim if succeeds {
+    result.all(it => names.is_readable(it.label) or has_label(saved, it.label))
+  }
+
   claim if succeeds {
     result.size <= most_samples and result.all_distinct(sample => names.key(sample.label))
   }
@@ -26,6 +31,7 @@ pub fn read_list(text: Str) -> List<Sample> fails BadLine {
   for i, typed in text.lines() {
     invariant samples.size <= most_samples and samples.all_distinct(it => names.key(it.label))
     invariant samples.all(it => first_lines.has(names.key(it.label)))
+    invariant samples.all(it => names.is_readable(it.label) or has_label(saved, it.label))
 
     // Only the end is trimmed, since a tab anywhere else marks a column.
     (line, _) = unicode.split_suffix_where(typed, it => it.is_space() or it == '\u{feff}')
@@ -38,7 +44,7 @@ pub fn read_list(text: Str) -> List<Sample> fails BadLine {
       }
     }
 
-    sample = read_line(number, line)
+    sample = read_line(number, line, saved)
     key = names.key(sample.label)
     if first_lines.get(key) is some(first) {
       fail BadLine { number, reason: "Line {first} already has the label {sample.label}." }
@@ -51,7 +57,7 @@ pub fn read_list(text: Str) -> List<Sample> fails BadLine {
   samples.sorted_by(it => (it.span.middle().units, names.order(it.label), copy it.label))
 }
 
-fn read_line(number: Int, line: Str) -> Sample fails BadLine {
+fn read_line(number: Int, line: Str, saved: [Sample]) -> Sample fails BadLine {
   tabbed = line.replace(";", "\t")
   [first, depth] = tabbed.split('\t').list() else fail BadLine { number, reason: layout_rule }
   name = unicode.trim(first)
@@ -60,7 +66,10 @@ fn read_line(number: Int, line: Str) -> Sample fails BadLine {
   if name.has('\r') { fail BadLine { number, reason: layout_rule } }
 
   label = Label.of(name) else fail BadLine { number, reason: label_rule }
-  if names.key(label).is_empty() { fail BadLine { number, reason: label_rule } }
+  if not names.is_readable(label) and not saved.any(it => it.label == label) {
+    fail BadLine { number, reason: label_rule }
+  }
+
   span = read_span(depth) catch misreading { fail BadLine { number, reason: misreading.reason } }
   Sample { label, span }
 }

@@ -30,6 +30,7 @@ test "a bad line is refused with its number, and why" {
     ("; 20", label_rule),
     ("\t20", label_rule),
     ("\u{200b}; 20", label_rule),
+    ("\u{1}; 20", label_rule),
     ("H;", spans.Misreading.not_a_depth.reason),
     ("H; 61-60", "A slice's top comes first, and has to be above its bottom."),
     ("c\u{2011}1  A; 30", "Line 1 already has the label c\u{2011}1  A."),

@@ -5,6 +5,7 @@ import server/backend { Password, Session, User }
 import ../share/joining { anyone_may_join }
 import ./account_mail
 import ../share/names
+import ./readable
 import ./roles { Role }
 import ./state { database, State }
 
@@ -21,10 +22,11 @@ pub fn count_named(db: State, name: Str) -> Int {
   db.names.count_by(it => it.name, names.key(name))
 }
 
-// Older data may have two people with one name, and each may keep it as it is. If this fails, so
-// does the whole change.
+// Older data may have two people with one name, or a name that shows nothing, and each may keep it
+// as it is. If this fails, so does the whole change.
 pub fn set_name(edit db: State, user_id: Str, name: UserName) {
   if db.names.get(user_id) == name { return }
+  readable.check_name(name)
   db.names.put(user_id, name)
   if count_named(db, name) > 1 {
     // A researcher sees this, so it mustn't give an address.
@@ -66,6 +68,7 @@ export mutation join(
   if not anyone_may_join { fail calls.forbidden("You need an invitation to join.") }
   account_mail.check_can_send()
   backend.sign_up_with_code(edit session, email, password, code, database, (draft, user) => {
+    if not names.is_readable(name) { fail error.bad_request("Enter a name that can be read.") }
     if count_named(draft.state, name) > 0 { fail error.bad_request("That name is taken.") }
     draft.state.names.insert(user.id, name)
   })

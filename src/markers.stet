@@ -7,6 +7,7 @@ import ../share/effects { Bracket, Citation }
 import ./access
 import ./account
 import ../share/names
+import ./readable
 import ./state { Core, Marker, MarkerDetails, Registration, Rename, Standing, State }
 
 pub data ListedMarker { key id: Text, details: MarkerDetails, dating: Dating, core_count: Int }
@@ -114,8 +115,8 @@ export mutation add(
   dating: Dating,
 ) -> Text {
   id = tx.new_id()
-  check_name_is_free(db, id, details.name)
-  check_is_past(dating, tx.now)
+  check_name(db, id, details.name)
+  check_dating(dating, tx.now)
   registration = Registration { dating, person_id: user.id, at: tx.now }
   db.markers.insert(id, Marker { details, dating, registration })
   id
@@ -132,7 +133,7 @@ export mutation describe(
   marker = access.marker_to_edit(db, user, id)
   details = change.over(marker.details)
   (was, now) = (marker.details.name, details.name)
-  check_name_is_free(db, id, now)
+  check_name(db, id, now)
   if now != was {
     db.renames.insert((id, tx.new_id()), Rename { was, now, person_id: user.id, at: tx.now })
   }
@@ -158,16 +159,19 @@ export mutation remove(user: User, edit db: State, id: Text, seen: Seen<MarkerDe
   db.markers.remove(id)
 }
 
-fn check_name_is_free(db: State, id: Str, name: Str) {
+fn check_name(db: State, id: Str, name: Str) {
   if db.markers.get(id)?.details.name == name { return }
+  readable.check_name(name)
   holders = db.markers.all_with_key(it => it.name, names.key(name)).to_list()
   if holders.first_where(((holder_id, _)) => holder_id != id) is some((_, holder)) {
     fail calls.invalid("{holder.details.name} is already in the register.", field: "name")
   }
 }
 
-pub fn check_is_past(dating: Dating, now: Moment) {
+pub fn check_dating(dating: Dating, now: Moment) {
   if is_in_the_future(dating.age, time.date(now).year) {
     fail calls.invalid("That's in the future. Ages count back from 1950.", field: "age")
   }
+
+  readable.check_source(dating.source)
 }

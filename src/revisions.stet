@@ -4,6 +4,7 @@ import server/backend { Tx, User }
 import ../share/age_model { first_reversal }
 import ../share/dating { Dating }
 import ../share/effects { Citation }
+import ../share/names
 import ../share/shifts { CoreShifts }
 import ./access
 import ./account
@@ -136,7 +137,7 @@ export mutation propose(
   }
 
   if dating == made_against { fail calls.invalid("The register already says just that.") }
-  markers.check_is_past(dating, tx.now)
+  markers.check_dating(dating, tx.now)
 
   id = tx.new_id()
   proposal = Proposal { marker_id, dating, reason, made_against, person_id: user.id, at: tx.now }
@@ -263,7 +264,7 @@ const effect_has_changed = "This revision's effect has changed since you saw it.
 export mutation decline(user: User, edit db: State, edit tx: Tx, seen: Seen<Review>, note: Note) {
   id = seen.value.id
   revision = access.revision(db, user, id, :decide)
-  if note.is_blank() { fail calls.invalid("Tell the proposer why.", field: "note") }
+  if not names.is_readable(note) { fail calls.invalid("Tell the proposer why.", field: "note") }
   findings = Findings(db, revision.proposal)
   seen.check_unchanged(findings.review(id), effect_has_changed)
   settle(edit db, tx, id, revision, findings, :declined, note)

@@ -84,7 +84,8 @@ test "a proposal has to change something and lie in the past, and a refusal need
     expect bo.send(stray) fails e and e.kind is :not_found
     tighter = Suggestion { dating: Dating { ..dated(3_000), uncertainty: 2 } }
     id = bo.send(proposing(bo, middle, tighter))
-    expect cy.send(declining(cy, id, " ")) fails e and e.message == "Tell the proposer why."
+    expect cy.send(declining(cy, id, Note(each(" ", "\u{200e}")))) fails e
+      and e.message == "Tell the proposer why."
   })
 }
 

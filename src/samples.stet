@@ -20,7 +20,7 @@ export mutation save(
   // is what was pasted.
   claim if (old db).cores.row(core_id)?.owner_id == user.id
       and change.over(PastedList { lines: list_text((old db).samples_in(core_id)) }) returns typed {
-    if read_list(typed.lines) returns wanted {
+    if read_list(typed.lines, (old db).samples_in(core_id)) returns wanted {
       saved_now = db.samples_in(core_id)
       succeeds and (saved_now == wanted or SampleChanges.between(saved_now, wanted).is_empty())
     } else {
@@ -31,7 +31,7 @@ export mutation save(
   _ = access.own_core(db, user, core_id)
   saved = db.samples_in(core_id)
   pasted = change.over(PastedList { lines: list_text(saved) })
-  samples = read_list(pasted.lines) catch bad {
+  samples = read_list(pasted.lines, saved) catch bad {
     fail calls.invalid("Line {bad.number}: {bad.reason}", field: "lines")
   }
 

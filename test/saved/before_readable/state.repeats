@@ -1,0 +1,1 @@
+Ç#YvêŸw{mÆÔðó)Œ©MDkÏþõÀðU•­dQLé
