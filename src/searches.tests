@@ -1,8 +1,9 @@
 // Scenes of stray spaces in a search, or in the name that it's for.
 import test_tabs { css, role }
-import server/scenarios
-import ./group { Group, add_core, add_marker, at }
+import server/scenarios { wait }
+import ./group { Group, accepting, add_core, add_marker, at, propose, save_samples }
 import ./main { play }
+import ./state { Name }
 
 with scenarios, test_tabs
 
@@ -33,6 +34,62 @@ test "nor a core from the overview" {
     for (typed, found) in [("Core 3", "Core 3"), ("Core  4", "Core 4")] {
       tab.type("Search the cores", typed)
       expect tab.texts(css(".core-names a")) == [found]
+    }
+  })
+}
+
+// ## Every search, with any spaces
+
+type Space = plain | no_break | narrow | thin | em | ideographic
+type Margin = List<Space> where it.size <= 2
+type Gap = List<Space> where 1 <= it.size <= 3
+data Spacing { before: Margin, between: Gap, after: Margin }
+
+fn spaced(spacing: Spacing) -> Name {
+  Name("{spaces(spacing.before)}Hekla{spaces(spacing.between)}Ash{spaces(spacing.after)}")
+}
+
+fn spaces(run: [Space]) -> Text {
+  run.map(it => [" ", "\u{a0}", "\u{202f}", "\u{2009}", "\u{2003}", "\u{3000}"][Int(it)]).join("")
+}
+
+test "every search finds a name however either is spaced, but not with its words run together" (
+  saved: Spacing,
+  typed: Spacing,
+) {
+  set_time_limit(2m)
+  play(() => {
+    Group { ann, cy, lake, .. } = Group()
+    ash = add_marker(ann, spaced(saved), 4_200)
+    core = add_core(ann, spaced(saved), [at(ash, 5)])
+    save_samples(ann, core, "{spaced(saved)}; 5\nOther; 5")
+    revision = propose(ann, ash, 4_300)
+    cy.send(accepting(cy, revision))
+
+    (box, in_table) = (css("input[type=search]"), css("tbody tr", showing: "Hekla"))
+    searches: List<(Text, Text, Text)> = [
+      ("/", box, css(".core-names a")),
+      ("/cores/{lake}/depths", "Add a marker", role(:option)),
+      ("/cores", box, in_table),
+      ("/markers", box, in_table),
+      ("/revisions", box, in_table),
+      (
+        "/cores/{core}",
+        box,
+        css("table[aria-label='Saved samples'] td:first-child", showing: "Ash"),
+      ),
+      ("/revisions/{revision}", box, css("dialog tbody tr", showing: "Hekla")),
+    ]
+
+    tab = ann.open_tab("/")
+    for (address, field, found) in searches {
+      tab.visit(address)
+      if address == "/revisions/{revision}" { tab.click(css("td button")) }
+      for (text, count) in [(Text(spaced(typed)), 1), ("HeklaAsh", 0)] {
+        tab.type(field, text)
+        wait(1s)
+        expect (address, tab.count(found)) == (address, count)
+      }
     }
   })
 }
