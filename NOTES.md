@@ -68,6 +68,7 @@ Revisions:
 - People who share a name in older data still sign in and work. Either can keep that name as it's spelled, or take a free one, but can't respell it.
 - An admin who is added at the start is called "Admin", or else the first free one of "Admin 2", "Admin 3" and so on.
 - Names and labels are sorted with numbers by their value, so "Core 2" comes before "Core 10". Case and accents don't count.
+- Every search ignores spaces around its text, and takes any run of spaces as one, in the text and in the name.
 - The overview's search keeps the cores whose name, lake or owner contains the text, whatever its case or accents. It looks among the cores in the chart, which are those that have a marker, even if that's only Surface. There's no chart until some core cites a registered marker.
 
 The year cored:

@@ -17,6 +17,8 @@ limits src/main.stet
 // The sites that the page may load from or send to. It checks each address against this as it runs (stet doc NEEDS, Pages).
 limits site
   may connect to self
+  // So that every search treats spaces in the same way.
+  only site/src/search may use text_search.contains
 
 ui site/
 shared share/  // Both the server and the page may import these files, so anyone can read them.

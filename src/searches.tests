@@ -38,31 +38,17 @@ test "nor a core from the overview" {
   })
 }
 
-// ## Every search, with any spaces
-
-type Space = plain | no_break | narrow | thin | em | ideographic
-type Margin = List<Space> where it.size <= 2
-type Gap = List<Space> where 1 <= it.size <= 3
-data Spacing { before: Margin, between: Gap, after: Margin }
-
-fn spaced(spacing: Spacing) -> Name {
-  Name("{spaces(spacing.before)}Hekla{spaces(spacing.between)}Ash{spaces(spacing.after)}")
-}
-
-fn spaces(run: [Space]) -> Text {
-  run.map(it => [" ", "\u{a0}", "\u{202f}", "\u{2009}", "\u{2003}", "\u{3000}"][Int(it)]).join("")
-}
-
-test "every search finds a name however either is spaced, but not with its words run together" (
-  saved: Spacing,
-  typed: Spacing,
-) {
+// site/src/search.tests draws the spacing, since this needs Chromium.
+test "every search finds a name however either is spaced, but not with its words run together" {
+  spaces = " \u{a0}\u{202f}\u{2009}\u{2003}\u{3000}"
+  spaced = Name("{spaces}Hekla{spaces}Ash{spaces}")
+  (saved, typed) = each((spaced, Name("Hekla Ash")), (Name("Hekla Ash"), spaced))
   set_time_limit(2m)
   play(() => {
     Group { ann, cy, lake, .. } = Group()
-    ash = add_marker(ann, spaced(saved), 4_200)
-    core = add_core(ann, spaced(saved), [at(ash, 5)])
-    save_samples(ann, core, "{spaced(saved)}; 5\nOther; 5")
+    ash = add_marker(ann, saved, 4_200)
+    core = add_core(ann, saved, [at(ash, 5)])
+    save_samples(ann, core, "{saved}; 5\nOther; 5")
     revision = propose(ann, ash, 4_300)
     cy.send(accepting(cy, revision))
 
@@ -85,7 +71,7 @@ test "every search finds a name however either is spaced, but not with its words
     for (address, field, found) in searches {
       tab.visit(address)
       if address == "/revisions/{revision}" { tab.click(css("td button")) }
-      for (text, count) in [(Text(spaced(typed)), 1), ("HeklaAsh", 0)] {
+      for (text, count) in [(Text(typed), 1), ("HeklaAsh", 0)] {
         tab.type(field, text)
         wait(1s)
         expect (address, tab.count(found)) == (address, count)

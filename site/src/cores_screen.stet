@@ -1,12 +1,13 @@
 // Every core in the group.
 import fields
 import icons { Icon }
-import extra/data_table { DataTable, column }
+import extra/data_table { DataTable, Query, column }
 import ../../share/age_model { Centimeters }
 import ../../src/cores { DatedCore }
 import ./core_forms { NewCoreDialog }
 import ./layout { Shell }
 import ./parts { Empty }
+import ./search
 import ./words { age_span, depth_span }
 
 data Row {
@@ -71,7 +72,15 @@ view CoreTable(rows: List<Row>) {
     column("oldest", "Ages"),
   ]
 
-  live table = data_table.table(rows, row => row.id, @columns, default_sort: "name")
+  var query = Query {}
+  live table = data_table.table(
+    rows,
+    row => row.id,
+    @columns,
+    @query,
+    default_sort: "name",
+    on.query: @query = search.with_plain_spaces(value),
+  )
 
   <DataTable table={@table} label="Cores">
     view cell(row, field) {

@@ -1,9 +1,8 @@
 // The cores side by side, with a line that follows each marker from one to the next.
-import text_search
-import unicode
 import ../../share/age_model { Tie }
 import ../../src/cores { DatedCore }
 import ./scale { Scale, percent_text }
+import ./search { finds }
 import ./words { round_depth }
 
 table Lineup | label: Str | axis: Str {
@@ -64,11 +63,8 @@ fn colored_layers(shown: [DatedCore], cores: [DatedCore]) -> List<Layer> {
 // Steps of the golden angle keep layers that lie close together far apart in color.
 fn hue(position: Int) -> Int { (40 + position * 137) % 360 }
 
-fn matches(core: DatedCore, search: Str) -> Bool {
-  wanted = unicode.trim(search)
-  text_search.contains(core.details.name, wanted)
-    or text_search.contains(core.details.lake, wanted)
-    or text_search.contains(core.owner, wanted)
+fn matches(core: DatedCore, typed: Str) -> Bool {
+  finds(typed, core.details.name) or finds(typed, core.details.lake) or finds(typed, core.owner)
 }
 
 // Each of the cores has at least one marker.

@@ -3,7 +3,6 @@ import drafts
 import editing { Draft }
 import icons { Icon }
 import router
-import text_search
 import widgets/combobox
 import widgets/toasts
 import ../../share/age_model { Tie, first_reversal }
@@ -14,6 +13,7 @@ import ../../src/state { Pick }
 import ./core_chart { CoreChart }
 import ./layout { Shell }
 import ./parts { Empty }
+import ./search
 
 view DepthsScreen(id: Text) at "/cores/{id}/depths" in Shell {
   live contents = await Server.cores.to_edit(id)
@@ -122,7 +122,7 @@ view MarkerPicker(markers: List<ListedMarker>, on.pick: ListedMarker) {
       placeholder="Search the register"
       mode={:auto_highlight}
       text={@typed}
-      options={markers.filter(marker => text_search.contains(marker.details.name, @typed))}
+      options={markers.filter(marker => search.finds(@typed, marker.details.name))}
       on.input={@typed = value}
       on.pick={
         @typed = ""

@@ -1,11 +1,12 @@
 // The register: every marker, with the age that's in force.
 import fields
 import icons { Icon }
-import extra/data_table { DataTable, column }
+import extra/data_table { DataTable, Query, column }
 import ../../src/markers { ListedMarker }
 import ./layout { Shell }
 import ./marker_forms { NewMarkerDialog }
 import ./parts { Empty }
+import ./search
 
 data Row {
   id: Text,
@@ -65,7 +66,15 @@ view MarkerTable(rows: List<Row>) {
     column("source", "Source", cell_class: "wrap"),
   ]
 
-  live table = data_table.table(rows, row => row.id, @columns, default_sort: "age")
+  var query = Query {}
+  live table = data_table.table(
+    rows,
+    row => row.id,
+    @columns,
+    @query,
+    default_sort: "age",
+    on.query: @query = search.with_plain_spaces(value),
+  )
 
   <DataTable table={@table} label="Markers">
     view cell(row, field) {

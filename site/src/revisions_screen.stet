@@ -2,12 +2,13 @@
 import fields
 import icons
 import locale
-import extra/data_table { DataTable, column }
+import extra/data_table { DataTable, Query, column }
 import ../../src/revision_lists { ListedRevision }
 import ../../src/state { Verdict }
 import ./layout { Shell }
 import ./parts { Empty }
 import ./revision_list { RevisionList, VerdictBadge }
+import ./search
 
 view RevisionsScreen() at "/revisions" in Shell {
   live waiting = await Server.revision_lists.open()
@@ -73,7 +74,15 @@ view SettledTable(rows: List<Row>) {
     column("verdict", "Outcome", filter: true),
   ]
 
-  live table = data_table.table(rows, row => row.id, @columns, default_sort: "-proposed_at")
+  var query = Query {}
+  live table = data_table.table(
+    rows,
+    row => row.id,
+    @columns,
+    @query,
+    default_sort: "-proposed_at",
+    on.query: @query = search.with_plain_spaces(value),
+  )
 
   <DataTable table={@table} label="Settled revisions">
     view cell(row, field) {

@@ -3,12 +3,13 @@ import browser
 import csv
 import fields
 import icons { Icon }
-import extra/data_table { DataTable, column }
+import extra/data_table { DataTable, Query, column }
 import ../../share/age_model { AgeModel }
 import ../../share/sample_list { Sample }
 import ../../share/spans { depth_text }
 import ../../src/cores { CorePage }
 import ./samples { basis }
+import ./search
 import ./words { age_text }
 
 pub view SavedSamples(found: CorePage, model: AgeModel) {
@@ -70,7 +71,14 @@ view SavedTable(rows: List<Row>) {
     column("basis", "Basis", sortable: false, cell_class: "wrap"),
   ]
 
-  live table = data_table.table(rows, row => row.label, @columns)
+  var query = Query {}
+  live table = data_table.table(
+    rows,
+    row => row.label,
+    @columns,
+    @query,
+    on.query: @query = search.with_plain_spaces(value),
+  )
 
   <DataTable table={@table} label="Saved samples">
     view cell(row, field) {

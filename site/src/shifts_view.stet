@@ -3,7 +3,7 @@ import browser
 import csv
 import fields
 import icons { Icon }
-import extra/data_table { DataTable, column }
+import extra/data_table { DataTable, Query, column }
 import widgets/dialog
 import ../../share/names
 import ../../share/shifts { CoreShifts, ShiftedSample, Tally }
@@ -11,6 +11,7 @@ import ../../share/spans { depth_text }
 import ../../src/revisions { RevisionPage }
 import ../../src/shifting
 import ./parts { one_page }
+import ./search
 import ./words { no_value, shift }
 
 pub view SampleShifts(revision: RevisionPage, tallies: List<Tally>) {
@@ -135,7 +136,14 @@ view ShiftsDialog(revision_id: Text, core_id: Text, core_name: Text, on.close) {
     column("change", "Change", sortable: false, numeric: true),
   ]
 
-  live table = data_table.table(@rows, row => row.label, @columns)
+  var query = Query {}
+  live table = data_table.table(
+    @rows,
+    row => row.label,
+    @columns,
+    @query,
+    on.query: @query = search.with_plain_spaces(value),
+  )
 
   <dialog.Dialog class="shifts" aria-label="Shifting samples in {core_name}" on.close={on.close()}>
     <div class="stack">
