@@ -69,6 +69,7 @@ Revisions:
 - An admin who is added at the start is called "Admin", or else the first free one of "Admin 2", "Admin 3" and so on.
 - Names and labels are sorted with numbers by their value, so "Core 2" comes before "Core 10". Case and accents don't count.
 - Every search ignores spaces around its text, and takes any run of spaces as one, in the text and in the name.
+- On any chart, from 320 px wide, the ages on the axis stand apart and aren't cut off, and there are at least two. A narrow chart keeps all its grid lines, and labels fewer of them.
 - The overview's search keeps the cores whose name, lake or owner contains the text, whatever its case or accents. It looks among the cores in the chart, which are those that have a marker, even if that's only Surface. There's no chart until some core cites a registered marker.
 
 The year cored:

@@ -84,6 +84,14 @@ form.short { max-width: 28rem }
 .plot circle { fill: currentColor; stroke: var(--card); stroke-width: 1.5 }
 .pointer line { stroke: currentColor; stroke-dasharray: 3 3 }
 
+/* A narrow plot labels fewer of its ages. These widths are plot.stet's. */
+.core-chart, .effect-chart { container-type: inline-size }
+@container (width < 13em) { .age-tick:not([data-widths~="0"]) { display: none } }
+@container (13em <= width < 20em) { .age-tick:not([data-widths~="13"]) { display: none } }
+@container (20em <= width < 28em) { .age-tick:not([data-widths~="20"]) { display: none } }
+@container (28em <= width < 40em) { .age-tick:not([data-widths~="28"]) { display: none } }
+@container (40em <= width) { .age-tick:not([data-widths~="40"]) { display: none } }
+
 .core-chart { padding-left: 5.5rem }
 .core-chart .depth-tick { translate: -24px }
 .mud-column :is(.dated, .undated) { stroke: var(--mud); stroke-width: 18 }
@@ -158,7 +166,7 @@ dialog.shifts { width: 50rem; max-width: calc(100vw - 2rem) }
 .correlation > header { display: flex; flex-wrap: wrap; gap: 0.75rem; align-items: start; justify-content: space-between }
 .correlation > input { max-width: 22rem }
 .correlation .scroller { overflow-x: auto }
-.correlation .plot { padding: 0 0 0.75rem 4.75rem }
+.correlation .plot { padding: 0 0 0.75rem 6rem }
 .correlation .mud-column line { stroke-width: 26 }
 .core-names { display: grid; grid-auto-columns: minmax(0, 1fr); grid-auto-flow: column; margin-bottom: 0.75rem; font-size: 0.875rem; text-align: center }
 .core-names > div, .core-names small { overflow: hidden; padding-inline: 0.25rem; text-overflow: ellipsis; white-space: nowrap }

@@ -121,7 +121,7 @@ pub view Correlation(cores: List<DatedCore>, edit search: Text) {
 
 view Drawing(cores: [DatedCore], layers: [Layer], frame: Frame, followed: Text?) {
   <div class="scroller" tabindex="0" role="group" aria-label="Drawing of the cores">
-    <figure class="plot" style.min-width="{5 + 6 * cores.size}rem">
+    <figure class="plot" style.min-width="{6 + 6 * cores.size}rem">
       <p class="axis-title upright">{frame.lineup.axis}</p>
       <div class="core-names">
         for core in cores {

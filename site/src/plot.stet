@@ -20,12 +20,19 @@ pub fn Axes.around(ties: [Tie]) -> Axes {
 
 pub fn Axes.rounded(self) -> Axes { Axes { ages: @ages.rounded(), depths: @depths.rounded() } }
 
+// A plot's width, in ems, isn't known here. So each age says at which of these it's labeled, and
+// style.css, which has the same numbers, hides the others.
+const plot_widths = [0, 13, 20, 28, 40]
+
 pub view Grid(axes: Axes) {
+  live labeled = plot_widths.map(width => (width, axes.ages.labeled_ticks(width)))
+
   <g class="grid">
     for age in axes.ages.ticks() {
       x = axes.ages.at(age)
       <line x1={x} x2={x} y1="0" y2="100%"/>
-      <text class="age-tick" x={x} y="-12">{age.with_commas()}</text>
+      widths = @labeled.filter(((_, ages)) => ages.has(age)).map(((width, _)) => "{width}")
+      <text class="age-tick" data-widths={widths.join(" ")} x={x} y="-12">{age.with_commas()}</text>
     }
     for millimeters in axes.depths.ticks() {
       y = axes.depths.at(millimeters)
