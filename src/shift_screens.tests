@@ -211,3 +211,28 @@ test "a revision that would reach a core's Surface is flagged, and waits for ano
     expect age_of(bo, top) == 0
   })
 }
+
+// ## A blocked revision
+
+const not_counted = "Cores that would run backward aren't counted."
+
+test "a revision that a Surface blocks says what isn't counted, and names the year" {
+  play(() => {
+    Group { ann, bo, top, lake, tarn, .. } = Group.with_top_samples()
+    set_year(ann, lake, 2024)
+    tab = bo.open_tab("/revisions/{propose(bo, top, -74)}")
+    expect figures(tab)[..2]
+      == ["No sample would shift. {not_counted}", "Lake Runs backward | ann | — | —"]
+    expect tab.texts(css(".summary")) == [
+      "Lake would run backward. This can't be accepted while the depths and the year cored (2024) stand as they are.",
+    ]
+
+    save_samples(bo, tarn, "T; 45")
+    tab.reload()
+    expect figures(tab)[0] == "1 sample would shift. {not_counted}"
+    expect opened(tab, "Show 1 sample in Tarn") == ["T | 45.0 | 5,000 | 4,463 | 537 years younger"]
+
+    tab.visit("/revisions/{propose(bo, top, 1_100)}")
+    expect figures(tab)[0] == "4 samples would shift." and tab.count(css(".badge.danger")) == 0
+  })
+}
