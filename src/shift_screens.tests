@@ -1,7 +1,8 @@
 // Scenes of the samples on a revision's screen.
 import test_tabs { BrowserTab, css }
 import server/scenarios { becomes_true, wait }
-import ../share/dating { Dating }
+import ../share/dating { Age, Dating }
+import ../share/surface { Year }
 import ./group {
   Group, accepting, add_core, age_of, at, dated, declining, deleting, downloaded, lake_lines,
   propose, proposing, rows, save_samples, set_year,
@@ -234,5 +235,42 @@ test "a revision that a Surface blocks says what isn't counted, and names the ye
 
     tab.visit("/revisions/{propose(bo, top, 1_100)}")
     expect figures(tab)[0] == "4 samples would shift." and tab.count(css(".badge.danger")) == 0
+  })
+}
+
+type Cored = unknown | early | late
+type Proposed = recent | at_surface | between | harmless | at_middle
+type Ending = waiting | declined | withdrawn
+
+test "the total has its second sentence just if a core is flagged, and the alert each year in the way" (
+  in_lake: Cored,
+  in_tarn: Cored,
+  proposed: Proposed,
+  ending: Ending,
+) {
+  years = [in_lake, in_tarn].map(cored => [none, some(Year(1950)), some(Year(2024))][Int(cored)])
+  age = Age([-76, -74, -20, 1_100, 3_000][Int(proposed)])
+  in_the_way = years.filter_map(it => it).filter(year => age <= 1950 - year)
+  is_blocked = not in_the_way.is_empty() or proposed is :at_middle
+  play(() => {
+    Group { ann, bo, cy, top, lake, tarn, .. } = Group.with_top_samples()
+    set_year(ann, lake, years[0])
+    set_year(bo, tarn, years[1])
+    id = propose(bo, top, age)
+    tab = bo.open_tab("/revisions/{id}")
+    alert = tab.texts(css(".summary"))[0]
+    expect alert.contains("the depths") == is_blocked
+    expect alert.contains("year") == (not in_the_way.is_empty())
+    for year in [Year(1950), 2024] { expect alert.contains("{year}") == in_the_way.has(year) }
+
+    match ending {
+      :waiting => {}
+      :declined => cy.send(declining(cy, id))
+      :withdrawn => bo.send(Server.revisions.withdraw(id))
+    }
+
+    tab.reload()
+    expect figures(tab)[1].contains("Runs backward") == is_blocked
+    expect figures(tab)[0].ends_with(". {not_counted}") == is_blocked
   })
 }
