@@ -57,6 +57,7 @@ Revisions:
 - A marker can be removed only if no core cites it and no revision was ever proposed for it. Its renames don't keep it from being removed.
 - A marker's screen lists its renames for the whole group, newest first, if it has any. A change of case or spacing counts, and one of only the volcano or the notes doesn't.
 - A revision that would turn a core backward can be proposed, and waits until the core's owner changes the depths or the year, or a curator declines it.
+- Its alert names the depths, and also the year of each core whose Surface is the neighbor in the way.
 - A curator may accept their own revision. The record names who proposed it and who accepted it.
 - Proposals have no limit, since every member was invited and can be disabled.
 - A revision may change just the uncertainty or the source. Declining one takes a reason.
@@ -93,7 +94,7 @@ Samples:
 
 Samples in a revision:
 - A sample shifts if its rounded age would change. A revision's screen gives their total, and for each citing core its owner, how many shift, and the largest shift with its direction. It says that only saved samples are counted.
-- Cores that would run backward come first, flagged, with no sample figures, and add nothing to the total. The rest go by the size of that shift, largest first, and then by name. The decision comes straight after that table, above the cards.
+- Cores that would run backward come first, flagged, with no sample figures, and add nothing to the total, which then says that they aren't counted, even once the revision is settled. The rest go by the size of that shift, largest first, and then by name. The decision comes straight after that table, above the cards.
 - Any member can open a core's shifting samples, and download all the cores' at once.
 - Accepting or declining saves nothing if the shifting samples aren't the ones that the curator was shown, down to a label or a depth. Changes to other samples never stop a decision.
 - A revision that's accepted, declined or withdrawn goes on showing its samples as they stood then. One that was settled in older data says that none were recorded.

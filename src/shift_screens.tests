@@ -12,6 +12,8 @@ import ./revisions { Suggestion }
 
 with scenarios, test_tabs
 
+const not_counted = "Cores that would run backward aren't counted."
+
 // The total, and then each core's row.
 fn figures(tab: BrowserTab) -> List<Text> {
   tab.texts(css(".sample-total")) + rows(tab, "Samples that shift in each core")
@@ -100,7 +102,7 @@ test "a core that would run backward comes first, and has no sample figures" {
       "Pond Runs backward | bo | — | —",
       "Lake | ann | 3 samples | 1,010 years older",
     ]
-    expect figures(tab)[0] == "3 samples would shift." and tab.is_disabled("Accept")
+    expect figures(tab)[0] == "3 samples would shift. {not_counted}" and tab.is_disabled("Accept")
     expect figures(tab)[1..] == cores
     expect opened(tab, "Show 3 samples in Lake") == [
       "C | 20.25 | 1,205 | 1,410 | 205 years older",
@@ -110,7 +112,8 @@ test "a core that would run backward comes first, and has no sample figures" {
 
     cy.send(declining(cy, id))
     tab.reload()
-    expect figures(tab)[0] == "3 samples would have shifted." and figures(tab)[1..] == cores
+    expect figures(tab)[0] == "3 samples would have shifted. {not_counted}"
+      and figures(tab)[1..] == cores
   })
 }
 
@@ -214,8 +217,6 @@ test "a revision that would reach a core's Surface is flagged, and waits for ano
 }
 
 // ## A blocked revision
-
-const not_counted = "Cores that would run backward aren't counted."
 
 test "a revision that a Surface blocks says what isn't counted, and names the year" {
   play(() => {

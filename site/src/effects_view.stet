@@ -2,7 +2,7 @@
 import icons { Icon }
 import locale
 import ../../share/age_model { Stretch }
-import ../../share/dating { Dating }
+import ../../share/dating { Dating, year_of_age_zero }
 import ../../share/effects { Bracket, Citation }
 import ../../share/names
 import ../../src/state { Standing }
@@ -19,16 +19,26 @@ pub fn backward_cores(standing: Standing, dating: Dating) -> List<Citation> {
   standing.citations.filter(citation => citation.would_run_backward(dating.age))
 }
 
+// What would have to change for these cores to run forward. A Surface's age comes from its year.
+fn in_the_way(backward: [Citation], dating: Dating) -> Text {
+  obstacles = backward.filter_map(citation => citation.bracket.obstacle(dating.age))
+  surfaces = obstacles.filter(tie => tie.marker_id is none)
+  years = Set.of(surfaces.map(tie => "{year_of_age_zero - tie.age}")).into_list().sorted()
+  if years.is_empty() { return "the depths" }
+  "the depths and the {if years.size == 1 { "year" } else { "years" }} cored ({locale.list(years)})"
+}
+
 // The whole effect, in a sentence or two.
 pub view EffectSummary(standing: Standing, dating: Dating) {
-  backward = backward_cores(standing, dating).map(citation => citation.core_name)
+  backward = backward_cores(standing, dating)
   cores = standing.citations.size.with_noun("core", "cores")
 
   <p class="alert summary" class.danger={not backward.is_empty()} role="status">
     <Icon name={if backward.is_empty() { icons.circle_check } else { icons.triangle_alert }}/>
     <span>
       if not backward.is_empty() {
-        "{locale.list(backward)} would run backward. This can't be accepted while the depths stand as they are."
+        "{locale.list(backward.map(citation => citation.core_name))} would run backward. "
+        "This can't be accepted while {in_the_way(backward, dating)} stand as they are."
       } else if standing.citations.is_empty() {
         "No core cites this marker, so none would shift."
       } else if dating.age == standing.dating.age {

@@ -10,6 +10,7 @@ import ../../share/shifts { CoreShifts, ShiftedSample, Tally }
 import ../../share/spans { depth_text }
 import ../../src/revisions { RevisionPage }
 import ../../src/shifting
+import ./effects_view { backward_cores }
 import ./parts { one_page }
 import ./search
 import ./words { no_value, shift }
@@ -42,11 +43,14 @@ pub view SampleShifts(revision: RevisionPage, tallies: List<Tally>) {
 
 fn total_text(revision: RevisionPage, total: Int) -> Text {
   samples = if total == 0 { "No sample" } else { total.with_noun("sample", "samples") }
-  match revision.outcome?.verdict {
+  counted = match revision.outcome?.verdict {
     none => "{samples} would shift."
     some(:accepted) => "{samples} shifted."
     some(_) => "{samples} would have shifted."
   }
+
+  if backward_cores(revision.review.standing, revision.dating).is_empty() { return counted }
+  "{counted} Cores that would run backward aren't counted."
 }
 
 data CoreRow { id: Text, core: Text, owner: Text, runs_backward: Bool, count: Int, largest: Int }
