@@ -290,6 +290,23 @@ test "depths that run backward are flagged as they're typed, and can't be saved"
   })
 }
 
+test "a depth may end in a spare zero, but not in a second decimal" with test_tabs {
+  play(() => {
+    Group { ann, base, lake, .. } = Group()
+    tab = ann.open_tab("/cores/{lake}/depths")
+    tab.type("Depth of Base", "310.55")
+    tab.click("Save depths")
+    expect tab.attribute("Depth of Base", "aria-invalid") == "true"
+    expect picks_in(ann, lake)[2] == at(base, 310)
+
+    tab.type("Depth of Base", "310.50")
+    if each(false, true) { tab.reload() }
+    expect tab.value("Depth of Base") == "310.50"
+    tab.click("Save depths")
+    expect picks_in(ann, lake)[2] == at(base, 310.5)
+  })
+}
+
 test "someone else who opens the form for depths is told why they can't use it" with test_tabs {
   play(() => {
     group = Group()
