@@ -307,6 +307,27 @@ test "a depth may end in a spare zero, but not in a second decimal" with test_ta
   })
 }
 
+type Millimeters = Int where 0 <= it <= 1_000_000
+type SpareZeros = Int where 0 <= it <= 3
+
+test "a depth is saved just if it's whole millimeters, however many zeros follow" (
+  millimeters: Millimeters,
+  hundredth: Bool,
+  zeros: SpareZeros,
+) with test_tabs {
+  typed =
+    "{millimeters / 10}.{millimeters % 10}{if hundredth { "5" } else { "" }}{"0".repeat(zeros)}"
+  play(() => {
+    ann = signed_in("admin")
+    lake = add_core(ann, "Lake", [at(add_marker(ann, "Ash", 1_000), 7)])
+    tab = ann.open_tab("/cores/{lake}/depths")
+    tab.type("Depth of Ash", typed)
+    tab.click("Save depths")
+    expect picks_in(ann, lake)[0].depth.units == (if hundredth { 70 } else { Int(millimeters) })
+    expect tab.count(css(".field-error")) == (if hundredth { 1 } else { 0 })
+  })
+}
+
 test "someone else who opens the form for depths is told why they can't use it" with test_tabs {
   play(() => {
     group = Group()
