@@ -45,7 +45,7 @@ Revisions:
 
 ## Other rules
 - Ages are whole calendar years before 1950 (BP), so a later eruption has a negative age. None is in the future or over 5,000,000 years.
-- Depths are centimeters, from 0 to 100,000. A marker's has one decimal place, and a sample's has two.
+- Depths are centimeters, from 0 to 100,000. A marker's has one decimal place, and a sample's has two. More zeros after a decimal point are ignored, as in 310.50. But a marker's depth such as 1.500, which some languages would read as 1,500 cm, is refused.
 - Markers' depths, a core's samples and a proposal that are typed and not saved stay on that device, for that account, until they're saved or canceled.
 - An owner hands over their own core at once, and that doesn't make it a taken one. Nor does a handover in older data.
 - Enabling an account ends its 14 days' wait, and disabling it again starts a new one. Disabling one that's already disabled changes nothing. One that's disabled in older data waits from this version's first start.

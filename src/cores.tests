@@ -1,6 +1,6 @@
 import test_tabs { BrowserTab, css, role }
 import server/scenarios { anonymous, becomes_true, kill, start }
-import ./account { joined, signed_in }
+import ./account { joined, sign_in_by_form, signed_in }
 import ./group {
   Group, accepting, add_core, add_marker, at, lines, picks_in, propose, rows, set_depths,
   setting_depths,
@@ -307,24 +307,54 @@ test "a depth may end in a spare zero, but not in a second decimal" with test_ta
   })
 }
 
+test "in any language, spare zeros are read after a point, and never turn thousands into units"
+    with test_tabs {
+  play(() => {
+    ann = joined("ann")
+    ash = add_marker(ann, "Ash", 1_000)
+    lake = add_core(ann, "Lake", [])
+    typings = ["310.50", "310.500", "310,5", "1.500", "1,500"]
+
+    // 7 is where it stays if it's refused.
+    (language, saved) = each(
+      ("en-US", ["310.5", "310.5", "7.0", "7.0", "1500.0"]),
+      ("de", ["310.5", "310.5", "310.5", "7.0", "7.0"]),
+    )
+
+    tab = test_tabs.open_blank_tab()
+    tab.set_language(language)
+    tab.visit("/")
+    sign_in_by_form(tab, "ann", "a-password")
+    for i, typed in typings {
+      set_depths(ann, lake, [at(ash, 7)])
+      tab.visit("/cores/{lake}/depths")
+      tab.type("Depth of Ash", typed)
+      tab.click("Save depths")
+      expect "{picks_in(ann, lake)[0].depth}" == saved[i]
+      if saved[i] == "7.0" { tab.click("Cancel") }
+    }
+  })
+}
+
 type Millimeters = Int where 0 <= it <= 1_000_000
 type SpareZeros = Int where 0 <= it <= 3
 
-test "a depth is saved just if it's whole millimeters, however many zeros follow" (
+test "a depth is saved just if it's whole millimeters, and can't be taken for thousands" (
   millimeters: Millimeters,
   hundredth: Bool,
   zeros: SpareZeros,
 ) with test_tabs {
   typed =
     "{millimeters / 10}.{millimeters % 10}{if hundredth { "5" } else { "" }}{"0".repeat(zeros)}"
+  is_refused = hundredth or (zeros == 2 and 10 <= millimeters <= 1_000)
   play(() => {
     ann = signed_in("admin")
     lake = add_core(ann, "Lake", [at(add_marker(ann, "Ash", 1_000), 7)])
     tab = ann.open_tab("/cores/{lake}/depths")
     tab.type("Depth of Ash", typed)
     tab.click("Save depths")
-    expect picks_in(ann, lake)[0].depth.units == (if hundredth { 70 } else { Int(millimeters) })
-    expect tab.count(css(".field-error")) == (if hundredth { 1 } else { 0 })
+    expect picks_in(ann, lake)[0].depth.units == (if is_refused { 70 } else { Int(millimeters) })
+    expect tab.count(css(".field-error")) == (if is_refused { 1 } else { 0 })
   })
 }
 

@@ -3,9 +3,10 @@ import drafts
 import editing { Draft }
 import icons { Icon }
 import router
+import unicode
 import widgets/combobox
 import widgets/toasts
-import ../../share/age_model { Tie, first_reversal }
+import ../../share/age_model { Centimeters, Depth, Tie, first_reversal }
 import ../../share/surface { with_surface }
 import ../../src/cores { Contents }
 import ../../src/markers { ListedMarker }
@@ -148,6 +149,7 @@ view PickRow(edit pick: Draft<Pick>, position: Int, marker: ListedMarker?, on.re
         inputmode="decimal"
         autocomplete="off"
         value={edit @pick.depth}
+        on.input={allow_spare_zeros(edit @pick.depth)}
         required
       />
       <span>"cm"</span>
@@ -156,4 +158,17 @@ view PickRow(edit pick: Draft<Pick>, position: Int, marker: ListedMarker?, on.re
       <Icon name={icons.x}/>
     </button>
   </li>
+}
+
+// A field counts decimals as they're written, and so turns down 310.50. This reads that by its
+// value, as a sample's depth is read, and leaves the text as it was typed.
+fn allow_spare_zeros(edit depth: Draft<Depth>) {
+  if depth.value() is not none { return }
+  typed = Text(depth.text())
+  plain = unicode.trim(typed)
+  number = Centimeters.read(plain) else return
+
+  // In some languages 1.500 is a depth of 1,500 cm, so that stays refused.
+  could_be_thousands = plain.cut('.').1?.size == 3 and 1 <= number <= 100
+  if not could_be_thousands { editing.enter(edit depth, "{number}", typed) }
 }
