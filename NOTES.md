@@ -1,7 +1,7 @@
 # Notes
 
 ## Open questions
-- Should a core be able to have a year if it cites a marker at 0 cm, or one from that year or later? Surface would share that marker's depth, or lie above it and not be younger. A core never runs backward, so for now the year is refused, with the reason.
+None.
 
 ## Rules that must always hold
 Who may see and do what:
@@ -57,7 +57,7 @@ Revisions:
 - A marker can be removed only if no core cites it and no revision was ever proposed for it. Its renames don't keep it from being removed.
 - A marker's screen lists its renames for the whole group, newest first, if it has any. A change of case or spacing counts, and one of only the volcano or the notes doesn't.
 - A revision that would turn a core backward can be proposed, and waits until the core's owner changes the depths or the year, or a curator declines it.
-- Its alert names the depths, and also the year of each core whose Surface is the neighbor in the way.
+- Such a revision's alert names the depths, and also the year of each core whose Surface is the neighbor in the way.
 - A curator may accept their own revision. The record names who proposed it and who accepted it.
 - Proposals have no limit, since every member was invited and can be disabled.
 - A revision may change just the uncertainty or the source. Declining one takes a reason.
@@ -77,7 +77,7 @@ The year cored:
 - A core may have a year, from 1900 to the present one in UTC. It's one of the core's details, and stays with the core when that's handed over.
 - With a year, the core's top marker is its own Surface, at 0 cm. For 2024 that's -74 ± 0 BP, and its source is "Cored in 2024". It counts among the core's markers on every screen and in every download.
 - Surface isn't in the register, can't be revised, and isn't joined from core to core on the overview. A registered marker may still be called "Surface", and is then an ordinary one.
-- A year that would turn its core backward is refused at the year's field. While a core has a year, a marker can't be put at 0 cm in it.
+- A year that would turn its core backward is refused at the year's field. That's if the core cites a marker at 0 cm, or one from that year or later. While a core has a year, a marker can't be put at 0 cm in it.
 - Each change of the year adds one entry to the history, with the old year and the new. So does adding a core that has a year.
 - Surface is the neighbor above a core's first registered marker. So it limits that marker's age, a revision of that marker shifts the mud up to it, and a change of the year makes that revision's curator look again.
 

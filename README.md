@@ -22,6 +22,7 @@ Every change that the server can make keeps these rules, which are also checked 
 - Only its owner hands a core over, unless their account is disabled and a wait of 14 days (336 hours) has passed. A curator then may. The start of that wait is never backdated or moved. That enabling the account ends the wait is checked on every change, and not proved.
 - A core that anyone but its owner has handed over is marked for good, and is never deleted, so its history is never erased.
 - No change gives a person a name that someone else has. Which spellings count as one name is only tested.
+- A new source, name or label has a character that isn't a space, a control character or one that Unicode calls ignorable. Which characters those are is only tested. Odd blanks, such as a blank Braille cell, and look-alike letters can still pass. What's in older data may stay, and a proposal that was already waiting can be accepted with the source that it has.
 - Each change of a marker's name adds one entry to its record, with the old name, the new one, who and when, and nothing else does. None is ever edited, and they go only with their marker.
 - A marker's age changes only as a curator accepts an open revision, and then to just what was proposed.
 - A proposal is never reworded or erased, and is settled only once: by a curator, or withdrawn by its proposer.
@@ -35,11 +36,11 @@ What the server sends and accepts (src/):
 - Accepting an open revision works exactly when a curator does it, the effect that their page sends back is still the true one, and no core would run backward. It changes no depth, no sample and no other marker.
 - An acceptance changes the ages of just the samples on its record, each from and to the ages there. The curator's page had that record's summary. Making the summary is only tested: that it has every core's figures, and that its fingerprint changes if any shifting sample does.
 - The download of an open revision is sent just the samples that would shift, with both ages, and none from a core that would run backward. A settled one's is sent its record.
-- An owner whose form is up to date is refused a list of samples only if it can't be read, and what's saved is what was read. A saved list has 2,000 samples at most, and no two with one label. Reading the lines is only tested.
+- An owner whose form is up to date is refused a list of samples only if it can't be read, and what's saved is what was read. A saved list has 2,000 samples at most, and no two with one label. Reading the lines is only tested, including that a label and a depth come from a line's first two columns.
 - An owner whose form is up to date is refused only depths that would run backward, or that name a marker that isn't in the register. The depths that are saved are the ones that were sent.
 - Saving a core's details changes no depth, no sample, no marker and no other core. It adds one entry to the history if the year changed, and otherwise none.
 - Adding a core, or saving its details, never gives it a year that's in the future, in UTC. An owner whose form is up to date, and who keeps the core's name, is refused only such a year, or one that would turn the core backward.
-- A proposal is saved as it was sent, and only if the register still has the age, uncertainty and source that the page showed when Propose was pressed. Those may have changed since the typing began.
+- A proposal is saved as it was sent, and only if the register still has the age, uncertainty and source that the page showed when Propose was pressed. If the page says how often those had changed when the typing began, it's also saved only if that count is still the same. That the count is right, and that the page sends it however the typing came back, is only tested.
 - A core is sent with each of its markers at its own depth, and with the name, age and uncertainty that the register has, and with its samples as they were saved. It has no other marker, unless it has a year. Surface then comes first, at 0 cm, with no uncertainty and an age of 1950 minus that year.
 - A core's history is sent with every event, and no other. That each is sent with the right person and date is only tested.
 
@@ -63,14 +64,14 @@ Where the proofs stop:
 
 ## What's only tested
 
-- All that the screens draw or download: that each core which is sent gets a card, the wording, the charts' positions, the rates in years per centimeter, reading a pasted line as a depth or a slice, the sources in a download, the total of shifting samples, that an opened row gets its own core's, the overview's search, and that no line there joins two Surfaces.
+- All that the screens draw or download: that each core which is sent gets a card, the wording, the charts' positions, the rates in years per centimeter, reading a pasted line as a depth or a slice, the sources in a download, the total of shifting samples and what it says it leaves out, that an opened row gets its own core's, the searches, reading a marker's depth, and that no line on the overview joins two Surfaces. That the ages on an axis stand apart is measured in Chromium, at eight widths from 320 px.
 - That a change to other samples doesn't stop a decision. That a declined or withdrawn revision's record of samples is true is checked as it's saved.
 - The register's list of markers, that the lists of cores and revisions leave none out, the badges in a list of revisions, and the order of every list.
 - That the server allows the other things that it should, such as adding a core, proposing, declining, handing over and taking a free name. That disabling an account starts its wait, which nothing but enabling it ends, and the time that curators are told. The name that a new admin gets.
 - That visitors are refused everything but signing in and choosing a password, and that only curators can tell an email address. The compiler also keeps the register's modules from reading an account (package.stet). Everyone in the group may read every other row, so no table is private.
 - That no registered marker's age is in the future, that a core is handed only to someone in the group, and who may invite, disable or give a role. A marker's or a core's new name is checked against the others as it's saved.
-- Screens that are out of date, unsaved depths that outlast a reload, people acting at once, lost replies, crashes and restarts. src/model.tests and src/ownership_model.tests also compare the server with plain models, on generated steps.
-- Older data. test/older_data.py starts the built server on data from before handovers had a wait, which has a disabled account and two people with one name. test/before_samples.py and src/older_data.tests start on data from before cores had samples. test/before_years.py starts on data from before they had a year, and compares the replies with that version's.
+- Screens that are out of date, unsaved depths and proposals that outlast a reload, people acting at once, lost replies, crashes and restarts. src/model.tests and src/ownership_model.tests also compare the server with plain models, on generated steps.
+- Older data. test/older_data.py starts the built server on data from before handovers had a wait, which has a disabled account and two people with one name. test/before_samples.py and src/older_data.tests start on data from before cores had samples. test/before_years.py starts on data from before they had a year, and compares the replies with that version's. test/before_readable.py starts on data whose names, sources and label show nothing.
 - Size. test/large_group.py runs 200 markers, 1,000 cores and 150 settled revisions through the built server, but not through the page. A decision sends the whole review back, so a marker that over 10,000 cores cite could need a higher `largest_review` in src/routes.stet. test/many_samples.py does the same with 50 cores of 2,000 shifting samples, at the longest labels. By hand, a revision was accepted with 300,000 such samples, and with a million short ones. With 400,000 long ones it couldn't be accepted, declined or withdrawn, for a request's `memory` limit, which is Stet's default.
 
 ## Finding your way
