@@ -32,10 +32,11 @@ pub fn order(name: Str) -> Text { text_order.sort_key(key(name)) }
 
 expect order("Core 2") < order(" core\u{a0} 10") and order("S\u{ad}10") < order("S100")
 
-test "text can be read just if it has more than spaces, controls and ignorable characters" (
-  character: Char,
-) {
-  is_unseen = unicode.category(character).label is "Cc" | "Zs" | "Zl" | "Zp"
-    or unicode.is_default_ignorable(character)
-  expect is_readable(" \u{1}\u{200e}{character}\u{3164}\u{9f}\u{3000}") == not is_unseen
+test "text can be read just if it has more than spaces, controls and ignorable characters" {
+  for code in 0..=0x10_ffff {
+    character = Char.of(u32(code)) else continue
+    is_unseen = unicode.category(character).label is "Cc" | "Zs" | "Zl" | "Zp"
+      or unicode.is_default_ignorable(character)
+    expect is_readable(" {character}\u{200e}") == not is_unseen
+  }
 }
