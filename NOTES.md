@@ -46,13 +46,13 @@ Revisions:
 ## Other rules
 - Ages are whole calendar years before 1950 (BP), so a later eruption has a negative age. None is in the future or over 5,000,000 years.
 - Depths are centimeters, from 0 to 100,000. A marker's has one decimal place, and a sample's has two. More zeros after a decimal point are ignored, as in 310.50. But a marker's depth such as 1.500, which some languages would read as 1,500 cm, is refused.
-- Markers' depths, a core's samples and a proposal that are typed and not saved stay on that device, for that account, until they're saved or canceled.
+- Markers' depths, a core's samples and a proposal that are typed and not saved stay on that device, for that account, until they're saved or canceled, or nobody has opened them for six months.
 - An owner hands over their own core at once, and that doesn't make it a taken one. Nor does a handover in older data.
 - Enabling an account ends its 14 days' wait, and disabling it again starts a new one. Disabling one that's already disabled changes nothing. One that's disabled in older data waits from this version's first start.
 - A taken core's owner can still rename it, hand it on, and change or clear its depths, its year and its samples.
 - Two markers in a core can't share a depth or an age. A tie counts as running backward.
 - Estimates are rounded to the nearest year, and a half goes to the older one.
-- A marker can't be given another's name, and nor can a core or a person. Case, extra spaces, the kind of space or hyphen, and invisible characters don't make a name different.
+- A marker can't be given another's name, and nor can a core or a person. Case, extra spaces, the kind of space, invisible characters, and U+2010 or U+2011 in place of a hyphen don't make a name different. Other dashes do, and so does Turkish case, as in `Işık` and `IŞIK`.
 - A new source, name or label, or a reason for declining, needs a character that isn't a space, a control character or one that Unicode calls ignorable. One in older data may stay: its core or marker can be edited, its list saved again and its revision accepted.
 - A marker can be removed only if no core cites it and no revision was ever proposed for it. Its renames don't keep it from being removed.
 - A marker's screen lists its renames for the whole group, newest first, if it has any. A change of case or spacing counts, and one of only the volcano or the notes doesn't.
@@ -68,7 +68,7 @@ Revisions:
 - A rename or an invitation with someone else's name is refused at the name's field, with no email address. People may respell their own name, an invitation can be sent again under the same name, and a withdrawn one frees its name.
 - People who share a name in older data still sign in and work. Either can keep that name as it's spelled, or take a free one, but can't respell it.
 - An admin who is added at the start is called "Admin", or else the first free one of "Admin 2", "Admin 3" and so on.
-- Names and labels are sorted with numbers by their value, so "Core 2" comes before "Core 10". Case and accents don't count.
+- Names and labels are sorted with numbers by their value, so "Core 2" comes before "Core 10". Case and accents don't count. The Cores screen goes by each name as it was typed, so a stray space or a no-break hyphen can put one out of order there.
 - Every search ignores spaces around its text, and takes any run of spaces as one, in the text and in the name.
 - On any chart, from 320 px wide, the ages on the axis stand apart and aren't cut off, and there are at least two. A narrow chart keeps all its grid lines, and labels fewer of them.
 - The overview's search keeps the cores whose name, lake or owner contains the text, whatever its case or accents. It looks among the cores in the chart, which are those that have a marker, even if that's only Surface. There's no chart until some core cites a registered marker.
@@ -84,7 +84,7 @@ The year cored:
 Samples:
 - A core's samples are saved as one pasted list of up to 2,000, which replaces the last and may be empty. Editing starts from the saved list.
 - A line is a label, exactly one tab or semicolon, and a depth (`20.25`) or a slice (`60-61`, with a hyphen or an en dash, top first and above its bottom). Spaces around any part and tabs at a line's end are ignored, and so is a line that has nothing else. A third column is refused, even if the first or second is empty, and so is a comma in a depth.
-- A label has 1 to 40 characters, of which one has to show, and no tab, semicolon or line break. It's unique in its core, compared as names are. Samples may overlap.
+- A label has 1 to 40 characters, of which one has to show, and no tab, semicolon, line feed or carriage return. A rarer line break, such as U+2028, is let through. It's unique in its core, compared as names are. Samples may overlap.
 - One bad line refuses the whole list, with its number, counting blank lines, and why. So does a list that was changed elsewhere since editing began. The typing is kept.
 - A save that changes something adds one entry to the history, counting the samples added, removed and moved, matched by exact label. The order of lines doesn't count.
 - Samples go with their core when it's handed over or deleted. A deletion is stopped if they've changed since the owner saw them.
