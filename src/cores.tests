@@ -1,3 +1,4 @@
+import calls { Seen }
 import test_tabs { BrowserTab, css, role }
 import server/scenarios { anonymous, becomes_true, kill, start }
 import ./account { joined, sign_in_by_form, signed_in }
@@ -7,6 +8,7 @@ import ./group {
 }
 import ./main { play }
 import ./people { invited }
+import ./markers
 
 with scenarios
 
@@ -189,6 +191,25 @@ test "an owner adds, moves and removes markers in one save" with test_tabs {
     expect tab.address() == "/cores/{group.lake}"
     expect picks_in(group.ann, group.lake)
       == [at(group.middle, 110), at(group.lower, 150.5), at(group.base, 200)]
+  })
+}
+
+test "a marker that's removed while its depth is typed has to be taken out" with test_tabs {
+  play(() => {
+    Group { ann, cy, top, middle, base, lake, .. } = Group()
+    spare = add_marker(ann, "Spare", 9_500)
+    tab = ann.open_tab("/cores/{lake}/depths")
+    cite(tab, "Spare, 9,500 BP", "400")
+    tab.type("Depth of Base", "320")
+    cy.send(Server.markers.remove(spare, Seen.of(cy.send(Server.markers.one(spare)).details)))
+    expect becomes_true(1m, () => tab.is_visible("A removed marker"))
+
+    tab.click("Save depths")
+    expect tab.is_visible("One of those markers is no longer in the register.")
+    expect picks_in(ann, lake) == [at(top, 10), at(middle, 110), at(base, 310)]
+    tab.click("Remove A removed marker")
+    tab.click("Save depths")
+    expect picks_in(ann, lake) == [at(top, 10), at(middle, 110), at(base, 320)]
   })
 }
 

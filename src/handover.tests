@@ -65,6 +65,15 @@ test "a core can't go to someone who has left, is only invited, or doesn't exist
   })
 }
 
+test "nor to its own owner, which adds nothing to its history" {
+  play(() => {
+    Group { ann, cy, lake, .. } = Group()
+    expect ann.send(Server.handover.hand_over(lake, id_of(cy, "ann"))) fails e
+      and e.message == "They already own this core."
+    expect ann.send(Server.history.of_core(lake)).size == 2
+  })
+}
+
 test "a curator can't take a core by disabling its owner for a moment" {
   play(() => {
     Group { cy, lake, .. } = Group()

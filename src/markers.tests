@@ -91,6 +91,23 @@ test "a marker's screen lists the cores that cite it, and the room they leave it
   })
 }
 
+test "a marker that no core cites has no limits, and its revision shifts nothing" with test_tabs {
+  play(() => {
+    Group { ann, bo, cy, .. } = Group()
+    spare = add_marker(ann, "Spare", 9_500)
+    tab = bo.open_tab("/markers/{spare}")
+    expect tab.is_visible("Nobody has recorded this marker in a core yet.")
+    tab.click("Propose a revision")
+    expect tab.is_visible("No core limits this marker's age.")
+
+    id = propose(bo, spare, 9_600)
+    cy.send(accepting(cy, id))
+    tab.visit("/revisions/{id}")
+    expect tab.is_visible("No core cited this marker.") and tab.is_visible("No sample shifted.")
+    expect tab.count(css("table")) == 0
+  })
+}
+
 test "a researcher sees a revision's effect as they type it, and has to cite a source"
     with test_tabs {
   play(() => {

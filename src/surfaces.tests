@@ -4,8 +4,8 @@ import server/scenarios { kill, start }
 import ../share/surface { Year }
 import ./cores
 import ./group {
-  Group, add_core, add_marker, at, details_of, downloaded, picks_in, rows, save_samples, set_depths,
-  set_year,
+  Group, add_core, add_marker, at, details_of, downloaded, picks_in, propose, rows, save_samples,
+  set_depths, set_year,
 }
 import ./main { play }
 import ./state { CoreDetails }
@@ -138,6 +138,42 @@ test "a registered marker that's called Surface is an ordinary one" {
     expect rows(tab, "Markers in this core")
       == ["Surface | 0.0 | -74 ± 0 | 10.0", "Surface | 10.0 | 26 ± 10 | —"]
     expect tab.count(css("td a")) == 1
+  })
+}
+
+// Ann's Mere has its own Surface, a registered marker that's called Surface too, and Top.
+fn mere_with_two_surfaces(group: Group) -> Text {
+  mere =
+    add_core(group.ann, "Mere", [at(add_marker(group.ann, "Surface", 26), 10), at(group.top, 20)])
+  set_year(group.ann, mere, 2024)
+  mere
+}
+
+test "a download tells the two Surfaces apart by their sources" {
+  play(() => {
+    group = Group()
+    mere = mere_with_two_surfaces(group)
+    save_samples(group.ann, mere, "A; 5\nB; 10\nC; 15")
+    tab = group.ann.open_tab("/cores/{mere}")
+    tab.click("Download samples")
+    (own, registered) = ("Surface | -74 | 0 | Cored in 2024", "Surface | 26 | 10 | A paper")
+    expect downloaded(tab)[1..] == [
+      "A | 5.0 | 5.0 | -24 | Surface to Surface | {own} | {registered}",
+      "B | 10.0 | 10.0 | 26 | Surface | {registered} |  |  |  | ",
+      "C | 15.0 | 15.0 | 513 | Surface to Top | {registered} | Top | 1000 | 10 | A paper",
+    ]
+  })
+}
+
+test "the registered Surface can be followed, and has no year to name when it's in the way" {
+  play(() => {
+    group = Group()
+    _ = mere_with_two_surfaces(group)
+    tab = group.bo.open_tab("/")
+    expect tab.texts(css(".layer-keys button")) == ["Surface", "Top", "Middle", "Lower", "Base"]
+    tab.visit("/revisions/{propose(group.bo, group.top, 26)}")
+    expect tab.texts(css(".summary"))
+      == ["Mere would run backward. This can't be accepted while the depths stand as they are."]
   })
 }
 
