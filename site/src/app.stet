@@ -7,6 +7,7 @@ import ./account_screen
 import ./core_screen
 import ./cores_screen
 import ./depths_screen
+import ./edit_samples_screen
 import ./marker_screen
 import ./markers_screen
 import ./overview_screen
@@ -15,7 +16,6 @@ import ./propose_screen
 import ./reset_screens
 import ./revision_screen
 import ./revisions_screen
-import ./samples_screen
 import ./sign_in { SignInForm }
 
 const config = site.Config {}

@@ -13,11 +13,11 @@ import ../../src/history
 import ../../src/revision_lists
 import ./core_chart { CoreChart }
 import ./core_forms { CoreDetailsDialog, HandOverButton }
+import ./date_your_samples { DateYourSamples }
 import ./history_view { History }
 import ./layout { Shell }
 import ./parts { Empty, Stat, one_page }
 import ./revision_list { RevisionList }
-import ./samples_view { SampleAges }
 import ./saved_samples { SavedSamples }
 import ./words { age_span, depth_span, no_value, rate }
 
@@ -84,7 +84,7 @@ view CoreScreen(id: Text) at "/cores/{id}" in Shell {
   if AgeModel.of(@core.ties) is some(model) {
     <SavedSamples found={@found} model={model}/>
     if not @core.ties.is_empty() {
-      <SampleAges core_name={@core.details.name} model={model}/>
+      <DateYourSamples core_name={@core.details.name} model={model}/>
     }
   }
   <History entries={@entries}/>

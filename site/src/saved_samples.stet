@@ -1,14 +1,13 @@
 // A core's saved samples, with their ages as the markers now stand.
 import browser
 import csv
-import fields
 import icons { Icon }
 import extra/data_table { DataTable, Query, column }
 import ../../share/age_model { AgeModel }
-import ../../share/sample_list { Sample }
+import ../../share/sample_list { Label, Sample }
 import ../../share/spans { depth_text }
 import ../../src/cores { CorePage }
-import ./samples { basis }
+import ./dated_spans { DatedSpan, date }
 import ./search
 import ./words { age_text }
 
@@ -46,26 +45,16 @@ pub view SavedSamples(found: CorePage, model: AgeModel) {
   </section>
 }
 
-data Row { label: Text, depth: Text, age: Int?, basis: Text }
-
-Row is fields.Fields
-
-fn row_of(model: AgeModel, sample: Sample) -> Row {
-  claim result.label == sample.label and result.depth == sample.span.text()
+fn row_of(model: AgeModel, sample: Sample) -> DatedSpan<Label> {
+  claim result.id == sample.label and result.depth == sample.span.text()
   claim result.age == model.age_at(sample.span.middle()).map(age => Int(age))
 
-  middle = sample.span.middle()
-  Row {
-    label: sample.label,
-    depth: sample.span.text(),
-    age: model.age_at(middle),
-    basis: basis(model, middle),
-  }
+  date(model, sample.label, sample.span)
 }
 
-view SavedTable(rows: List<Row>) {
+view SavedTable(rows: List<DatedSpan<Label>>) {
   live columns = [
-    column("label", "Label", sortable: false),
+    column("id", "Label", sortable: false),
     column("depth", "Depth (cm)", sortable: false, numeric: true),
     column("age", "Age (BP)", sortable: false),
     column("basis", "Basis", sortable: false, cell_class: "wrap"),
@@ -74,7 +63,7 @@ view SavedTable(rows: List<Row>) {
   var query = Query {}
   live table = data_table.table(
     rows,
-    row => row.label,
+    row => row.id,
     @columns,
     @query,
     on.query: @query = search.with_plain_spaces(value),
@@ -111,7 +100,7 @@ fn as_csv(model: AgeModel, sources: [Text], saved: [Sample]) -> Text {
     (row, span) = (row_of(model, sample), sample.span)
     age = row.age.map(age => "{age}") else ""
     var cells: List<Text> = [
-      row.label,
+      sample.label,
       depth_text(span.top),
       depth_text(span.bottom),
       age,

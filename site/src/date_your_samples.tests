@@ -10,24 +10,24 @@ fn model() -> AgeModel {
 }
 
 test "pasted lines are trimmed, and one that isn't plainly a depth gets no age" {
-  samples = date_lines(model(), " 2 \r\n\r\n2.50\r\n1,5\n-1\n2.255\ndepth")
-  expect samples.map(sample => sample.age) == [some(14), some(39), none, none, none, none]
-  expect samples[2..].all(sample => sample.basis == "Not a depth such as 12.5 or 60-61")
+  rows = date_lines(model(), " 2 \r\n\r\n2.50\r\n1,5\n-1\n2.255\ndepth")
+  expect rows.map(row => row.age) == [some(14), some(39), none, none, none, none]
+  expect rows[2..].all(row => row.basis == "Not a depth such as 12.5 or 60-61")
 }
 
 test "a slice is dated at its exact middle, and a depth may have two decimals" {
-  samples = date_lines(model(), "2.25\n1-3\n0.5 – 0.51\n0.49-0.5\n3-1")
-  expect samples.map(sample => sample.age) == [some(27), some(14), some(-61), none, none]
-  expect samples.map(sample => sample.depth) == ["2.25", "1.0–3.0", "0.5–0.51", "0.49–0.5", "3-1"]
+  rows = date_lines(model(), "2.25\n1-3\n0.5 – 0.51\n0.49-0.5\n3-1")
+  expect rows.map(row => row.age) == [some(27), some(14), some(-61), none, none]
+  expect rows.map(row => row.depth) == ["2.25", "1.0–3.0", "0.5–0.51", "0.49–0.5", "3-1"]
 }
 
 test "a depth that's pasted with a space of another kind is still dated" {
   typed = each("2\u{a0}", "\u{feff}2", "\u{2009}2\u{202f}")
-  expect date_lines(model(), typed).map(sample => sample.age) == [some(14)]
+  expect date_lines(model(), typed).map(row => row.age) == [some(14)]
 }
 
 test "every centimeter stays within the outermost markers" {
-  expect every_centimeter(model()).map(sample => sample.depth) == ["1.0", "2.0", "3.0"]
+  expect every_centimeter(model()).map(row => row.depth) == ["1.0", "2.0", "3.0"]
 }
 
 test "a spreadsheet gets a negative age as a number, and no formula" {

@@ -1,4 +1,4 @@
-// Where an owner pastes or edits a core's samples.
+// Where an owner pastes or edits a core's saved samples.
 import drafts
 import editing { Draft }
 import router
@@ -8,7 +8,7 @@ import ../../src/cores
 import ../../src/samples { PastedList }
 import ./layout { Shell }
 
-view SamplesScreen(id: Text) at "/cores/{id}/samples" in Shell {
+view EditSamplesScreen(id: Text) at "/cores/{id}/samples" in Shell {
   live contents = await Server.cores.to_edit(id)
   live saved = PastedList { lines: list_text(@contents.samples) }
   var draft = Draft.of(@saved)
