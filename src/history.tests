@@ -2,7 +2,7 @@ import test_tabs { css }
 import server/scenarios { wait }
 import ./group { Group, accepting, add_core, at, declining, propose, set_depths }
 import ./main { play }
-import ./state { Shift }
+import ./state { AgeChange }
 
 with scenarios, test_tabs
 
@@ -41,7 +41,8 @@ test "an accepted revision is in the history of every core that cites its marker
     for core_id in [lake, mere, pond] {
       entries = bo.send(Server.history.of_core(core_id))
       expect entries.size == 3 and entries[0].person == "cy"
-      expect entries[0].event == :shifted(Shift { revision_id, marker_name: "Middle", years: 400 })
+      expect entries[0].event
+        == :age_changed(AgeChange { revision_id, marker_name: "Middle", years: 400 })
     }
 
     expect bo.send(Server.history.of_core(tarn)).size == 2

@@ -17,20 +17,20 @@ fn history_rules(before: State, after: State, edit tx: saved_state.Tx) {
   kept_no_leftovers = tx.keeps_rule("a deleted core leaves no history", history_goes_too)
   proved require kept_no_leftovers
 
-  shifts_are_recorded = markers.all_changes(before.markers, (id, old_marker, new_marker) => {
+  ages_are_recorded = markers.all_changes(before.markers, (id, old_marker, new_marker) => {
     (some(previous), some(marker)) = (old_marker, new_marker) else return true
     years = marker.dating.age - previous.dating.age
     if years == 0 { return true }
     revision_id = marker.revision_id else return false
-    shift = Shift { revision_id, marker_name: marker.details.name, years }
+    change = AgeChange { revision_id, marker_name: marker.details.name, years }
     cores.all_with_key(it => it.marker, id).keys().all(core_id => {
-      has_new_entry(before, after, core_id, it => it == :shifted(shift))
+      has_new_entry(before, after, core_id, it => it == :age_changed(change))
     })
   })
 
-  kept_shifts =
-    tx.keeps_rule("a new age is in the history of each core that it shifts", shifts_are_recorded)
-  proved require kept_shifts
+  kept_ages =
+    tx.keeps_rule("a new age is in the history of each core that it shifts", ages_are_recorded)
+  proved require kept_ages
 
   changes_are_recorded = cores.all_changes(before.cores, (id, old_core, new_core) => {
     core = new_core else return true
@@ -88,17 +88,17 @@ fn has_happened(before: State, after: State, core_id: Str, event: Event) -> Bool
     :added => not before.cores.has(core_id)
     :depths_changed(listed) =>
       not listed.is_empty() and before.lists_moves(previous.picks, core.picks, listed)
-    :shifted(shift) => {
+    :age_changed(change) => {
       // `get` would copy the whole review, once for each core in it.
       marker_id =
-        after.revisions.read(shift.revision_id, it => copy it.proposal.marker_id) else return false
+        after.revisions.read(change.revision_id, it => copy it.proposal.marker_id) else return false
       (some(was), some(marker)) =
         (before.markers.get(marker_id), after.markers.get(marker_id)) else return false
       core.cites(marker_id)
-        and marker.revision_id == shift.revision_id
-        and shift.marker_name == marker.details.name
-        and shift.years == marker.dating.age - was.dating.age
-        and shift.years != 0
+        and marker.revision_id == change.revision_id
+        and change.marker_name == marker.details.name
+        and change.years == marker.dating.age - was.dating.age
+        and change.years != 0
     }
     :handed_over(name) =>
       core.owner_id != previous.owner_id and name == (after.names.get(core.owner_id) else "")

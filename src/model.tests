@@ -233,7 +233,7 @@ fn summary(event: Event) -> Text {
   match event {
     :added => "added"
     :depths_changed(_) => "depths"
-    :shifted(shift) => "{shift.marker_name} by {shift.years}"
+    :age_changed(it) => "{it.marker_name} by {it.years}"
     :handed_over(name) => "to {name}"
     :samples_changed(it) => "samples +{it.added} -{it.removed} ~{it.moved}"
     :year_changed(it) => year_summary(it.was, it.now)

@@ -13,7 +13,8 @@ import ./markers
 import ./roles { Role }
 import ./shifting { ShiftSummary }
 import ./state {
-  Event, Marker, Note, Outcome, Proposal, Revision, Shift, Standing, State, Verdict, is_recorded,
+  Event, Marker, Note, Outcome, Proposal, Revision, AgeChange, Standing, State, Verdict,
+  is_recorded,
 }
 
 // What a curator decides on. A proposal never changes, so its id stands for it. `samples` is none
@@ -30,18 +31,18 @@ fn review(db: State, id: Str, revision: Revision) -> Review {
 }
 
 // All that a proposal would do just now. It's put on record when the revision is settled.
-data Findings { standing: Standing, shifts: List<CoreShifts> }
+data Findings { standing: Standing, sample_shifts: List<CoreShifts> }
 
 fn Findings.new(db: State, proposal: Proposal) -> Findings {
   claim db.is_standing_of(proposal.marker_id, result.standing)
-  claim if db.is_valid() { db.would_shift(proposal, result.shifts) }
+  claim if db.is_valid() { db.would_shift(proposal, result.sample_shifts) }
 
   standing = markers.standing(db, proposal.marker_id)
-  Findings { shifts: shifting.as_they_stand(db, proposal, standing), standing }
+  Findings { sample_shifts: shifting.as_they_stand(db, proposal, standing), standing }
 }
 
 fn Findings.review(self, id: Str) -> Review {
-  Review { id, standing: @standing, samples: ShiftSummary.of(@shifts) }
+  Review { id, standing: @standing, samples: ShiftSummary.of(@sample_shifts) }
 }
 
 spec fn shows_rightly(db: State, revision: Revision, standing: Standing) -> Bool {
@@ -192,11 +193,11 @@ export mutation accept(user: User, edit db: State, edit tx: Tx, seen: Seen<Revie
   revision = access.revision(db, user, id, :decide)
   findings = Findings(db, revision.proposal)
   current = findings.review(id)
-  spec shifts = findings.shifts
+  spec sample_shifts = findings.sample_shifts
 
   Proposal { marker_id, dating, .. } = revision.proposal
   marker = access.marker(db, user, marker_id)
-  spec shift = Shift {
+  spec age_change = AgeChange {
     revision_id: id,
     marker_name: marker.details.name,
     years: dating.age - marker.dating.age,
@@ -207,28 +208,28 @@ export mutation accept(user: User, edit db: State, edit tx: Tx, seen: Seen<Revie
 
   seen.check_unchanged(current, effect_has_changed)
   settle(edit db, tx, id, revision, findings, :accepted, note)
-  record_shifts(edit db, edit tx, current, dating)
+  record_age_changes(edit db, edit tx, current, dating)
 
   // These two are for the rule that a new age is in the history of each core that it shifts.
-  prove shift.years == 0 or every core_id: Text {
+  prove age_change.years == 0 or every core_id: Text {
     if db.cores.row(core_id) is some(core) and core.cites(marker_id) {
-      is_recorded(old db, db, core_id, it => it == :shifted(shift))
+      is_recorded(old db, db, core_id, it => it == :age_changed(age_change))
     }
   }
 
-  prove shift.years == 0
+  prove age_change.years == 0
     or db.cores.all_with_key(it => it.marker, marker_id).keys().all(core_id => {
-      is_recorded(old db, db, core_id, it => it == :shifted(shift))
+      is_recorded(old db, db, core_id, it => it == :age_changed(age_change))
     })
 
-  prove if (old db).is_valid() { (old db).has_shifted(db, shifts) } by {
+  prove if (old db).is_valid() { (old db).has_shifted(db, sample_shifts) } by {
     if (old db).is_valid() {
-      state.shifts_come_true(old db, db, revision.proposal, shifts)
+      state.shifts_come_true(old db, db, revision.proposal, sample_shifts)
     }
   }
 }
 
-fn record_shifts(edit db: State, edit tx: Tx, accepted: Review, dating: Dating) {
+fn record_age_changes(edit db: State, edit tx: Tx, accepted: Review, dating: Dating) {
   years = dating.age - accepted.standing.dating.age
   if years == 0 { return }
   spec start = db
@@ -238,15 +239,15 @@ fn record_shifts(edit db: State, edit tx: Tx, accepted: Review, dating: Dating) 
     }
 
     invariant every earlier in accepted.standing.citations[..done] {
-      is_recorded(start, db, earlier.core_id, it => it == shifted(accepted.id, earlier, years))
+      is_recorded(start, db, earlier.core_id, it => it == age_changed(accepted.id, earlier, years))
     }
 
-    history.record(edit db, edit tx, citation.core_id, shifted(accepted.id, citation, years))
+    history.record(edit db, edit tx, citation.core_id, age_changed(accepted.id, citation, years))
   }
 }
 
-fn shifted(revision_id: Str, citation: Citation, years: Int) -> Event {
-  :shifted(Shift { revision_id, marker_name: citation.bracket.tie.name, years })
+fn age_changed(revision_id: Str, citation: Citation, years: Int) -> Event {
+  :age_changed(AgeChange { revision_id, marker_name: citation.bracket.tie.name, years })
 }
 
 fn check_cores_run_forward(db: State) {
@@ -284,8 +285,8 @@ fn settle(
   verdict: Verdict,
   note: Note,
 ) {
-  Findings { standing, shifts } = take findings
+  Findings { standing, sample_shifts } = take findings
   outcome = Outcome { verdict, note, standing, person_id: tx.user_id, at: tx.now }
   db.revisions.put(id, Revision { ..revision, outcome })
-  db.sample_shifts.insert(id, shifts)
+  db.sample_shifts.insert(id, sample_shifts)
 }

@@ -250,7 +250,8 @@ test "whatever an acceptance races with, the register and the core's history agr
 
     if rival is not :deleting {
       entries = admin.send(Server.history.of_core(lake))
-      expect entries.count(entry => entry.event is :shifted(_)) == (if is_accepted { 1 } else { 0 })
+      expect entries.count(entry => entry.event is :age_changed(_))
+        == (if is_accepted { 1 } else { 0 })
     }
   })
 }
@@ -265,7 +266,7 @@ test "an acceptance is saved whole and once, even if the server crashes or its d
     same_press.send(call)
     expect age_of(bo, middle) == 3_400
     for core_id in [lake, pond] {
-      expect bo.send(Server.history.of_core(core_id)).count(it => it.event is :shifted(_)) == 1
+      expect bo.send(Server.history.of_core(core_id)).count(it => it.event is :age_changed(_)) == 1
     }
   })
 }

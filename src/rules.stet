@@ -36,7 +36,7 @@ pub State is saved_state.Stored {
     reading_rules(before, after, edit tx)
     rename_rules(before, after, edit tx)
     sample_rules(before, after, edit tx)
-    shift_rules(before, after, edit tx)
+    sample_shift_rules(before, after, edit tx)
 
     // Each mutation refuses to turn a core backward by itself, and never leaves it to the guard.
     if not tx.skips_proof {

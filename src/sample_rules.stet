@@ -16,7 +16,7 @@ fn sample_rules(before: State, after: State, edit tx: saved_state.Tx) {
   proved require kept_no_leftovers
 }
 
-fn shift_rules(before: State, after: State, edit tx: saved_state.Tx) {
+fn sample_shift_rules(before: State, after: State, edit tx: saved_state.Tx) {
   State { revisions, sample_shifts, .. } = after
 
   shifts_are_fixed = sample_shifts.all_old_rows(before.sample_shifts, _ => false)

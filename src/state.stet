@@ -7,6 +7,7 @@ part rules
 part sample_rules
 part standing_checks
 
+import json { Json }
 import server/members
 import server/saved_state
 import server/store
@@ -95,15 +96,20 @@ pub data DepthChange { marker_name: Text, was: Depth?, now: Depth? }
 // `was` is none for a year that was set, and `now` for one that was cleared.
 pub data YearChange { was: Year?, now: Year? }
 
-pub data Shift { revision_id: Text, marker_name: Text, years: Int }
+// An accepted revision made one of the core's markers this many years older.
+pub data AgeChange { revision_id: Text, marker_name: Text, years: Int }
 
 pub type Event =
   | added
   | depths_changed(List<DepthChange>)
-  | shifted(Shift)
+  | age_changed(AgeChange)
   | handed_over(new_owner: Text)
   | samples_changed(SampleChanges)
   | year_changed(YearChange)
+
+// Older data, and the page's calls, have this case by its first name.
+pub Event is store.Row { age_changed as "shifted" }
+pub Event is Json { age_changed as "shifted" }
 
 pub data Entry { event: Event, person_id: Text, at: Moment }
 

@@ -62,11 +62,11 @@ fn redate(edit db: State, marker_id: Str, age: dating.Age, revision_id: Text?) {
 fn accept(edit db: State, id: Str, person_id: Str, age: dating.Age) {
   settle(edit db, id, person_id, :accepted)
   redate(edit db, "upper", age, id)
-  note(edit db, "lake", person_id, shifted(id, age - 1_000))
+  note(edit db, "lake", person_id, age_changed(id, age - 1_000))
 }
 
-fn shifted(revision_id: Str, years: Int) -> Event {
-  :shifted(Shift { revision_id, marker_name: "Upper", years })
+fn age_changed(revision_id: Str, years: Int) -> Event {
+  :age_changed(AgeChange { revision_id, marker_name: "Upper", years })
 }
 
 fn note(edit db: State, core_id: Str, person_id: Str, event: Event) {
@@ -342,7 +342,7 @@ test "a new age is in the history of each core that it shifts" {
     db.history.remove(("lake", "2"))
   }) == rule
 
-  for wrong in [shifted("small", -500), shifted("large", 500), :added] {
+  for wrong in [age_changed("small", -500), age_changed("large", 500), :added] {
     expect broken_rule("cy", db => {
       accept(edit db, "small", "cy", 1_500)
       _ = db.history.update(("lake", "2"), entry => { entry.event = wrong })
@@ -388,8 +388,8 @@ test "a history has no entry for what didn't happen" {
     Event.added,
     :depths_changed([]),
     :depths_changed([moved("Lower", 20, 30)]),
-    shifted("small", 500),
-    shifted("same", 0),
+    age_changed("small", 500),
+    age_changed("same", 0),
     :handed_over(""),
   ]
   for event in events {
@@ -400,7 +400,7 @@ test "a history has no entry for what didn't happen" {
   expect broken_rule("cy", db => {
     add_pond(edit db, "cy")
     accept(edit db, "small", "cy", 1_500)
-    note(edit db, "pond", "cy", shifted("small", 500))
+    note(edit db, "pond", "cy", age_changed("small", 500))
   }) == untrue
 }
 

@@ -32,10 +32,10 @@ view EventText(entry: ShownEntry) {
     :handed_over(new_owner) => "{entry.person} handed it over to {new_owner}."
     :samples_changed(changes) => "{entry.person} {samples_text(changes)}."
     :year_changed(change) => "{entry.person} {year_text(change)}."
-    :shifted(revised) => {
+    :age_changed(change) => {
       "{entry.person} accepted a "
-      <a href="/revisions/{revised.revision_id}">"revision of {revised.marker_name}"</a>
-      ", which made its ages up to {shift(revised.years)}."
+      <a href="/revisions/{change.revision_id}">"revision of {change.marker_name}"</a>
+      ", which made its ages up to {shift(change.years)}."
     }
   }
 }
