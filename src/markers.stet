@@ -146,7 +146,7 @@ export mutation describe(
 export mutation remove(user: User, edit db: State, id: Text, seen: Seen<MarkerDetails>) {
   seen.check_unchanged(access.marker_to_edit(db, user, id).details)
   for core in db.cores.all().values() {
-    if core.picks.any(pick => pick.marker_id == id) {
+    if core.cites(id) {
       fail calls.invalid("{core.details.name} cites this marker, so it has to stay.")
     }
   }

@@ -2,7 +2,7 @@
 // disabled for the 14 days before, and one that was taken in that way stays for good.
 part of state
 
-fn core_rules(before: State, after: State, edit tx: saved_state.Tx) {
+fn ownership_rules(before: State, after: State, edit tx: saved_state.Tx) {
   State { cores, .. } = after
 
   only_own_cores = cores.all_changes(before.cores, (_, old_core, new_core) => {

@@ -3,8 +3,6 @@
 // judge.
 part of state
 
-pub fn Core.cites(self, marker_id: Str) -> Bool { @picks.any(pick => pick.marker_id == marker_id) }
-
 // Whether this has the marker's present dating, and each core that cites it just once, as it is.
 pub spec fn State.is_standing_of(self, marker_id: Str, standing: Standing) -> Bool {
   citations = standing.citations

@@ -1,10 +1,16 @@
 // What the server saves. Rows are held in memory, and each change is synced to a log on disk before
 // the reply is sent. Every change has to pass the rules in rules.stet.
+part forward_rules
 part history_rules
+part marker_rules
+part name_rules
 part ownership_rules
+part reading_rules
 part rename_rules
+part revision_rules
 part rules
 part sample_rules
+part sample_shift_rules
 part standing_checks
 
 import json { Json }
@@ -73,6 +79,8 @@ pub data Core {
   picks: List<Pick> = [],   // From the top down.
   was_taken: Bool = false,  // Whether anyone but its owner has ever handed it over.
 }
+
+pub fn Core.cites(self, marker_id: Str) -> Bool { @picks.any(pick => pick.marker_id == marker_id) }
 
 pub fn Core.surface(self) -> Tie? { @details.year.map(year => surface.tie_of(year)) }
 
