@@ -1,6 +1,7 @@
 // The rules that every change to the saved data has to keep, whichever mutation makes it. A change
 // that broke one would save nothing. Where there's a `proved require`, no mutation ever does.
-// This file only calls them. Each subject has a *_rules.stet file of its own.
+// This file only calls them. Each subject has a *_rules.stet file of its own, and the .tests file
+// beside that breaks its rules on purpose.
 part of state
 
 pub State is saved_state.Stored {
