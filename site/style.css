@@ -54,7 +54,7 @@ main table { overflow-wrap: break-word }
 .sign-in-again[open] { display: grid; gap: 1rem }
 .sign-in-again > .row { order: -1 }
 .sign-in-again::backdrop { background: var(--background) }
-fieldset:is([name=code], [name=name]) { display: contents }
+fieldset[name=name] { display: contents }
 
 /* Forms and tables */
 form.short { max-width: 28rem }

@@ -1,9 +1,6 @@
-// Joining, signing in, and a user's own account.
+// Signing in, and a user's own account.
 import calls { Edit }
-import error
 import server/backend { Password, Session, User }
-import ../share/joining { anyone_may_join }
-import ./account_mail
 import ../share/names
 import ./readable
 import ./roles { Role }
@@ -52,10 +49,8 @@ export query me(user: User, db: State) -> Me {
 
 export query is_admin(user: User) -> Bool { user.role >= Role.admin.rank() }
 
-// The page calls this twice: the first call mails a code, and the second brings it. Without that, a
-// stranger could take someone's address, and be given their records by staff who go by it. The
-// function that's passed last runs in the transaction that adds the user. It can refuse them or
-// save rows.
+// People join only by invitation (people.stet). The page never calls this, but anyone who does is
+// told why it can't work.
 export mutation join(
   edit session: Session,
   name: UserName,
@@ -65,13 +60,8 @@ export mutation join(
 ) by anyone {
   safe to repeat
 
-  if not anyone_may_join { fail calls.forbidden("You need an invitation to join.") }
-  account_mail.check_can_send()
-  backend.sign_up_with_code(edit session, email, password, code, database, (draft, user) => {
-    if not names.is_readable(name) { fail error.bad_request("Enter a name that can be read.") }
-    if count_named(draft.state, name) > 0 { fail error.bad_request("That name is taken.") }
-    draft.state.names.insert(user.id, name)
-  })
+  _ = (session, name, email, password, code)  // The call keeps its parameters, for older callers.
+  fail calls.forbidden("You need an invitation to join.")
 }
 
 export mutation sign_in(edit session: Session, email: Text, password: Password) by anyone {

@@ -8,7 +8,8 @@ import ../share/sample_list { SampleChanges, read_list }
 import ../share/surface { Year }
 import ./roles { Role }
 import ./state {
-  AgeChange, Core, CoreDetails, DepthChange, Entry, Event, Marker, MarkerDetails, Name, Outcome, Pick, Proposal, Registration, Rename, Revision, Standing, State, Verdict, YearChange,
+  AgeChange, Core, CoreDetails, DepthChange, Entry, Event, Marker, MarkerDetails, Name, Outcome,
+  Pick, Proposal, Registration, Rename, Revision, Standing, State, Verdict, YearChange,
 }
 
 // ## Trying a change
