@@ -22,6 +22,9 @@ pub fn Tie.of(take marker_id: Text?, name: Str, dating: Dating, depth: Depth) ->
   Tie { marker_id, name, depth, age: dating.age, uncertainty: dating.uncertainty }
 }
 
+// A registered marker may be called "Surface" too, so the name doesn't tell.
+pub fn Tie.is_surface(self) -> Bool { @marker_id is none }
+
 pub fn Tie.level(self) -> Level { level_of(@depth) }
 
 pub fn is_forward(upper: Tie, lower: Tie) -> Bool {

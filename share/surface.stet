@@ -16,6 +16,17 @@ pub fn tie_of(year: Year) -> Tie {
   Tie.of(none, "Surface", dating_of(year), 0)
 }
 
+// The year cored, if this is a Surface. A settled revision keeps a core's markers and not its
+// details, so the year can only come from the age.
+pub fn year_of(tie: Tie) -> Int? {
+  claim (result is not none) == tie.is_surface()
+  claim every year: Year {
+    if tie == tie_of(year) { result == Int(year) }
+  }
+
+  if tie.is_surface() { year_of_age_zero - tie.age } else { none }
+}
+
 // All of a core's markers, from the top down.
 pub fn with_surface(year: Year?, registered: [Tie]) -> List<Tie> {
   claim match year {

@@ -20,3 +20,8 @@ test "Surface is exact, and its year is its source" {
   expect dating_of(2024) == Dating { age: -74, uncertainty: 0, source: "Cored in 2024" }
   expect with_surface(2024, []).map(it => it.text()) == ["Surface (-74 BP, at 0.0 cm)"]
 }
+
+test "a Surface gives its year back, and a registered marker of that name has none" (year: Year) {
+  expect year_of(tie_of(year)) == Int(year)
+  expect year_of(Tie { ..tie_of(year), marker_id: "registered" }) is none
+}

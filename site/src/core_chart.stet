@@ -61,7 +61,7 @@ view MudColumn(axes: Axes, ties: [Tie]) {
     for tie in ties {
       y = axes.depths.at(tie.depth.units)
       <line class="guide" x1="0" x2="100%" y1={y} y2={y}/>
-      <rect class.surface={tie.marker_id is none} x="-25" y={y} width="22" height="4"/>
+      <rect class.surface={tie.is_surface()} x="-25" y={y} width="22" height="4"/>
     }
   </g>
 }

@@ -35,12 +35,13 @@ data Band { key column: Int, tie: Tie }
 // One marker, through all the cores that have it.
 data Layer { key marker_id: Text, name: Text, age: Int, hue: Int = 0, bands: List<Band> = [] }
 
-// Gives the youngest first. Each core's Surface is its own, and so belongs to no layer.
+// Gives the youngest first.
 fn layers_in(cores: [DatedCore]) -> List<Layer> {
   var layers = Map<Text, Layer>()
   for column, core in cores {
     for tie in core.ties {
-      marker_id = tie.marker_id else continue
+      if tie.is_surface() { continue }  // It's its core's own, and so belongs to no layer.
+      marker_id = tie.marker_id else panic("a registered marker has an id")
       new_layer = Layer { marker_id, name: tie.name, age: tie.age }
       layers.get_or_insert(marker_id, new_layer).bands.push(Band { column, tie })
     }
@@ -177,7 +178,7 @@ view Mud(ties: [Tie], x: Text, frame: Frame) {
     <line class="undated" x1={x} x2={x} y1="0" y2={frame.y(top)}/>
   }
   <line class="dated" x1={x} x2={x} y1={frame.y(top)} y2={frame.y(bottom)}/>
-  if top.marker_id is none {
+  if top.is_surface() {
     <rect class="surface" x={x} y={frame.y(top)} width="32" height="5">
       <title>{top.text()}</title>
     </rect>

@@ -2,9 +2,10 @@
 import icons { Icon }
 import locale
 import ../../share/age_model { Stretch }
-import ../../share/dating { Dating, year_of_age_zero }
+import ../../share/dating { Dating }
 import ../../share/effects { Bracket, Citation }
 import ../../share/names
+import ../../share/surface
 import ../../src/state { Standing }
 import ./plot { AgeLine, Axes, Grid, MarkerLabels }
 import ./words { depth_span, rate, shift }
@@ -22,8 +23,7 @@ pub fn backward_cores(standing: Standing, dating: Dating) -> List<Citation> {
 // What would have to change for these cores to run forward. A Surface's age comes from its year.
 fn in_the_way(backward: [Citation], dating: Dating) -> Text {
   obstacles = backward.filter_map(citation => citation.bracket.obstacle(dating.age))
-  surfaces = obstacles.filter(tie => tie.marker_id is none)
-  years = Set.of(surfaces.map(tie => "{year_of_age_zero - tie.age}")).into_list().sorted()
+  years = Set.of(obstacles.filter_map(surface.year_of)).into_list().sorted().map(year => "{year}")
   if years.is_empty() { return "the depths" }
   "the depths and the {if years.size == 1 { "year" } else { "years" }} cored ({locale.list(years)})"
 }

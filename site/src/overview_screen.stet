@@ -11,7 +11,9 @@ view OverviewScreen(edit search: Text = "") at "/" in Shell {
   live waiting = await Server.revision_lists.open()
   live accepted = await Server.revision_lists.lately_accepted()
   live dated = @all_cores.filter(core => not core.ties.is_empty())
-  live has_depths = @dated.any(core => core.ties.any(tie => tie.marker_id is not none))
+
+  // A year alone gives a core a Surface, but there's no layer to follow until one has depths.
+  live has_depths = @dated.any(core => core.ties.any(tie => not tie.is_surface()))
 
   <header>
     <hgroup>
