@@ -37,7 +37,7 @@ fn revision_rules(before: State, after: State, edit tx: saved_state.Tx) {
   proved require kept_standings
 }
 
-fn revision_invariants(before: State, after: State, edit checks: saved_state.Checks) {
+fn do_revisions_keep_their_markers(before: State, after: State) -> Bool {
   State { markers, revisions, .. } = after
   has_marker = revisions.all_new_values(
     before.revisions,
@@ -49,6 +49,5 @@ fn revision_invariants(before: State, after: State, edit checks: saved_state.Che
     markers.has(id) or revisions.count_by(it => it.marker, id) == 0
   })
 
-  kept_markers = checks.keeps_rule("a revision's marker exists", has_marker and keeps_marker)
-  proved require kept_markers
+  has_marker and keeps_marker
 }

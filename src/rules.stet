@@ -44,7 +44,10 @@ pub State is saved_state.Stored {
   // after every change, which is cheap for one group's cores.
   fn invariants(before: State, after: State, edit checks: saved_state.Checks) {
     checks.guard_rule("every core runs forward", after.can_date_every_core())
-    revision_invariants(before, after, edit checks)
+
+    have_markers = do_revisions_keep_their_markers(before, after)
+    kept_markers = checks.keeps_rule("a revision's marker exists", have_markers)
+    proved require kept_markers
   }
 }
 
