@@ -27,7 +27,9 @@ pub fn key(name: Str) -> Text {
   unicode.name_key(unicode.words(shown).join(" "))
 }
 
-// What to sort names by, so that "Core 2" comes before "Core 10". The tables sort in this way too.
+// What to sort names by, so that "Core 2" comes before "Core 10". A table whose columns can
+// be sorted, as on the Cores screen, doesn't use this. It goes by each name as it was typed, so
+// there a stray space or a no-break hyphen counts.
 pub fn order(name: Str) -> Text { text_order.sort_key(key(name)) }
 
 expect order("Core 2") < order(" core\u{a0} 10") and order("S\u{ad}10") < order("S100")

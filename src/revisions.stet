@@ -132,7 +132,14 @@ export mutation propose(
 
   Suggestion { dating, reason, edition } = suggestion
   made_against = access.marker(db, user, marker_id).dating
+
+  // `seen` has the figures that were on the screen at the press. Every call sends it, so it's what
+  // makes `made_against` true.
   seen.check_unchanged(made_against, marker_has_changed)
+
+  // But typing that comes back after a reload is older than its screen, and figures that were
+  // changed and changed back look the same. Only `edition` catches those, and a call may leave it
+  // out.
   if edition is some(began_at) {
     Seen.of(began_at).check_unchanged(db.edition_of(marker_id), marker_has_changed)
   }
@@ -149,7 +156,7 @@ export mutation propose(
 const marker_has_changed = "This marker has been revised since you saw it. Look again first."
 
 // The cores are checked in the same transaction that saves the new age, so no depth can change in
-// between. If this fails, none of its edits are saved.
+// between.
 export mutation accept(user: User, edit db: State, edit tx: Tx, seen: Seen<Review>, note: Note) {
   claim if succeeds {
     db.revisions.row(seen.value.id)?.outcome?.standing == seen.value.standing
@@ -193,24 +200,27 @@ export mutation accept(user: User, edit db: State, edit tx: Tx, seen: Seen<Revie
   revision = access.revision(db, user, id, :decide)
   findings = Findings(db, revision.proposal)
   current = findings.review(id)
-  spec sample_shifts = findings.sample_shifts
-
   Proposal { marker_id, dating, .. } = revision.proposal
   marker = access.marker(db, user, marker_id)
-  spec age_change = AgeChange {
-    revision_id: id,
-    marker_name: marker.details.name,
-    years: dating.age - marker.dating.age,
-  }
 
+  // The marker is written first, so that the cores are checked just as they would be saved. That
+  // check comes before the one of what the curator saw, so that if new depths would run backward,
+  // they're told which core, and not just to look again. Either failure undoes the write.
   db.markers.put(marker_id, Marker { ..marker, dating, revision_id: id })
   check_cores_run_forward(db)
-
   seen.check_unchanged(current, effect_has_changed)
+
   settle(edit db, tx, id, revision, findings, :accepted, note)
   record_age_changes(edit db, edit tx, current, dating)
 
-  // These two are for the rule that a new age is in the history of each core that it shifts.
+  // The rest is proof, and never runs. First, the new age is in the history of each core that cites
+  // the marker, which history_rules.stet needs in terms of the index.
+  spec age_change = AgeChange {
+    revision_id: id,
+    marker_name: (old db).markers.row(marker_id)?.details.name else "",
+    years: dating.age - current.standing.dating.age,
+  }
+
   prove age_change.years == 0 or every core_id: Text {
     if db.cores.row(core_id) is some(core) and core.cites(marker_id) {
       is_recorded(old db, db, core_id, it => it == :age_changed(age_change))
@@ -222,6 +232,8 @@ export mutation accept(user: User, edit db: State, edit tx: Tx, seen: Seen<Revie
       is_recorded(old db, db, core_id, it => it == :age_changed(age_change))
     })
 
+  // Second, the samples that would have shifted are those that now have.
+  spec sample_shifts = db.sample_shifts.row(id) else []
   prove if (old db).is_valid() { (old db).has_shifted(db, sample_shifts) } by {
     if (old db).is_valid() {
       state.shifts_come_true(old db, db, revision.proposal, sample_shifts)

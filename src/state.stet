@@ -134,7 +134,8 @@ pub data Proposal {
 
 pub type Verdict = accepted | declined | withdrawn
 
-// A marker's dating and the cores that cite it, which is all that a revision's effect depends on.
+// A marker's dating and the cores that cite it. A revision's effect on those cores' markers depends
+// only on this. Its effect on their samples also depends on the samples, and is in `sample_shifts`.
 pub data Standing { dating: Dating, citations: List<Citation> }
 
 // `standing` is how things stood at that moment, since the depths may change afterward.
