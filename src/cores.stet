@@ -3,13 +3,13 @@ import calls { Edit, Seen }
 import time
 import server/backend { Tx, User }
 import ../share/age_model { Tie, first_reversal }
+import ../share/names
 import ../share/sample_list { Sample }
 import ../share/surface { Year, with_surface }
 import ./access
 import ./account
 import ./history
-import ../share/names
-import ./readable
+import ./naming
 import ./state { Core, CoreDetails, Pick, State, YearChange }
 
 // A core, with its markers at their present ages. They begin with Surface if it has a year.
@@ -102,7 +102,7 @@ export mutation add(user: User, edit db: State, edit tx: Tx, details: CoreDetail
   }
 
   id = tx.new_id()
-  check_name(db, id, details.name)
+  naming.check_core(db, id, details.name)
   core = Core { owner_id: user.id, details }
   check_year(db, core, tx.now)
   db.cores.insert(id, core)
@@ -150,7 +150,7 @@ export mutation describe(
   var core = access.own_core(db, user, id)
   old_year = core.details.year
   core.details = change.over(core.details)
-  check_name(db, id, core.details.name)
+  naming.check_core(db, id, core.details.name)
   check_year(db, core, tx.now)
   db.cores.put(id, core)
   record_year(edit db, edit tx, id, old_year, core.details.year)
@@ -175,15 +175,6 @@ fn check_year(db: State, core: Core, now: Moment) {
 fn record_year(edit db: State, edit tx: Tx, id: Str, was: Year?, now: Year?) {
   if was != now {
     history.record(edit db, edit tx, id, :year_changed(YearChange { was, now }))
-  }
-}
-
-fn check_name(db: State, id: Str, name: Str) {
-  if db.cores.get(id)?.details.name == name { return }
-  readable.check_name(name)
-  holders = db.cores.all_with_key(it => it.name, names.key(name)).to_list()
-  if holders.first_where(((holder_id, _)) => holder_id != id) is some((_, holder)) {
-    fail calls.invalid("There's already a core called {holder.details.name}.", field: "name")
   }
 }
 

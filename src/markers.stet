@@ -4,9 +4,10 @@ import time
 import server/backend { Tx, User }
 import ../share/dating { Dating, is_in_the_future }
 import ../share/effects { Bracket, Citation }
+import ../share/names
 import ./access
 import ./account
-import ../share/names
+import ./naming
 import ./readable
 import ./state { Core, Marker, MarkerDetails, Registration, Rename, Standing, State }
 
@@ -115,7 +116,7 @@ export mutation add(
   dating: Dating,
 ) -> Text {
   id = tx.new_id()
-  check_name(db, id, details.name)
+  naming.check_marker(db, id, details.name)
   check_dating(dating, tx.now)
   registration = Registration { dating, person_id: user.id, at: tx.now }
   db.markers.insert(id, Marker { details, dating, registration })
@@ -133,7 +134,7 @@ export mutation describe(
   marker = access.marker_to_edit(db, user, id)
   details = change.over(marker.details)
   (was, now) = (marker.details.name, details.name)
-  check_name(db, id, now)
+  naming.check_marker(db, id, now)
   if now != was {
     db.renames.insert((id, tx.new_id()), Rename { was, now, person_id: user.id, at: tx.now })
   }
@@ -157,15 +158,6 @@ export mutation remove(user: User, edit db: State, id: Text, seen: Seen<MarkerDe
 
   _ = db.renames.remove_range(:under(id))
   db.markers.remove(id)
-}
-
-fn check_name(db: State, id: Str, name: Str) {
-  if db.markers.get(id)?.details.name == name { return }
-  readable.check_name(name)
-  holders = db.markers.all_with_key(it => it.name, names.key(name)).to_list()
-  if holders.first_where(((holder_id, _)) => holder_id != id) is some((_, holder)) {
-    fail calls.invalid("{holder.details.name} is already in the register.", field: "name")
-  }
 }
 
 pub fn check_dating(dating: Dating, now: Moment) {
