@@ -1,7 +1,7 @@
 // Every core in the group.
 import fields
 import icons { Icon }
-import extra/data_table { DataTable, Query, column }
+import extra/data_table { DataTable, column }
 import ../../share/age_model { Centimeters }
 import ../../src/cores { DatedCore }
 import ./core_forms { NewCoreDialog }
@@ -72,17 +72,9 @@ view CoreTable(rows: List<Row>) {
     column("oldest", "Ages"),
   ]
 
-  var query = Query {}
-  live table = data_table.table(
-    rows,
-    row => row.id,
-    @columns,
-    @query,
-    default_sort: "name",
-    on.query: @query = search.with_plain_spaces(value),
-  )
+  live searched = search.searchable(rows, row => row.id, @columns, default_sort: "name")
 
-  <DataTable table={@table} label="Cores">
+  <DataTable table={@searched.table} label="Cores">
     view cell(row, field) {
       match field {
         "name" => <div class="titled">
@@ -92,7 +84,7 @@ view CoreTable(rows: List<Row>) {
         </div>
         "deepest" => "{row.depths}"
         "oldest" => "{row.ages}"
-        else => "{@table.cell_text(row, field)}"
+        else => "{@searched.table.cell_text(row, field)}"
       }
     }
   </DataTable>

@@ -1,7 +1,7 @@
 // The register: every marker, with the age that's in force.
 import fields
 import icons { Icon }
-import extra/data_table { DataTable, Query, column }
+import extra/data_table { DataTable, column }
 import ../../src/markers { ListedMarker }
 import ./layout { Shell }
 import ./marker_forms { NewMarkerDialog }
@@ -66,17 +66,9 @@ view MarkerTable(rows: List<Row>) {
     column("source", "Source", cell_class: "wrap"),
   ]
 
-  var query = Query {}
-  live table = data_table.table(
-    rows,
-    row => row.id,
-    @columns,
-    @query,
-    default_sort: "age",
-    on.query: @query = search.with_plain_spaces(value),
-  )
+  live searched = search.searchable(rows, row => row.id, @columns, default_sort: "age")
 
-  <DataTable table={@table} label="Markers">
+  <DataTable table={@searched.table} label="Markers">
     view cell(row, field) {
       match field {
         "name" => <div class="titled">
@@ -86,7 +78,7 @@ view MarkerTable(rows: List<Row>) {
         </div>
         "age" => "{row.age.with_commas()}"
         "uncertainty" => "{row.uncertainty.with_commas()}"
-        else => "{@table.cell_text(row, field)}"
+        else => "{@searched.table.cell_text(row, field)}"
       }
     }
   </DataTable>

@@ -2,7 +2,7 @@
 import fields
 import icons
 import locale
-import extra/data_table { DataTable, Query, column }
+import extra/data_table { DataTable, column }
 import ../../src/revision_lists { ListedRevision }
 import ../../src/state { Verdict }
 import ./layout { Shell }
@@ -74,17 +74,9 @@ view SettledTable(rows: List<Row>) {
     column("verdict", "Outcome", filter: true),
   ]
 
-  var query = Query {}
-  live table = data_table.table(
-    rows,
-    row => row.id,
-    @columns,
-    @query,
-    default_sort: "-proposed_at",
-    on.query: @query = search.with_plain_spaces(value),
-  )
+  live searched = search.searchable(rows, row => row.id, @columns, default_sort: "-proposed_at")
 
-  <DataTable table={@table} label="Settled revisions">
+  <DataTable table={@searched.table} label="Settled revisions">
     view cell(row, field) {
       match field {
         "marker" => <a class="row-link" href="/revisions/{row.id}">{row.marker}</a>
@@ -92,7 +84,7 @@ view SettledTable(rows: List<Row>) {
         "after" => "{row.after.with_commas()}"
         "proposed_at" => "{locale.moment_date(row.proposed_at)}"
         "verdict" => <VerdictBadge verdict={row.verdict}/>
-        else => "{@table.cell_text(row, field)}"
+        else => "{@searched.table.cell_text(row, field)}"
       }
     }
   </DataTable>

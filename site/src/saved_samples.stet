@@ -2,7 +2,7 @@
 import browser
 import csv
 import icons { Icon }
-import extra/data_table { DataTable, Query, column }
+import extra/data_table { DataTable, column }
 import ../../share/age_model { AgeModel }
 import ../../share/sample_list { Label, Sample }
 import ../../share/spans { depth_text }
@@ -60,20 +60,13 @@ view SavedTable(rows: List<DatedSpan<Label>>) {
     column("basis", "Basis", sortable: false, cell_class: "wrap"),
   ]
 
-  var query = Query {}
-  live table = data_table.table(
-    rows,
-    row => row.id,
-    @columns,
-    @query,
-    on.query: @query = search.with_plain_spaces(value),
-  )
+  live searched = search.searchable(rows, row => row.id, @columns)
 
-  <DataTable table={@table} label="Saved samples">
+  <DataTable table={@searched.table} label="Saved samples">
     view cell(row, field) {
       match field {
         "age" => "{age_text(row.age)}"
-        else => "{@table.cell_text(row, field)}"
+        else => "{@searched.table.cell_text(row, field)}"
       }
     }
   </DataTable>

@@ -3,7 +3,7 @@ import browser
 import csv
 import fields
 import icons { Icon }
-import extra/data_table { DataTable, Query, column }
+import extra/data_table { DataTable, column }
 import widgets/dialog
 import ../../share/names
 import ../../share/shifts { CoreShifts, ShiftedSample, Tally }
@@ -140,24 +140,21 @@ view ShiftsDialog(revision_id: Text, core_id: Text, core_name: Text, on.close) {
     column("change", "Change", sortable: false, numeric: true),
   ]
 
-  var query = Query {}
-  live table = data_table.table(
-    @rows,
-    row => row.label,
-    @columns,
-    @query,
-    on.query: @query = search.with_plain_spaces(value),
-  )
+  live searched = search.searchable(@rows, row => row.label, @columns)
 
   <dialog.Dialog class="shifts" aria-label="Shifting samples in {core_name}" on.close={on.close()}>
     <div class="stack">
       <h2>"Shifting samples in {core_name}"</h2>
-      <DataTable table={@table} label="Shifting samples" empty="No sample shifts in this core.">
+      <DataTable
+        table={@searched.table}
+        label="Shifting samples"
+        empty="No sample shifts in this core."
+      >
         view cell(row, field) {
           match field {
             "before" => "{row.before.with_commas()}"
             "after" => "{row.after.with_commas()}"
-            else => "{@table.cell_text(row, field)}"
+            else => "{@searched.table.cell_text(row, field)}"
           }
         }
       </DataTable>
