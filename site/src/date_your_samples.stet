@@ -1,6 +1,5 @@
 // "Date your samples", which gives the ages of any depths in a core. Nothing that's typed here is
 // sent to the server. The samples that a core keeps are in saved_samples.stet.
-import browser
 import csv
 import icons { Icon }
 import unicode
@@ -8,6 +7,7 @@ import extra/data_table { column }
 import ../../share/age_model { AgeModel }
 import ../../share/spans { SampleDepth, Span, read_span }
 import ./dated_spans { DatedSpan, date, is_dated_at }
+import ./downloads { download_csv }
 import ./words { age_text }
 
 // Its id is its line's number, from 0.
@@ -17,9 +17,7 @@ pub view DateYourSamples(core_name: Text, model: AgeModel) {
   var typed = ""
   live dated = date_lines(model, @typed)
 
-  fn download(rows: [DatedLine], title: Str) {
-    Files.download(File([as_csv(rows)], "{core_name} {title}.csv"))
-  }
+  fn download(rows: [DatedLine], title: Str) { download_csv("{core_name} {title}", as_csv(rows)) }
 
   <section>
     <header>
@@ -116,7 +114,6 @@ fn every_centimeter(model: AgeModel) -> List<DatedLine> {
   rows
 }
 
-// It begins with the mark that Excel needs to read UTF-8.
 fn as_csv(rows: [DatedLine]) -> Text {
   var sheet = csv.Writer.for_people(',', [:general, :general, :words])
   sheet.write_row(["depth_cm", "age_years_bp", "basis"])
@@ -124,5 +121,5 @@ fn as_csv(rows: [DatedLine]) -> Text {
     sheet.write_row([row.depth, row.age.map(age => "{age}") else "", row.basis])
   }
 
-  "\u{feff}{sheet.take_text()}"
+  sheet.take_text()
 }

@@ -1,5 +1,4 @@
 // A core's saved samples, with their ages as the markers now stand.
-import browser
 import csv
 import icons { Icon }
 import extra/data_table { DataTable, column }
@@ -8,6 +7,7 @@ import ../../share/sample_list { Label, Sample }
 import ../../share/spans { depth_text }
 import ../../src/cores { CorePage }
 import ./dated_spans { DatedSpan, date }
+import ./downloads { download_csv }
 import ./search
 import ./words { age_text }
 
@@ -15,8 +15,7 @@ pub view SavedSamples(found: CorePage, model: AgeModel) {
   live saved = found.contents.samples
 
   fn download() {
-    sheet = as_csv(model, found.sources, @saved)
-    Files.download(File([sheet], "{found.core.details.name} saved samples.csv"))
+    download_csv("{found.core.details.name} saved samples", as_csv(model, found.sources, @saved))
   }
 
   <section>
@@ -108,5 +107,5 @@ fn as_csv(model: AgeModel, sources: [Text], saved: [Sample]) -> Text {
     sheet.write_row(cells)
   }
 
-  "\u{feff}{sheet.take_text()}"
+  sheet.take_text()
 }

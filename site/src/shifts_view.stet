@@ -1,5 +1,4 @@
 // How a revision moves the samples in each core that cites its marker.
-import browser
 import csv
 import fields
 import icons { Icon }
@@ -10,6 +9,7 @@ import ../../share/shifts { CoreShifts, ShiftedSample, Tally }
 import ../../share/spans { depth_text }
 import ../../src/revisions { RevisionPage }
 import ../../src/shifting
+import ./downloads { download_csv }
 import ./effects_view { backward_cores }
 import ./parts { one_page }
 import ./search
@@ -25,7 +25,7 @@ pub view SampleShifts(revision: RevisionPage, tallies: List<Tally>) {
         class="small end"
         on.click={
           cores = await Server.shifting.samples(revision.review.id, none)
-          Files.download(File([as_csv(cores)], "{revision.marker_name} shifting samples.csv"))
+          download_csv("{revision.marker_name} shifting samples", as_csv(cores))
         }
       >
         <Icon name={icons.download}/>
@@ -186,5 +186,5 @@ fn as_csv(cores: [CoreShifts]) -> Text {
     }
   }
 
-  "\u{feff}{sheet.take_text()}"
+  sheet.take_text()
 }
