@@ -118,6 +118,16 @@ test "a researcher adds a core, renames it and deletes it" with test_tabs {
   })
 }
 
+test "Cancel closes a dialog, though a field that it needs is empty" with test_tabs {
+  play(() => {
+    tab = joined("ann").open_tab("/cores")
+    tab.click("Add a core")
+    tab.type("Lake", "Kråkenes")
+    tab.click("Cancel")
+    expect tab.count(css("dialog")) == 0 and tab.is_visible("There are no cores yet")
+  })
+}
+
 test "the list gives each core's owner and spans" with test_tabs {
   play(() => {
     group = Group()

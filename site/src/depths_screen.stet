@@ -13,7 +13,7 @@ import ../../src/markers { ListedMarker }
 import ../../src/state { Pick }
 import ./core_chart { CoreChart }
 import ./layout { Shell }
-import ./parts { Empty }
+import ./parts { Empty, FormButtons }
 import ./search
 
 view DepthsScreen(id: Text) at "/cores/{id}/depths" in Shell {
@@ -78,18 +78,7 @@ view DepthsForm(contents: Contents, register: List<ListedMarker>) {
         }
       </ul>
       <drafts.Autosave name="depths"/>
-      <footer>
-        <button
-          type="button"
-          on.click={
-            form.reset()
-            router.push("/cores/{contents.id}")
-          }
-        >
-          "Cancel"
-        </button>
-        <button class="primary">"Save depths"</button>
-      </footer>
+      <FormButtons submit="Save depths" has_draft on.cancel={router.push("/cores/{contents.id}")}/>
     </form>
     <div class="card stack">
       if @placed.is_empty() {

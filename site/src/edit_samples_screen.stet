@@ -7,6 +7,7 @@ import ../../share/sample_list { list_text }
 import ../../src/cores
 import ../../src/samples { PastedList }
 import ./layout { Shell }
+import ./parts { FormButtons }
 
 view EditSamplesScreen(id: Text) at "/cores/{id}/samples" in Shell {
   live contents = await Server.cores.to_edit(id)
@@ -42,17 +43,6 @@ view EditSamplesScreen(id: Text) at "/cores/{id}/samples" in Shell {
       ></textarea>
     </label>
     <drafts.Autosave name="samples"/>
-    <footer>
-      <button
-        type="button"
-        on.click={
-          form.reset()
-          router.push("/cores/{id}")
-        }
-      >
-        "Cancel"
-      </button>
-      <button class="primary">"Save samples"</button>
-    </footer>
+    <FormButtons submit="Save samples" has_draft on.cancel={router.push("/cores/{id}")}/>
   </form>
 }

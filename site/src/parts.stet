@@ -22,9 +22,18 @@ pub view UnitField(label: Str, unit: Str, ...input) {
   </div>
 }
 
-pub view FormButtons(submit: Str, on.cancel) {
+// In a form that keeps a draft on the device, Cancel also erases that, or it would come back.
+pub view FormButtons(submit: Str, has_draft: Bool = false, on.cancel) {
   <footer>
-    <button type="button" on.click={on.cancel()}>"Cancel"</button>
+    <button
+      type="button"
+      on.click={
+        if has_draft { form.reset() }
+        on.cancel()
+      }
+    >
+      "Cancel"
+    </button>
     <button class="primary">{submit}</button>
   </footer>
 }

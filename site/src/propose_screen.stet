@@ -9,7 +9,7 @@ import ../../src/markers
 import ../../src/revisions { Suggestion }
 import ./effects_view { EffectCards, EffectSummary }
 import ./layout { Field, Shell }
-import ./parts { UnitField }
+import ./parts { FormButtons, UnitField }
 import ./words { room_text }
 
 view ProposeScreen(id: Text) at "/markers/{id}/revise" in Shell {
@@ -82,18 +82,7 @@ view ProposeScreen(id: Text) at "/markers/{id}/revise" in Shell {
         <textarea value={edit @draft.reason} placeholder="Why is this age better?"></textarea>
       </label>
       <drafts.Autosave name="proposal"/>
-      <footer>
-        <button
-          type="button"
-          on.click={
-            form.reset()
-            router.push("/markers/{id}")
-          }
-        >
-          "Cancel"
-        </button>
-        <button class="primary">"Propose"</button>
-      </footer>
+      <FormButtons submit="Propose" has_draft on.cancel={router.push("/markers/{id}")}/>
     </form>
     <div class="stack">
       if @typed is some(dating) {
