@@ -1,12 +1,11 @@
 import server/access_test { Customer }
-import server/scenarios { Reply, TestClient, anonymous, checkpoint }
+import server/scenarios { Reply, TestClient, anonymous }
 import server/two_worlds
-import ./account { joined, mailed_code, signed_in }
+import ./account { joined, signed_in }
 import ./group { add_core, add_marker, at, dated, propose, proposing, save_samples, set_year }
 import ./main { play }
-import ./people { invited }
+import ./people { invited, invited_by }
 import ./revisions { Suggestion }
-import ./reset
 import ./state { CoreDetails, Name }
 import ./cores
 
@@ -59,8 +58,8 @@ test "nor can anyone else tell the address of a colleague who is at work" with s
       _ = worlds.secretly_either(
         owner: admin,
         outsiders: [bo, anonymous()],
-        () => join_as_ann(admin, "ann"),
-        () => join_as_ann(admin, "zoe"),
+        () => put_ann_to_work(admin, "ann"),
+        () => put_ann_to_work(admin, "zoe"),
       )
 
       // The search knows Ann's password, and signing in with that has to work. A guess mustn't
@@ -72,11 +71,8 @@ test "nor can anyone else tell the address of a colleague who is at work" with s
 }
 
 // The two mailboxes sort on either side of Bo's, in case a list is in the order of addresses.
-fn join_as_ann(admin: TestClient, mailbox: Str) -> Reply {
-  since = checkpoint()
-  admin.send(Server.people.invite("Ann", "{mailbox}@example.com", :researcher))
-  anonymous().send(Server.reset.set_password(mailed_code(mailbox, since), "a-password"))
-  ann = signed_in(mailbox)
+fn put_ann_to_work(admin: TestClient, mailbox: Str) -> Reply {
+  ann = invited_by(admin, "Ann", mailbox)
   marker = add_marker(ann, "Ash", 1_000)
   _ = add_core(ann, "Lake", [at(marker, 10)])
   ann.post_call(proposing(ann, marker, Suggestion { dating: dated(1_100) }))

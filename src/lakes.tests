@@ -2,17 +2,15 @@
 // ages close to the published ones. The people, the cores and their depths are made up.
 import calls { Edit }
 import test_tabs { css }
-import server/scenarios { TestClient, anonymous, checkpoint, wait }
+import server/scenarios { TestClient, wait }
 import ../share/dating { Age, Dating, Source, Uncertainty }
-import ./account { mailed_code, signed_in }
+import ./account { signed_in }
 import ./cores
 import ./group { accepting, at, declining, proposing, save_samples, set_depths, set_year }
 import ./main { play }
 import ./markers
-import ./people
-import ./reset
+import ./people { invited_by }
 import ./revisions { Suggestion }
-import ./roles { Role }
 import ./state { CoreDetails, MarkerDetails, Name, Note, Pick, Place }
 
 with scenarios, test_tabs
@@ -28,8 +26,10 @@ pub data Lakes {
 }
 
 pub fn Lakes.new() -> Lakes {
-  ingrid = person("Ingrid Solheim", "ingrid", :curator)
-  (tomas, maeve) = (person("Tomás Ferreira", "tomas"), person("Maeve O'Rourke", "maeve"))
+  admin = signed_in("admin")
+  ingrid = invited_by(admin, "Ingrid Solheim", "ingrid", :curator)
+  tomas = invited_by(admin, "Tomás Ferreira", "tomas")
+  maeve = invited_by(admin, "Maeve O'Rourke", "maeve")
 
   askja = marker(ingrid, "Askja 1875", "Askja, Iceland", 75, 0, "Eyewitness accounts")
   landnam = marker(ingrid, "Landnám", "Veiðivötn, Iceland", 1_073, 1, "Schmid et al. 2017")
@@ -129,13 +129,6 @@ pub fn Lakes.new() -> Lakes {
 
 const ice_cores = "Rasmussen et al. 2006, Greenland Ice Core Chronology 2005"
 
-fn person(name: Name, login: Str, role: Role = :researcher) -> TestClient {
-  since = checkpoint()
-  signed_in("admin").send(Server.people.invite(name, "{login}@example.com", role))
-  anonymous().send(Server.reset.set_password(mailed_code(login, since), "a-password"))
-  signed_in(login)
-}
-
 fn marker(
   by: TestClient,
   name: Name,
@@ -214,7 +207,7 @@ test "nor does any screen, when every text is one word and as long as it may be"
   play(() => {
     (long, place, note) = ("W".repeat(99), Place("W".repeat(200)), Note("W".repeat(4_000)))
     source = Source("W".repeat(500))
-    owner = person(Name("{long}P"), "ann", :curator)
+    owner = invited_by(signed_in("admin"), Name("{long}P"), "ann", :curator)
     upper = marker(owner, Name("{long}A"), place, 1_000, 10, source)
     lower = marker(owner, Name("{long}B"), place, 2_000, 10, source)
     details = owner.send(Server.markers.one(upper)).details

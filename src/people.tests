@@ -5,13 +5,25 @@ import ./main { play }
 import ./people
 import ./reset
 import ./roles { Role }
+import ./state { Name }
+
+// Invites someone at `mailbox`@example.com, has them choose a password, and signs them in.
+pub fn invited_by(
+  staff: TestClient,
+  name: Name,
+  mailbox: Str,
+  role: Role = :researcher,
+) -> TestClient {
+  since = checkpoint()
+  staff.send(Server.people.invite(name, "{mailbox}@example.com", role))
+  anonymous().send(Server.reset.set_password(mailed_code(mailbox, since), "a-password"))
+  signed_in(mailbox)
+}
 
 // Returns someone whom the admin has invited, and their account's id.
 pub fn invited(name: Str, role: Role = :researcher) -> (TestClient, Text) {
-  (admin, since) = (signed_in("admin"), checkpoint())
-  admin.send(Server.people.invite(name, "{name}@example.com", role))
-  anonymous().send(Server.reset.set_password(mailed_code(name, since), "a-password"))
-  (signed_in(name), id_of(admin, name))
+  admin = signed_in("admin")
+  (invited_by(admin, Name(name), name, role), id_of(admin, name))
 }
 
 pub fn id_of(staff: TestClient, name: Str) -> Text {
