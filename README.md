@@ -71,7 +71,7 @@ Where the proofs stop:
 - That visitors are refused everything but signing in and choosing a password, and that only curators can tell an email address. The compiler also keeps the register's modules from reading an account (package.stet). Everyone in the group may read every other row, so no table is private.
 - That no registered marker's age is in the future, that a core is handed only to someone in the group, and who may invite, disable or give a role. A marker's or a core's new name is checked against the others as it's saved.
 - Screens that are out of date, unsaved depths and proposals that outlast a reload, people acting at once, lost replies, crashes and restarts. src/model.tests and src/ownership_model.tests also compare the server with plain models, on generated steps.
-- Older data. test/older_data.py starts the built server on data from before handovers had a wait, which has a disabled account and two people with one name. test/before_samples.py and src/older_data.tests start on data from before cores had samples. test/before_years.py starts on data from before they had a year, and compares the replies with that version's. test/before_readable.py starts on data whose names, sources and label show nothing.
+- Older data. test/before_waits.py starts the built server on data from before handovers had a wait, which has a disabled account and two people with one name. test/before_samples.py and src/before_samples.tests start on data from before cores had samples. test/before_years.py starts on data from before they had a year, and compares the replies with that version's. test/before_readable.py starts on data whose names, sources and label show nothing.
 - Size. test/large_group.py runs 200 markers, 1,000 cores and 150 settled revisions through the built server, but not through the page. A decision sends the whole review back, so a marker that over 10,000 cores cite could need a higher `largest_review` in src/routes.stet. test/many_samples.py does the same with 50 cores of 2,000 shifting samples, at the longest labels. By hand, a revision was accepted with 300,000 such samples, and with a million short ones. With 400,000 long ones it couldn't be accepted, declined or withdrawn, for a request's `memory` limit, which is Stet's default.
 
 ## Finding your way

@@ -6,13 +6,9 @@ to 3,200 BP is waiting, with the source U+200E."""
 import shutil
 from pathlib import Path
 
-from built_server import running, signed_in
+from built_server import accept, review_of, running, signed_in
 
 shutil.copytree(Path(__file__).parent / "saved" / "before_readable", "data")
-
-
-def accept(curator, revision_id):
-    curator.call("revisions/accept", seen=curator.call("revisions/one", id=revision_id)["review"], note="")
 
 
 def add_notes(client, export, row):
@@ -28,14 +24,15 @@ with running("admin"):
     add_notes(cy, "markers/describe", unnamed)
     lists = {"was": {"lines": "\x01; 60.0"}, "now": {"lines": "\x01; 61\nA; 20"}}
     bo.call("samples/save", core_id=core["id"], change=lists)
-    accept(cy, cy.call("revision_lists/open")[0]["id"])
+    accept(cy, review_of(cy, cy.call("revision_lists/open")[0]["id"]))
 
     bo.call("account/rename", change={"was": "\u3164", "now": "\u3164"})
     bo.call("account/rename", change={"was": "\u3164", "now": "Bo"})
 
     # The acceptance in the older data counts as a change.
     suggestion = {"dating": {"age": 1100, "uncertainty": 5, "source": "Olsen 2026"}, "edition": 1}
-    accept(cy, bo.call("revisions/propose", marker_id=top["id"], seen=top["dating"], suggestion=suggestion))
+    revision = bo.call("revisions/propose", marker_id=top["id"], seen=top["dating"], suggestion=suggestion)
+    accept(cy, review_of(cy, revision))
 
 with running("admin"):
     page = signed_in("ann").call("cores/one", id=core["id"])

@@ -4,7 +4,7 @@ src/group.tests, without Tarn. Cy has accepted 9,000 BP for Base, and 3,200 for 
 import shutil
 from pathlib import Path
 
-from built_server import running, signed_in
+from built_server import accept, review_of, running, signed_in
 
 
 def ages(core):
@@ -25,10 +25,6 @@ def check_the_cores(client):
         assert client.call("cores/one", id=core["id"])["contents"]["samples"] == []
 
 
-def review(client, revision):
-    return client.call("revisions/one", id=revision["id"])["review"]
-
-
 shutil.copytree(Path(__file__).parent / "saved" / "before_samples", "data")
 
 with running("admin"):
@@ -37,13 +33,13 @@ with running("admin"):
     [waiting], [settled] = cy.call("revision_lists/open"), cy.call("revision_lists/settled")
     lake = cy.call("cores/list")[0]
     ann.call("samples/save", core_id=lake["id"], change={"was": {"lines": ""}, "now": {"lines": "E; 210"}})
-    cy.call("revisions/accept", seen=review(cy, waiting), note="")
+    accept(cy, review_of(cy, waiting["id"]))
 
 with running("admin"):
     cy = signed_in("cy")
     assert ages(cy.call("cores/list")[0]) == [1000, 3200, 9000]
-    assert review(cy, waiting)["samples"]["tallies"] == [{"core_id": lake["id"], "count": 1, "largest": 100}]
+    assert review_of(cy, waiting["id"])["samples"]["tallies"] == [{"core_id": lake["id"], "count": 1, "largest": 100}]
 
     # E lies above Base, but wasn't there when Base was revised.
-    assert review(cy, settled).get("samples") is None
+    assert review_of(cy, settled["id"]).get("samples") is None
     assert cy.call("shifting/samples", revision_id=settled["id"]) == []

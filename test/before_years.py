@@ -6,7 +6,7 @@ import json
 import shutil
 from pathlib import Path
 
-from built_server import running, signed_in
+from built_server import accept, review_of, running, signed_in
 
 SAVED = Path(__file__).parent / "saved"
 
@@ -34,7 +34,7 @@ with running("admin"):
     assert [core["details"].get("year") for core in cores] == [None] * 3
 
     [waiting] = cy.call("revision_lists/open")
-    cy.call("revisions/accept", seen=cy.call("revisions/one", id=waiting["id"])["review"], note="")
+    accept(cy, review_of(cy, waiting["id"]))
     details = cores[0]["details"]
     ann.call("cores/describe", id=cores[0]["id"], change={"was": details, "now": details | {"year": 2024}})
 

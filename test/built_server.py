@@ -1,4 +1,4 @@
-"""What the scripts share: starting the built server, and calling it as the page does."""
+"""What the scripts share: starting the built server, calling it as the page does, and common steps."""
 import contextlib
 import http.client
 import json
@@ -63,3 +63,27 @@ def signed_in(mailbox):
         except ConnectionRefusedError:
             time.sleep(0.1)
     raise SystemExit("The server didn't start.")
+
+
+@contextlib.contextmanager
+def refused(reason):
+    """Expects the call inside to be refused for this reason."""
+    try:
+        yield
+    except Refused as refusal:
+        assert reason in str(refusal), refusal
+    else:
+        raise AssertionError(f"The call wasn't refused with: {reason}")
+
+
+def dating(age):
+    return {"age": age, "uncertainty": 10, "source": "A paper"}
+
+
+def review_of(client, revision_id):
+    """What a curator is shown, and sends back with their decision."""
+    return client.call("revisions/one", id=revision_id)["review"]
+
+
+def accept(curator, review):
+    curator.call("revisions/accept", seen=review, note="")

@@ -5,7 +5,7 @@ Each settled revision keeps its review, so the lists are then read with a long r
 import json
 import time
 
-from built_server import as_sent, running, signed_in
+from built_server import accept, as_sent, dating, review_of, running, signed_in
 
 MARKERS, CORES, MARKERS_PER_CORE = 200, 1000, 20
 SETTLED = 150
@@ -14,10 +14,6 @@ SETTLED = 150
 def longest_name(number):
     """A hundred characters, nearly all of which take four bytes."""
     return f"{number:04} ".ljust(100, "\U00020000")
-
-
-def dating(age):
-    return {"age": age, "uncertainty": 10, "source": "A paper"}
 
 
 def fill(client):
@@ -40,11 +36,11 @@ def fill(client):
 def revise(client, marker):
     suggestion = {"dating": dating(100_250)}
     revision = client.call("revisions/propose", marker_id=marker, seen=dating(100_000), suggestion=suggestion)
-    review = client.call("revisions/one", id=revision)["review"]
+    review = review_of(client, revision)
     assert len(review["standing"]["citations"]) == CORES
 
     started = time.monotonic()
-    client.call("revisions/accept", seen=review, note="")
+    accept(client, review)
     print(f"Accepted a review of {len(as_sent(review)):,} bytes in {time.monotonic() - started:.2f} s")
 
     cores = client.call("cores/list")

@@ -1,9 +1,10 @@
 #!/usr/bin/env python3
 """Starts the built server, and revises a marker that 50 cores cite, each with 2,000 samples that
 shift. Every label is as long as it may be."""
+import contextlib
 import time
 
-from built_server import Refused, running, signed_in
+from built_server import accept, dating, refused, review_of, running, signed_in
 
 CORES, SAMPLES = 50, 2000
 
@@ -13,15 +14,16 @@ def label(number):
     return f"{number:04}".rjust(40, "\U00020000")
 
 
-def dating(age):
-    return {"age": age, "uncertainty": 10, "source": "A paper"}
+@contextlib.contextmanager
+def timing(what):
+    started = time.monotonic()
+    yield
+    print(f"{what} took {time.monotonic() - started:.2f} s")
 
 
 def timed(client, export, **arguments):
-    started = time.monotonic()
-    reply = client.call(export, **arguments)
-    print(f"{export} took {time.monotonic() - started:.2f} s")
-    return reply
+    with timing(export):
+        return client.call(export, **arguments)
 
 
 def edit(was, now):
@@ -55,15 +57,11 @@ def check_the_samples(client, revision):
 
 
 def check_one_new_label_stops_a_decision(client, revision, core, saved):
-    review = client.call("revisions/one", id=revision)["review"]
+    review = review_of(client, revision)
     relabeled = saved.replace(label(1234), "New")
     client.call("samples/save", core_id=core, change=edit(saved, relabeled))
-    try:
-        client.call("revisions/accept", seen=review, note="")
-    except Refused as refusal:
-        assert "Look again" in str(refusal), refusal
-    else:
-        raise AssertionError("The revision was accepted.")
+    with refused("Look again"):
+        accept(client, review)
     timed(client, "samples/save", core_id=core, change=edit(relabeled, saved))
 
 
@@ -73,7 +71,9 @@ with running("admin"):
     revision = admin.call("revisions/propose", marker_id=base, seen=dating(21_000), suggestion={"dating": dating(23_000)})
     check_the_samples(admin, revision)
     check_one_new_label_stops_a_decision(admin, revision, core, saved)
-    timed(admin, "revisions/accept", seen=admin.call("revisions/one", id=revision)["review"], note="")
+    review = review_of(admin, revision)
+    with timing("revisions/accept"):
+        accept(admin, review)
     timed(admin, "cores/delete", seen=timed(admin, "cores/one", id=core)["contents"])
 
 with running("admin"):

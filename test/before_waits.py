@@ -6,16 +6,7 @@ import zipfile
 from datetime import datetime, timedelta, timezone
 from pathlib import Path
 
-from built_server import Refused, running, signed_in
-
-
-def expect_refusal(reason, client, export, **arguments):
-    try:
-        client.call(export, **arguments)
-    except Refused as refusal:
-        assert reason in str(refusal), refusal
-    else:
-        raise AssertionError(f"{export} wasn't refused")
+from built_server import refused, running, signed_in
 
 
 def core_id(client, name):
@@ -30,7 +21,8 @@ def check_the_wait(cy, started):
     assert started <= wait_ends(cy) - timedelta(hours=336) <= datetime.now(timezone.utc)
     bo_id = next(it["id"] for it in cy.call("people/list") if it["email"] == "bo@example.com")
     lake = core_id(cy, "Lake")
-    expect_refusal("can be handed over after", cy, "handover/hand_over", id=lake, new_owner_id=bo_id)
+    with refused("can be handed over after"):
+        cy.call("handover/hand_over", id=lake, new_owner_id=bo_id)
 
 
 def check_an_older_handover_does_not_count(bo):
@@ -41,7 +33,8 @@ def check_twins(bo, cy):
     for number, twin in enumerate([bo, cy]):
         twin.call("cores/add", details={"name": f"Tarn {number}"})
         twin.call("account/rename", change={"was": "Cy", "now": "Cy"})
-        expect_refusal("already has that name", twin, "account/rename", change={"was": "Cy", "now": "CY"})
+        with refused("already has that name"):
+            twin.call("account/rename", change={"was": "Cy", "now": "CY"})
 
     bo.call("account/rename", change={"was": "Cy", "now": "Bo"})
     cy.call("account/rename", change={"was": "Cy", "now": "CY"})
