@@ -1,86 +1,96 @@
 # The Shared Ash Layers
 
-A climate group's register of dated ash layers, and of the lake cores that cite them. Researchers record the depths at which their cores contain each marker, and propose revised ages with sources. The app charts each core, keeps its samples and dates them along straight lines, and keeps a history of what has moved each core's ages. A core that's given the year it was cored is dated from its top, by a marker of its own called Surface. Before accepting a revision, a curator sees which cores and samples would shift, by how much, and whether any would run backward.
+This is a climate group's register of dated ash layers, and of the lake cores that contain them. It shows how a new age for one layer would shift every core, before anyone accepts that age.
+
+- A **core** is a column of mud from a lake's bed. Deeper mud is older.
+- A **marker** is a layer of volcanic ash with a known age. It gives the same date to every core in which it's found, and the mud between two markers is dated along a straight line.
+- **BP** means calendar years before 1950, so 1,000 BP is the year 950, and 2024 is -74 BP.
+- A **sample** is a labeled depth or slice of a core.
+- A **revision** proposes a new age for a marker. It can't be accepted if a core would **run backward**, with a deeper marker that's no older than one above it.
+
+Researchers record their own cores and propose revisions, and curators decide on them. An admin is a curator who also gives out roles.
 
 ## Starting it
 
+With Stet installed, run this in the project's folder:
+
     ADMIN_EMAIL=you@example.com ADMIN_PASSWORD='a long password' stet run --watch
 
-Open http://127.0.0.1:8081 and sign in with those. People join only by invitation, so invite researchers and curators from the People screen. With no mail settings, each invitation's link is printed in the terminal. An admin is also a curator, and any admin can demote or disable another.
+When it prints `Open http://127.0.0.1:8081`, go there and sign in with that address and password. The register is saved in data/. Others join only by invitation, from the People screen. With no mail settings, each invitation's link is printed in the terminal.
 
-When someone leaves, disable their account. After 14 days a curator can hand their cores to others, and those cores can then never be deleted.
+## An example
 
-Proposals have no limit, since every member was invited and can be disabled. Each settled one keeps the cores that cited its marker for good, at about 300 bytes a core. It also keeps its shifting samples in memory, even if it was withdrawn, which takes up to 30 MB for 100,000 with the longest labels.
+You can do all of this as the admin, in an empty register.
 
-`stet test` runs the tests, and `stet prove` the proofs. They need Node 22.15 or later and Chromium, and `stet test --scripts` needs Python 3 too. Run `stet accept` after changing a saved type.
+1. Under **Markers**, press **Register a marker**. Enter the name `Top`, the age `1000`, the uncertainty `10` and the source `A paper`, and press **Register**. Do the same for `Base`, with the age `3000`.
+2. Under **Cores**, press **Add a core**, name it `Lake`, and press **Add core**.
+3. Press **Record depths**. In **Add a marker**, type and pick Top, and give it `10` cm. Add Base at `110` cm, and press **Save depths**. Lake is now dated from 1,000 to 3,000 BP.
+4. Under **Date your samples**, type `60`. It's halfway between the markers, so its age is 2,000 BP. A depth of `200` gets "No age", since it's below the bottom marker. Nothing that you type there is saved or sent.
+5. To keep a sample, press **Add samples**, type `S1; 60`, and press **Save samples**. S1 is listed at 2,000 BP.
+6. Under **Markers**, open Base and press **Propose a revision**. Try `900` as the new age, and you're told "Lake would run backward." Enter `3200` instead, with the uncertainty `10` and the source `A newer paper`, and press **Propose**.
+7. The revision's screen says "1 core would shift, and none would run backward." Lake's card says "Up to 200 years older", and its one sample would be 100 years older.
+8. Press **Accept**, and open Lake from its card. S1 is now at 2,100 BP, and Lake's history says who accepted the revision.
+
+To date the mud above a core's first marker, give its year cored in **Edit details**. The core then has a marker of its own at 0 cm, which is called **Surface**.
+
+## Limits
+
+What you can enter:
+- Ages are whole years, up to 5,000,000 BP and never in the future. An estimate has no uncertainty of its own. Depths run from 0 to 100,000 cm, with one decimal for a marker and two for a sample.
+- A marker's depth such as `1.500` is refused, since some languages read it as 1,500. A sample's depth can't have a comma.
+- A core has up to 2,000 samples, with labels of up to 40 characters. Names have up to 100, lakes and volcanoes 200, sources 500, and notes 4,000.
+- A year cored runs from 1900 to the present one in UTC. A core can't have one if it cites a marker at 0 cm, or ash from that same year or later.
+- Names and labels have to differ, but look-alikes get through, such as `Işık` and `IŞIK`, a Cyrillic а for a Latin one, or `KRA–24` with an en dash beside `KRA-24`. So do a blank Braille cell, a character that reverses a name's direction, and a rare line break such as U+2028 in a label.
+
+What may surprise you:
+- A download puts a ' before a label that a spreadsheet would change, so `007`, `1.10` and `10-11` become `'007`, `'1.10` and `'10-11`. A script that matches on labels has to take it off.
+- Saving a list of samples replaces the last one for good. The history only counts what changed.
+- Depths, samples and proposals that you haven't saved stay on your device, but are erased once nobody has opened them for six months.
+- The Cores screen sorts names as they were typed, so a stray space or a no-break hyphen can put one out of order. The overview's search doesn't find a core that has no markers.
+- A marker's "History of its age" goes by when revisions were proposed, so its top entry may not be the age in force.
+- A core's history keeps a marker's old name, and only the marker's screen shows the rename. A person's renames aren't recorded at all.
+- If an invitation can't be delivered, only the server's log says so.
+- When someone leaves, disable their account. A curator can hand their cores to others only after 14 days, and those cores can then never be deleted. Any admin can demote or disable another.
+
+Size:
+- With 1,000 cores, a screen can take about 5 seconds. A marker that over 10,000 cores cite may need a higher `largest_review` in src/routes.stet.
+- Proposals have no limit. Each settled one, even if it was withdrawn, keeps its cores and shifting samples for good, which takes up to 30 MB of memory for 100,000 samples.
+- A revision that shifts 300,000 samples with the longest labels was accepted. With 400,000, it couldn't be accepted, declined or withdrawn, and stayed in the waiting list.
+- Over plain HTTP under a name such as nas.lan, a sixth window in view made a save take over 20 seconds.
 
 ## What's proved
 
-Every change that the server can make keeps these rules, which are also checked as it's saved (src/rules.stet and src/*_rules.stet):
-- Within a core, a deeper marker is always older, counting its Surface, and a marker that a core cites is never removed.
-- Only a core's owner changes its depths, its year or its samples, or deletes it, and a deleted core leaves no samples.
-- Only its owner hands a core over, unless their account is disabled and a wait of 14 days (336 hours) has passed. A curator then may. The start of that wait is never backdated or moved. That enabling the account ends the wait is checked on every change, and not proved.
-- A core that anyone but its owner has handed over is marked for good, and is never deleted, so its history is never erased.
-- No change gives a person a name that someone else has. Which spellings count as one name is only tested.
-- A new source, name or label has a character that isn't a space, a control character or one that Unicode calls ignorable. Which characters those are is only tested. Odd blanks, such as a blank Braille cell, and look-alike letters can still pass. What's in older data may stay, and a proposal that was already waiting can be accepted with the source that it has.
-- Each change of a marker's name adds one entry to its record, with the old name, the new one, who and when, and nothing else does. None is ever edited, and they go only with their marker.
-- A marker's age changes only as a curator accepts an open revision, and then to just what was proposed.
-- A proposal is never reworded or erased, and is settled only once: by a curator, or withdrawn by its proposer.
-- A settled revision records every core that cited its marker at that moment, each once, with the depths and ages that the marker and its neighbors had there. A Surface counts as a neighbor.
-- A core's history gets an entry when the core is added or handed over, when its depths, its year or its samples change, and when a marker in it gets a new age. Each new entry says truly what happened, who did it and when. For samples, it only counts those added, removed and moved. None is ever edited, and they go only with their core.
-- A revision gets its record of shifting samples as it's settled, and that never changes.
+`stet prove` shows that these hold for every input:
+- No change makes a core run backward, or removes a marker that a core cites.
+- A depth has an age just from a core's top marker to its bottom one. That's the year nearest to the straight line, and deeper mud is never younger. A slice is dated at its exact middle.
+- Only a core's owner changes its depths, its year or its samples, or deletes it. Nobody else hands it over, except a curator once its owner's account is disabled and a wait of 14 days has passed. Such a core is never deleted.
+- A marker's age changes only when a curator accepts an open revision, and then to just what was proposed. A proposal is never reworded or erased, and is settled only once.
+- An open revision's page is sent every core that cites the marker, as it stands. A core is flagged exactly when it would run backward.
+- Accepting an open revision works exactly when a curator does it, the effect that their page sends back is still the true one, and no core would run backward. It changes the ages of just the samples on its record.
+- Each change of a core's depths, year, samples, ages or owner is truly recorded in its history, and so is each rename on a marker's record. Neither is ever edited.
+- No change gives a person someone else's name, and every new source, name and label has a character that can be read. Which spellings are one name, and which characters can be read, is only tested.
 
-What the server sends and accepts (src/):
-- For a marker or an open revision, the page is sent every core that cites the marker, each once and as it stands, and no other. A revision in the waiting list names just the cores that it would shift.
-- A marker is sent with every one of its renames, as it was saved, and no other.
-- Accepting an open revision works exactly when a curator does it, the effect that their page sends back is still the true one, and no core would run backward. It changes no depth, no sample and no other marker.
-- An acceptance changes the ages of just the samples on its record, each from and to the ages there. The curator's page had that record's summary. Making the summary is only tested: that it has every core's figures, and that its fingerprint changes if any shifting sample does.
-- The download of an open revision is sent just the samples that would shift, with both ages, and none from a core that would run backward. A settled one's is sent its record.
-- An owner whose form is up to date is refused a list of samples only if it can't be read, and what's saved is what was read. A saved list has 2,000 samples at most, and no two with one label. Reading the lines is only tested, including that a label and a depth come from a line's first two columns.
-- An owner whose form is up to date is refused only depths that would run backward, or that name a marker that isn't in the register. The depths that are saved are the ones that were sent.
-- Saving a core's details changes no depth, no sample, no marker and no other core. It adds one entry to the history if the year changed, and otherwise none.
-- Adding a core, or saving its details, never gives it a year that's in the future, in UTC. An owner whose form is up to date, and who keeps the core's name, is refused only such a year, or one that would turn the core backward.
-- A proposal is saved as it was sent, and only if the register still has the age, uncertainty and source that the page showed when Propose was pressed. If the page says how often those had changed when the typing began, it's also saved only if that count is still the same. That the count is right, and that the page sends it however the typing came back, is only tested.
-- A core is sent with each of its markers at its own depth, and with the name, age and uncertainty that the register has, and with its samples as they were saved. It has no other marker, unless it has a year. Surface then comes first, at 0 cm, with no uncertainty and an age of 1950 minus that year.
-- A core's history is sent with every event, and no other. That each is sent with the right person and date is only tested.
+The proofs trust Stet's libraries and the server's clock. They cover this release's calls that finish, and one that panics or is too large saves nothing. They judge one change at a time. In several steps, a curator can still disable a researcher, take their core 14 days later and change it, which its history then shows. Older rows are checked at the start, but only for cores that run forward and revisions whose marker exists.
 
-How the screens work out ages (share/, and three files in site/src/):
-- A depth has an age only from a core's top marker to its bottom one, and always has one there. It's the year nearest to the straight line between the markers on each side, and deeper mud is never younger.
-- A sample, whether it's saved or only typed, gets just the age at its exact middle. That age rests on the marker there, or on those on each side. Naming them in a table or a download is only tested.
-- A year changes no age at or below the core's first registered marker.
-- A core is flagged as running backward exactly when the new age would make it so, both on its card and in the summary. The range that's given for a marker's age is exactly the ages that no core is flagged for.
-- A card's shift is the marker's own. Its chart is given the marker with the proposed age and uncertainty, between neighbors that are unchanged.
-- A revision shifts no age beyond the neighboring markers, and none by more than the marker's own.
-- A core's figures in a revision are the number of samples listed as shifting in it, and the largest of their shifts.
-
-Where the proofs stop:
-- They take Stet's libraries on trust to store rows, to say who is calling and to carry values to and from the page.
-- They're about calls that finish. One that panics, or is too large for the server's limits, saves nothing. It isn't proved that this never happens.
-- A list of shifting samples has all the right ones and no others, but that none is listed or counted twice is only tested.
-- They judge one change at a time. In several steps, a curator can still disable a researcher, take their core 14 days later and change its depths, or swap two markers' names. The core's history and the markers' records then show it.
-- The 14 days are by the server's clock.
-- They cover this release's changes. Rows that are already there are checked at the start, but only for cores that run forward and revisions whose marker exists.
-- They don't cover what a screen draws, or what a download writes.
+Three rules are checked on every change, and aren't proved. Enabling an account ends its wait, a marker's or a core's new name differs from the others, and a declined or withdrawn revision's record of samples is true.
 
 ## What's only tested
 
-- All that the screens draw or download: that each core which is sent gets a card, the wording, the charts' positions, the rates in years per centimeter, reading a pasted line as a depth or a slice, the sources in a download, the total of shifting samples and what it says it leaves out, that an opened row gets its own core's, the searches, reading a marker's depth, and that no line on the overview joins two Surfaces. That the ages on an axis stand apart is measured in Chromium, at eight widths from 320 px.
-- That a change to other samples doesn't stop a decision. That a declined or withdrawn revision's record of samples is true is checked as it's saved.
-- The register's list of markers, that the lists of cores and revisions leave none out, the badges in a list of revisions, and the order of every list.
-- That the server allows the other things that it should, such as adding a core, proposing, declining, handing over and taking a free name. That disabling an account starts its wait, which nothing but enabling it ends, and the time that curators are told. The name that a new admin gets.
-- That visitors are refused everything but signing in and choosing a password, and that only curators can tell an email address. The compiler also keeps the register's modules from reading an account (package.stet). Everyone in the group may read every other row, so no table is private.
-- That no registered marker's age is in the future, that a core is handed only to someone in the group, and who may invite, disable or give a role. A marker's or a core's new name is checked against the others as it's saved.
-- Screens that are out of date, unsaved depths and proposals that outlast a reload, people acting at once, lost replies, crashes and restarts. src/model.tests and src/ownership_model.tests also compare the server with plain models, on generated steps.
-- Older data. test/before_waits.py starts the built server on data from before handovers had a wait, which has a disabled account and two people with one name. test/before_samples.py and src/before_samples.tests start on data from before cores had samples. test/before_years.py starts on data from before they had a year, and compares the replies with that version's. test/before_readable.py starts on data whose names, sources and label show nothing.
-- Size. test/large_group.py runs 200 markers, 1,000 cores and 150 settled revisions through the built server, but not through the page. A decision sends the whole review back, so a marker that over 10,000 cores cite could need a higher `largest_review` in src/routes.stet. test/many_samples.py does the same with 50 cores of 2,000 shifting samples, at the longest labels. By hand, a revision was accepted with 300,000 such samples, and with a million short ones. With 400,000 long ones it couldn't be accepted, declined or withdrawn, for a request's `memory` limit, which is Stet's default.
+- Everything that a screen draws or a download writes is only tested, and so are the searches, the order of lists, and reading typed depths and pasted lines.
+- So is the summary of shifting samples that a curator sees and sends back, and that no sample is counted twice.
+- So are signing in, invitations, roles, starting a disabled account's wait, keeping visitors out, and keeping email addresses from researchers.
+- So are most of the things that the server should allow, such as adding a core or proposing, and refusing a marker's age that's in the future.
+- So are unsaved typing, people acting at once, lost replies, crashes, older data and size. Scripts run 1,000 cores, and 100,000 samples, through the built server.
 
-## Finding your way
+`stet test` runs the tests, including the example above. They need Node 22.15 or later and Chromium, and `stet test --scripts` needs Python 3 too.
 
-NOTES.md has the rules in a user's words, and the open questions. share/ has the age model, a core's Surface, the list of samples, and a revision's effect on them. src/ is the server: state.stet is what's saved, rules.stet and the *_rules.stet files are how that may change, standing_checks.stet is what a curator has to be shown, and access.stet is who may do what. site/src/ has a file for each screen. src/lakes.tests builds a realistic register to take screenshots of.
+## Working on it
 
-The page uses Stet's look, data_table, dialog, drafts, toasts, combobox, avatar and icons. Names are sorted by text_order, and searched by text_search. Stet has no part for charts, so those are plain SVG. These parts were left:
-- zoomable would scale a chart's labels with it and take over the pointer, which reads off ages. A revision's charts are already cropped to what shifts.
-- data_table's grid saves each cell as it's edited, but a core's depths have to be saved together, so they're a form. So do its samples, which are one pasted text.
+NOTES.md has the rules that this page leaves out, and AGENTS.md says where the code is.
+
+The page uses Stet's look, data_table, dialog, drafts, toasts, combobox, avatar and icons. Stet has no part for charts, so those are plain SVG. These parts were left:
+- zoomable would scale a chart's labels and take over the pointer, which reads off ages.
+- data_table's grid saves each cell as it's edited, but a core's depths, like its samples, have to be saved together.
 - tabs and menus would hide things that fit on the screen, and tooltips follow an element, where a chart's readout follows a depth.
 - relative_time suits a feed, and this is a record that people cite by date.
 
